@@ -1,0 +1,16 @@
+// What the example tests share.
+
+import waitlist { Absence, WaitingList }
+
+pub fn day(number: Int) -> Moment { Moment.epoch() + 24h * number }
+pub fn away(from: Int, until: Int) -> Absence { Absence { from: day(from), until: day(until) } }
+
+// Has four closed plots and no candidates. An offer stays open for seven days.
+pub fn garden() -> WaitingList {
+  var list = WaitingList.new(24h * 7)
+  list.add_place("S1", "sunny")
+  list.add_place("S2", "sunny")
+  list.add_place("H1", "shady")
+  list.add_place("corner")
+  list
+}
