@@ -2,13 +2,20 @@
 
 pub module
 
-import ./absences
+part events, offers
+
+import ./absences { is_away }
 
 pub type Absence = absences.Absence
 pub type ReplyTime = Duration where it > 0s
 
 // Why a call was refused. A call that's refused changes nothing.
-pub type Refusal = place_exists(Text) | already_joined(Text) | unknown_kind(Text)
+pub type Refusal =
+  | place_exists(Text)
+  | already_joined(Text)
+  | unknown_kind(Text)
+  | unknown_place(Text)
+  | unknown_candidate(Text)
 
 Refusal is Shown {
   fn text(self) -> Text {
@@ -16,14 +23,17 @@ Refusal is Shown {
       :place_exists(place) => "there's already a place called {place}"
       :already_joined(candidate) => "{candidate} is already on the list"
       :unknown_kind(kind) => "no place is of the kind {kind}"
+      :unknown_place(place) => "there's no place called {place}"
+      :unknown_candidate(candidate) => "{candidate} isn't on the list"
     }
   }
 }
 
-type Place { kind: Text }
+type Use = empty | offered(candidate: Text)
+type Place { kind: Text, is_open: Bool = false, use: Use = :empty }
 
 // The choices are kinds of place, best first.
-type Candidate { choices: List<Text>, absences: List<Absence> }
+type Candidate { choices: List<Text>, absences: List<Absence>, offer: Offer? = none }
 
 // Both Maps are keyed by name, and their order matters. Candidates are in the order that they
 // joined, which is the line. Places are in the order that they were added, which breaks ties.
@@ -31,6 +41,23 @@ pub type WaitingList {
   pub readonly reply_time: ReplyTime,
   places: Map<Text, Place>,
   candidates: Map<Text, Candidate>,
+}
+  // A place and its candidate always name each other. Each has room for just one name, so neither
+  // can be promised twice.
+  claim every name, place in @places { place_is_linked(name, place, @candidates) }
+  claim every name, candidate in @candidates { candidate_is_linked(name, candidate, @places) }
+
+fn place_is_linked(name: Str, place: Place, candidates: Map<Text, Candidate>) -> Bool {
+  match place.use {
+    :empty => true
+    :offered(to) =>
+      candidates.has(to) and candidates[to].offer is some(offer) and offer.place == name
+  }
+}
+
+fn candidate_is_linked(name: Str, candidate: Candidate, places: Map<Text, Place>) -> Bool {
+  offer = candidate.offer else return true
+  offer.candidate == name and places.has(offer.place) and places[offer.place].use == :offered(name)
 }
 
 // Makes an empty list, whose offers each stay open for `reply_time`.
@@ -44,18 +71,42 @@ pub fn WaitingList.add_place(edit self, place: Str, kind: Str? = none) fails Ref
   @places[place] = Place { kind: kind else place }
 }
 
+// Starts offering these places. Open together those that come free together, so that each candidate
+// is offered their best choice among them. A place that's already open stays as it is.
+pub fn WaitingList.open(edit self, places: [Str], now: Moment) -> List<Event> fails Refusal {
+  for place in places { @check_place(place) }
+  var events = List<Event>()
+  for place in places {
+    if @places[place].is_open { continue }
+    @places[place].is_open = true
+    events.push(:opened(place))
+  }
+
+  @settle(events, now)
+}
+
 // Puts a candidate at the back of the line. Their choices are kinds of place, best first.
 pub fn WaitingList.join(
   edit self,
   candidate: Str,
   take choices: List<Text>,
-  take absences: List<Absence> = [],
-) fails Refusal {
+  take absences: List<Absence>,
+  now: Moment,
+) -> List<Event> fails Refusal {
   claim if succeeds { @line() == (old self).line() + [candidate] }
 
   if @candidates.has(candidate) { fail :already_joined(candidate) }
   @check_choices(choices)
   @candidates[candidate] = Candidate { choices, absences }
+  @settle([], now)
+}
+
+fn WaitingList.check_place(self, place: Str) fails Refusal {
+  if not @places.has(place) { fail :unknown_place(place) }
+}
+
+fn WaitingList.check_candidate(self, candidate: Str) fails Refusal {
+  if not @candidates.has(candidate) { fail :unknown_candidate(candidate) }
 }
 
 // A misspelled kind would otherwise leave a candidate waiting forever, with no sign of it.
@@ -82,4 +133,17 @@ pub fn WaitingList.choices_of(self, candidate: Str) -> List<Text>? {
 
 pub fn WaitingList.absences_of(self, candidate: Str) -> List<Absence>? {
   @candidates.get(candidate)?.absences
+}
+
+// Returns a candidate's open offer.
+pub fn WaitingList.offer_to(self, candidate: Str) -> Offer? {
+  (try @candidates.get(candidate)).offer
+}
+
+// Says why a candidate would be skipped if this place were vacant, or none if they're eligible.
+pub fn WaitingList.skip_reason(self, candidate: Str, place: Str, now: Moment) -> SkipReason?
+    fails Refusal {
+  @check_candidate(candidate)
+  @check_place(place)
+  @reason_to_skip(candidate, place, now)
 }

@@ -1,6 +1,6 @@
 // What the example tests share.
 
-import waitlist { Absence, WaitingList }
+import waitlist { Absence, Event, Offer, Skip, SkipReason, WaitingList }
 
 pub fn day(number: Int) -> Moment { Moment.epoch() + 24h * number }
 pub fn away(from: Int, until: Int) -> Absence { Absence { from: day(from), until: day(until) } }
@@ -13,4 +13,14 @@ pub fn garden() -> WaitingList {
   list.add_place("H1", "shady")
   list.add_place("corner")
   list
+}
+
+pub fn offer(candidate: Str, place: Str, deadline: Int) -> Offer {
+  Offer { candidate, place, deadline: day(deadline) }
+}
+
+pub fn skip(candidate: Str, reason: SkipReason) -> Skip { Skip { candidate, reason } }
+
+pub fn offers_in(events: [Event]) -> List<Offer> {
+  events.filter_map(event => if event is :offered(made, _) { made } else { none })
 }

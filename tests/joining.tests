@@ -1,4 +1,4 @@
-import ./garden { away, garden }
+import ./garden { away, day, garden }
 
 test "a place with no kind is a kind of its own" {
   list = garden()
@@ -9,8 +9,8 @@ test "a place with no kind is a kind of its own" {
 
 test "candidates line up in the order that they joined" {
   var list = garden()
-  list.join("Zoe", ["sunny", "corner"], [away(1, 3)])
-  list.join("Ann", ["shady"])
+  _ = list.join("Zoe", ["sunny", "corner"], [away(1, 3)], day(0))
+  _ = list.join("Ann", ["shady"], [], day(0))
   expect list.line() == ["Zoe", "Ann"]
   expect list.position("Ann") == 2 and list.position("Bo") is none
   expect list.choices_of("Zoe") == ["sunny", "corner"] and list.absences_of("Zoe") == [away(1, 3)]
@@ -18,9 +18,9 @@ test "candidates line up in the order that they joined" {
 
 test "a name can't be used twice, and a choice has to exist" {
   var list = garden()
-  list.join("Ann", ["shady"])
+  _ = list.join("Ann", ["shady"], [], day(0))
   expect list.add_place("S1", "shady") fails :place_exists("S1")
-  expect list.join("Ann", ["sunny"]) fails :already_joined("Ann")
-  expect list.join("Bo", ["shady", "suny"]) fails :unknown_kind("suny")
+  expect list.join("Ann", ["sunny"], [], day(0)) fails :already_joined("Ann")
+  expect list.join("Bo", ["shady", "suny"], [], day(0)) fails :unknown_kind("suny")
   expect list.line() == ["Ann"] and list.kind_of("S1") == "sunny"
 }

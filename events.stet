@@ -1,0 +1,29 @@
+// What a waiting list reports to its caller, who passes it on to the people concerned.
+
+part of waitlist
+
+pub data Offer { candidate: Text, place: Text, deadline: Moment }
+
+// Why a place wasn't offered to a candidate. If several apply, the first of these is given.
+pub table SkipReason | explanation: Str {
+  not_chosen         | "didn't ask for this kind of place"
+  unreachable        | "can't be reached"
+  has_open_offer     | "already has an open offer"
+}
+
+pub data Skip { candidate: Text, reason: SkipReason }
+
+pub type Event =
+  | opened(place: Text)
+  // Everyone who's ahead of the offer's candidate was skipped, in this order.
+  | offered(offer: Offer, skipped: List<Skip>)
+  // A place came free and the whole line was skipped. It's offered once someone is eligible.
+  | unfilled(place: Text, skipped: List<Skip>)
+
+// Returns the place that this event leaves in need of a new offer.
+fn Event.freed_place(self) -> Str? {
+  match self {
+    :opened(place) => place
+    :offered(_, _) | :unfilled(_, _) => none
+  }
+}

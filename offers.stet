@@ -1,0 +1,98 @@
+// Who is offered which place. Every change to the list ends by calling `settle`.
+
+part of waitlist
+
+fn Place.is_vacant(self) -> Bool { @is_open and @use is :empty }
+
+// Returns none if the candidate is eligible for the place.
+fn WaitingList.reason_to_skip(self, name: Str, place: Str, now: Moment) -> SkipReason? {
+  require @candidates.has(name) and @places.has(place)
+
+  candidate = @candidates[name]
+  if not candidate.choices.has(@places[place].kind) { return :not_chosen }
+  if is_away(candidate.absences, now) { return :unreachable }
+  if candidate.offer is not none { return :has_open_offer }
+  none
+}
+
+// Makes every offer that's due, and returns their events after those of the change itself.
+fn WaitingList.settle(edit self, take events: List<Event>, now: Moment) -> List<Event> {
+  freed = events.filter_map(event => event.freed_place().map(place => copy place))
+  events.append(@offer_vacant_places(now))
+
+  // Nobody is eligible for what's still vacant, so this only gathers the reasons.
+  for place in freed {
+    if @places[place].is_vacant() { events.push(@offer_to_first_eligible(place, now)) }
+  }
+
+  events
+}
+
+// Goes by candidate and not by place, so that when several places are vacant, the longest wait gets
+// the best choice.
+fn WaitingList.offer_vacant_places(edit self, now: Moment) -> List<Event> {
+  var events = List<Event>()
+  vacant = @vacant_by_kind()
+  if vacant.is_empty() { return events }
+  for name in @line() {
+    if @best_place_for(name, vacant, now) is some(place) {
+      events.push(@offer_to_first_eligible(place, now))
+    }
+  }
+
+  events
+}
+
+fn WaitingList.vacant_by_kind(self) -> Map<Text, List<Text>> {
+  var vacant = Map<Text, List<Text>>()
+  for name, place in @places {
+    if place.is_vacant() { vacant.get_or_insert(place.kind, []).push(name) }
+  }
+
+  vacant
+}
+
+// Some of the places in `vacant` may have been offered since it was made.
+fn WaitingList.best_place_for(
+  self,
+  name: Str,
+  vacant: Map<Text, List<Text>>,
+  now: Moment,
+) -> Text? {
+  claim if result is some(place) { @places.has(place) and @places[place].is_vacant() }
+
+  for kind in @candidates[name].choices {
+    places = vacant.get(kind) else continue
+    for place in places {
+      if @places[place].is_vacant() and @reason_to_skip(name, place, now) is none { return place }
+    }
+  }
+
+  none
+}
+
+// This is the only function that makes an offer.
+fn WaitingList.offer_to_first_eligible(edit self, place: Str, now: Moment) -> Event {
+  require @places.has(place) and @places[place].is_vacant()
+
+  skipped = @skip_to_first_eligible(place, now)
+  if skipped.size == @candidates.size { return :unfilled(place, skipped) }
+  name = copy @candidates.key_at(skipped.size)
+  offer = Offer { candidate: name, place, deadline: now + @reply_time }
+  @candidates[name].offer = offer
+  @places[place].use = :offered(name)
+  :offered(offer, skipped)
+}
+
+// Returns a reason for each candidate ahead of the first who's eligible.
+fn WaitingList.skip_to_first_eligible(self, place: Str, now: Moment) -> List<Skip> {
+  require @places.has(place)
+
+  var skipped = List<Skip>()
+  for name, _ in @candidates {
+    reason = @reason_to_skip(name, place, now) else break
+    skipped.push(Skip { candidate: name, reason })
+  }
+
+  skipped
+}
