@@ -7,6 +7,8 @@ pub data Offer { candidate: Text, place: Text, deadline: Moment }
 // Why a place wasn't offered to a candidate. If several apply, the first of these is given.
 pub table SkipReason | explanation: Str {
   not_chosen         | "didn't ask for this kind of place"
+  holds_as_good      | "already holds a place that they rank at least as high"
+  declined           | "declined this place"
   unreachable        | "can't be reached"
   has_open_offer     | "already has an open offer"
 }
@@ -19,11 +21,15 @@ pub type Event =
   | offered(offer: Offer, skipped: List<Skip>)
   // A place came free and the whole line was skipped. It's offered once someone is eligible.
   | unfilled(place: Text, skipped: List<Skip>)
+  | accepted(offer: Offer)
+  | declined(offer: Offer)
+  | vacated(candidate: Text, place: Text)
 
 // Returns the place that this event leaves in need of a new offer.
 fn Event.freed_place(self) -> Str? {
   match self {
-    :opened(place) => place
-    :offered(_, _) | :unfilled(_, _) => none
+    :opened(place) | :vacated(_, place) => place
+    :declined(offer) => offer.place
+    :offered(_, _) | :unfilled(_, _) | :accepted(_) => none
   }
 }

@@ -4,12 +4,23 @@ part of waitlist
 
 fn Place.is_vacant(self) -> Bool { @is_open and @use is :empty }
 
+// Returns the choices that would be a gain: all of them, or those ranked above the place that's
+// held. A held place whose kind isn't among the choices ranks last.
+fn WaitingList.wanted_by(self, candidate: Candidate) -> [Text] {
+  held = candidate.held else return candidate.choices
+  rank = candidate.choices.find(@places[held].kind) else return candidate.choices
+  candidate.choices[..rank]
+}
+
 // Returns none if the candidate is eligible for the place.
 fn WaitingList.reason_to_skip(self, name: Str, place: Str, now: Moment) -> SkipReason? {
   require @candidates.has(name) and @places.has(place)
 
   candidate = @candidates[name]
-  if not candidate.choices.has(@places[place].kind) { return :not_chosen }
+  kind = @places[place].kind
+  if not candidate.choices.has(kind) { return :not_chosen }
+  if not @wanted_by(candidate).has(kind) { return :holds_as_good }
+  if @places[place].passes.has(name) { return :declined }
   if is_away(candidate.absences, now) { return :unreachable }
   if candidate.offer is not none { return :has_open_offer }
   none
@@ -61,7 +72,7 @@ fn WaitingList.best_place_for(
 ) -> Text? {
   claim if result is some(place) { @places.has(place) and @places[place].is_vacant() }
 
-  for kind in @candidates[name].choices {
+  for kind in @wanted_by(@candidates[name]) {
     places = vacant.get(kind) else continue
     for place in places {
       if @places[place].is_vacant() and @reason_to_skip(name, place, now) is none { return place }
@@ -79,8 +90,7 @@ fn WaitingList.offer_to_first_eligible(edit self, place: Str, now: Moment) -> Ev
   if skipped.size == @candidates.size { return :unfilled(place, skipped) }
   name = copy @candidates.key_at(skipped.size)
   offer = Offer { candidate: name, place, deadline: now + @reply_time }
-  @candidates[name].offer = offer
-  @places[place].use = :offered(name)
+  @begin_offer(offer)
   :offered(offer, skipped)
 }
 

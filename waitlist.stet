@@ -2,7 +2,7 @@
 
 pub module
 
-part events, offers
+part events, links, offers
 
 import ./absences { is_away }
 
@@ -16,6 +16,7 @@ pub type Refusal =
   | unknown_kind(Text)
   | unknown_place(Text)
   | unknown_candidate(Text)
+  | no_such_offer(candidate: Text, place: Text)
 
 Refusal is Shown {
   fn text(self) -> Text {
@@ -25,15 +26,23 @@ Refusal is Shown {
       :unknown_kind(kind) => "no place is of the kind {kind}"
       :unknown_place(place) => "there's no place called {place}"
       :unknown_candidate(candidate) => "{candidate} isn't on the list"
+      :no_such_offer(candidate, place) => "{candidate} has no open offer of {place}"
     }
   }
 }
 
-type Use = empty | offered(candidate: Text)
-type Place { kind: Text, is_open: Bool = false, use: Use = :empty }
+type Use = empty | offered(candidate: Text) | held(candidate: Text)
+
+// `passes` has those who turned the place down since it was last held.
+type Place { kind: Text, is_open: Bool = false, use: Use = :empty, passes: Set<Text> = Set() }
 
 // The choices are kinds of place, best first.
-type Candidate { choices: List<Text>, absences: List<Absence>, offer: Offer? = none }
+type Candidate {
+  choices: List<Text>,
+  absences: List<Absence>,
+  held: Text? = none,
+  offer: Offer? = none,
+}
 
 // Both Maps are keyed by name, and their order matters. Candidates are in the order that they
 // joined, which is the line. Places are in the order that they were added, which breaks ties.
@@ -46,19 +55,6 @@ pub type WaitingList {
   // can be promised twice.
   claim every name, place in @places { place_is_linked(name, place, @candidates) }
   claim every name, candidate in @candidates { candidate_is_linked(name, candidate, @places) }
-
-fn place_is_linked(name: Str, place: Place, candidates: Map<Text, Candidate>) -> Bool {
-  match place.use {
-    :empty => true
-    :offered(to) =>
-      candidates.has(to) and candidates[to].offer is some(offer) and offer.place == name
-  }
-}
-
-fn candidate_is_linked(name: Str, candidate: Candidate, places: Map<Text, Place>) -> Bool {
-  offer = candidate.offer else return true
-  offer.candidate == name and places.has(offer.place) and places[offer.place].use == :offered(name)
-}
 
 // Makes an empty list, whose offers each stay open for `reply_time`.
 pub fn WaitingList.new(reply_time: ReplyTime) -> WaitingList {
@@ -101,6 +97,33 @@ pub fn WaitingList.join(
   @settle([], now)
 }
 
+// Gives a candidate the place that they were offered, and offers their old one to the line.
+pub fn WaitingList.accept(edit self, candidate: Str, place: Str, now: Moment) -> List<Event>
+    fails Refusal {
+  offer = @answerable_offer(candidate, place)
+  var events: List<Event> = [:accepted(offer)]
+  @end_offer(candidate)
+  if @vacate(candidate) is some(old_place) { events.push(:vacated(candidate, old_place)) }
+  @move_in(candidate, place)
+  @settle(events, now)
+}
+
+// Passes the place on. The candidate keeps their position, and any place that they hold.
+pub fn WaitingList.decline(edit self, candidate: Str, place: Str, now: Moment) -> List<Event>
+    fails Refusal {
+  offer = @answerable_offer(candidate, place)
+  @end_offer(candidate)
+  @places[place].passes.add(candidate)
+  @settle([:declined(offer)], now)
+}
+
+// A reply names its place, so that a late or repeated one isn't taken to answer a different offer.
+fn WaitingList.answerable_offer(self, candidate: Str, place: Str) -> Offer fails Refusal {
+  offer = @offer_to(candidate) else fail :no_such_offer(candidate, place)
+  if offer.place != place { fail :no_such_offer(candidate, place) }
+  offer
+}
+
 fn WaitingList.check_place(self, place: Str) fails Refusal {
   if not @places.has(place) { fail :unknown_place(place) }
 }
@@ -138,6 +161,22 @@ pub fn WaitingList.absences_of(self, candidate: Str) -> List<Absence>? {
 // Returns a candidate's open offer.
 pub fn WaitingList.offer_to(self, candidate: Str) -> Offer? {
   (try @candidates.get(candidate)).offer
+}
+
+// Returns the open offer of a place.
+pub fn WaitingList.offer_of(self, place: Str) -> Offer? {
+  if (try @places.get(place)).use is :offered(candidate) { @offer_to(candidate) } else { none }
+}
+
+pub fn WaitingList.held_by(self, candidate: Str) -> Text? { (try @candidates.get(candidate)).held }
+
+pub fn WaitingList.holder_of(self, place: Str) -> Text? {
+  if (try @places.get(place)).use is :held(candidate) { candidate } else { none }
+}
+
+// Returns those who'd gain by a place of this kind, in order, whether or not they can be reached.
+pub fn WaitingList.waiting_for(self, kind: Str) -> List<Text> {
+  @line().filter(name => @wanted_by(@candidates[name]).has(kind))
 }
 
 // Says why a candidate would be skipped if this place were vacant, or none if they're eligible.

@@ -24,3 +24,10 @@ pub fn skip(candidate: Str, reason: SkipReason) -> Skip { Skip { candidate, reas
 pub fn offers_in(events: [Event]) -> List<Offer> {
   events.filter_map(event => if event is :offered(made, _) { made } else { none })
 }
+
+// Has a candidate join, and accept a place that nobody ahead of them is eligible for.
+pub fn move_in(edit list: WaitingList, candidate: Str, choices: List<Text>, place: Str) {
+  _ = list.join(candidate, choices, [], day(0))
+  _ = list.open([place], day(0))
+  _ = list.accept(candidate, place, day(0))
+}

@@ -1,0 +1,52 @@
+// The links between places and candidates. Only these functions change one, and each changes both
+// of its ends.
+
+part of waitlist
+
+fn place_is_linked(name: Str, place: Place, candidates: Map<Text, Candidate>) -> Bool {
+  match place.use {
+    :empty => true
+    :offered(to) => candidates.has(to) and candidates[to].offer?.place == name
+    :held(holder) => candidates.has(holder) and candidates[holder].held == name
+  }
+}
+
+fn candidate_is_linked(name: Str, candidate: Candidate, places: Map<Text, Place>) -> Bool {
+  if candidate.held is some(held) and places.get(held)?.use != :held(name) { return false }
+  offer = candidate.offer else return true
+  offer.candidate == name and places.get(offer.place)?.use == :offered(name)
+}
+
+fn WaitingList.begin_offer(edit self, offer: Offer) {
+  require @candidates.has(offer.candidate) and @candidates[offer.candidate].offer is none
+  require @places.has(offer.place) and @places[offer.place].is_vacant()
+
+  @candidates[offer.candidate].offer = offer
+  @places[offer.place].use = :offered(offer.candidate)
+}
+
+// Does nothing if the candidate has no open offer.
+fn WaitingList.end_offer(edit self, candidate: Str) {
+  require @candidates.has(candidate)
+
+  offer = @candidates[candidate].offer.take() else return
+  @places[offer.place].use = :empty
+}
+
+fn WaitingList.move_in(edit self, candidate: Str, place: Str) {
+  require @candidates.has(candidate) and @candidates[candidate].held is none
+  require @places.has(place) and @places[place].use is :empty
+
+  @candidates[candidate].held = place
+  @places[place].use = :held(candidate)
+  @places[place].passes.clear()
+}
+
+// Returns the place that the candidate held, if any.
+fn WaitingList.vacate(edit self, candidate: Str) -> Text? {
+  require @candidates.has(candidate)
+
+  place = try @candidates[candidate].held.take()
+  @places[place].use = :empty
+  place
+}
