@@ -2,13 +2,17 @@
 
 part of waitlist
 
+// It can be answered before its deadline, but not at it.
 pub data Offer { candidate: Text, place: Text, deadline: Moment }
+
+fn Offer.is_overdue(self, now: Moment) -> Bool { now >= @deadline }
 
 // Why a place wasn't offered to a candidate. If several apply, the first of these is given.
 pub table SkipReason | explanation: Str {
   not_chosen         | "didn't ask for this kind of place"
   holds_as_good      | "already holds a place that they rank at least as high"
   declined           | "declined this place"
+  missed_deadline    | "didn't answer an offer of this place in time"
   unreachable        | "can't be reached"
   has_open_offer     | "already has an open offer"
 }
@@ -23,13 +27,14 @@ pub type Event =
   | unfilled(place: Text, skipped: List<Skip>)
   | accepted(offer: Offer)
   | declined(offer: Offer)
+  | expired(offer: Offer)
   | vacated(candidate: Text, place: Text)
 
 // Returns the place that this event leaves in need of a new offer.
 fn Event.freed_place(self) -> Str? {
   match self {
     :opened(place) | :vacated(_, place) => place
-    :declined(offer) => offer.place
+    :declined(offer) | :expired(offer) => offer.place
     :offered(_, _) | :unfilled(_, _) | :accepted(_) => none
   }
 }

@@ -20,20 +20,38 @@ fn WaitingList.reason_to_skip(self, name: Str, place: Str, now: Moment) -> SkipR
   kind = @places[place].kind
   if not candidate.choices.has(kind) { return :not_chosen }
   if not @wanted_by(candidate).has(kind) { return :holds_as_good }
-  if @places[place].passes.has(name) { return :declined }
+  match @places[place].passes.get(name) {
+    some(:declined) => return :declined
+    some(:missed_deadline) => return :missed_deadline
+    none => {}
+  }
+
   if is_away(candidate.absences, now) { return :unreachable }
   if candidate.offer is not none { return :has_open_offer }
   none
 }
 
-// Makes every offer that's due, and returns their events after those of the change itself.
+// Ends the overdue offers and makes the new ones. Their events follow those of the change itself.
 fn WaitingList.settle(edit self, take events: List<Event>, now: Moment) -> List<Event> {
+  events.append(@expire_offers(now))
   freed = events.filter_map(event => event.freed_place().map(place => copy place))
   events.append(@offer_vacant_places(now))
 
   // Nobody is eligible for what's still vacant, so this only gathers the reasons.
   for place in freed {
     if @places[place].is_vacant() { events.push(@offer_to_first_eligible(place, now)) }
+  }
+
+  events
+}
+
+fn WaitingList.expire_offers(edit self, now: Moment) -> List<Event> {
+  var events = List<Event>()
+  for offer in @open_offers() {
+    if not offer.is_overdue(now) { continue }
+    @end_offer(offer.candidate)
+    @places[offer.place].passes[offer.candidate] = :missed_deadline
+    events.push(:expired(offer))
   }
 
   events

@@ -4,7 +4,7 @@ pub module
 
 part events, links, offers
 
-import ./absences { is_away }
+import ./absences { is_away, next_reachable }
 
 pub type Absence = absences.Absence
 pub type ReplyTime = Duration where it > 0s
@@ -17,6 +17,7 @@ pub type Refusal =
   | unknown_place(Text)
   | unknown_candidate(Text)
   | no_such_offer(candidate: Text, place: Text)
+  | too_late(Offer)
 
 Refusal is Shown {
   fn text(self) -> Text {
@@ -27,14 +28,17 @@ Refusal is Shown {
       :unknown_place(place) => "there's no place called {place}"
       :unknown_candidate(candidate) => "{candidate} isn't on the list"
       :no_such_offer(candidate, place) => "{candidate} has no open offer of {place}"
+      :too_late(offer) =>
+        "the offer of {offer.place} to {offer.candidate} ended at {offer.deadline}"
     }
   }
 }
 
 type Use = empty | offered(candidate: Text) | held(candidate: Text)
+type Pass = declined | missed_deadline
 
-// `passes` has those who turned the place down since it was last held.
-type Place { kind: Text, is_open: Bool = false, use: Use = :empty, passes: Set<Text> = Set() }
+// `passes` has those who let an offer of the place go since it was last held.
+type Place { kind: Text, is_open: Bool = false, use: Use = :empty, passes: Map<Text, Pass> = Map() }
 
 // The choices are kinds of place, best first.
 type Candidate {
@@ -100,7 +104,7 @@ pub fn WaitingList.join(
 // Gives a candidate the place that they were offered, and offers their old one to the line.
 pub fn WaitingList.accept(edit self, candidate: Str, place: Str, now: Moment) -> List<Event>
     fails Refusal {
-  offer = @answerable_offer(candidate, place)
+  offer = @answerable_offer(candidate, place, now)
   var events: List<Event> = [:accepted(offer)]
   @end_offer(candidate)
   if @vacate(candidate) is some(old_place) { events.push(:vacated(candidate, old_place)) }
@@ -111,16 +115,45 @@ pub fn WaitingList.accept(edit self, candidate: Str, place: Str, now: Moment) ->
 // Passes the place on. The candidate keeps their position, and any place that they hold.
 pub fn WaitingList.decline(edit self, candidate: Str, place: Str, now: Moment) -> List<Event>
     fails Refusal {
-  offer = @answerable_offer(candidate, place)
+  offer = @answerable_offer(candidate, place, now)
   @end_offer(candidate)
-  @places[place].passes.add(candidate)
+  @places[place].passes[candidate] = :declined
   @settle([:declined(offer)], now)
 }
 
+// Makes a candidate eligible again for a place that they declined, or whose deadline they missed.
+// It doesn't take back an offer that someone else has by now.
+pub fn WaitingList.reconsider(edit self, candidate: Str, place: Str, now: Moment) -> List<Event>
+    fails Refusal {
+  @check_candidate(candidate)
+  @check_place(place)
+  @places[place].passes.swap_remove(candidate)
+  @settle([], now)
+}
+
+// Ends the offers whose deadlines have come, and makes those that are due. A new offer gets the
+// whole reply time from `now`, however late this is called.
+pub fn WaitingList.advance(edit self, now: Moment) -> List<Event> { @settle([], now) }
+
+// Returns the first moment, from `now` on, at which `advance` would do something. That's a
+// deadline, or the return of someone who wants a vacant place. Ask again after each change.
+pub fn WaitingList.next_due(self, now: Moment) -> Moment? {
+  var due = @open_offers().map(offer => max(offer.deadline, now))
+  vacant = @vacant_by_kind()
+  for name, candidate in @candidates {
+    back = next_reachable(candidate.absences, now)
+    if @best_place_for(name, vacant, back) is not none { due.push(back) }
+  }
+
+  due.min()
+}
+
 // A reply names its place, so that a late or repeated one isn't taken to answer a different offer.
-fn WaitingList.answerable_offer(self, candidate: Str, place: Str) -> Offer fails Refusal {
+fn WaitingList.answerable_offer(self, candidate: Str, place: Str, now: Moment) -> Offer
+    fails Refusal {
   offer = @offer_to(candidate) else fail :no_such_offer(candidate, place)
   if offer.place != place { fail :no_such_offer(candidate, place) }
+  if offer.is_overdue(now) { fail :too_late(offer) }
   offer
 }
 
@@ -156,6 +189,11 @@ pub fn WaitingList.choices_of(self, candidate: Str) -> List<Text>? {
 
 pub fn WaitingList.absences_of(self, candidate: Str) -> List<Absence>? {
   @candidates.get(candidate)?.absences
+}
+
+// Returns the open offers, in the line's order. An overdue one is here until a call ends it.
+pub fn WaitingList.open_offers(self) -> List<Offer> {
+  @candidates.filter_map((_, candidate) => candidate.offer)
 }
 
 // Returns a candidate's open offer.

@@ -1,0 +1,61 @@
+import waitlist { WaitingList }
+import ./garden { away, day, garden, move_in, offer, offers_in, skip }
+
+// Ann holds H1 and has until day 7 to take S1. Bo and Cy are behind her.
+fn ann_is_deciding() -> WaitingList {
+  var list = garden()
+  move_in(edit list, "Ann", ["sunny", "shady"], "H1")
+  _ = list.join("Bo", ["sunny"], [], day(0))
+  _ = list.join("Cy", ["sunny"], [], day(0))
+  _ = list.open(["S1"], day(0))
+  list
+}
+
+test "an offer can be answered until just before its deadline" {
+  var list = ann_is_deciding()
+  expect list.advance(day(7) - 1us) == []
+  expect list.accept("Ann", "S1", day(7)) fails :too_late(_)
+  expect list.decline("Ann", "S1", day(7)) fails :too_late(_)
+  _ = list.accept("Ann", "S1", day(7) - 1us)
+  expect list.held_by("Ann") == "S1"
+}
+
+test "at the deadline the place moves on, and the candidate loses nothing else" {
+  var list = ann_is_deciding()
+  expect list.next_due(day(1)) == day(7)
+  expect list.advance(day(7)) == [
+    :expired(offer("Ann", "S1", 7)),
+    :offered(offer("Bo", "S1", 14), [skip("Ann", :missed_deadline)]),
+  ]
+
+  expect list.held_by("Ann") == "H1" and list.position("Ann") == 1
+}
+
+test "after a long pause, nobody misses an offer that they were never told of" {
+  var list = ann_is_deciding()
+  expect list.next_due(day(100)) == day(100)
+  expect offers_in(list.advance(day(100))) == [offer("Bo", "S1", 107)]
+}
+
+test "a clock that goes back doesn't revive an offer" {
+  var list = ann_is_deciding()
+  _ = list.advance(day(7))
+  expect list.accept("Ann", "S1", day(6)) fails :no_such_offer("Ann", "S1")
+}
+
+test "a vacant place is offered when a candidate comes back" {
+  var list = garden()
+  _ = list.join("Ann", ["sunny"], [away(4, 6), away(0, 4)], day(0))
+  _ = list.join("Bo", ["shady"], [away(0, 2)], day(0))
+  expect list.next_due(day(0)) is none
+  expect offers_in(list.open(["S1"], day(1))) == []
+  expect list.next_due(day(1)) == day(6)
+  expect list.advance(day(6)) == [:offered(offer("Ann", "S1", 13), [])]
+}
+
+test "a candidate who reconsiders is next, after the offer that's open" {
+  var list = ann_is_deciding()
+  _ = list.advance(day(7))
+  expect list.reconsider("Ann", "S1", day(8)) == []
+  expect offers_in(list.decline("Bo", "S1", day(9))) == [offer("Ann", "S1", 16)]
+}
