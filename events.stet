@@ -21,6 +21,7 @@ pub data Skip { candidate: Text, reason: SkipReason }
 
 pub type Event =
   | opened(place: Text)
+  | closed(place: Text)
   // Everyone who's ahead of the offer's candidate was skipped, in this order.
   | offered(offer: Offer, skipped: List<Skip>)
   // A place came free and the whole line was skipped. It's offered once someone is eligible.
@@ -28,13 +29,15 @@ pub type Event =
   | accepted(offer: Offer)
   | declined(offer: Offer)
   | expired(offer: Offer)
+  // The place was closed, or the candidate left or no longer wants it.
+  | withdrawn(offer: Offer)
   | vacated(candidate: Text, place: Text)
 
 // Returns the place that this event leaves in need of a new offer.
 fn Event.freed_place(self) -> Str? {
   match self {
     :opened(place) | :vacated(_, place) => place
-    :declined(offer) | :expired(offer) => offer.place
-    :offered(_, _) | :unfilled(_, _) | :accepted(_) => none
+    :declined(offer) | :expired(offer) | :withdrawn(offer) => offer.place
+    :closed(_) | :offered(_, _) | :unfilled(_, _) | :accepted(_) => none
   }
 }

@@ -25,12 +25,13 @@ fn WaitingList.begin_offer(edit self, offer: Offer) {
   @places[offer.place].use = :offered(offer.candidate)
 }
 
-// Does nothing if the candidate has no open offer.
-fn WaitingList.end_offer(edit self, candidate: Str) {
+// Returns the offer that the candidate had, if any.
+fn WaitingList.end_offer(edit self, candidate: Str) -> ignorable Offer? {
   require @candidates.has(candidate)
 
-  offer = @candidates[candidate].offer.take() else return
+  offer = try @candidates[candidate].offer.take()
   @places[offer.place].use = :empty
+  offer
 }
 
 fn WaitingList.move_in(edit self, candidate: Str, place: Str) {
@@ -49,4 +50,15 @@ fn WaitingList.vacate(edit self, candidate: Str) -> Text? {
   place = try @candidates[candidate].held.take()
   @places[place].use = :empty
   place
+}
+
+// Leaves no trace of the name, so whoever joins under it next starts afresh.
+fn WaitingList.forget(edit self, candidate: Str) {
+  require @candidates.has(candidate)
+  require @candidates[candidate].held is none and @candidates[candidate].offer is none
+
+  for _, edit place in @places { place.passes.swap_remove(candidate) }
+
+  // swap_remove would move the last candidate up the line.
+  @candidates.retain((name, _) => name != candidate)
 }

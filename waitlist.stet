@@ -18,6 +18,7 @@ pub type Refusal =
   | unknown_candidate(Text)
   | no_such_offer(candidate: Text, place: Text)
   | too_late(Offer)
+  | holds_nothing(candidate: Text)
 
 Refusal is Shown {
   fn text(self) -> Text {
@@ -30,6 +31,7 @@ Refusal is Shown {
       :no_such_offer(candidate, place) => "{candidate} has no open offer of {place}"
       :too_late(offer) =>
         "the offer of {offer.place} to {offer.candidate} ended at {offer.deadline}"
+      :holds_nothing(candidate) => "{candidate} holds no place"
     }
   }
 }
@@ -85,6 +87,22 @@ pub fn WaitingList.open(edit self, places: [Str], now: Moment) -> List<Event> fa
   @settle(events, now)
 }
 
+// Stops offering a place, and withdraws its open offer. A holder keeps it for as long as they like.
+// If it's opened again, those who declined it or missed its deadline get another chance.
+pub fn WaitingList.close(edit self, place: Str, now: Moment) -> List<Event> fails Refusal {
+  @check_place(place)
+  var events = List<Event>()
+  if @places[place].is_open { events.push(:closed(place)) }
+  if @offer_of(place) is some(offer) {
+    @end_offer(offer.candidate)
+    events.push(:withdrawn(offer))
+  }
+
+  @places[place].is_open = false
+  @places[place].passes.clear()
+  @settle(events, now)
+}
+
 // Puts a candidate at the back of the line. Their choices are kinds of place, best first.
 pub fn WaitingList.join(
   edit self,
@@ -99,6 +117,27 @@ pub fn WaitingList.join(
   @check_choices(choices)
   @candidates[candidate] = Candidate { choices, absences }
   @settle([], now)
+}
+
+// Takes a candidate off the list, and frees any place that they hold or have been offered.
+pub fn WaitingList.leave(edit self, candidate: Str, now: Moment) -> List<Event> fails Refusal {
+  @check_candidate(candidate)
+  var events = List<Event>()
+  if @end_offer(candidate) is some(offer) { events.push(:withdrawn(offer)) }
+  if @vacate(candidate) is some(place) { events.push(:vacated(candidate, place)) }
+  @forget(candidate)
+  @settle(events, now)
+}
+
+// Frees a candidate's place. They keep their position, and wait only for the choices that they
+// ranked above it, since they'd otherwise be offered the same place straight back.
+pub fn WaitingList.give_up_place(edit self, candidate: Str, now: Moment) -> List<Event>
+    fails Refusal {
+  @check_candidate(candidate)
+  better = copy @wanted_by(@candidates[candidate])
+  place = @vacate(candidate) else fail :holds_nothing(candidate)
+  @candidates[candidate].choices = better
+  @settle([:vacated(candidate, place)], now)
 }
 
 // Gives a candidate the place that they were offered, and offers their old one to the line.
