@@ -31,6 +31,7 @@ pub type Event =
   | expired(offer: Offer)
   // The place was closed, or the candidate left or no longer wants it.
   | withdrawn(offer: Offer)
+  | assigned(candidate: Text, place: Text)
   | vacated(candidate: Text, place: Text)
 
 // Returns the place that this event leaves in need of a new offer.
@@ -38,6 +39,6 @@ fn Event.freed_place(self) -> Str? {
   match self {
     :opened(place) | :vacated(_, place) => place
     :declined(offer) | :expired(offer) | :withdrawn(offer) => offer.place
-    :closed(_) | :offered(_, _) | :unfilled(_, _) | :accepted(_) => none
+    :closed(_) | :offered(_, _) | :unfilled(_, _) | :accepted(_) | :assigned(_, _) => none
   }
 }

@@ -19,6 +19,8 @@ pub type Refusal =
   | no_such_offer(candidate: Text, place: Text)
   | too_late(Offer)
   | holds_nothing(candidate: Text)
+  | place_in_use(Text)
+  | has_place_or_offer(candidate: Text)
 
 Refusal is Shown {
   fn text(self) -> Text {
@@ -32,6 +34,8 @@ Refusal is Shown {
       :too_late(offer) =>
         "the offer of {offer.place} to {offer.candidate} ended at {offer.deadline}"
       :holds_nothing(candidate) => "{candidate} holds no place"
+      :place_in_use(place) => "{place} has a holder or an open offer"
+      :has_place_or_offer(candidate) => "{candidate} already has a place or an open offer"
     }
   }
 }
@@ -117,6 +121,55 @@ pub fn WaitingList.join(
   @check_choices(choices)
   @candidates[candidate] = Candidate { choices, absences }
   @settle([], now)
+}
+
+// Replaces a candidate's choices. They keep their position and any place that they hold. Their open
+// offer is withdrawn if its place would no longer be a gain.
+pub fn WaitingList.set_choices(
+  edit self,
+  candidate: Str,
+  take choices: List<Text>,
+  now: Moment,
+) -> List<Event> fails Refusal {
+  @check_candidate(candidate)
+  @check_choices(choices)
+  @candidates[candidate].choices = choices
+  var events = List<Event>()
+  if @offer_to(candidate) is some(offer)
+      and not @wanted_by(@candidates[candidate]).has(@places[offer.place].kind) {
+    @end_offer(candidate)
+    events.push(:withdrawn(offer))
+  }
+
+  @settle(events, now)
+}
+
+// Replaces the times when a candidate can't be reached. An open offer stands, with its deadline.
+pub fn WaitingList.set_absences(
+  edit self,
+  candidate: Str,
+  take absences: List<Absence>,
+  now: Moment,
+) -> List<Event> fails Refusal {
+  @check_candidate(candidate)
+  @candidates[candidate].absences = absences
+  @settle([], now)
+}
+
+// Makes a candidate a place's holder with no offer, ahead of the line. It's for recording who held
+// what before this list was kept. The place is opened too, so that it's offered when they move on.
+pub fn WaitingList.assign(edit self, candidate: Str, place: Str, now: Moment) -> List<Event>
+    fails Refusal {
+  @check_candidate(candidate)
+  @check_place(place)
+  if @places[place].use is not :empty { fail :place_in_use(place) }
+  if @held_by(candidate) is not none or @offer_to(candidate) is not none {
+    fail :has_place_or_offer(candidate)
+  }
+
+  @move_in(candidate, place)
+  @places[place].is_open = true
+  @settle([:assigned(candidate, place)], now)
 }
 
 // Takes a candidate off the list, and frees any place that they hold or have been offered.
@@ -221,6 +274,7 @@ pub fn WaitingList.position(self, candidate: Str) -> Int? {
 
 pub fn WaitingList.place_names(self) -> List<Text> { @places.keys() }
 pub fn WaitingList.kind_of(self, place: Str) -> Text? { @places.get(place)?.kind }
+pub fn WaitingList.is_open(self, place: Str) -> Bool? { @places.get(place)?.is_open }
 
 pub fn WaitingList.choices_of(self, candidate: Str) -> List<Text>? {
   @candidates.get(candidate)?.choices
