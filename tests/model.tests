@@ -1,0 +1,299 @@
+// Compares the package with a slow, plain model of SPEC.md and NOTES.md that shares none of its
+// code.
+
+import random
+import waitlist { Absence, Event, Offer, Skip, SkipReason, WaitingList }
+import ./garden { away, day, garden }
+
+type Person = ann | bo | cy | di | ed
+type Kind = sunny | shady | corner
+type Days = Int where 0 <= it <= 8
+
+// These are the plots that `garden` has, in its order.
+table Plot | title: Str | kind: Kind {
+  s1       | "S1"       | :sunny
+  s2       | "S2"       | :sunny
+  h1       | "H1"       | :shady
+  corner   | "corner"   | :corner
+}
+
+// An absence that begins some days from now, and lasts for one day more than `length`.
+data Trip { start: Days, length: Days }
+
+type Step =
+  | open(List<Plot>)
+  | close(Plot)
+  | join(Person, List<Kind>, List<Trip>)
+  | leave(Person)
+  | give_up(Person)
+  | choose(Person, List<Kind>)
+  | travel(Person, List<Trip>)
+  | assign(Person, Plot)
+  | accept(Person, Plot)
+  | decline(Person, Plot)
+  | reconsider(Person, Plot)
+  | advance
+
+data Member { person: Person, choices: List<Kind>, absences: List<Absence> }
+data Promise { person: Person, plot: Plot, deadline: Moment }
+
+type Model {
+  members: List<Member> = [],
+  open: Set<Plot> = Set(),
+  holdings: Map<Person, Plot> = Map(),
+  promises: List<Promise> = [],
+  passes: Map<(Person, Plot), SkipReason> = Map(),
+}
+
+fn Model.seat(self, person: Person) -> Int? { @members.find_where(each => each.person == person) }
+
+fn Model.promise_to(self, person: Person) -> Promise? {
+  @promises.first_where(each => each.person == person)
+}
+
+fn Model.is_empty(self, plot: Plot) -> Bool {
+  not @holdings.values().has(plot) and not @promises.any(each => each.plot == plot)
+}
+
+fn Model.is_vacant(self, plot: Plot) -> Bool { @open.has(plot) and @is_empty(plot) }
+fn rank(member: Member, kind: Kind) -> Int { member.choices.find(kind) else member.choices.size }
+
+fn Model.is_gain(self, member: Member, kind: Kind) -> Bool {
+  held = @holdings.get(member.person) else return member.choices.has(kind)
+  rank(member, kind) < rank(member, held.kind)
+}
+
+fn Model.reason(self, member: Member, plot: Plot, now: Moment) -> SkipReason? {
+  if not member.choices.has(plot.kind) { return :not_chosen }
+  if not @is_gain(member, plot.kind) { return :holds_as_good }
+  if @passes.get((member.person, plot)) is some(reason) { return reason }
+  if member.absences.any(trip => trip.from <= now and now < trip.until) { return :unreachable }
+  if @promise_to(member.person) is not none { return :has_open_offer }
+  none
+}
+
+fn Model.skips(self, members: [Member], plot: Plot, now: Moment) -> List<Skip> {
+  members.map(member => Skip {
+    candidate: member.person.name,
+    reason: @reason(member, plot, now) else panic("an eligible member was skipped"),
+  })
+}
+
+fn Promise.offer(self) -> Offer {
+  Offer { candidate: @person.name, place: @plot.title, deadline: @deadline }
+}
+
+// What one step reported, and the plots that it freed.
+type Report { events: List<Event> = [], freed: List<Plot> = [] }
+
+fn Report.frees(edit self, plot: Plot, take event: Event) {
+  @events.push(event)
+  @freed.push(plot)
+}
+
+fn Model.withdraw(edit self, person: Person, edit report: Report) {
+  promise = @promise_to(person) else return
+  @promises.retain(each => each != promise)
+  report.frees(promise.plot, :withdrawn(promise.offer()))
+}
+
+fn Model.move_out(edit self, person: Person, edit report: Report) {
+  plot = @holdings.swap_remove(person) else return
+  report.frees(plot, :vacated(person.name, plot.title))
+}
+
+fn Model.move_in(edit self, person: Person, plot: Plot) {
+  @holdings[person] = plot
+  @open.add(plot)
+  @passes.retain((key, _) => key.1 != plot)
+}
+
+fn Model.take_promise(edit self, person: Person, plot: Plot, now: Moment) -> Promise? {
+  promise = try @promise_to(person)
+  if promise.plot != plot or promise.deadline <= now { return none }
+  @promises.retain(each => each != promise)
+  promise
+}
+
+fn absences(trips: [Trip], today: Int) -> List<Absence> {
+  trips.map(trip => away(today + trip.start, today + trip.start + trip.length + 1))
+}
+
+// Returns none if the step is refused.
+fn Model.apply(edit self, step: Step, today: Int) -> List<Event>? {
+  now = day(today)
+  var report = Report {}
+  match step {
+    :open(plots) => for plot in plots {
+      if not @open.has(plot) { report.frees(plot, :opened(plot.title)) }
+      @open.add(plot)
+    }
+    :close(plot) => {
+      if @open.swap_remove(plot) { report.events.push(:closed(plot.title)) }
+      for person in Person.all {
+        if @promise_to(person)?.plot == plot { @withdraw(person, edit report) }
+        @passes.swap_remove((person, plot))
+      }
+    }
+    :join(person, choices, trips) => {
+      if @seat(person) is not none { return none }
+      @members.push(Member { person, choices, absences: absences(trips, today) })
+    }
+    :leave(person) => {
+      _ = @members.remove(try @seat(person))
+      @withdraw(person, edit report)
+      @move_out(person, edit report)
+      @passes.retain((key, _) => key.0 != person)
+    }
+    :give_up(person) => {
+      held = try @holdings.get(person)
+      edit member = @members[try @seat(person)]
+      member.choices.truncate(rank(member, held.kind))
+      @move_out(person, edit report)
+    }
+    :choose(person, choices) => {
+      seat = try @seat(person)
+      @members[seat].choices = choices
+      if @promise_to(person) is some(promise) and not @is_gain(@members[seat], promise.plot.kind) {
+        @withdraw(person, edit report)
+      }
+    }
+    :travel(person, trips) => @members[try @seat(person)].absences = absences(trips, today)
+    :assign(person, plot) => {
+      if @seat(person) is none or not @is_empty(plot) { return none }
+      if @holdings.has(person) or @promise_to(person) is not none { return none }
+      @move_in(person, plot)
+      report.events.push(:assigned(person.name, plot.title))
+    }
+    :accept(person, plot) => {
+      report.events.push(:accepted((try @take_promise(person, plot, now)).offer()))
+      @move_out(person, edit report)
+      @move_in(person, plot)
+    }
+    :decline(person, plot) => {
+      report.frees(plot, :declined((try @take_promise(person, plot, now)).offer()))
+      @passes[(person, plot)] = :declined
+    }
+    :reconsider(person, plot) => {
+      _ = try @seat(person)
+      @passes.swap_remove((person, plot))
+    }
+    :advance => {}
+  }
+
+  @catch_up(report, now)
+}
+
+fn Model.catch_up(edit self, take report: Report, now: Moment) -> List<Event> {
+  for member in copy @members {
+    promise = @promise_to(member.person) else continue
+    if now < promise.deadline { continue }
+    @promises.retain(each => each != promise)
+    @passes[(promise.person, promise.plot)] = :missed_deadline
+    report.frees(promise.plot, :expired(promise.offer()))
+  }
+
+  for seat, member in copy @members {
+    possible = Plot.all.filter(plot => @is_vacant(plot) and @reason(member, plot, now) is none)
+    plot = possible.min_by(plot => rank(member, plot.kind)) else continue
+    promise = Promise { person: member.person, plot, deadline: now + 24h * 7 }
+    report.events.push(:offered(promise.offer(), @skips(@members[..seat], plot, now)))
+    @promises.push(promise)
+  }
+
+  unfilled = report.freed.filter(plot => @is_vacant(plot))
+  report.events + unfilled.map(plot => Event.unfilled(plot.title, @skips(@members, plot, now)))
+}
+
+fn names(kinds: [Kind]) -> List<Text> { kinds.map(kind => copy kind.name) }
+
+fn perform(edit list: WaitingList, step: Step, today: Int) -> List<Event> {
+  now = day(today)
+  match step {
+    :open(plots) => list.open(plots.map(plot => plot.title), now)
+    :close(plot) => list.close(plot.title, now)
+    :join(who, kinds, trips) => list.join(who.name, names(kinds), absences(trips, today), now)
+    :leave(who) => list.leave(who.name, now)
+    :give_up(who) => list.give_up_place(who.name, now)
+    :choose(who, kinds) => list.set_choices(who.name, names(kinds), now)
+    :travel(who, trips) => list.set_absences(who.name, absences(trips, today), now)
+    :assign(who, plot) => list.assign(who.name, plot.title, now)
+    :accept(who, plot) => list.accept(who.name, plot.title, now)
+    :decline(who, plot) => list.decline(who.name, plot.title, now)
+    :reconsider(who, plot) => list.reconsider(who.name, plot.title, now)
+    :advance => list.advance(now)
+  }
+}
+
+// Takes a step in both, and compares what they report and what they hold.
+fn compare(edit list: WaitingList, edit model: Model, step: Step, today: Int) {
+  events: List<Event>? = perform(edit list, step, today) catch _ { none }
+  expect events == model.apply(step, today)
+  expect list.line() == model.members.map(member => copy member.person.name)
+  for seat, member in model.members {
+    name = member.person.name
+    expect list.position(name) == seat + 1
+    expect list.choices_of(name) == names(member.choices)
+    expect list.held_by(name) == model.holdings.get(member.person)?.title
+    expect list.offer_to(name) == model.promise_to(member.person)?.offer()
+    for plot in Plot.all {
+      expect list.skip_reason(name, plot.title, day(today))
+        == model.reason(member, plot, day(today))
+      expect list.waiting_for(plot.kind.name).has(name) == model.is_gain(member, plot.kind)
+    }
+  }
+
+  // Nothing here is due as much as 40 days ahead.
+  due = list.next_due(day(today))
+  for later in today..today + 40 {
+    var ahead = copy model
+    expect ahead.catch_up(Report {}, day(later)).is_empty() == (due != day(later))
+    if due == day(later) { return }
+  }
+
+  expect due is none
+}
+
+test "any steps agree with the model" (steps: List<(Step, Days)>) {
+  var list = garden(), model = Model {}, today = 0
+  for (step, wait) in steps {
+    today += wait
+    compare(edit list, edit model, step, today)
+  }
+}
+
+// Generated steps seldom answer a real offer, so this has most of them do that.
+fn likely_step(model: Model, edit rng: random.Rng) -> Step {
+  person = Person.all[rng.below(5)]
+  plot = Plot.all[rng.below(4)]
+  kinds = List.filled_by(1 + rng.below(4), _ => Kind.all[rng.below(3)])
+  trips = List.filled_by(rng.below(3), _ => Trip { start: rng.below(9), length: rng.below(9) })
+  if model.promise_to(person) is some(promise) and rng.below(3) > 0 {
+    return if rng.below(2) == 0 {
+      :accept(person, promise.plot)
+    } else {
+      :decline(person, promise.plot)
+    }
+  }
+
+  match rng.below(14) {
+    0 | 1 => :open([plot, Plot.all[rng.below(4)]])
+    2 => :close(plot)
+    3..=5 => :join(person, kinds, trips)
+    6 => :leave(person)
+    7 => :give_up(person)
+    8 | 9 => :choose(person, kinds)
+    10 => :travel(person, trips)
+    11 => :assign(person, plot)
+    12 => :reconsider(person, plot)
+    else => :advance
+  }
+}
+
+test "long, busy runs agree with the model, on a clock that sometimes goes back" {
+  var rng = random.new(each(0..40)), list = garden(), model = Model {}, today = 0
+  for _ in 0..300 {
+    today += rng.below(5) - 1
+    compare(edit list, edit model, likely_step(model, edit rng), today)
+  }
+}
