@@ -2,8 +2,10 @@
 
 pub module
 
-part events, links, offers
+part events, links, offers, saving
 
+import json { Json }
+import time
 import ./absences { is_away, next_reachable }
 
 pub type Absence = absences.Absence
@@ -44,10 +46,10 @@ type Use = empty | offered(candidate: Text) | held(candidate: Text)
 type Pass = declined | missed_deadline
 
 // `passes` has those who let an offer of the place go since it was last held.
-type Place { kind: Text, is_open: Bool = false, use: Use = :empty, passes: Map<Text, Pass> = Map() }
+data Place { kind: Text, is_open: Bool = false, use: Use = :empty, passes: Map<Text, Pass> = Map() }
 
 // The choices are kinds of place, best first.
-type Candidate {
+data Candidate {
   choices: List<Text>,
   absences: List<Absence>,
   held: Text? = none,

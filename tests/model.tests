@@ -1,6 +1,7 @@
 // Compares the package with a slow, plain model of SPEC.md and NOTES.md that shares none of its
 // code.
 
+import json
 import random
 import waitlist { Absence, Event, Offer, Skip, SkipReason, WaitingList }
 import ./garden { away, day, garden }
@@ -290,10 +291,11 @@ fn likely_step(model: Model, edit rng: random.Rng) -> Step {
   }
 }
 
-test "long, busy runs agree with the model, on a clock that sometimes goes back" {
+test "long, busy runs agree with the model, across saves and a clock that goes back" {
   var rng = random.new(each(0..40)), list = garden(), model = Model {}, today = 0
   for _ in 0..300 {
     today += rng.below(5) - 1
     compare(edit list, edit model, likely_step(model, edit rng), today)
+    if rng.below(10) == 0 { list = json.decode<WaitingList>(json.encode(list)) }
   }
 }

@@ -1,0 +1,35 @@
+// Lets a list be saved as JSON, or as a field of the caller's own saved type.
+
+part of waitlist
+
+// A list is saved with arrays in place of its Maps, which would be written as objects. A database
+// or a tool may sort an object's keys, and that would reorder the line.
+data Saved {
+  reply_seconds: time.Seconds,
+  places: List<(Text, Place)>,
+  line: List<(Text, Candidate)>,
+}
+
+pub WaitingList is Json
+
+pub WaitingList is StandIn {
+  fn stand_in(self) -> Saved {
+    Saved {
+      reply_seconds: @reply_time,
+      places: (copy @places).into_list(),
+      line: (copy @candidates).into_list(),
+    }
+  }
+
+  rejection = "must have a reply time, no name twice, and places and candidates that agree"
+
+  fn from_stand_in(take saved: Saved) -> WaitingList? {
+    reply_time = try ReplyTime.of(saved.reply_seconds)
+    places = Map.of_pairs(saved.places)
+    candidates = Map.of_pairs(saved.line)
+    if places.size != saved.places.size or candidates.size != saved.line.size { return none }
+    if not places.all((name, place) => place_is_linked(name, place, candidates)) { return none }
+    if not candidates.all((name, each) => candidate_is_linked(name, each, places)) { return none }
+    WaitingList { reply_time, places, candidates }
+  }
+}

@@ -1,0 +1,64 @@
+import json
+import waitlist { Absence, WaitingList }
+import ./garden { away, day, garden, move_in, offer, offers_in }
+
+fn busy_garden() -> WaitingList {
+  var list = garden()
+  move_in(edit list, "Zoe", ["sunny", "shady"], "H1")
+  _ = list.join("Ann", ["sunny"], [away(3, 5)], day(0))
+  _ = list.open(["S1"], day(0))
+  _ = list.decline("Zoe", "S1", day(1))
+  list
+}
+
+// Callers keep lists for years, so later versions have to go on reading this.
+const saved = [
+  `{"reply_seconds":604800,"places":[`,
+  `["S1",{"kind":"sunny","is_open":true,"use":{"offered":"Ann"},"passes":{"Zoe":"declined"}}],`,
+  `["S2",{"kind":"sunny","is_open":false,"use":"empty","passes":{}}],`,
+  `["H1",{"kind":"shady","is_open":true,"use":{"held":"Zoe"},"passes":{}}],`,
+  `["corner",{"kind":"corner","is_open":false,"use":"empty","passes":{}}]],"line":[`,
+  `["Zoe",{"choices":["sunny","shady"],"absences":[],"held":"H1"}],`,
+  `["Ann",{"choices":["sunny"],`,
+  `"absences":[{"from":"1970-01-04T00:00:00.000Z","until":"1970-01-06T00:00:00.000Z"}],`,
+  `"offer":{"candidate":"Ann","place":"S1","deadline":"1970-01-09T00:00:00.000Z"}}]]}`,
+].join("")
+
+test "a saved list carries on where it left off" {
+  expect json.encode(busy_garden()) == saved
+  var list = json.decode<WaitingList>(saved)
+  expect list.line() == ["Zoe", "Ann"] and list.next_due(day(2)) == day(8)
+  expect offers_in(list.open(["S2"], day(2))) == [offer("Zoe", "S2", 9)]
+}
+
+test "a saved list that breaks a rule is refused" {
+  (right, wrong) = each(
+    (`604800`, `0`),
+    (`["S2",`, `["corner",`),
+    (`"line":[`, `"line":[["Zoe",{"choices":[],"absences":[]}],`),
+    (`"use":"empty"`, `"use":{"held":"Zoe"}`),
+    (`"use":"empty"`, `"use":{"offered":"Ann"}`),
+    (`"absences":[],"held":"H1"`, `"absences":[]`),
+    (`"choices":["sunny"],`, `"choices":["sunny"],"held":"H1",`),
+    (`"place":"S1"`, `"place":"S9"`),
+    (`1970-01-06`, `1970-01-02`),
+  )
+
+  expect json.decode<WaitingList>(saved.replace(right, wrong)) fails json.Error { .. }
+}
+
+test "times are saved to the microsecond" {
+  var list = WaitingList.new(24h * 400 + 1us)
+  list.add_place("S1")
+  _ = list.join("Ann", ["S1"], [], day(0))
+  _ = list.open(["S1"], day(20_000) + 2us)
+  loaded = json.decode<WaitingList>(json.encode(list))
+  expect loaded.reply_time == list.reply_time and loaded.open_offers() == list.open_offers()
+}
+
+test "an absence with no real beginning or end can be saved" {
+  var list = garden()
+  always = Absence { from: day(-99_999_999), until: day(99_999_999) }
+  _ = list.join("Ann", ["sunny"], [always], day(0))
+  expect json.decode<WaitingList>(json.encode(list)).absences_of("Ann") == [always]
+}
