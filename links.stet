@@ -56,6 +56,8 @@ fn WaitingList.vacate(edit self, candidate: Str) -> Text? {
 fn WaitingList.forget(edit self, candidate: Str) {
   require @candidates.has(candidate)
   require @candidates[candidate].held is none and @candidates[candidate].offer is none
+  claim @line() == (old self).line().filter(name => name != candidate)
+  claim others_keep_their_places(old self, self, candidate)
 
   for _, edit place in @places { place.passes.swap_remove(candidate) }
 

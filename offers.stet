@@ -31,8 +31,14 @@ fn WaitingList.reason_to_skip(self, name: Str, place: Str, now: Moment) -> SkipR
   none
 }
 
+spec fn only_offers_changed(before: WaitingList, after: WaitingList) -> Bool {
+  after.line() == before.line() and every name: Text { after.held_by(name) == before.held_by(name) }
+}
+
 // Ends the overdue offers and makes the new ones. Their events follow those of the change itself.
 fn WaitingList.settle(edit self, take events: List<Event>, now: Moment) -> List<Event> {
+  claim only_offers_changed(old self, self)
+
   events.append(@expire_offers(now))
   freed = events.filter_map(event => event.freed_place().map(place => copy place))
   events.append(@offer_vacant_places(now))
@@ -46,6 +52,8 @@ fn WaitingList.settle(edit self, take events: List<Event>, now: Moment) -> List<
 }
 
 fn WaitingList.expire_offers(edit self, now: Moment) -> List<Event> {
+  claim only_offers_changed(old self, self)
+
   var events = List<Event>()
   for offer in @open_offers() {
     if not offer.is_overdue(now) { continue }
@@ -60,6 +68,8 @@ fn WaitingList.expire_offers(edit self, now: Moment) -> List<Event> {
 // Goes by candidate and not by place, so that when several places are vacant, the longest wait gets
 // the best choice.
 fn WaitingList.offer_vacant_places(edit self, now: Moment) -> List<Event> {
+  claim only_offers_changed(old self, self)
+
   var events = List<Event>()
   vacant = @vacant_by_kind()
   if vacant.is_empty() { return events }
@@ -103,6 +113,7 @@ fn WaitingList.best_place_for(
 // This is the only function that makes an offer.
 fn WaitingList.offer_to_first_eligible(edit self, place: Str, now: Moment) -> Event {
   require @places.has(place) and @places[place].is_vacant()
+  claim only_offers_changed(old self, self)
 
   skipped = @skip_to_first_eligible(place, now)
   if skipped.size == @candidates.size { return :unfilled(place, skipped) }

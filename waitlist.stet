@@ -68,6 +68,27 @@ pub type WaitingList {
   claim every name, place in @places { place_is_linked(name, place, @candidates) }
   claim every name, candidate in @candidates { candidate_is_linked(name, candidate, @places) }
 
+  // Being skipped, declining and missing a deadline cost nobody their position or their place.
+  claim every pub method except [join, leave] { @line() == (old self).line() }
+  claim every pub method except [accept, assign, give_up_place, leave] {
+    every name: Text { @held_by(name) == (old self).held_by(name) }
+  }
+
+// Whether everyone but this candidate holds just what they held before.
+pub spec fn others_keep_their_places(
+  before: WaitingList,
+  after: WaitingList,
+  candidate: Str,
+) -> Bool {
+  every other: Text {
+    other == candidate or after.held_by(other) == before.held_by(other)
+  }
+}
+
+pub spec fn WaitingList.can_answer(self, candidate: Str, place: Str, now: Moment) -> Bool {
+  @offer_to(candidate) is some(offer) and offer.place == place and now < offer.deadline
+}
+
 // Makes an empty list, whose offers each stay open for `reply_time`.
 pub fn WaitingList.new(reply_time: ReplyTime) -> WaitingList {
   WaitingList { reply_time, places: Map(), candidates: Map() }
@@ -75,6 +96,8 @@ pub fn WaitingList.new(reply_time: ReplyTime) -> WaitingList {
 
 // Adds a place, which isn't offered until it's opened. With no kind, its name is its kind.
 pub fn WaitingList.add_place(edit self, place: Str, kind: Str? = none) fails Refusal {
+  claim if fails { identical(self, old self) }
+
   if @places.has(place) { fail :place_exists(place) }
   @places[place] = Place { kind: kind else place }
 }
@@ -82,6 +105,8 @@ pub fn WaitingList.add_place(edit self, place: Str, kind: Str? = none) fails Ref
 // Starts offering these places. Open together those that come free together, so that each candidate
 // is offered their best choice among them. A place that's already open stays as it is.
 pub fn WaitingList.open(edit self, places: [Str], now: Moment) -> List<Event> fails Refusal {
+  claim if fails { identical(self, old self) }
+
   for place in places { @check_place(place) }
   var events = List<Event>()
   for place in places {
@@ -96,6 +121,8 @@ pub fn WaitingList.open(edit self, places: [Str], now: Moment) -> List<Event> fa
 // Stops offering a place, and withdraws its open offer. A holder keeps it for as long as they like.
 // If it's opened again, those who declined it or missed its deadline get another chance.
 pub fn WaitingList.close(edit self, place: Str, now: Moment) -> List<Event> fails Refusal {
+  claim if fails { identical(self, old self) }
+
   @check_place(place)
   var events = List<Event>()
   if @places[place].is_open { events.push(:closed(place)) }
@@ -117,6 +144,7 @@ pub fn WaitingList.join(
   take absences: List<Absence>,
   now: Moment,
 ) -> List<Event> fails Refusal {
+  claim if fails { identical(self, old self) }
   claim if succeeds { @line() == (old self).line() + [candidate] }
 
   if @candidates.has(candidate) { fail :already_joined(candidate) }
@@ -133,6 +161,8 @@ pub fn WaitingList.set_choices(
   take choices: List<Text>,
   now: Moment,
 ) -> List<Event> fails Refusal {
+  claim if fails { identical(self, old self) }
+
   @check_candidate(candidate)
   @check_choices(choices)
   @candidates[candidate].choices = choices
@@ -153,6 +183,8 @@ pub fn WaitingList.set_absences(
   take absences: List<Absence>,
   now: Moment,
 ) -> List<Event> fails Refusal {
+  claim if fails { identical(self, old self) }
+
   @check_candidate(candidate)
   @candidates[candidate].absences = absences
   @settle([], now)
@@ -162,6 +194,13 @@ pub fn WaitingList.set_absences(
 // what before this list was kept. The place is opened too, so that it's offered when they move on.
 pub fn WaitingList.assign(edit self, candidate: Str, place: Str, now: Moment) -> List<Event>
     fails Refusal {
+  claim if fails { identical(self, old self) }
+  claim if succeeds {
+    (old self).held_by(candidate) is none and @held_by(candidate) == place
+  }
+
+  claim others_keep_their_places(old self, self, candidate)
+
   @check_candidate(candidate)
   @check_place(place)
   if @places[place].use is not :empty { fail :place_in_use(place) }
@@ -176,6 +215,13 @@ pub fn WaitingList.assign(edit self, candidate: Str, place: Str, now: Moment) ->
 
 // Takes a candidate off the list, and frees any place that they hold or have been offered.
 pub fn WaitingList.leave(edit self, candidate: Str, now: Moment) -> List<Event> fails Refusal {
+  claim if fails { identical(self, old self) }
+  claim if succeeds {
+    @line() == (old self).line().filter(name => name != candidate)
+  }
+
+  claim others_keep_their_places(old self, self, candidate)
+
   @check_candidate(candidate)
   var events = List<Event>()
   if @end_offer(candidate) is some(offer) { events.push(:withdrawn(offer)) }
@@ -188,6 +234,10 @@ pub fn WaitingList.leave(edit self, candidate: Str, now: Moment) -> List<Event> 
 // ranked above it, since they'd otherwise be offered the same place straight back.
 pub fn WaitingList.give_up_place(edit self, candidate: Str, now: Moment) -> List<Event>
     fails Refusal {
+  claim if fails { identical(self, old self) }
+  claim if succeeds { @held_by(candidate) is none }
+  claim others_keep_their_places(old self, self, candidate)
+
   @check_candidate(candidate)
   better = copy @wanted_by(@candidates[candidate])
   place = @vacate(candidate) else fail :holds_nothing(candidate)
@@ -198,6 +248,11 @@ pub fn WaitingList.give_up_place(edit self, candidate: Str, now: Moment) -> List
 // Gives a candidate the place that they were offered, and offers their old one to the line.
 pub fn WaitingList.accept(edit self, candidate: Str, place: Str, now: Moment) -> List<Event>
     fails Refusal {
+  claim succeeds == (old self).can_answer(candidate, place, now)
+  claim if fails { identical(self, old self) }
+  claim if succeeds { @held_by(candidate) == place }
+  claim others_keep_their_places(old self, self, candidate)
+
   offer = @answerable_offer(candidate, place, now)
   var events: List<Event> = [:accepted(offer)]
   @end_offer(candidate)
@@ -209,6 +264,9 @@ pub fn WaitingList.accept(edit self, candidate: Str, place: Str, now: Moment) ->
 // Passes the place on. The candidate keeps their position, and any place that they hold.
 pub fn WaitingList.decline(edit self, candidate: Str, place: Str, now: Moment) -> List<Event>
     fails Refusal {
+  claim succeeds == (old self).can_answer(candidate, place, now)
+  claim if fails { identical(self, old self) }
+
   offer = @answerable_offer(candidate, place, now)
   @end_offer(candidate)
   @places[place].passes[candidate] = :declined
@@ -219,6 +277,8 @@ pub fn WaitingList.decline(edit self, candidate: Str, place: Str, now: Moment) -
 // It doesn't take back an offer that someone else has by now.
 pub fn WaitingList.reconsider(edit self, candidate: Str, place: Str, now: Moment) -> List<Event>
     fails Refusal {
+  claim if fails { identical(self, old self) }
+
   @check_candidate(candidate)
   @check_place(place)
   @places[place].passes.swap_remove(candidate)

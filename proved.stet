@@ -1,0 +1,31 @@
+// The first two rules, in terms of what a caller can ask. They hold of every list, however it was
+// made. This file is only here for its proofs, and the package's users can't import it.
+
+import ./waitlist { WaitingList }
+
+pub proof fn a_place_is_promised_once(list: WaitingList, one: Text, other: Text, place: Text) {
+  claim if list.held_by(one) == place and list.held_by(other) == place { one == other }
+  claim if list.offer_to(one)?.place == place and list.offer_to(other)?.place == place {
+    one == other
+  }
+
+  claim not (list.held_by(one) == place and list.offer_to(other)?.place == place)
+}
+
+pub proof fn a_candidate_has_one_of_each(
+  list: WaitingList,
+  candidate: Text,
+  one: Text,
+  other: Text,
+) {
+  claim if list.holder_of(one) == candidate and list.holder_of(other) == candidate { one == other }
+  claim if list.offer_of(one)?.candidate == candidate
+      and list.offer_of(other)?.candidate == candidate {
+    one == other
+  }
+}
+
+pub proof fn both_sides_agree(list: WaitingList, candidate: Text, place: Text) {
+  claim (list.held_by(candidate) == place) == (list.holder_of(place) == candidate)
+  claim (list.offer_to(candidate)?.place == place) == (list.offer_of(place)?.candidate == candidate)
+}
