@@ -15,6 +15,8 @@ fn WaitingList.wanted_by(self, candidate: Candidate) -> [Text] {
 // Returns none if the candidate is eligible for the place.
 fn WaitingList.reason_to_skip(self, name: Str, place: Str, now: Moment) -> SkipReason? {
   require @candidates.has(name) and @places.has(place)
+  claim (result is none) == @is_eligible(name, place, now)
+  claim if result is some(reason) { @applies(reason, name, place, now) }
 
   candidate = @candidates[name]
   kind = @places[place].kind
@@ -31,13 +33,10 @@ fn WaitingList.reason_to_skip(self, name: Str, place: Str, now: Moment) -> SkipR
   none
 }
 
-spec fn only_offers_changed(before: WaitingList, after: WaitingList) -> Bool {
-  after.line() == before.line() and every name: Text { after.held_by(name) == before.held_by(name) }
-}
-
 // Ends the overdue offers and makes the new ones. Their events follow those of the change itself.
 fn WaitingList.settle(edit self, take events: List<Event>, now: Moment) -> List<Event> {
   claim only_offers_changed(old self, self)
+  claim @wastes_no_place(now)
 
   events.append(@expire_offers(now))
   freed = events.filter_map(event => event.freed_place().map(place => copy place))
@@ -45,6 +44,8 @@ fn WaitingList.settle(edit self, take events: List<Event>, now: Moment) -> List<
 
   // Nobody is eligible for what's still vacant, so this only gathers the reasons.
   for place in freed {
+    invariant @wastes_no_place(now)
+
     if @places[place].is_vacant() { events.push(@offer_to_first_eligible(place, now)) }
   }
 
@@ -69,11 +70,17 @@ fn WaitingList.expire_offers(edit self, now: Moment) -> List<Event> {
 // the best choice.
 fn WaitingList.offer_vacant_places(edit self, now: Moment) -> List<Event> {
   claim only_offers_changed(old self, self)
+  claim @wastes_no_place(now)
 
   var events = List<Event>()
   vacant = @vacant_by_kind()
   if vacant.is_empty() { return events }
-  for name in @line() {
+  line = @line()
+  for at, name in line {
+    invariant only_offers_changed(old self, self)
+    invariant @lists_every_vacancy(vacant)
+    invariant every i in 0..at { @has_nothing_for(line[i], now) }
+
     if @best_place_for(name, vacant, now) is some(place) {
       events.push(@offer_to_first_eligible(place, now))
     }
@@ -83,6 +90,8 @@ fn WaitingList.offer_vacant_places(edit self, now: Moment) -> List<Event> {
 }
 
 fn WaitingList.vacant_by_kind(self) -> Map<Text, List<Text>> {
+  claim @lists_every_vacancy(result)
+
   var vacant = Map<Text, List<Text>>()
   for name, place in @places {
     if place.is_vacant() { vacant.get_or_insert(place.kind, []).push(name) }
@@ -98,13 +107,25 @@ fn WaitingList.best_place_for(
   vacant: Map<Text, List<Text>>,
   now: Moment,
 ) -> Text? {
-  claim if result is some(place) { @places.has(place) and @places[place].is_vacant() }
+  claim if result is some(place) { @stands_empty(place) and @is_eligible(name, place, now) }
+  claim if result is none and @lists_every_vacancy(vacant) { @has_nothing_for(name, now) }
 
-  for kind in @wanted_by(@candidates[name]) {
+  wanted = @wanted_by(@candidates[name])
+  for at, kind in wanted {
+    invariant every i in 0..at {
+      if vacant.get(wanted[i]) is some(tried) { @has_none_among(tried, name, now) }
+    }
+
     places = vacant.get(kind) else continue
-    for place in places {
+    for tried, place in places {
+      invariant @has_none_among(places[..tried], name, now)
+
       if @places[place].is_vacant() and @reason_to_skip(name, place, now) is none { return place }
     }
+  }
+
+  prove every place: Text {
+    if @is_eligible(name, place, now) { wanted.has(@places[place].kind) }
   }
 
   none
@@ -114,6 +135,22 @@ fn WaitingList.best_place_for(
 fn WaitingList.offer_to_first_eligible(edit self, place: Str, now: Moment) -> Event {
   require @places.has(place) and @places[place].is_vacant()
   claim only_offers_changed(old self, self)
+  claim match result {
+    :offered(offer, skipped) => (old self).explains(skipped, place, now)
+      and skipped.size < @candidates.size
+      and offer.candidate == @candidates.key_at(skipped.size)
+      and (old self).is_eligible(offer.candidate, place, now)
+      and offer.place == place
+      and offer.deadline == now + @reply_time
+      and @offer_to(offer.candidate) == offer
+    :unfilled(unfilled, skipped) => unfilled == place
+      and skipped.size == @candidates.size
+      and @explains(skipped, place, now)
+      and identical(self, old self)
+    else => false
+  }
+
+  claim opens_nothing_up(old self, self, now)
 
   skipped = @skip_to_first_eligible(place, now)
   if skipped.size == @candidates.size { return :unfilled(place, skipped) }
@@ -126,6 +163,8 @@ fn WaitingList.offer_to_first_eligible(edit self, place: Str, now: Moment) -> Ev
 // Returns a reason for each candidate ahead of the first who's eligible.
 fn WaitingList.skip_to_first_eligible(self, place: Str, now: Moment) -> List<Skip> {
   require @places.has(place)
+  claim @explains(result, place, now)
+  claim result.size == @candidates.size or @is_eligible(@candidates.key_at(result.size), place, now)
 
   var skipped = List<Skip>()
   for name, _ in @candidates {

@@ -2,7 +2,7 @@
 
 pub module
 
-part events, links, offers, saving
+part events, links, offers, rules, saving
 
 import json { Json }
 import time
@@ -74,21 +74,6 @@ pub type WaitingList {
     every name: Text { @held_by(name) == (old self).held_by(name) }
   }
 
-// Whether everyone but this candidate holds just what they held before.
-pub spec fn others_keep_their_places(
-  before: WaitingList,
-  after: WaitingList,
-  candidate: Str,
-) -> Bool {
-  every other: Text {
-    other == candidate or after.held_by(other) == before.held_by(other)
-  }
-}
-
-pub spec fn WaitingList.can_answer(self, candidate: Str, place: Str, now: Moment) -> Bool {
-  @offer_to(candidate) is some(offer) and offer.place == place and now < offer.deadline
-}
-
 // Makes an empty list, whose offers each stay open for `reply_time`.
 pub fn WaitingList.new(reply_time: ReplyTime) -> WaitingList {
   WaitingList { reply_time, places: Map(), candidates: Map() }
@@ -106,6 +91,7 @@ pub fn WaitingList.add_place(edit self, place: Str, kind: Str? = none) fails Ref
 // is offered their best choice among them. A place that's already open stays as it is.
 pub fn WaitingList.open(edit self, places: [Str], now: Moment) -> List<Event> fails Refusal {
   claim if fails { identical(self, old self) }
+  claim if succeeds { @wastes_no_place(now) }
 
   for place in places { @check_place(place) }
   var events = List<Event>()
@@ -122,6 +108,7 @@ pub fn WaitingList.open(edit self, places: [Str], now: Moment) -> List<Event> fa
 // If it's opened again, those who declined it or missed its deadline get another chance.
 pub fn WaitingList.close(edit self, place: Str, now: Moment) -> List<Event> fails Refusal {
   claim if fails { identical(self, old self) }
+  claim if succeeds { @wastes_no_place(now) }
 
   @check_place(place)
   var events = List<Event>()
@@ -146,6 +133,7 @@ pub fn WaitingList.join(
 ) -> List<Event> fails Refusal {
   claim if fails { identical(self, old self) }
   claim if succeeds { @line() == (old self).line() + [candidate] }
+  claim if succeeds { @wastes_no_place(now) }
 
   if @candidates.has(candidate) { fail :already_joined(candidate) }
   @check_choices(choices)
@@ -162,6 +150,7 @@ pub fn WaitingList.set_choices(
   now: Moment,
 ) -> List<Event> fails Refusal {
   claim if fails { identical(self, old self) }
+  claim if succeeds { @wastes_no_place(now) }
 
   @check_candidate(candidate)
   @check_choices(choices)
@@ -184,6 +173,7 @@ pub fn WaitingList.set_absences(
   now: Moment,
 ) -> List<Event> fails Refusal {
   claim if fails { identical(self, old self) }
+  claim if succeeds { @wastes_no_place(now) }
 
   @check_candidate(candidate)
   @candidates[candidate].absences = absences
@@ -198,6 +188,8 @@ pub fn WaitingList.assign(edit self, candidate: Str, place: Str, now: Moment) ->
   claim if succeeds {
     (old self).held_by(candidate) is none and @held_by(candidate) == place
   }
+
+  claim if succeeds { @wastes_no_place(now) }
 
   claim others_keep_their_places(old self, self, candidate)
 
@@ -220,6 +212,8 @@ pub fn WaitingList.leave(edit self, candidate: Str, now: Moment) -> List<Event> 
     @line() == (old self).line().filter(name => name != candidate)
   }
 
+  claim if succeeds { @wastes_no_place(now) }
+
   claim others_keep_their_places(old self, self, candidate)
 
   @check_candidate(candidate)
@@ -237,6 +231,7 @@ pub fn WaitingList.give_up_place(edit self, candidate: Str, now: Moment) -> List
   claim if fails { identical(self, old self) }
   claim if succeeds { @held_by(candidate) is none }
   claim others_keep_their_places(old self, self, candidate)
+  claim if succeeds { @wastes_no_place(now) }
 
   @check_candidate(candidate)
   better = copy @wanted_by(@candidates[candidate])
@@ -252,6 +247,7 @@ pub fn WaitingList.accept(edit self, candidate: Str, place: Str, now: Moment) ->
   claim if fails { identical(self, old self) }
   claim if succeeds { @held_by(candidate) == place }
   claim others_keep_their_places(old self, self, candidate)
+  claim if succeeds { @wastes_no_place(now) }
 
   offer = @answerable_offer(candidate, place, now)
   var events: List<Event> = [:accepted(offer)]
@@ -266,6 +262,7 @@ pub fn WaitingList.decline(edit self, candidate: Str, place: Str, now: Moment) -
     fails Refusal {
   claim succeeds == (old self).can_answer(candidate, place, now)
   claim if fails { identical(self, old self) }
+  claim if succeeds { @wastes_no_place(now) }
 
   offer = @answerable_offer(candidate, place, now)
   @end_offer(candidate)
@@ -278,6 +275,7 @@ pub fn WaitingList.decline(edit self, candidate: Str, place: Str, now: Moment) -
 pub fn WaitingList.reconsider(edit self, candidate: Str, place: Str, now: Moment) -> List<Event>
     fails Refusal {
   claim if fails { identical(self, old self) }
+  claim if succeeds { @wastes_no_place(now) }
 
   @check_candidate(candidate)
   @check_place(place)
@@ -287,7 +285,11 @@ pub fn WaitingList.reconsider(edit self, candidate: Str, place: Str, now: Moment
 
 // Ends the offers whose deadlines have come, and makes those that are due. A new offer gets the
 // whole reply time from `now`, however late this is called.
-pub fn WaitingList.advance(edit self, now: Moment) -> List<Event> { @settle([], now) }
+pub fn WaitingList.advance(edit self, now: Moment) -> List<Event> {
+  claim @wastes_no_place(now)
+
+  @settle([], now)
+}
 
 // Returns the first moment, from `now` on, at which `advance` would do something. That's a
 // deadline, or the return of someone who wants a vacant place. Ask again after each change.

@@ -1,0 +1,100 @@
+// The terms that the package's claims are written in. None of this is compiled, and it calls
+// nothing of the code that chooses an offer.
+
+part of waitlist
+
+// A kind that isn't among the choices ranks after all of them.
+spec fn rank(choices: [Text], kind: Text) -> Int { choices.find(kind) else choices.size }
+
+spec fn WaitingList.applies(self, reason: SkipReason, name: Str, place: Str, now: Moment) -> Bool {
+  candidate = @candidates.get(name) else return false
+  offered = @places.get(place) else return false
+  match reason {
+    :not_chosen => not candidate.choices.has(offered.kind)
+    :holds_as_good => candidate.held is some(held)
+      and @places.get(held) is some(own)
+      and rank(candidate.choices, own.kind) <= rank(candidate.choices, offered.kind)
+    :declined => offered.passes.get(name) == :declined
+    :missed_deadline => offered.passes.get(name) == :missed_deadline
+    :unreachable => any absence in candidate.absences { absence.from <= now < absence.until }
+    :has_open_offer => candidate.offer is not none
+  }
+}
+
+pub spec fn WaitingList.is_eligible(self, name: Str, place: Str, now: Moment) -> Bool {
+  @candidates.has(name)
+    and @places.has(place)
+    and not @applies(:not_chosen, name, place, now)
+    and not @applies(:holds_as_good, name, place, now)
+    and not @applies(:declined, name, place, now)
+    and not @applies(:missed_deadline, name, place, now)
+    and not @applies(:unreachable, name, place, now)
+    and not @applies(:has_open_offer, name, place, now)
+}
+
+// Whether these are the candidates at the front of the line, in order, each with a true reason.
+spec fn WaitingList.explains(self, skipped: [Skip], place: Str, now: Moment) -> Bool {
+  skipped.size <= @candidates.size and every i, skip in skipped {
+    skip.candidate == @candidates.key_at(i) and @applies(skip.reason, skip.candidate, place, now)
+  }
+}
+
+spec fn WaitingList.stands_empty(self, place: Str) -> Bool {
+  @places.has(place) and @places[place].is_open and @places[place].use is :empty
+}
+
+spec fn WaitingList.has_nothing_for(self, name: Str, now: Moment) -> Bool {
+  every place: Text {
+    not (@stands_empty(place) and @is_eligible(name, place, now))
+  }
+}
+
+// Whether no open place stands empty while someone is eligible for it.
+pub spec fn WaitingList.wastes_no_place(self, now: Moment) -> Bool {
+  every name: Text { @has_nothing_for(name, now) }
+}
+
+// Whether everyone but this candidate holds just what they held before.
+pub spec fn others_keep_their_places(
+  before: WaitingList,
+  after: WaitingList,
+  candidate: Str,
+) -> Bool {
+  every other: Text {
+    other == candidate or after.held_by(other) == before.held_by(other)
+  }
+}
+
+pub spec fn WaitingList.can_answer(self, candidate: Str, place: Str, now: Moment) -> Bool {
+  @offer_to(candidate) is some(offer) and offer.place == place and now < offer.deadline
+}
+
+spec fn only_offers_changed(before: WaitingList, after: WaitingList) -> Bool {
+  after.line() == before.line() and every name: Text { after.held_by(name) == before.held_by(name) }
+}
+
+spec fn WaitingList.lists_every_vacancy(self, vacant: Map<Text, List<Text>>) -> Bool {
+  every name, place in @places {
+    if @stands_empty(name) { vacant.has(place.kind) and vacant[place.kind].has(name) }
+  }
+}
+
+spec fn WaitingList.has_none_among(self, places: [Text], name: Str, now: Moment) -> Bool {
+  every place in places {
+    not (@stands_empty(place) and @is_eligible(name, place, now))
+  }
+}
+
+// Whether a change made no place vacant, and nobody eligible for anything new.
+spec fn opens_nothing_up(before: WaitingList, after: WaitingList, now: Moment) -> Bool {
+  (every place: Text {
+    if after.stands_empty(place) {
+      before.stands_empty(place) and after.kind_of(place) == before.kind_of(place)
+    }
+  })
+    and every name: Text {
+      every place: Text {
+        if after.is_eligible(name, place, now) { before.is_eligible(name, place, now) }
+      }
+    }
+}
