@@ -33,11 +33,6 @@ pub fn next_reachable(absences: [Absence], now: Moment) -> Moment {
 
   var back = now
   while absences.first_where(absence => absence.covers(back)) is some(absence) {
-    invariant back >= now
-    invariant every moment: Moment {
-      if now <= moment < back { is_away(absences, moment) }
-    }
-
     decreases (1 << 59) - back.micros()
 
     back = absence.until

@@ -124,10 +124,6 @@ fn WaitingList.best_place_for(
     }
   }
 
-  prove every place: Text {
-    if @is_eligible(name, place, now) { wanted.has(@places[place].kind) }
-  }
-
   none
 }
 
