@@ -4,9 +4,17 @@ part of waitlist
 
 fn Place.is_vacant(self) -> Bool { @is_open and @use is :empty }
 
+// Looks up a name that this list gave out earlier, in an event or in its list of vacancies.
+fn WaitingList.known_place(self, name: Str) -> read Place {
+  @places.get(name) else panic("a place is never removed")
+}
+
 // Returns the choices that would be a gain: all of them, or those ranked above the place that's
 // held. A held place whose kind isn't among the choices ranks last.
-fn WaitingList.wanted_by(self, candidate: Candidate) -> [Text] {
+fn WaitingList.wanted_by(self, name: Str) -> [Text] {
+  require @candidates.has(name)
+
+  candidate = @candidates[name]
   held = candidate.held else return candidate.choices
   rank = candidate.choices.find(@places[held].kind) else return candidate.choices
   candidate.choices[..rank]
@@ -21,7 +29,7 @@ fn WaitingList.reason_to_skip(self, name: Str, place: Str, now: Moment) -> SkipR
   candidate = @candidates[name]
   kind = @places[place].kind
   if not candidate.choices.has(kind) { return :not_chosen }
-  if not @wanted_by(candidate).has(kind) { return :holds_as_good }
+  if not @wanted_by(name).has(kind) { return :holds_as_good }
   match @places[place].passes.get(name) {
     some(:declined) => return :declined
     some(:missed_deadline) => return :missed_deadline
@@ -46,7 +54,7 @@ fn WaitingList.settle(edit self, take events: List<Event>, now: Moment) -> List<
   for place in freed {
     invariant @wastes_no_place(now)
 
-    if @places[place].is_vacant() { events.push(@offer_to_first_eligible(place, now)) }
+    if @known_place(place).is_vacant() { events.push(@offer_to_first_eligible(place, now)) }
   }
 
   events
@@ -56,9 +64,8 @@ fn WaitingList.expire_offers(edit self, now: Moment) -> List<Event> {
   claim only_offers_changed(old self, self)
 
   var events = List<Event>()
-  for offer in @open_offers() {
-    if not offer.is_overdue(now) { continue }
-    @end_offer(offer.candidate)
+  for due in @open_offers().filter(offer => offer.is_overdue(now)) {
+    offer = @end_offer(due.candidate) else panic("an open offer is listed once")
     @places[offer.place].passes[offer.candidate] = :missed_deadline
     events.push(:expired(offer))
   }
@@ -107,10 +114,11 @@ fn WaitingList.best_place_for(
   vacant: Map<Text, List<Text>>,
   now: Moment,
 ) -> Text? {
+  require @candidates.has(name)
   claim if result is some(place) { @stands_empty(place) and @is_eligible(name, place, now) }
   claim if result is none and @lists_every_vacancy(vacant) { @has_nothing_for(name, now) }
 
-  wanted = @wanted_by(@candidates[name])
+  wanted = @wanted_by(name)
   for at, kind in wanted {
     invariant every i in 0..at {
       if vacant.get(wanted[i]) is some(tried) { @has_none_among(tried, name, now) }
@@ -120,7 +128,9 @@ fn WaitingList.best_place_for(
     for tried, place in places {
       invariant @has_none_among(places[..tried], name, now)
 
-      if @places[place].is_vacant() and @reason_to_skip(name, place, now) is none { return place }
+      if @known_place(place).is_vacant() and @reason_to_skip(name, place, now) is none {
+        return place
+      }
     }
   }
 

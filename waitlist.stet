@@ -2,6 +2,8 @@
 
 pub module
 
+must only panic explicitly
+
 part events, links, offers, rules, saving
 
 import json { Json }
@@ -157,7 +159,7 @@ pub fn WaitingList.set_choices(
   @candidates[candidate].choices = choices
   var events = List<Event>()
   if @offer_to(candidate) is some(offer)
-      and not @wanted_by(@candidates[candidate]).has(@places[offer.place].kind) {
+      and not @wanted_by(candidate).has(@places[offer.place].kind) {
     @end_offer(candidate)
     events.push(:withdrawn(offer))
   }
@@ -234,7 +236,7 @@ pub fn WaitingList.give_up_place(edit self, candidate: Str, now: Moment) -> List
   claim if succeeds { @wastes_no_place(now) }
 
   @check_candidate(candidate)
-  better = copy @wanted_by(@candidates[candidate])
+  better = copy @wanted_by(candidate)
   place = @vacate(candidate) else fail :holds_nothing(candidate)
   @candidates[candidate].choices = better
   @settle([:vacated(candidate, place)], now)
@@ -371,7 +373,7 @@ pub fn WaitingList.holder_of(self, place: Str) -> Text? {
 
 // Returns those who'd gain by a place of this kind, in order, whether or not they can be reached.
 pub fn WaitingList.waiting_for(self, kind: Str) -> List<Text> {
-  @line().filter(name => @wanted_by(@candidates[name]).has(kind))
+  @line().filter(name => @wanted_by(name).has(kind))
 }
 
 // Says why a candidate would be skipped if this place were vacant, or none if they're eligible.
