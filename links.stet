@@ -20,6 +20,7 @@ fn candidate_is_linked(name: Str, candidate: Candidate, places: Map<Text, Place>
 fn WaitingList.begin_offer(edit self, offer: Offer) {
   require @candidates.has(offer.candidate) and @candidates[offer.candidate].offer is none
   require @places.has(offer.place) and @places[offer.place].is_vacant()
+  proved require is_gain(@candidates[offer.candidate], @places[offer.place].kind, @places)
 
   @candidates[offer.candidate].offer = offer
   @places[offer.place].use = :offered(offer.candidate)
@@ -36,6 +37,7 @@ fn WaitingList.end_offer(edit self, candidate: Str) -> ignorable Offer? {
 
 fn WaitingList.move_in(edit self, candidate: Str, place: Str) {
   require @candidates.has(candidate) and @candidates[candidate].held is none
+  require @candidates[candidate].offer is none
   require @places.has(place) and @places[place].use is :empty
 
   @candidates[candidate].held = place

@@ -11,13 +11,19 @@ fn WaitingList.known_place(self, name: Str) -> read Place {
 
 // Returns the choices that would be a gain: all of them, or those ranked above the place that's
 // held. A held place whose kind isn't among the choices ranks last.
+fn gains(choices: [Text], held: Text?, places: Map<Text, Place>) -> [Text] {
+  require if held is some(name) { places.has(name) } else { true }
+
+  own = held else return choices
+  rank = choices.find(places[own].kind) else return choices
+  choices[..rank]
+}
+
 fn WaitingList.wanted_by(self, name: Str) -> [Text] {
   require @candidates.has(name)
 
   candidate = @candidates[name]
-  held = candidate.held else return candidate.choices
-  rank = candidate.choices.find(@places[held].kind) else return candidate.choices
-  candidate.choices[..rank]
+  gains(candidate.choices, candidate.held, @places)
 }
 
 // Returns none if the candidate is eligible for the place.

@@ -1,5 +1,5 @@
-// The first two rules, in terms of what a caller can ask. They hold of every list, however it was
-// made. This file is only here for its proofs, and the package's users can't import it.
+// The rules that hold of every list, however it was made, in terms of what a caller can ask.
+// This file is only here for its proofs, and the package's users can't import it.
 
 import ./waitlist { WaitingList }
 
@@ -28,4 +28,17 @@ pub proof fn a_candidate_has_one_of_each(
 pub proof fn both_sides_agree(list: WaitingList, candidate: Text, place: Text) {
   claim (list.held_by(candidate) == place) == (list.holder_of(place) == candidate)
   claim (list.offer_to(candidate)?.place == place) == (list.offer_of(place)?.candidate == candidate)
+}
+
+// Accepting an offer never moves someone to a closed place, or to one that they like no better.
+pub proof fn an_offer_is_worth_taking(list: WaitingList, candidate: Text) {
+  claim if list.offer_to(candidate) is some(offer) {
+    list.is_open(offer.place) == true
+      and list.kind_of(offer.place) is some(kind)
+      and list.choices_of(candidate) is some(choices)
+      and choices.find(kind) is some(rank)
+      and if list.held_by(candidate) is some(held) {
+        list.kind_of(held) is some(own) and not choices[..rank + 1].has(own)
+      }
+  }
 }

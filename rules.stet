@@ -6,6 +6,20 @@ part of waitlist
 // A kind that isn't among the choices ranks after all of them.
 spec fn rank(choices: [Text], kind: Text) -> Int { choices.find(kind) else choices.size }
 
+spec fn is_gain(candidate: Candidate, kind: Text, places: Map<Text, Place>) -> Bool {
+  if not candidate.choices.has(kind) { return false }
+  held = candidate.held else return true
+  places.get(held) is some(own)
+    and rank(candidate.choices, kind) < rank(candidate.choices, own.kind)
+}
+
+spec fn has_no_useless_offer(candidate: Candidate, places: Map<Text, Place>) -> Bool {
+  offer = candidate.offer else return true
+  places.get(offer.place) is some(place)
+    and place.is_open
+    and is_gain(candidate, place.kind, places)
+}
+
 spec fn WaitingList.applies(self, reason: SkipReason, name: Str, place: Str, now: Moment) -> Bool {
   candidate = @candidates.get(name) else return false
   offered = @places.get(place) else return false

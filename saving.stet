@@ -21,7 +21,7 @@ pub WaitingList is StandIn {
     }
   }
 
-  rejection = "must have a reply time, no name twice, and places and candidates that agree"
+  rejection = "must have a reply time, no name twice, and places, candidates and offers that agree"
 
   fn from_stand_in(take saved: Saved) -> WaitingList? {
     reply_time = try ReplyTime.of(saved.reply_seconds)
@@ -30,6 +30,16 @@ pub WaitingList is StandIn {
     if places.size != saved.places.size or candidates.size != saved.line.size { return none }
     if not places.all((name, place) => place_is_linked(name, place, candidates)) { return none }
     if not candidates.all((name, each) => candidate_is_linked(name, each, places)) { return none }
+    if not candidates.all((_, each) => offer_is_possible(each, places)) { return none }
     WaitingList { reply_time, places, candidates }
   }
+}
+
+fn offer_is_possible(candidate: Candidate, places: Map<Text, Place>) -> Bool {
+  claim result == has_no_useless_offer(candidate, places)
+
+  offer = candidate.offer else return true
+  place = places.get(offer.place) else return false
+  if candidate.held is some(held) and not places.has(held) { return false }
+  place.is_open and gains(candidate.choices, candidate.held, places).has(place.kind)
 }

@@ -70,6 +70,9 @@ pub type WaitingList {
   claim every name, place in @places { place_is_linked(name, place, @candidates) }
   claim every name, candidate in @candidates { candidate_is_linked(name, candidate, @places) }
 
+  // Nobody is offered a closed place, or one that would leave them no better off.
+  claim every _, candidate in @candidates { has_no_useless_offer(candidate, @places) }
+
   // Being skipped, declining and missing a deadline cost nobody their position or their place.
   claim every pub method except [join, leave] { @line() == (old self).line() }
   claim every pub method except [accept, assign, give_up_place, leave] {
@@ -156,14 +159,14 @@ pub fn WaitingList.set_choices(
 
   @check_candidate(candidate)
   @check_choices(choices)
-  @candidates[candidate].choices = choices
   var events = List<Event>()
   if @offer_to(candidate) is some(offer)
-      and not @wanted_by(candidate).has(@places[offer.place].kind) {
+      and not gains(choices, @held_by(candidate), @places).has(@places[offer.place].kind) {
     @end_offer(candidate)
     events.push(:withdrawn(offer))
   }
 
+  @candidates[candidate].choices = choices
   @settle(events, now)
 }
 

@@ -47,6 +47,33 @@ test "a saved list that breaks a rule is refused" {
   expect json.decode<WaitingList>(saved.replace(right, wrong)) fails json.Error { .. }
 }
 
+test "a saved offer has to be of an open place that's a gain for its candidate" {
+  (right, wrong) = each(
+    (`"is_open":true,"use":{"offered"`, `"is_open":false,"use":{"offered"`),
+    (`"choices":["sunny"]`, `"choices":["shady"]`),
+    (`"choices":["sunny"]`, `"choices":[]`),
+  )
+
+  expect json.decode<WaitingList>(saved.replace(right, wrong)) fails json.Error { .. }
+}
+
+test "a saved offer to a holder has to be an upgrade" {
+  var list = garden()
+  move_in(edit list, "Zoe", ["sunny", "shady"], "H1")
+  _ = list.open(["S1"], day(0))
+  upgrade = json.encode(list)
+  expect json.decode<WaitingList>(upgrade).offer_to("Zoe") == offer("Zoe", "S1", 7)
+
+  worse = upgrade.replace(`["sunny","shady"]`, `["shady","sunny"]`)
+  expect json.decode<WaitingList>(worse) fails json.Error { .. }
+  same_kind = upgrade.replace(`"kind":"shady"`, `"kind":"sunny"`).replace(`,"shady"]`, `]`)
+  expect json.decode<WaitingList>(same_kind) fails json.Error { .. }
+
+  // A held place that isn't among the choices ranks last.
+  unranked = upgrade.replace(`["sunny","shady"]`, `["sunny"]`)
+  expect json.decode<WaitingList>(unranked).offer_to("Zoe") == offer("Zoe", "S1", 7)
+}
+
 test "times are saved to the microsecond" {
   var list = WaitingList.new(24h * 400 + 1us)
   list.add_place("S1")
