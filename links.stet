@@ -21,6 +21,7 @@ fn WaitingList.begin_offer(edit self, offer: Offer) {
   require @candidates.has(offer.candidate) and @candidates[offer.candidate].offer is none
   require @places.has(offer.place) and @places[offer.place].is_vacant()
   proved require is_gain(@candidates[offer.candidate], @places[offer.place].kind, @places)
+  proved require not @places[offer.place].passes.has(offer.candidate)
 
   @candidates[offer.candidate].offer = offer
   @places[offer.place].use = :offered(offer.candidate)

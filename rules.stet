@@ -20,6 +20,20 @@ spec fn has_no_useless_offer(candidate: Candidate, places: Map<Text, Place>) -> 
     and is_gain(candidate, place.kind, places)
 }
 
+spec fn is_a_kind(kind: Text, places: Map<Text, Place>) -> Bool {
+  any _, place in places { place.kind == kind }
+}
+
+spec fn has_no_stale_pass(place: Place, candidates: Map<Text, Candidate>) -> Bool {
+  every name, _ in place.passes {
+    candidates.has(name) and place.is_open and match place.use {
+      :empty => true
+      :offered(to) => to != name
+      :held(_) => false
+    }
+  }
+}
+
 spec fn WaitingList.applies(self, reason: SkipReason, name: Str, place: Str, now: Moment) -> Bool {
   candidate = @candidates.get(name) else return false
   offered = @places.get(place) else return false

@@ -21,7 +21,8 @@ pub WaitingList is StandIn {
     }
   }
 
-  rejection = "must have a reply time, no name twice, and places, candidates and offers that agree"
+  rejection =
+    "must have a reply time, no name twice, and places, choices, offers and declines that agree"
 
   fn from_stand_in(take saved: Saved) -> WaitingList? {
     reply_time = try ReplyTime.of(saved.reply_seconds)
@@ -31,6 +32,9 @@ pub WaitingList is StandIn {
     if not places.all((name, place) => place_is_linked(name, place, candidates)) { return none }
     if not candidates.all((name, each) => candidate_is_linked(name, each, places)) { return none }
     if not candidates.all((_, each) => offer_is_possible(each, places)) { return none }
+    if not places.all((_, place) => passes_are_possible(place, candidates)) { return none }
+    kinds = Set.of(places.map((_, place) => place.kind[..]))
+    if not candidates.all((_, each) => each.choices.all(kind => kinds.has(kind))) { return none }
     WaitingList { reply_time, places, candidates }
   }
 }
@@ -42,4 +46,12 @@ fn offer_is_possible(candidate: Candidate, places: Map<Text, Place>) -> Bool {
   place = places.get(offer.place) else return false
   if candidate.held is some(held) and not places.has(held) { return false }
   place.is_open and gains(candidate.choices, candidate.held, places).has(place.kind)
+}
+
+fn passes_are_possible(place: Place, candidates: Map<Text, Candidate>) -> Bool {
+  claim result == has_no_stale_pass(place, candidates)
+
+  if not place.is_open or place.use is :held(_) { return place.passes.is_empty() }
+  if place.use is :offered(to) and place.passes.has(to) { return false }
+  place.passes.all((name, _) => candidates.has(name))
 }

@@ -73,6 +73,14 @@ pub type WaitingList {
   // Nobody is offered a closed place, or one that would leave them no better off.
   claim every _, candidate in @candidates { has_no_useless_offer(candidate, @places) }
 
+  // Nobody waits for a kind of place that doesn't exist.
+  claim every _, candidate in @candidates {
+    every kind in candidate.choices { is_a_kind(kind, @places) }
+  }
+
+  // A decline or a missed deadline doesn't outlast its candidate, or the vacancy that it was about.
+  claim every _, place in @places { has_no_stale_pass(place, @candidates) }
+
   // Being skipped, declining and missing a deadline cost nobody their position or their place.
   claim every pub method except [join, leave] { @line() == (old self).line() }
   claim every pub method except [accept, assign, give_up_place, leave] {

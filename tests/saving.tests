@@ -74,6 +74,32 @@ test "a saved offer to a holder has to be an upgrade" {
   expect json.decode<WaitingList>(unranked).offer_to("Zoe") == offer("Zoe", "S1", 7)
 }
 
+test "a saved choice has to be the kind of some place, even a closed one" {
+  choosing = saved.replace(`"choices":["sunny"]`, `"choices":["sunny","corner"]`)
+  expect json.decode<WaitingList>(choosing).choices_of("Ann") == ["sunny", "corner"]
+
+  // S2 is a place's name, and not its kind.
+  wrong = each(`"choices":["sunny","suny"]`, `"choices":["sunny","S2"]`)
+  misspelled = saved.replace(`"choices":["sunny"]`, wrong)
+  expect json.decode<WaitingList>(misspelled) fails json.Error { .. }
+}
+
+test "a decline or a missed deadline that couldn't have happened is refused" {
+  pass = each(`"declined"`, `"missed_deadline"`)
+  (right, wrong) = each(
+    // Bo isn't in the line, so this would count against whoever joined under that name.
+    (`"passes":{"Zoe":"declined"}`, `"passes":{"Bo":PASS}`),
+    // Ann's offer of the place is still open.
+    (`"passes":{"Zoe":"declined"}`, `"passes":{"Ann":PASS}`),
+    // These are forgotten when a place is closed, and when someone moves in.
+    (`"use":"empty","passes":{}`, `"use":"empty","passes":{"Ann":PASS}`),
+    (`{"held":"Zoe"},"passes":{}`, `{"held":"Zoe"},"passes":{"Ann":PASS}`),
+  )
+
+  damaged = saved.replace(right, wrong.replace("PASS", pass))
+  expect json.decode<WaitingList>(damaged) fails json.Error { .. }
+}
+
 test "times are saved to the microsecond" {
   var list = WaitingList.new(24h * 400 + 1us)
   list.add_place("S1")
