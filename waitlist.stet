@@ -292,8 +292,11 @@ pub fn WaitingList.reconsider(edit self, candidate: Str, place: Str, now: Moment
 
   @check_candidate(candidate)
   @check_place(place)
+
+  // An offer that's overdue has to end first, or its missed deadline would undo this call.
+  events = @expire_offers(now)
   @places[place].passes.swap_remove(candidate)
-  @settle([], now)
+  @settle(events, now)
 }
 
 // Ends the offers whose deadlines have come, and makes those that are due. A new offer gets the

@@ -59,3 +59,10 @@ test "a candidate who reconsiders is next, after the offer that's open" {
   expect list.reconsider("Ann", "S1", day(8)) == []
   expect offers_in(list.decline("Bo", "S1", day(9))) == [offer("Ann", "S1", 16)]
 }
+
+test "reconsidering after a late reply counts, even if no call has ended the offer yet" {
+  var list = ann_is_deciding()
+  expect list.accept("Ann", "S1", day(8)) fails :too_late(_)
+  expect list.reconsider("Ann", "S1", day(8))
+    == [:expired(offer("Ann", "S1", 7)), :offered(offer("Ann", "S1", 15), [])]
+}

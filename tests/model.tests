@@ -177,6 +177,7 @@ fn Model.apply(edit self, step: Step, today: Int) -> List<Event>? {
     }
     :reconsider(person, plot) => {
       _ = try @seat(person)
+      @expire(edit report, now)
       @passes.swap_remove((person, plot))
     }
     :advance => {}
@@ -185,7 +186,7 @@ fn Model.apply(edit self, step: Step, today: Int) -> List<Event>? {
   @catch_up(report, now)
 }
 
-fn Model.catch_up(edit self, take report: Report, now: Moment) -> List<Event> {
+fn Model.expire(edit self, edit report: Report, now: Moment) {
   for member in copy @members {
     promise = @promise_to(member.person) else continue
     if now < promise.deadline { continue }
@@ -193,7 +194,10 @@ fn Model.catch_up(edit self, take report: Report, now: Moment) -> List<Event> {
     @passes[(promise.person, promise.plot)] = :missed_deadline
     report.frees(promise.plot, :expired(promise.offer()))
   }
+}
 
+fn Model.catch_up(edit self, take report: Report, now: Moment) -> List<Event> {
+  @expire(edit report, now)
   for seat, member in copy @members {
     possible = Plot.all.filter(plot => @is_vacant(plot) and @reason(member, plot, now) is none)
     plot = possible.min_by(plot => rank(member, plot.kind)) else continue
