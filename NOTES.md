@@ -37,6 +37,8 @@ SPEC.md leaves these open. Each has the answer that the package gives today.
 - `assign` is refused if the place has a holder or an offer, or the candidate has a place or an offer.
 - A reply at or after the deadline is refused as `too_late`, or as `no_such_offer` once another call
   has ended the offer. The refusal doesn't pass the place on: the next change does.
+- An overdue offer that `close`, `leave` or `set_choices` withdraws is reported as withdrawn, and
+  doesn't count as a missed deadline.
 - `reconsider` also covers a deadline that has passed with no call since. The old offer expires, and
   the candidate is eligible at once, since nobody else has been offered the place yet.
 - An offer's reply time runs from the call that made it, however late that call was.

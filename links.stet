@@ -20,7 +20,12 @@ fn candidate_is_linked(name: Str, candidate: Candidate, places: Map<Text, Place>
 fn WaitingList.begin_offer(edit self, offer: Offer) {
   require @candidates.has(offer.candidate) and @candidates[offer.candidate].offer is none
   require @places.has(offer.place) and @places[offer.place].is_vacant()
-  proved require is_gain(@candidates[offer.candidate], @places[offer.place].kind, @places)
+  proved require is_gain(
+    @candidates[offer.candidate].choices,
+    @held_by(offer.candidate),
+    @places[offer.place].kind,
+    @places,
+  )
   proved require not @places[offer.place].passes.has(offer.candidate)
 
   @candidates[offer.candidate].offer = offer
@@ -61,6 +66,7 @@ fn WaitingList.forget(edit self, candidate: Str) {
   require @candidates[candidate].held is none and @candidates[candidate].offer is none
   claim @line() == (old self).line().filter(name => name != candidate)
   claim others_keep_their_places(old self, self, candidate)
+  claim every name: Text { @offer_to(name) == (old self).offer_to(name) }
 
   for _, edit place in @places { place.passes.swap_remove(candidate) }
 

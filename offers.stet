@@ -51,6 +51,26 @@ fn WaitingList.reason_to_skip(self, name: Str, place: Str, now: Moment) -> SkipR
 fn WaitingList.settle(edit self, take events: List<Event>, now: Moment) -> List<Event> {
   claim only_offers_changed(old self, self)
   claim @wastes_no_place(now)
+  claim every event in old events { result.has(event) }
+  claim every name: Text {
+    if (old self).offer_to(name) is some(offer) {
+      if now < offer.deadline { @offer_to(name) == offer } else { result.has(:expired(offer)) }
+    }
+  }
+
+  claim every name: Text {
+    if @offer_to(name) is some(offer) {
+      ((old self).has_offer(offer) and now < offer.deadline) or offer.deadline == now + @reply_time
+    }
+  }
+
+  claim every event in result {
+    (old events).has(event) or match event {
+      :expired(offer) => (old self).has_offer(offer) and now >= offer.deadline
+      :offered(_, _) | :unfilled(_, _) => true
+      else => false
+    }
+  }
 
   events.append(@expire_offers(now))
   freed = events.filter_map(event => event.freed_place().map(place => copy place))
@@ -68,9 +88,39 @@ fn WaitingList.settle(edit self, take events: List<Event>, now: Moment) -> List<
 
 fn WaitingList.expire_offers(edit self, now: Moment) -> List<Event> {
   claim only_offers_changed(old self, self)
+  claim every name: Text {
+    if (old self).offer_to(name) is some(offer) and now >= offer.deadline {
+      @offer_to(name) is none and result.has(:expired(offer))
+    } else {
+      @offer_to(name) == (old self).offer_to(name)
+    }
+  }
+
+  claim every event in result {
+    event is :expired(offer) and (old self).has_offer(offer) and now >= offer.deadline
+  }
 
   var events = List<Event>()
-  for due in @open_offers().filter(offer => offer.is_overdue(now)) {
+  overdue = @overdue_offers(now)
+  for at, due in overdue {
+    invariant every name: Text {
+      @offer_to(name) is none or @offer_to(name) == (old self).offer_to(name)
+    }
+
+    invariant every name: Text {
+      if (old self).offer_to(name) is some(offer) and now < offer.deadline {
+        @offer_to(name) == offer
+      }
+    }
+
+    invariant every i in 0..at {
+      @offer_to(overdue[i].candidate) is none and events.has(:expired(overdue[i]))
+    }
+
+    invariant every event in events {
+      event is :expired(offer) and (old self).has_offer(offer) and now >= offer.deadline
+    }
+
     offer = @end_offer(due.candidate) else panic("an open offer is listed once")
     @places[offer.place].passes[offer.candidate] = :missed_deadline
     events.push(:expired(offer))
@@ -79,11 +129,22 @@ fn WaitingList.expire_offers(edit self, now: Moment) -> List<Event> {
   events
 }
 
+fn WaitingList.overdue_offers(self, now: Moment) -> List<Offer> {
+  claim every offer in result { @has_offer(offer) and now >= offer.deadline }
+  claim every name: Text {
+    if @offer_to(name) is some(offer) and now >= offer.deadline { result.has(offer) }
+  }
+
+  @open_offers().filter(offer => offer.is_overdue(now))
+}
+
 // Goes by candidate and not by place, so that when several places are vacant, the longest wait gets
 // the best choice.
 fn WaitingList.offer_vacant_places(edit self, now: Moment) -> List<Event> {
   claim only_offers_changed(old self, self)
   claim @wastes_no_place(now)
+  claim only_adds_offers(old self, self, now)
+  claim every event in result { event is :offered(_, _) }
 
   var events = List<Event>()
   vacant = @vacant_by_kind()
@@ -163,6 +224,7 @@ fn WaitingList.offer_to_first_eligible(edit self, place: Str, now: Moment) -> Ev
   }
 
   claim opens_nothing_up(old self, self, now)
+  claim only_adds_offers(old self, self, now)
 
   skipped = @skip_to_first_eligible(place, now)
   if skipped.size == @candidates.size { return :unfilled(place, skipped) }

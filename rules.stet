@@ -6,18 +6,17 @@ part of waitlist
 // A kind that isn't among the choices ranks after all of them.
 spec fn rank(choices: [Text], kind: Text) -> Int { choices.find(kind) else choices.size }
 
-spec fn is_gain(candidate: Candidate, kind: Text, places: Map<Text, Place>) -> Bool {
-  if not candidate.choices.has(kind) { return false }
-  held = candidate.held else return true
-  places.get(held) is some(own)
-    and rank(candidate.choices, kind) < rank(candidate.choices, own.kind)
+spec fn is_gain(choices: [Text], held: Text?, kind: Text, places: Map<Text, Place>) -> Bool {
+  if not choices.has(kind) { return false }
+  name = held else return true
+  places.get(name) is some(own) and rank(choices, kind) < rank(choices, own.kind)
 }
 
 spec fn has_no_useless_offer(candidate: Candidate, places: Map<Text, Place>) -> Bool {
   offer = candidate.offer else return true
   places.get(offer.place) is some(place)
     and place.is_open
-    and is_gain(candidate, place.kind, places)
+    and is_gain(candidate.choices, candidate.held, place.kind, places)
 }
 
 spec fn is_a_kind(kind: Text, places: Map<Text, Place>) -> Bool {
@@ -98,7 +97,9 @@ pub spec fn WaitingList.can_answer(self, candidate: Str, place: Str, now: Moment
 }
 
 spec fn only_offers_changed(before: WaitingList, after: WaitingList) -> Bool {
-  after.line() == before.line() and every name: Text { after.held_by(name) == before.held_by(name) }
+  after.reply_time == before.reply_time
+    and after.line() == before.line()
+    and every name: Text { after.held_by(name) == before.held_by(name) }
 }
 
 spec fn WaitingList.lists_every_vacancy(self, vacant: Map<Text, List<Text>>) -> Bool {
@@ -125,4 +126,55 @@ spec fn opens_nothing_up(before: WaitingList, after: WaitingList, now: Moment) -
         if after.is_eligible(name, place, now) { before.is_eligible(name, place, now) }
       }
     }
+}
+
+pub spec fn WaitingList.has_offer(self, offer: Offer) -> Bool {
+  @offer_to(offer.candidate) == offer
+}
+
+// Returns the candidate's open offer, if its place wouldn't be a gain under these choices.
+pub spec fn WaitingList.unwanted_offer(self, name: Str, choices: [Text]) -> Offer? {
+  offer = try @offer_to(name)
+  if is_gain(choices, @held_by(name), try @kind_of(offer.place), @places) { none } else { offer }
+}
+
+// Rule 6, of one change and the events that it returned. `ended` is the offer that the change
+// itself answers or withdraws, if any.
+pub spec fn keeps_deadlines(
+  before: WaitingList,
+  after: WaitingList,
+  events: [Event],
+  now: Moment,
+  ended: Offer?,
+) -> Bool {
+  // Any other offer stands as it is until its deadline, and is then reported as expired.
+  (every name: Text {
+    if before.offer_to(name) is some(offer) and offer != ended {
+      if now < offer.deadline { after.offer_to(name) == offer } else { events.has(:expired(offer)) }
+    }
+  })
+    // An offer that's open afterward is one that still had time, or a new one with all of its time.
+    and (every name: Text {
+      if after.offer_to(name) is some(offer) {
+        (before.has_offer(offer) and now < offer.deadline)
+          or offer.deadline == now + before.reply_time
+      }
+    })
+    // Nobody is told that an offer has ended when it hasn't.
+    and every event in events {
+      match event {
+        :expired(offer) => before.has_offer(offer) and now >= offer.deadline and offer != ended
+        :accepted(offer) | :declined(offer) | :withdrawn(offer) => offer == ended
+        else => true
+      }
+    }
+}
+
+// Whether a change left every open offer as it was, and gave any new one the whole reply time.
+spec fn only_adds_offers(before: WaitingList, after: WaitingList, now: Moment) -> Bool {
+  every name: Text {
+    after.offer_to(name) == before.offer_to(name)
+      or (before.offer_to(name) is none
+        and after.offer_to(name)?.deadline == now + before.reply_time)
+  }
 }

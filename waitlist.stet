@@ -81,6 +81,9 @@ pub type WaitingList {
   // A decline or a missed deadline doesn't outlast its candidate, or the vacancy that it was about.
   claim every _, place in @places { has_no_stale_pass(place, @candidates) }
 
+  // Every offer gets the reply time that the list was made with.
+  claim every pub method { @reply_time == (old self).reply_time }
+
   // Being skipped, declining and missing a deadline cost nobody their position or their place.
   claim every pub method except [join, leave] { @line() == (old self).line() }
   claim every pub method except [accept, assign, give_up_place, leave] {
@@ -95,6 +98,7 @@ pub fn WaitingList.new(reply_time: ReplyTime) -> WaitingList {
 // Adds a place, which isn't offered until it's opened. With no kind, its name is its kind.
 pub fn WaitingList.add_place(edit self, place: Str, kind: Str? = none) fails Refusal {
   claim if fails { identical(self, old self) }
+  claim every name: Text { @offer_to(name) == (old self).offer_to(name) }
 
   if @places.has(place) { fail :place_exists(place) }
   @places[place] = Place { kind: kind else place }
@@ -105,6 +109,7 @@ pub fn WaitingList.add_place(edit self, place: Str, kind: Str? = none) fails Ref
 pub fn WaitingList.open(edit self, places: [Str], now: Moment) -> List<Event> fails Refusal {
   claim if fails { identical(self, old self) }
   claim if succeeds { @wastes_no_place(now) }
+  claim if succeeds { keeps_deadlines(old self, self, result, now, ended: none) }
 
   for place in places { @check_place(place) }
   var events = List<Event>()
@@ -122,6 +127,13 @@ pub fn WaitingList.open(edit self, places: [Str], now: Moment) -> List<Event> fa
 pub fn WaitingList.close(edit self, place: Str, now: Moment) -> List<Event> fails Refusal {
   claim if fails { identical(self, old self) }
   claim if succeeds { @wastes_no_place(now) }
+
+  spec withdrawn = (old self).offer_of(place)
+  claim if succeeds {
+    keeps_deadlines(old self, self, result, now, ended: withdrawn)
+  }
+
+  claim if succeeds and withdrawn is some(offer) { result.has(:withdrawn(offer)) }
 
   @check_place(place)
   var events = List<Event>()
@@ -147,6 +159,7 @@ pub fn WaitingList.join(
   claim if fails { identical(self, old self) }
   claim if succeeds { @line() == (old self).line() + [candidate] }
   claim if succeeds { @wastes_no_place(now) }
+  claim if succeeds { keeps_deadlines(old self, self, result, now, ended: none) }
 
   if @candidates.has(candidate) { fail :already_joined(candidate) }
   @check_choices(choices)
@@ -164,6 +177,13 @@ pub fn WaitingList.set_choices(
 ) -> List<Event> fails Refusal {
   claim if fails { identical(self, old self) }
   claim if succeeds { @wastes_no_place(now) }
+
+  spec withdrawn = (old self).unwanted_offer(candidate, old choices)
+  claim if succeeds {
+    keeps_deadlines(old self, self, result, now, ended: withdrawn)
+  }
+
+  claim if succeeds and withdrawn is some(offer) { result.has(:withdrawn(offer)) }
 
   @check_candidate(candidate)
   @check_choices(choices)
@@ -187,6 +207,7 @@ pub fn WaitingList.set_absences(
 ) -> List<Event> fails Refusal {
   claim if fails { identical(self, old self) }
   claim if succeeds { @wastes_no_place(now) }
+  claim if succeeds { keeps_deadlines(old self, self, result, now, ended: none) }
 
   @check_candidate(candidate)
   @candidates[candidate].absences = absences
@@ -203,6 +224,7 @@ pub fn WaitingList.assign(edit self, candidate: Str, place: Str, now: Moment) ->
   }
 
   claim if succeeds { @wastes_no_place(now) }
+  claim if succeeds { keeps_deadlines(old self, self, result, now, ended: none) }
 
   claim others_keep_their_places(old self, self, candidate)
 
@@ -227,6 +249,13 @@ pub fn WaitingList.leave(edit self, candidate: Str, now: Moment) -> List<Event> 
 
   claim if succeeds { @wastes_no_place(now) }
 
+  spec withdrawn = (old self).offer_to(candidate)
+  claim if succeeds {
+    keeps_deadlines(old self, self, result, now, ended: withdrawn)
+  }
+
+  claim if succeeds and withdrawn is some(offer) { result.has(:withdrawn(offer)) }
+
   claim others_keep_their_places(old self, self, candidate)
 
   @check_candidate(candidate)
@@ -245,6 +274,7 @@ pub fn WaitingList.give_up_place(edit self, candidate: Str, now: Moment) -> List
   claim if succeeds { @held_by(candidate) is none }
   claim others_keep_their_places(old self, self, candidate)
   claim if succeeds { @wastes_no_place(now) }
+  claim if succeeds { keeps_deadlines(old self, self, result, now, ended: none) }
 
   @check_candidate(candidate)
   better = copy @wanted_by(candidate)
@@ -261,6 +291,11 @@ pub fn WaitingList.accept(edit self, candidate: Str, place: Str, now: Moment) ->
   claim if succeeds { @held_by(candidate) == place }
   claim others_keep_their_places(old self, self, candidate)
   claim if succeeds { @wastes_no_place(now) }
+  claim if succeeds {
+    (old self).offer_to(candidate) is some(offer)
+      and result.has(:accepted(offer))
+      and keeps_deadlines(old self, self, result, now, ended: offer)
+  }
 
   offer = @answerable_offer(candidate, place, now)
   var events: List<Event> = [:accepted(offer)]
@@ -276,6 +311,11 @@ pub fn WaitingList.decline(edit self, candidate: Str, place: Str, now: Moment) -
   claim succeeds == (old self).can_answer(candidate, place, now)
   claim if fails { identical(self, old self) }
   claim if succeeds { @wastes_no_place(now) }
+  claim if succeeds {
+    (old self).offer_to(candidate) is some(offer)
+      and result.has(:declined(offer))
+      and keeps_deadlines(old self, self, result, now, ended: offer)
+  }
 
   offer = @answerable_offer(candidate, place, now)
   @end_offer(candidate)
@@ -289,6 +329,7 @@ pub fn WaitingList.reconsider(edit self, candidate: Str, place: Str, now: Moment
     fails Refusal {
   claim if fails { identical(self, old self) }
   claim if succeeds { @wastes_no_place(now) }
+  claim if succeeds { keeps_deadlines(old self, self, result, now, ended: none) }
 
   @check_candidate(candidate)
   @check_place(place)
@@ -303,6 +344,7 @@ pub fn WaitingList.reconsider(edit self, candidate: Str, place: Str, now: Moment
 // whole reply time from `now`, however late this is called.
 pub fn WaitingList.advance(edit self, now: Moment) -> List<Event> {
   claim @wastes_no_place(now)
+  claim keeps_deadlines(old self, self, result, now, ended: none)
 
   @settle([], now)
 }
@@ -366,6 +408,11 @@ pub fn WaitingList.absences_of(self, candidate: Str) -> List<Absence>? {
 
 // Returns the open offers, in the line's order. An overdue one is here until a call ends it.
 pub fn WaitingList.open_offers(self) -> List<Offer> {
+  claim every offer in result { @has_offer(offer) }
+  claim every name: Text {
+    if @offer_to(name) is some(offer) { result.has(offer) }
+  }
+
   @candidates.filter_map((_, candidate) => candidate.offer)
 }
 
