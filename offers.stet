@@ -60,15 +60,22 @@ fn WaitingList.settle(edit self, take events: List<Event>, now: Moment) -> List<
 
   claim every name: Text {
     if @offer_to(name) is some(offer) {
-      ((old self).has_offer(offer) and now < offer.deadline) or offer.deadline == now + @reply_time
+      ((old self).has_offer(offer) and now < offer.deadline)
+        or (offer.deadline == now + @reply_time and announces(result, offer))
     }
   }
 
   claim every event in result {
     (old events).has(event) or match event {
       :expired(offer) => (old self).has_offer(offer) and now >= offer.deadline
-      :offered(_, _) | :unfilled(_, _) => true
+      :offered(_, _) | :unfilled(_, _) => @bears_out(event, now)
       else => false
+    }
+  }
+
+  claim every place: Text {
+    if @stands_empty(place) and not reports_unfilled(result, place) {
+      (old self).stands_empty(place) and every event in old events { not frees(event, place) }
     }
   }
 
@@ -77,8 +84,19 @@ fn WaitingList.settle(edit self, take events: List<Event>, now: Moment) -> List<
   events.append(@offer_vacant_places(now))
 
   // Nobody is eligible for what's still vacant, so this only gathers the reasons.
-  for place in freed {
+  spec settled = self
+  spec so_far = events
+  for at, place in freed {
     invariant @wastes_no_place(now)
+    invariant identical(self, settled)
+    invariant every event in so_far { events.has(event) }
+    invariant every event in events {
+      so_far.has(event) or (event is :unfilled(_, _) and @bears_out(event, now))
+    }
+
+    invariant every i in 0..at {
+      if @stands_empty(freed[i]) { reports_unfilled(events, freed[i]) }
+    }
 
     if @known_place(place).is_vacant() { events.push(@offer_to_first_eligible(place, now)) }
   }
@@ -100,6 +118,12 @@ fn WaitingList.expire_offers(edit self, now: Moment) -> List<Event> {
     event is :expired(offer) and (old self).has_offer(offer) and now >= offer.deadline
   }
 
+  claim every place: Text {
+    if @stands_empty(place) and not (old self).stands_empty(place) {
+      any event in result { frees(event, place) }
+    }
+  }
+
   var events = List<Event>()
   overdue = @overdue_offers(now)
   for at, due in overdue {
@@ -119,6 +143,12 @@ fn WaitingList.expire_offers(edit self, now: Moment) -> List<Event> {
 
     invariant every event in events {
       event is :expired(offer) and (old self).has_offer(offer) and now >= offer.deadline
+    }
+
+    invariant every place: Text {
+      if @stands_empty(place) and not (old self).stands_empty(place) {
+        any event in events { frees(event, place) }
+      }
     }
 
     offer = @end_offer(due.candidate) else panic("an open offer is listed once")
@@ -144,7 +174,11 @@ fn WaitingList.offer_vacant_places(edit self, now: Moment) -> List<Event> {
   claim only_offers_changed(old self, self)
   claim @wastes_no_place(now)
   claim only_adds_offers(old self, self, now)
-  claim every event in result { event is :offered(_, _) }
+  claim opens_nothing_up(old self, self, now)
+  claim every event in result { event is :offered(_, _) and @bears_out(event, now) }
+  claim every name: Text {
+    if @offer_to(name) is some(offer) { (old self).has_offer(offer) or announces(result, offer) }
+  }
 
   var events = List<Event>()
   vacant = @vacant_by_kind()
@@ -154,6 +188,12 @@ fn WaitingList.offer_vacant_places(edit self, now: Moment) -> List<Event> {
     invariant only_offers_changed(old self, self)
     invariant @lists_every_vacancy(vacant)
     invariant every i in 0..at { @has_nothing_for(line[i], now) }
+    invariant only_adds_offers(old self, self, now)
+    invariant opens_nothing_up(old self, self, now)
+    invariant every event in events { event is :offered(_, _) and @bears_out(event, now) }
+    invariant every other: Text {
+      if @offer_to(other) is some(offer) { (old self).has_offer(offer) or announces(events, offer) }
+    }
 
     if @best_place_for(name, vacant, now) is some(place) {
       events.push(@offer_to_first_eligible(place, now))
@@ -225,6 +265,17 @@ fn WaitingList.offer_to_first_eligible(edit self, place: Str, now: Moment) -> Ev
 
   claim opens_nothing_up(old self, self, now)
   claim only_adds_offers(old self, self, now)
+  claim @bears_out(result, now)
+  claim every name: Text {
+    if @offer_to(name) is some(offer) {
+      (old self).has_offer(offer) or (result is :offered(made, _) and made == offer)
+    }
+  }
+
+  // A later offer makes no earlier one's reasons untrue.
+  claim every earlier: Event {
+    if earlier is :offered(_, _) and (old self).bears_out(earlier, now) { @bears_out(earlier, now) }
+  }
 
   skipped = @skip_to_first_eligible(place, now)
   if skipped.size == @candidates.size { return :unfilled(place, skipped) }

@@ -48,7 +48,8 @@ spec fn WaitingList.applies(self, reason: SkipReason, name: Str, place: Str, now
   }
 }
 
-pub spec fn WaitingList.is_eligible(self, name: Str, place: Str, now: Moment) -> Bool {
+// Whether nothing but an open offer could stand in this candidate's way.
+spec fn WaitingList.could_take(self, name: Str, place: Str, now: Moment) -> Bool {
   @candidates.has(name)
     and @places.has(place)
     and not @applies(:not_chosen, name, place, now)
@@ -56,7 +57,10 @@ pub spec fn WaitingList.is_eligible(self, name: Str, place: Str, now: Moment) ->
     and not @applies(:declined, name, place, now)
     and not @applies(:missed_deadline, name, place, now)
     and not @applies(:unreachable, name, place, now)
-    and not @applies(:has_open_offer, name, place, now)
+}
+
+pub spec fn WaitingList.is_eligible(self, name: Str, place: Str, now: Moment) -> Bool {
+  @could_take(name, place, now) and not @applies(:has_open_offer, name, place, now)
 }
 
 // Whether these are the candidates at the front of the line, in order, each with a true reason.
@@ -168,6 +172,61 @@ pub spec fn keeps_deadlines(
         else => true
       }
     }
+}
+
+// Whether what an `offered` or `unfilled` event says is true of this list.
+spec fn WaitingList.bears_out(self, event: Event, now: Moment) -> Bool {
+  match event {
+    :offered(offer, skipped) => @has_offer(offer)
+      and offer.deadline == now + @reply_time
+      and skipped.size < @candidates.size
+      and offer.candidate == @candidates.key_at(skipped.size)
+      and @explains(skipped, offer.place, now)
+      and @could_take(offer.candidate, offer.place, now)
+    :unfilled(place, skipped) =>
+      @stands_empty(place) and skipped.size == @candidates.size and @explains(skipped, place, now)
+    else => true
+  }
+}
+
+spec fn announces(events: [Event], offer: Offer) -> Bool {
+  any event in events { event is :offered(made, _) and made == offer }
+}
+
+spec fn reports_unfilled(events: [Event], place: Text) -> Bool {
+  any event in events { event is :unfilled(left, _) and left == place }
+}
+
+// Rule 5, of one change and the events that it returned.
+pub spec fn offers_in_turn(
+  before: WaitingList,
+  after: WaitingList,
+  events: [Event],
+  now: Moment,
+) -> Bool {
+  // Each offer that's reported is open, and everyone ahead of its candidate has a true reason.
+  (every event in events { after.bears_out(event, now) })
+    // No offer is made without being reported.
+    and (every name: Text {
+      if after.offer_to(name) is some(offer) {
+        (before.has_offer(offer) and now < offer.deadline) or announces(events, offer)
+      }
+    })
+    // Nor is a place freed and left empty without saying why.
+    and every place: Text {
+      if after.stands_empty(place) {
+        before.stands_empty(place) or reports_unfilled(events, place)
+      }
+    }
+}
+
+// Whether this event says that the place may need a new offer.
+spec fn frees(event: Event, place: Text) -> Bool {
+  match event {
+    :opened(freed) | :vacated(_, freed) => freed == place
+    :declined(offer) | :expired(offer) | :withdrawn(offer) => offer.place == place
+    else => false
+  }
 }
 
 // Whether a change left every open offer as it was, and gave any new one the whole reply time.

@@ -109,11 +109,17 @@ pub fn WaitingList.add_place(edit self, place: Str, kind: Str? = none) fails Ref
 pub fn WaitingList.open(edit self, places: [Str], now: Moment) -> List<Event> fails Refusal {
   claim if fails { identical(self, old self) }
   claim if succeeds { @wastes_no_place(now) }
+  claim if succeeds { offers_in_turn(old self, self, result, now) }
   claim if succeeds { keeps_deadlines(old self, self, result, now, ended: none) }
 
   for place in places { @check_place(place) }
   var events = List<Event>()
   for place in places {
+    invariant every event in events { event is :opened(_) }
+    invariant every name: Text {
+      if @stands_empty(name) { (old self).stands_empty(name) or events.has(:opened(name)) }
+    }
+
     if @places[place].is_open { continue }
     @places[place].is_open = true
     events.push(:opened(place))
@@ -127,6 +133,7 @@ pub fn WaitingList.open(edit self, places: [Str], now: Moment) -> List<Event> fa
 pub fn WaitingList.close(edit self, place: Str, now: Moment) -> List<Event> fails Refusal {
   claim if fails { identical(self, old self) }
   claim if succeeds { @wastes_no_place(now) }
+  claim if succeeds { offers_in_turn(old self, self, result, now) }
 
   spec withdrawn = (old self).offer_of(place)
   claim if succeeds {
@@ -159,6 +166,7 @@ pub fn WaitingList.join(
   claim if fails { identical(self, old self) }
   claim if succeeds { @line() == (old self).line() + [candidate] }
   claim if succeeds { @wastes_no_place(now) }
+  claim if succeeds { offers_in_turn(old self, self, result, now) }
   claim if succeeds { keeps_deadlines(old self, self, result, now, ended: none) }
 
   if @candidates.has(candidate) { fail :already_joined(candidate) }
@@ -177,6 +185,7 @@ pub fn WaitingList.set_choices(
 ) -> List<Event> fails Refusal {
   claim if fails { identical(self, old self) }
   claim if succeeds { @wastes_no_place(now) }
+  claim if succeeds { offers_in_turn(old self, self, result, now) }
 
   spec withdrawn = (old self).unwanted_offer(candidate, old choices)
   claim if succeeds {
@@ -207,6 +216,7 @@ pub fn WaitingList.set_absences(
 ) -> List<Event> fails Refusal {
   claim if fails { identical(self, old self) }
   claim if succeeds { @wastes_no_place(now) }
+  claim if succeeds { offers_in_turn(old self, self, result, now) }
   claim if succeeds { keeps_deadlines(old self, self, result, now, ended: none) }
 
   @check_candidate(candidate)
@@ -224,6 +234,7 @@ pub fn WaitingList.assign(edit self, candidate: Str, place: Str, now: Moment) ->
   }
 
   claim if succeeds { @wastes_no_place(now) }
+  claim if succeeds { offers_in_turn(old self, self, result, now) }
   claim if succeeds { keeps_deadlines(old self, self, result, now, ended: none) }
 
   claim others_keep_their_places(old self, self, candidate)
@@ -248,6 +259,7 @@ pub fn WaitingList.leave(edit self, candidate: Str, now: Moment) -> List<Event> 
   }
 
   claim if succeeds { @wastes_no_place(now) }
+  claim if succeeds { offers_in_turn(old self, self, result, now) }
 
   spec withdrawn = (old self).offer_to(candidate)
   claim if succeeds {
@@ -274,6 +286,7 @@ pub fn WaitingList.give_up_place(edit self, candidate: Str, now: Moment) -> List
   claim if succeeds { @held_by(candidate) is none }
   claim others_keep_their_places(old self, self, candidate)
   claim if succeeds { @wastes_no_place(now) }
+  claim if succeeds { offers_in_turn(old self, self, result, now) }
   claim if succeeds { keeps_deadlines(old self, self, result, now, ended: none) }
 
   @check_candidate(candidate)
@@ -291,6 +304,7 @@ pub fn WaitingList.accept(edit self, candidate: Str, place: Str, now: Moment) ->
   claim if succeeds { @held_by(candidate) == place }
   claim others_keep_their_places(old self, self, candidate)
   claim if succeeds { @wastes_no_place(now) }
+  claim if succeeds { offers_in_turn(old self, self, result, now) }
   claim if succeeds {
     (old self).offer_to(candidate) is some(offer)
       and result.has(:accepted(offer))
@@ -311,6 +325,7 @@ pub fn WaitingList.decline(edit self, candidate: Str, place: Str, now: Moment) -
   claim succeeds == (old self).can_answer(candidate, place, now)
   claim if fails { identical(self, old self) }
   claim if succeeds { @wastes_no_place(now) }
+  claim if succeeds { offers_in_turn(old self, self, result, now) }
   claim if succeeds {
     (old self).offer_to(candidate) is some(offer)
       and result.has(:declined(offer))
@@ -329,6 +344,7 @@ pub fn WaitingList.reconsider(edit self, candidate: Str, place: Str, now: Moment
     fails Refusal {
   claim if fails { identical(self, old self) }
   claim if succeeds { @wastes_no_place(now) }
+  claim if succeeds { offers_in_turn(old self, self, result, now) }
   claim if succeeds { keeps_deadlines(old self, self, result, now, ended: none) }
 
   @check_candidate(candidate)
@@ -344,6 +360,7 @@ pub fn WaitingList.reconsider(edit self, candidate: Str, place: Str, now: Moment
 // whole reply time from `now`, however late this is called.
 pub fn WaitingList.advance(edit self, now: Moment) -> List<Event> {
   claim @wastes_no_place(now)
+  claim offers_in_turn(old self, self, result, now)
   claim keeps_deadlines(old self, self, result, now, ended: none)
 
   @settle([], now)
