@@ -66,6 +66,11 @@ fn WaitingList.forget(edit self, candidate: Str) {
   require @candidates[candidate].held is none and @candidates[candidate].offer is none
   claim @line() == (old self).line().filter(name => name != candidate)
   claim others_keep_their_places(old self, self, candidate)
+  claim others_keep_their_wishes(old self, self, candidate)
+  claim every place: Text {
+    @kind_of(place) == (old self).kind_of(place) and @is_open(place) == (old self).is_open(place)
+  }
+
   claim every name: Text { @offer_to(name) == (old self).offer_to(name) }
 
   for _, edit place in @places { place.passes.swap_remove(candidate) }

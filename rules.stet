@@ -96,6 +96,49 @@ pub spec fn others_keep_their_places(
   }
 }
 
+// Whether everyone but this candidate has just the choices and absences that they had before.
+pub spec fn others_keep_their_wishes(
+  before: WaitingList,
+  after: WaitingList,
+  candidate: Str,
+) -> Bool {
+  every other: Text {
+    other == candidate
+      or (after.choices_of(other) == before.choices_of(other)
+        and after.absences_of(other) == before.absences_of(other))
+  }
+}
+
+// Whether every place but this one has the kind that it had, and is as open or closed as it was.
+pub spec fn other_places_stay(before: WaitingList, after: WaitingList, place: Str) -> Bool {
+  every other: Text {
+    other == place
+      or (after.kind_of(other) == before.kind_of(other)
+        and after.is_open(other) == before.is_open(other))
+  }
+}
+
+pub spec fn WaitingList.has_joined(self, candidate: Str) -> Bool { @candidates.has(candidate) }
+
+pub spec fn WaitingList.has_kinds(self, choices: [Text]) -> Bool {
+  every kind in choices { is_a_kind(kind, @places) }
+}
+
+// Returns the choices that a holder ranks above the place that they hold.
+pub spec fn WaitingList.choices_above_own(self, candidate: Str) -> [Text]? {
+  choices = try @choices_of(candidate)
+  choices[..rank(choices, try @kind_of(try @held_by(candidate)))]
+}
+
+pub spec fn WaitingList.can_assign(self, candidate: Str, place: Str) -> Bool {
+  @has_joined(candidate)
+    and @held_by(candidate) is none
+    and @offer_to(candidate) is none
+    and @kind_of(place) is not none
+    and @holder_of(place) is none
+    and @offer_of(place) is none
+}
+
 pub spec fn WaitingList.can_answer(self, candidate: Str, place: Str, now: Moment) -> Bool {
   @offer_to(candidate) is some(offer) and offer.place == place and now < offer.deadline
 }
@@ -103,7 +146,15 @@ pub spec fn WaitingList.can_answer(self, candidate: Str, place: Str, now: Moment
 spec fn only_offers_changed(before: WaitingList, after: WaitingList) -> Bool {
   after.reply_time == before.reply_time
     and after.line() == before.line()
-    and every name: Text { after.held_by(name) == before.held_by(name) }
+    and (every name: Text {
+      after.held_by(name) == before.held_by(name)
+        and after.choices_of(name) == before.choices_of(name)
+        and after.absences_of(name) == before.absences_of(name)
+    })
+    and every place: Text {
+      after.kind_of(place) == before.kind_of(place)
+        and after.is_open(place) == before.is_open(place)
+    }
 }
 
 spec fn WaitingList.lists_every_vacancy(self, vacant: Map<Text, List<Text>>) -> Bool {

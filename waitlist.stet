@@ -90,6 +90,20 @@ pub type WaitingList {
     every name: Text { @held_by(name) == (old self).held_by(name) }
   }
 
+  // What eligibility rests on changes only when the caller asks for that.
+  claim every pub method except [join, leave, set_choices, give_up_place] {
+    every name: Text { @choices_of(name) == (old self).choices_of(name) }
+  }
+  claim every pub method except [join, leave, set_absences] {
+    every name: Text { @absences_of(name) == (old self).absences_of(name) }
+  }
+  claim every pub method except [add_place] {
+    every name: Text { @kind_of(name) == (old self).kind_of(name) }
+  }
+  claim every pub method except [add_place, open, close, assign] {
+    every name: Text { @is_open(name) == (old self).is_open(name) }
+  }
+
 // Makes an empty list, whose offers each stay open for `reply_time`.
 pub fn WaitingList.new(reply_time: ReplyTime) -> WaitingList {
   WaitingList { reply_time, places: Map(), candidates: Map() }
@@ -97,7 +111,13 @@ pub fn WaitingList.new(reply_time: ReplyTime) -> WaitingList {
 
 // Adds a place, which isn't offered until it's opened. With no kind, its name is its kind.
 pub fn WaitingList.add_place(edit self, place: Str, kind: Str? = none) fails Refusal {
+  claim succeeds == ((old self).kind_of(place) is none)
   claim if fails { identical(self, old self) }
+  claim if succeeds {
+    @kind_of(place) == (kind else place) and @is_open(place) == false
+  }
+
+  claim other_places_stay(old self, self, place)
   claim every name: Text { @offer_to(name) == (old self).offer_to(name) }
 
   if @places.has(place) { fail :place_exists(place) }
@@ -107,14 +127,25 @@ pub fn WaitingList.add_place(edit self, place: Str, kind: Str? = none) fails Ref
 // Starts offering these places. Open together those that come free together, so that each candidate
 // is offered their best choice among them. A place that's already open stays as it is.
 pub fn WaitingList.open(edit self, places: [Str], now: Moment) -> List<Event> fails Refusal {
+  claim succeeds == every place in places { (old self).kind_of(place) is not none }
   claim if fails { identical(self, old self) }
+  claim if succeeds {
+    every name: Text {
+      @is_open(name) == if places.has(name) { true } else { (old self).is_open(name) }
+    }
+  }
+
   claim if succeeds { @wastes_no_place(now) }
   claim if succeeds { offers_in_turn(old self, self, result, now) }
   claim if succeeds { keeps_deadlines(old self, self, result, now, ended: none) }
 
   for place in places { @check_place(place) }
   var events = List<Event>()
-  for place in places {
+  for at, place in places {
+    invariant every name: Text {
+      @is_open(name) == if places[..at].has(name) { true } else { (old self).is_open(name) }
+    }
+
     invariant every event in events { event is :opened(_) }
     invariant every name: Text {
       if @stands_empty(name) { (old self).stands_empty(name) or events.has(:opened(name)) }
@@ -131,7 +162,10 @@ pub fn WaitingList.open(edit self, places: [Str], now: Moment) -> List<Event> fa
 // Stops offering a place, and withdraws its open offer. A holder keeps it for as long as they like.
 // If it's opened again, those who declined it or missed its deadline get another chance.
 pub fn WaitingList.close(edit self, place: Str, now: Moment) -> List<Event> fails Refusal {
+  claim succeeds == ((old self).kind_of(place) is not none)
   claim if fails { identical(self, old self) }
+  claim if succeeds { @is_open(place) == false }
+  claim other_places_stay(old self, self, place)
   claim if succeeds { @wastes_no_place(now) }
   claim if succeeds { offers_in_turn(old self, self, result, now) }
 
@@ -163,7 +197,13 @@ pub fn WaitingList.join(
   take absences: List<Absence>,
   now: Moment,
 ) -> List<Event> fails Refusal {
+  claim succeeds == (not (old self).has_joined(candidate) and (old self).has_kinds(old choices))
   claim if fails { identical(self, old self) }
+  claim if succeeds {
+    @choices_of(candidate) == old choices and @absences_of(candidate) == old absences
+  }
+
+  claim others_keep_their_wishes(old self, self, candidate)
   claim if succeeds { @line() == (old self).line() + [candidate] }
   claim if succeeds { @wastes_no_place(now) }
   claim if succeeds { offers_in_turn(old self, self, result, now) }
@@ -183,7 +223,10 @@ pub fn WaitingList.set_choices(
   take choices: List<Text>,
   now: Moment,
 ) -> List<Event> fails Refusal {
+  claim succeeds == ((old self).has_joined(candidate) and (old self).has_kinds(old choices))
   claim if fails { identical(self, old self) }
+  claim if succeeds { @choices_of(candidate) == old choices }
+  claim others_keep_their_wishes(old self, self, candidate)
   claim if succeeds { @wastes_no_place(now) }
   claim if succeeds { offers_in_turn(old self, self, result, now) }
 
@@ -214,7 +257,10 @@ pub fn WaitingList.set_absences(
   take absences: List<Absence>,
   now: Moment,
 ) -> List<Event> fails Refusal {
+  claim succeeds == (old self).has_joined(candidate)
   claim if fails { identical(self, old self) }
+  claim if succeeds { @absences_of(candidate) == old absences }
+  claim others_keep_their_wishes(old self, self, candidate)
   claim if succeeds { @wastes_no_place(now) }
   claim if succeeds { offers_in_turn(old self, self, result, now) }
   claim if succeeds { keeps_deadlines(old self, self, result, now, ended: none) }
@@ -228,7 +274,10 @@ pub fn WaitingList.set_absences(
 // what before this list was kept. The place is opened too, so that it's offered when they move on.
 pub fn WaitingList.assign(edit self, candidate: Str, place: Str, now: Moment) -> List<Event>
     fails Refusal {
+  claim succeeds == (old self).can_assign(candidate, place)
   claim if fails { identical(self, old self) }
+  claim if succeeds { @is_open(place) == true }
+  claim other_places_stay(old self, self, place)
   claim if succeeds {
     (old self).held_by(candidate) is none and @held_by(candidate) == place
   }
@@ -253,7 +302,9 @@ pub fn WaitingList.assign(edit self, candidate: Str, place: Str, now: Moment) ->
 
 // Takes a candidate off the list, and frees any place that they hold or have been offered.
 pub fn WaitingList.leave(edit self, candidate: Str, now: Moment) -> List<Event> fails Refusal {
+  claim succeeds == (old self).has_joined(candidate)
   claim if fails { identical(self, old self) }
+  claim others_keep_their_wishes(old self, self, candidate)
   claim if succeeds {
     @line() == (old self).line().filter(name => name != candidate)
   }
@@ -282,7 +333,13 @@ pub fn WaitingList.leave(edit self, candidate: Str, now: Moment) -> List<Event> 
 // ranked above it, since they'd otherwise be offered the same place straight back.
 pub fn WaitingList.give_up_place(edit self, candidate: Str, now: Moment) -> List<Event>
     fails Refusal {
+  claim succeeds == ((old self).held_by(candidate) is not none)
   claim if fails { identical(self, old self) }
+  claim if succeeds {
+    @choices_of(candidate) == (old self).choices_above_own(candidate)
+  }
+
+  claim others_keep_their_wishes(old self, self, candidate)
   claim if succeeds { @held_by(candidate) is none }
   claim others_keep_their_places(old self, self, candidate)
   claim if succeeds { @wastes_no_place(now) }
@@ -342,6 +399,7 @@ pub fn WaitingList.decline(edit self, candidate: Str, place: Str, now: Moment) -
 // It doesn't take back an offer that someone else has by now.
 pub fn WaitingList.reconsider(edit self, candidate: Str, place: Str, now: Moment) -> List<Event>
     fails Refusal {
+  claim succeeds == ((old self).has_joined(candidate) and (old self).kind_of(place) is not none)
   claim if fails { identical(self, old self) }
   claim if succeeds { @wastes_no_place(now) }
   claim if succeeds { offers_in_turn(old self, self, result, now) }
