@@ -67,6 +67,12 @@ fn WaitingList.forget(edit self, candidate: Str) {
   claim @line() == (old self).line().filter(name => name != candidate)
   claim others_keep_their_places(old self, self, candidate)
   claim others_keep_their_wishes(old self, self, candidate)
+  claim every name: Text {
+    every place: Text {
+      name == candidate or @pass(name, place) == (old self).pass(name, place)
+    }
+  }
+
   claim every place: Text {
     @kind_of(place) == (old self).kind_of(place) and @is_open(place) == (old self).is_open(place)
   }

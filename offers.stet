@@ -51,6 +51,7 @@ fn WaitingList.reason_to_skip(self, name: Str, place: Str, now: Moment) -> SkipR
 fn WaitingList.settle(edit self, take events: List<Event>, now: Moment) -> List<Event> {
   claim only_offers_changed(old self, self)
   claim @wastes_no_place(now)
+  claim adds_missed_deadlines(old self, self, now)
   claim every event in old events { result.has(event) }
   claim every name: Text {
     if (old self).offer_to(name) is some(offer) {
@@ -106,6 +107,7 @@ fn WaitingList.settle(edit self, take events: List<Event>, now: Moment) -> List<
 
 fn WaitingList.expire_offers(edit self, now: Moment) -> List<Event> {
   claim only_offers_changed(old self, self)
+  claim adds_missed_deadlines(old self, self, now)
   claim every name: Text {
     if (old self).offer_to(name) is some(offer) and now >= offer.deadline {
       @offer_to(name) is none and result.has(:expired(offer))
@@ -134,6 +136,17 @@ fn WaitingList.expire_offers(edit self, now: Moment) -> List<Event> {
     invariant every name: Text {
       if (old self).offer_to(name) is some(offer) and now < offer.deadline {
         @offer_to(name) == offer
+      }
+    }
+
+    invariant every name: Text {
+      every place: Text {
+        @pass(name, place)
+          == if (old self).offer_to(name)?.place == place and @offer_to(name) is none {
+            :missed_deadline
+          } else {
+            (old self).pass(name, place)
+          }
       }
     }
 
@@ -174,6 +187,7 @@ fn WaitingList.offer_vacant_places(edit self, now: Moment) -> List<Event> {
   claim only_offers_changed(old self, self)
   claim @wastes_no_place(now)
   claim only_adds_offers(old self, self, now)
+  claim same_passes(old self, self)
   claim opens_nothing_up(old self, self, now)
   claim every event in result { event is :offered(_, _) and @bears_out(event, now) }
   claim every name: Text {
@@ -189,6 +203,7 @@ fn WaitingList.offer_vacant_places(edit self, now: Moment) -> List<Event> {
     invariant @lists_every_vacancy(vacant)
     invariant every i in 0..at { @has_nothing_for(line[i], now) }
     invariant only_adds_offers(old self, self, now)
+    invariant same_passes(old self, self)
     invariant opens_nothing_up(old self, self, now)
     invariant every event in events { event is :offered(_, _) and @bears_out(event, now) }
     invariant every other: Text {
@@ -265,6 +280,7 @@ fn WaitingList.offer_to_first_eligible(edit self, place: Str, now: Moment) -> Ev
 
   claim opens_nothing_up(old self, self, now)
   claim only_adds_offers(old self, self, now)
+  claim same_passes(old self, self)
   claim @bears_out(result, now)
   claim every name: Text {
     if @offer_to(name) is some(offer) {

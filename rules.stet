@@ -271,6 +271,73 @@ pub spec fn offers_in_turn(
     }
 }
 
+spec fn WaitingList.pass(self, name: Text, place: Text) -> Pass? {
+  (try @places.get(place)).passes.get(name)
+}
+
+// Whether a change recorded the declines and missed deadlines that it reported, and no others, and
+// forgot only those that it should. `forgiven` is the candidate and the place of a `reconsider`.
+pub spec fn records_passes(
+  before: WaitingList,
+  after: WaitingList,
+  events: [Event],
+  forgiven: (Text, Text)?,
+) -> Bool {
+  every name: Text {
+    every place: Text {
+      after.pass(name, place)
+        == if forgiven == (name, place) or not after.keeps_passes(name, place) {
+          none
+        } else {
+          pass_given(before, events, name, place) else before.pass(name, place)
+        }
+    }
+  }
+}
+
+spec fn WaitingList.keeps_passes(self, name: Text, place: Text) -> Bool {
+  @has_joined(name) and @is_open(place) == true and @holder_of(place) is none
+}
+
+spec fn pass_given(before: WaitingList, events: [Event], name: Text, place: Text) -> Pass? {
+  offer = try before.offer_to(name)
+  if offer.place != place { return none }
+  if events.has(:declined(offer)) { return :declined }
+  if events.has(:expired(offer)) { return :missed_deadline }
+  none
+}
+
+// Whether the only new passes are the deadlines that were missed by now.
+spec fn adds_missed_deadlines(before: WaitingList, after: WaitingList, now: Moment) -> Bool {
+  every name: Text {
+    every place: Text {
+      after.pass(name, place)
+        == if before.offer_to(name) is some(offer)
+            and offer.place == place
+            and now >= offer.deadline {
+              :missed_deadline
+            } else {
+              before.pass(name, place)
+            }
+    }
+  }
+}
+
+// Whether a change forgot every pass of this place, and left the other places' alone.
+spec fn only_forgets(before: WaitingList, after: WaitingList, cleared: Text) -> Bool {
+  every name: Text {
+    every place: Text {
+      after.pass(name, place) == if place == cleared { none } else { before.pass(name, place) }
+    }
+  }
+}
+
+spec fn same_passes(before: WaitingList, after: WaitingList) -> Bool {
+  every name: Text {
+    every place: Text { after.pass(name, place) == before.pass(name, place) }
+  }
+}
+
 // Whether this event says that the place may need a new offer.
 spec fn frees(event: Event, place: Text) -> Bool {
   match event {

@@ -119,6 +119,7 @@ pub fn WaitingList.add_place(edit self, place: Str, kind: Str? = none) fails Ref
 
   claim other_places_stay(old self, self, place)
   claim every name: Text { @offer_to(name) == (old self).offer_to(name) }
+  claim records_passes(old self, self, [], forgiven: none)
 
   if @places.has(place) { fail :place_exists(place) }
   @places[place] = Place { kind: kind else place }
@@ -137,6 +138,7 @@ pub fn WaitingList.open(edit self, places: [Str], now: Moment) -> List<Event> fa
 
   claim if succeeds { @wastes_no_place(now) }
   claim if succeeds { offers_in_turn(old self, self, result, now) }
+  claim if succeeds { records_passes(old self, self, result, forgiven: none) }
   claim if succeeds { keeps_deadlines(old self, self, result, now, ended: none) }
 
   for place in places { @check_place(place) }
@@ -168,6 +170,7 @@ pub fn WaitingList.close(edit self, place: Str, now: Moment) -> List<Event> fail
   claim other_places_stay(old self, self, place)
   claim if succeeds { @wastes_no_place(now) }
   claim if succeeds { offers_in_turn(old self, self, result, now) }
+  claim if succeeds { records_passes(old self, self, result, forgiven: none) }
 
   spec withdrawn = (old self).offer_of(place)
   claim if succeeds {
@@ -186,6 +189,7 @@ pub fn WaitingList.close(edit self, place: Str, now: Moment) -> List<Event> fail
 
   @places[place].is_open = false
   @places[place].passes.clear()
+  prove only_forgets(old self, self, place)
   @settle(events, now)
 }
 
@@ -207,6 +211,7 @@ pub fn WaitingList.join(
   claim if succeeds { @line() == (old self).line() + [candidate] }
   claim if succeeds { @wastes_no_place(now) }
   claim if succeeds { offers_in_turn(old self, self, result, now) }
+  claim if succeeds { records_passes(old self, self, result, forgiven: none) }
   claim if succeeds { keeps_deadlines(old self, self, result, now, ended: none) }
 
   if @candidates.has(candidate) { fail :already_joined(candidate) }
@@ -229,6 +234,7 @@ pub fn WaitingList.set_choices(
   claim others_keep_their_wishes(old self, self, candidate)
   claim if succeeds { @wastes_no_place(now) }
   claim if succeeds { offers_in_turn(old self, self, result, now) }
+  claim if succeeds { records_passes(old self, self, result, forgiven: none) }
 
   spec withdrawn = (old self).unwanted_offer(candidate, old choices)
   claim if succeeds {
@@ -263,6 +269,7 @@ pub fn WaitingList.set_absences(
   claim others_keep_their_wishes(old self, self, candidate)
   claim if succeeds { @wastes_no_place(now) }
   claim if succeeds { offers_in_turn(old self, self, result, now) }
+  claim if succeeds { records_passes(old self, self, result, forgiven: none) }
   claim if succeeds { keeps_deadlines(old self, self, result, now, ended: none) }
 
   @check_candidate(candidate)
@@ -284,6 +291,7 @@ pub fn WaitingList.assign(edit self, candidate: Str, place: Str, now: Moment) ->
 
   claim if succeeds { @wastes_no_place(now) }
   claim if succeeds { offers_in_turn(old self, self, result, now) }
+  claim if succeeds { records_passes(old self, self, result, forgiven: none) }
   claim if succeeds { keeps_deadlines(old self, self, result, now, ended: none) }
 
   claim others_keep_their_places(old self, self, candidate)
@@ -311,6 +319,7 @@ pub fn WaitingList.leave(edit self, candidate: Str, now: Moment) -> List<Event> 
 
   claim if succeeds { @wastes_no_place(now) }
   claim if succeeds { offers_in_turn(old self, self, result, now) }
+  claim if succeeds { records_passes(old self, self, result, forgiven: none) }
 
   spec withdrawn = (old self).offer_to(candidate)
   claim if succeeds {
@@ -344,6 +353,7 @@ pub fn WaitingList.give_up_place(edit self, candidate: Str, now: Moment) -> List
   claim others_keep_their_places(old self, self, candidate)
   claim if succeeds { @wastes_no_place(now) }
   claim if succeeds { offers_in_turn(old self, self, result, now) }
+  claim if succeeds { records_passes(old self, self, result, forgiven: none) }
   claim if succeeds { keeps_deadlines(old self, self, result, now, ended: none) }
 
   @check_candidate(candidate)
@@ -362,6 +372,7 @@ pub fn WaitingList.accept(edit self, candidate: Str, place: Str, now: Moment) ->
   claim others_keep_their_places(old self, self, candidate)
   claim if succeeds { @wastes_no_place(now) }
   claim if succeeds { offers_in_turn(old self, self, result, now) }
+  claim if succeeds { records_passes(old self, self, result, forgiven: none) }
   claim if succeeds {
     (old self).offer_to(candidate) is some(offer)
       and result.has(:accepted(offer))
@@ -373,6 +384,7 @@ pub fn WaitingList.accept(edit self, candidate: Str, place: Str, now: Moment) ->
   @end_offer(candidate)
   if @vacate(candidate) is some(old_place) { events.push(:vacated(candidate, old_place)) }
   @move_in(candidate, place)
+  prove only_forgets(old self, self, place)
   @settle(events, now)
 }
 
@@ -383,6 +395,7 @@ pub fn WaitingList.decline(edit self, candidate: Str, place: Str, now: Moment) -
   claim if fails { identical(self, old self) }
   claim if succeeds { @wastes_no_place(now) }
   claim if succeeds { offers_in_turn(old self, self, result, now) }
+  claim if succeeds { records_passes(old self, self, result, forgiven: none) }
   claim if succeeds {
     (old self).offer_to(candidate) is some(offer)
       and result.has(:declined(offer))
@@ -403,6 +416,10 @@ pub fn WaitingList.reconsider(edit self, candidate: Str, place: Str, now: Moment
   claim if fails { identical(self, old self) }
   claim if succeeds { @wastes_no_place(now) }
   claim if succeeds { offers_in_turn(old self, self, result, now) }
+  claim if succeeds {
+    records_passes(old self, self, result, forgiven: (candidate, place))
+  }
+
   claim if succeeds { keeps_deadlines(old self, self, result, now, ended: none) }
 
   @check_candidate(candidate)
@@ -419,6 +436,7 @@ pub fn WaitingList.reconsider(edit self, candidate: Str, place: Str, now: Moment
 pub fn WaitingList.advance(edit self, now: Moment) -> List<Event> {
   claim @wastes_no_place(now)
   claim offers_in_turn(old self, self, result, now)
+  claim records_passes(old self, self, result, forgiven: none)
   claim keeps_deadlines(old self, self, result, now, ended: none)
 
   @settle([], now)
