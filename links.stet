@@ -67,6 +67,7 @@ fn WaitingList.forget(edit self, candidate: Str) {
   claim @line() == (old self).line().filter(name => name != candidate)
   claim others_keep_their_places(old self, self, candidate)
   claim others_keep_their_wishes(old self, self, candidate)
+  claim every place: Text { @stands_empty(place) == (old self).stands_empty(place) }
   claim every name: Text {
     every place: Text {
       name == candidate or @pass(name, place) == (old self).pass(name, place)

@@ -52,6 +52,7 @@ fn WaitingList.settle(edit self, take events: List<Event>, now: Moment) -> List<
   claim only_offers_changed(old self, self)
   claim @wastes_no_place(now)
   claim adds_missed_deadlines(old self, self, now)
+  claim nobody_is_overtaken(old self, self, now)
   claim every event in old events { result.has(event) }
   claim every name: Text {
     if (old self).offer_to(name) is some(offer) {
@@ -189,6 +190,7 @@ fn WaitingList.offer_vacant_places(edit self, now: Moment) -> List<Event> {
   claim only_adds_offers(old self, self, now)
   claim same_passes(old self, self)
   claim opens_nothing_up(old self, self, now)
+  claim nobody_is_overtaken(old self, self, now)
   claim every event in result { event is :offered(_, _) and @bears_out(event, now) }
   claim every name: Text {
     if @offer_to(name) is some(offer) { (old self).has_offer(offer) or announces(result, offer) }
@@ -200,10 +202,15 @@ fn WaitingList.offer_vacant_places(edit self, now: Moment) -> List<Event> {
   line = @line()
   for at, name in line {
     invariant only_offers_changed(old self, self)
-    invariant @lists_every_vacancy(vacant)
+    invariant @lists_every_vacancy(vacant) and @lists_by_kind(vacant)
     invariant every i in 0..at { @has_nothing_for(line[i], now) }
     invariant only_adds_offers(old self, self, now)
     invariant same_passes(old self, self)
+    invariant every other: Text {
+      @offer_to(other) == (old self).offer_to(other) or @is_among_first(other, at)
+    }
+
+    invariant nobody_is_overtaken(old self, self, now)
     invariant opens_nothing_up(old self, self, now)
     invariant every event in events { event is :offered(_, _) and @bears_out(event, now) }
     invariant every other: Text {
@@ -211,7 +218,12 @@ fn WaitingList.offer_vacant_places(edit self, now: Moment) -> List<Event> {
     }
 
     if @best_place_for(name, vacant, now) is some(place) {
-      events.push(@offer_to_first_eligible(place, now))
+      spec earlier = self
+      prove @candidates.position(name) == at
+      event = @offer_to_first_eligible(place, now)
+      prove event is :offered(offer, skipped) and skipped.size == at and offer.candidate == name
+      proof an_offer_in_turn_overtakes_nobody(old self, earlier, self, name, place, at, now)
+      events.push(event)
     }
   }
 
@@ -219,7 +231,7 @@ fn WaitingList.offer_vacant_places(edit self, now: Moment) -> List<Event> {
 }
 
 fn WaitingList.vacant_by_kind(self) -> Map<Text, List<Text>> {
-  claim @lists_every_vacancy(result)
+  claim @lists_every_vacancy(result) and @lists_by_kind(result)
 
   var vacant = Map<Text, List<Text>>()
   for name, place in @places {
@@ -239,6 +251,9 @@ fn WaitingList.best_place_for(
   require @candidates.has(name)
   claim if result is some(place) { @stands_empty(place) and @is_eligible(name, place, now) }
   claim if result is none and @lists_every_vacancy(vacant) { @has_nothing_for(name, now) }
+  claim if result is some(place) and @lists_every_vacancy(vacant) and @lists_by_kind(vacant) {
+    @has_nothing_better_for(name, place, now)
+  }
 
   wanted = @wanted_by(name)
   for at, kind in wanted {
@@ -271,6 +286,7 @@ fn WaitingList.offer_to_first_eligible(edit self, place: Str, now: Moment) -> Ev
       and offer.place == place
       and offer.deadline == now + @reply_time
       and @offer_to(offer.candidate) == offer
+      and adds_one_offer(old self, self, offer.candidate, place)
     :unfilled(unfilled, skipped) => unfilled == place
       and skipped.size == @candidates.size
       and @explains(skipped, place, now)

@@ -163,6 +163,12 @@ spec fn WaitingList.lists_every_vacancy(self, vacant: Map<Text, List<Text>>) -> 
   }
 }
 
+spec fn WaitingList.lists_by_kind(self, vacant: Map<Text, List<Text>>) -> Bool {
+  every kind, places in vacant {
+    every place in places { @kind_of(place) == kind }
+  }
+}
+
 spec fn WaitingList.has_none_among(self, places: [Text], name: Str, now: Moment) -> Bool {
   every place in places {
     not (@stands_empty(place) and @is_eligible(name, place, now))
@@ -248,6 +254,39 @@ spec fn reports_unfilled(events: [Event], place: Text) -> Bool {
   any event in events { event is :unfilled(left, _) and left == place }
 }
 
+spec fn WaitingList.prefers(self, name: Str, better: Str, worse: Str) -> Bool {
+  @choices_of(name) is some(choices)
+    and @kind_of(better) is some(high)
+    and @kind_of(worse) is some(low)
+    and rank(choices, high) < rank(choices, low)
+}
+
+spec fn WaitingList.is_among_first(self, name: Str, count: Int) -> Bool {
+  @candidates.position(name) is some(at) and at < count
+}
+
+// Someone with an offer is skipped for every other place, so a poor offer could be used to pass
+// them over. This says that when a change made someone an offer, no place that they'd rather have
+// was left empty, or offered by that change to someone behind them.
+spec fn nobody_is_overtaken(before: WaitingList, after: WaitingList, now: Moment) -> Bool {
+  opaque
+
+  every name: Text {
+    every place: Text {
+      if after.offer_to(name) is some(offer)
+          and not before.has_offer(offer)
+          and after.could_take(name, place, now)
+          and after.prefers(name, place, offer.place) {
+        not after.stands_empty(place)
+          and if after.offer_of(place) is some(other) {
+            before.has_offer(other)
+              or after.is_among_first(other.candidate, after.candidates.position(name) else 0)
+          }
+      }
+    }
+  }
+}
+
 // Rule 5, of one change and the events that it returned.
 pub spec fn offers_in_turn(
   before: WaitingList,
@@ -257,6 +296,7 @@ pub spec fn offers_in_turn(
 ) -> Bool {
   // Each offer that's reported is open, and everyone ahead of its candidate has a true reason.
   (every event in events { after.bears_out(event, now) })
+    and nobody_is_overtaken(before, after, now)
     // No offer is made without being reported.
     and (every name: Text {
       if after.offer_to(name) is some(offer) {
@@ -353,5 +393,66 @@ spec fn only_adds_offers(before: WaitingList, after: WaitingList, now: Moment) -
     after.offer_to(name) == before.offer_to(name)
       or (before.offer_to(name) is none
         and after.offer_to(name)?.deadline == now + before.reply_time)
+  }
+}
+
+spec fn WaitingList.has_nothing_better_for(self, name: Str, place: Str, now: Moment) -> Bool {
+  every better: Text {
+    if @prefers(name, better, place) {
+      not (@stands_empty(better) and @is_eligible(name, better, now))
+    }
+  }
+}
+
+spec fn adds_one_offer(before: WaitingList, after: WaitingList, name: Str, place: Str) -> Bool {
+  before.offer_to(name) is none and after.offer_to(name)?.place == place and every other: Text {
+    other == name or after.offer_to(other) == before.offer_to(other)
+  }
+}
+
+proof fn an_offer_in_turn_overtakes_nobody(
+  start: WaitingList,
+  before: WaitingList,
+  after: WaitingList,
+  name: Text,
+  place: Text,
+  at: Int,
+  now: Moment,
+) {
+  require nobody_is_overtaken(start, before, now)
+  require every other: Text {
+    before.offer_to(other) == start.offer_to(other) or before.is_among_first(other, at)
+  }
+
+  require before.candidates.position(name) == at
+  require before.stands_empty(place) and before.has_nothing_better_for(name, place, now)
+  require only_offers_changed(before, after) and same_passes(before, after)
+  require adds_one_offer(before, after, name, place)
+  claim nobody_is_overtaken(start, after, now)
+
+  prove every other: Text {
+    after.candidates.position(other) == before.candidates.position(other)
+  }
+
+  prove every other: Text {
+    every better: Text {
+      if after.could_take(other, better, now) { before.could_take(other, better, now) }
+    }
+  }
+
+  prove every other: Text {
+    every better: Text {
+      every worse: Text {
+        after.prefers(other, better, worse) == before.prefers(other, better, worse)
+      }
+    }
+  }
+
+  prove every other: Text {
+    other == place or after.offer_of(other) == before.offer_of(other)
+  }
+
+  prove every other: Text {
+    if after.stands_empty(other) { before.stands_empty(other) }
   }
 }

@@ -335,6 +335,12 @@ pub fn WaitingList.leave(edit self, candidate: Str, now: Moment) -> List<Event> 
   if @end_offer(candidate) is some(offer) { events.push(:withdrawn(offer)) }
   if @vacate(candidate) is some(place) { events.push(:vacated(candidate, place)) }
   @forget(candidate)
+  prove every place: Text {
+    if @stands_empty(place) {
+      (old self).stands_empty(place) or any event in events { frees(event, place) }
+    }
+  }
+
   @settle(events, now)
 }
 
