@@ -85,6 +85,12 @@ pub spec fn WaitingList.wastes_no_place(self, now: Moment) -> Bool {
   every name: Text { @has_nothing_for(name, now) }
 }
 
+// Whether an offer is overdue at this moment, or one could be made.
+pub spec fn WaitingList.is_due(self, moment: Moment) -> Bool {
+  not @wastes_no_place(moment)
+    or any name: Text { @offer_to(name) is some(offer) and moment >= offer.deadline }
+}
+
 // Whether everyone but this candidate holds just what they held before.
 pub spec fn others_keep_their_places(
   before: WaitingList,

@@ -451,9 +451,27 @@ pub fn WaitingList.advance(edit self, now: Moment) -> List<Event> {
 // Returns the first moment, from `now` on, at which `advance` would do something. That's a
 // deadline, or the return of someone who wants a vacant place. Ask again after each change.
 pub fn WaitingList.next_due(self, now: Moment) -> Moment? {
+  claim if result is some(first) { first >= now and @is_due(first) }
+  claim every moment: Moment {
+    if moment >= now and @is_due(moment) { result is some(first) and first <= moment }
+  }
+
   var due = @open_offers().map(offer => max(offer.deadline, now))
   vacant = @vacant_by_kind()
   for name, candidate in @candidates {
+    invariant every moment in due { moment >= now and @is_due(moment) }
+    invariant every other: Text {
+      if @offer_to(other) is some(offer) { due.has(max(offer.deadline, now)) }
+    }
+
+    invariant every other: Text {
+      every moment: Moment {
+        if moment >= now and not _rest.has(other) and not @has_nothing_for(other, moment) {
+          any first in due { first <= moment }
+        }
+      }
+    }
+
     back = next_reachable(candidate.absences, now)
     if @best_place_for(name, vacant, back) is not none { due.push(back) }
   }
