@@ -14,6 +14,8 @@ pub WaitingList is Json
 
 pub WaitingList is StandIn {
   fn stand_in(self) -> Saved {
+    claim describes(result, self)
+
     Saved {
       reply_seconds: @reply_time,
       places: (copy @places).into_list(),
@@ -25,18 +27,69 @@ pub WaitingList is StandIn {
     "must have a reply time, no name twice, and places, choices, offers and declines that agree"
 
   fn from_stand_in(take saved: Saved) -> WaitingList? {
+    // These checks refuse no list that the package can make, and the line keeps its order.
+    claim every list: WaitingList {
+      if describes(old saved, list) { result is not none }
+    }
+
+    claim if result is some(loaded) { describes(old saved, loaded) }
+
     reply_time = try ReplyTime.of(saved.reply_seconds)
-    places = Map.of_pairs(saved.places)
-    candidates = Map.of_pairs(saved.line)
-    if places.size != saved.places.size or candidates.size != saved.line.size { return none }
+    places = try by_name(saved.places)
+    candidates = try by_name(saved.line)
+    prove every list: WaitingList {
+      if describes(old saved, list) {
+        identical(places.entry_list(), list.places.entry_list())
+          and identical(candidates.entry_list(), list.candidates.entry_list())
+      }
+    }
+
     if not places.all((name, place) => place_is_linked(name, place, candidates)) { return none }
     if not candidates.all((name, each) => candidate_is_linked(name, each, places)) { return none }
     if not candidates.all((_, each) => offer_is_possible(each, places)) { return none }
     if not places.all((_, place) => passes_are_possible(place, candidates)) { return none }
-    kinds = Set.of(places.map((_, place) => place.kind[..]))
-    if not candidates.all((_, each) => each.choices.all(kind => kinds.has(kind))) { return none }
+    if not choices_are_kinds(candidates, places) { return none }
     WaitingList { reply_time, places, candidates }
   }
+}
+
+// Whether this has all of the list, in its order, and nothing else.
+spec fn describes(saved: Saved, list: WaitingList) -> Bool {
+  saved.reply_seconds == list.reply_time
+    and lists(saved.places, list.places)
+    and lists(saved.line, list.candidates)
+}
+
+spec fn lists<V: Owned + Copy>(pairs: [(Text, V)], map: Map<Text, V>) -> Bool {
+  pairs.size == map.size
+    and every i, entry in map.entry_list() { identical(pairs[i], (entry.key, entry.value)) }
+}
+
+// Returns none if a name is there twice.
+fn by_name<V: Owned + Copy>(pairs: [(Text, V)]) -> Map<Text, V>? {
+  claim if result is some(map) { lists(pairs, map) }
+  claim every map: Map<Text, V> {
+    if lists(pairs, map) { result is not none }
+  }
+
+  var map = Map<Text, V>()
+  for at, (name, value) in pairs {
+    invariant lists(pairs[..at], map)
+
+    if map.has(name) { return none }
+    map[name] = value
+  }
+
+  map
+}
+
+fn choices_are_kinds(candidates: Map<Text, Candidate>, places: Map<Text, Place>) -> Bool {
+  claim result == every _, each in candidates {
+    every kind in each.choices { is_a_kind(kind, places) }
+  }
+
+  kinds = Set.of(places.map((_, place) => place.kind[..]))
+  candidates.all((_, each) => each.choices.all(kind => kinds.has(kind)))
 }
 
 fn offer_is_possible(candidate: Candidate, places: Map<Text, Place>) -> Bool {

@@ -1,5 +1,5 @@
 import json
-import waitlist { Absence, WaitingList }
+import waitlist { Absence, ReplyTime, WaitingList }
 import ./garden { away, day, garden, move_in, offer, offers_in }
 
 fn busy_garden() -> WaitingList {
@@ -114,4 +114,24 @@ test "an absence with no real beginning or end can be saved" {
   always = Absence { from: day(-99_999_999), until: day(99_999_999) }
   _ = list.join("Ann", ["sunny"], [always], day(0))
   expect json.decode<WaitingList>(json.encode(list)).absences_of("Ann") == [always]
+}
+
+test "any names and times read back from JSON" (
+  who: Text,
+  place: Text,
+  reply_time: ReplyTime,
+  now: Moment,
+  absences: List<Absence>,
+) {
+  var list = WaitingList.new(reply_time)
+  list.add_place(place)
+  _ = list.join(who, [place], [], now)
+  _ = list.join("{who} junior", [place], [], now)
+  _ = list.open([place], now)
+  _ = list.set_absences(who, absences, now + reply_time)
+
+  loaded = json.decode<WaitingList>(json.encode(list))
+  expect loaded.reply_time == reply_time and loaded.line() == [who, "{who} junior"]
+  expect loaded.absences_of(who) == absences and loaded.open_offers() == list.open_offers()
+  expect loaded.skip_reason(who, place, now) == :missed_deadline
 }
