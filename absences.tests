@@ -29,3 +29,18 @@ test "a candidate is back after absences that touch or overlap, in any order" {
   expect next_reachable(away, at("2027-07-12T12:00:00Z")) == at("2027-07-12T12:00:00Z")
   expect next_reachable([], Moment.epoch()) == Moment.epoch()
 }
+
+type UtcOffset = Duration where -14h <= it <= 14h
+
+test "any days run from the local midnight before the first to the one after the last" (
+  first: Date,
+  last: Date,
+  offset: UtcOffset,
+) {
+  expect (Absence.days(first, last, offset) is none) == (last < first)
+  absence = Absence.days(first, last, offset) else return
+  start = absence.from + offset
+  end = absence.until + offset
+  expect time.date(start) == first and time.date(end - 1us) == last
+  expect (start - Moment.epoch()) % 24h == 0s and (end - Moment.epoch()) % 24h == 0s
+}

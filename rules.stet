@@ -33,7 +33,13 @@ spec fn has_no_stale_pass(place: Place, candidates: Map<Text, Candidate>) -> Boo
   }
 }
 
-spec fn WaitingList.applies(self, reason: SkipReason, name: Str, place: Str, now: Moment) -> Bool {
+pub spec fn WaitingList.applies(
+  self,
+  reason: SkipReason,
+  name: Str,
+  place: Str,
+  now: Moment,
+) -> Bool {
   candidate = @candidates.get(name) else return false
   offered = @places.get(place) else return false
   match reason {

@@ -557,6 +557,10 @@ pub fn WaitingList.waiting_for(self, kind: Str) -> List<Text> {
 // Says why a candidate would be skipped if this place were vacant, or none if they're eligible.
 pub fn WaitingList.skip_reason(self, candidate: Str, place: Str, now: Moment) -> SkipReason?
     fails Refusal {
+  claim succeeds == (@has_joined(candidate) and @kind_of(place) is not none)
+  claim if succeeds { (result is none) == @is_eligible(candidate, place, now) }
+  claim if succeeds and result is some(reason) { @applies(reason, candidate, place, now) }
+
   @check_candidate(candidate)
   @check_place(place)
   @reason_to_skip(candidate, place, now)

@@ -244,8 +244,15 @@ fn compare(edit list: WaitingList, edit model: Model, step: Step, today: Int) {
     for plot in Plot.all {
       expect list.skip_reason(name, plot.title, day(today))
         == model.reason(member, plot, day(today))
-      expect list.waiting_for(plot.kind.name).has(name) == model.is_gain(member, plot.kind)
     }
+  }
+
+  expect list.open_offers()
+    == model.members.filter_map(member => model.promise_to(member.person)?.offer())
+  for plot in Plot.all {
+    gainers = model.members.filter(member => model.is_gain(member, plot.kind))
+    expect list.waiting_for(plot.kind.name) == gainers.map(member => copy member.person.name)
+    expect list.is_open(plot.title) == model.open.has(plot)
   }
 
   // Nothing here is due as much as 40 days ahead.
