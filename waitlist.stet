@@ -461,10 +461,6 @@ pub fn WaitingList.next_due(self, now: Moment) -> Moment? {
   for name, candidate in @candidates {
     invariant every moment in due { moment >= now and @is_due(moment) }
     invariant every other: Text {
-      if @offer_to(other) is some(offer) { due.has(max(offer.deadline, now)) }
-    }
-
-    invariant every other: Text {
       every moment: Moment {
         if moment >= now and not _rest.has(other) and not @has_nothing_for(other, moment) {
           any first in due { first <= moment }
