@@ -53,7 +53,8 @@ fn WaitingList.settle(edit self, take events: List<Event>, now: Moment) -> List<
   claim @wastes_no_place(now)
   claim adds_missed_deadlines(old self, self, now)
   claim nobody_is_overtaken(old self, self, now)
-  claim every event in old events { result.has(event) }
+
+  // Offers stand until their deadlines, and a new one is reported.
   claim every name: Text {
     if (old self).offer_to(name) is some(offer) {
       if now < offer.deadline { @offer_to(name) == offer } else { result.has(:expired(offer)) }
@@ -67,6 +68,8 @@ fn WaitingList.settle(edit self, take events: List<Event>, now: Moment) -> List<
     }
   }
 
+  // The change's own events are kept, and those that are added are true.
+  claim every event in old events { result.has(event) }
   claim every event in result {
     (old events).has(event) or match event {
       :expired(offer) => (old self).has_offer(offer) and now >= offer.deadline
@@ -75,6 +78,7 @@ fn WaitingList.settle(edit self, take events: List<Event>, now: Moment) -> List<
     }
   }
 
+  // A place that was freed, by the change or by a deadline, isn't left empty in silence.
   claim every place: Text {
     if @stands_empty(place) and not reports_unfilled(result, place) {
       (old self).stands_empty(place) and every event in old events { not frees(event, place) }
@@ -217,6 +221,7 @@ fn WaitingList.offer_vacant_places(edit self, now: Moment) -> List<Event> {
     }
 
     if @best_place_for(name, vacant, now) is some(place) {
+      // There's nothing for those ahead, so the first who's eligible is this candidate.
       spec earlier = self
       prove @candidates.position(name) == at
       event = @offer_to_first_eligible(place, now)

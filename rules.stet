@@ -155,52 +155,6 @@ pub spec fn WaitingList.can_answer(self, candidate: Str, place: Str, now: Moment
   @offer_to(candidate) is some(offer) and offer.place == place and now < offer.deadline
 }
 
-spec fn only_offers_changed(before: WaitingList, after: WaitingList) -> Bool {
-  after.reply_time == before.reply_time
-    and after.line() == before.line()
-    and (every name: Text {
-      after.held_by(name) == before.held_by(name)
-        and after.choices_of(name) == before.choices_of(name)
-        and after.absences_of(name) == before.absences_of(name)
-    })
-    and every place: Text {
-      after.kind_of(place) == before.kind_of(place)
-        and after.is_open(place) == before.is_open(place)
-    }
-}
-
-spec fn WaitingList.lists_every_vacancy(self, vacant: Map<Text, List<Text>>) -> Bool {
-  every name, place in @places {
-    if @stands_empty(name) { vacant.has(place.kind) and vacant[place.kind].has(name) }
-  }
-}
-
-spec fn WaitingList.lists_by_kind(self, vacant: Map<Text, List<Text>>) -> Bool {
-  every kind, places in vacant {
-    every place in places { @kind_of(place) == kind }
-  }
-}
-
-spec fn WaitingList.has_none_among(self, places: [Text], name: Str, now: Moment) -> Bool {
-  every place in places {
-    not (@stands_empty(place) and @is_eligible(name, place, now))
-  }
-}
-
-// Whether a change made no place vacant, and nobody eligible for anything new.
-spec fn opens_nothing_up(before: WaitingList, after: WaitingList, now: Moment) -> Bool {
-  (every place: Text {
-    if after.stands_empty(place) {
-      before.stands_empty(place) and after.kind_of(place) == before.kind_of(place)
-    }
-  })
-    and every name: Text {
-      every place: Text {
-        if after.is_eligible(name, place, now) { before.is_eligible(name, place, now) }
-      }
-    }
-}
-
 pub spec fn WaitingList.has_offer(self, offer: Offer) -> Bool {
   @offer_to(offer.candidate) == offer
 }
@@ -323,6 +277,7 @@ pub spec fn offers_in_turn(
     }
 }
 
+// A pass is a decline or a missed deadline that still counts against someone.
 spec fn WaitingList.pass(self, name: Text, place: Text) -> Pass? {
   (try @places.get(place)).passes.get(name)
 }
@@ -357,114 +312,4 @@ spec fn pass_given(before: WaitingList, events: [Event], name: Text, place: Text
   if events.has(:declined(offer)) { return :declined }
   if events.has(:expired(offer)) { return :missed_deadline }
   none
-}
-
-// Whether the only new passes are the deadlines that were missed by now.
-spec fn adds_missed_deadlines(before: WaitingList, after: WaitingList, now: Moment) -> Bool {
-  every name: Text {
-    every place: Text {
-      after.pass(name, place)
-        == if before.offer_to(name) is some(offer)
-            and offer.place == place
-            and now >= offer.deadline {
-              :missed_deadline
-            } else {
-              before.pass(name, place)
-            }
-    }
-  }
-}
-
-// Whether a change forgot every pass of this place, and left the other places' alone.
-spec fn only_forgets(before: WaitingList, after: WaitingList, cleared: Text) -> Bool {
-  every name: Text {
-    every place: Text {
-      after.pass(name, place) == if place == cleared { none } else { before.pass(name, place) }
-    }
-  }
-}
-
-spec fn same_passes(before: WaitingList, after: WaitingList) -> Bool {
-  every name: Text {
-    every place: Text { after.pass(name, place) == before.pass(name, place) }
-  }
-}
-
-// Whether this event says that the place may need a new offer.
-spec fn frees(event: Event, place: Text) -> Bool {
-  match event {
-    :opened(freed) | :vacated(_, freed) => freed == place
-    :declined(offer) | :expired(offer) | :withdrawn(offer) => offer.place == place
-    else => false
-  }
-}
-
-// Whether a change left every open offer as it was, and gave any new one the whole reply time.
-spec fn only_adds_offers(before: WaitingList, after: WaitingList, now: Moment) -> Bool {
-  every name: Text {
-    after.offer_to(name) == before.offer_to(name)
-      or (before.offer_to(name) is none
-        and after.offer_to(name)?.deadline == now + before.reply_time)
-  }
-}
-
-spec fn WaitingList.has_nothing_better_for(self, name: Str, place: Str, now: Moment) -> Bool {
-  every better: Text {
-    if @prefers(name, better, place) {
-      not (@stands_empty(better) and @is_eligible(name, better, now))
-    }
-  }
-}
-
-spec fn adds_one_offer(before: WaitingList, after: WaitingList, name: Str, place: Str) -> Bool {
-  before.offer_to(name) is none and after.offer_to(name)?.place == place and every other: Text {
-    other == name or after.offer_to(other) == before.offer_to(other)
-  }
-}
-
-proof fn an_offer_in_turn_overtakes_nobody(
-  start: WaitingList,
-  before: WaitingList,
-  after: WaitingList,
-  name: Text,
-  place: Text,
-  at: Int,
-  now: Moment,
-) {
-  require nobody_is_overtaken(start, before, now)
-  require every other: Text {
-    before.offer_to(other) == start.offer_to(other) or before.is_among_first(other, at)
-  }
-
-  require before.candidates.position(name) == at
-  require before.stands_empty(place) and before.has_nothing_better_for(name, place, now)
-  require only_offers_changed(before, after) and same_passes(before, after)
-  require adds_one_offer(before, after, name, place)
-  claim nobody_is_overtaken(start, after, now)
-
-  prove every other: Text {
-    after.candidates.position(other) == before.candidates.position(other)
-  }
-
-  prove every other: Text {
-    every better: Text {
-      if after.could_take(other, better, now) { before.could_take(other, better, now) }
-    }
-  }
-
-  prove every other: Text {
-    every better: Text {
-      every worse: Text {
-        after.prefers(other, better, worse) == before.prefers(other, better, worse)
-      }
-    }
-  }
-
-  prove every other: Text {
-    other == place or after.offer_of(other) == before.offer_of(other)
-  }
-
-  prove every other: Text {
-    if after.stands_empty(other) { before.stands_empty(other) }
-  }
 }

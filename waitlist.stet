@@ -4,7 +4,7 @@ pub module
 
 must only panic explicitly
 
-part events, links, offers, rules, saving
+part events, links, offers, rules, lemmas, saving
 
 import json { Json }
 import time
