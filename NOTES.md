@@ -19,8 +19,12 @@ SPEC.md leaves these open. Each has the answer that the package gives today.
 3. Nobody loses a held place by declining an upgrade, or by not answering.
 4. A candidate who's skipped keeps their position.
 5. A place is offered to the first eligible candidate, and everyone ahead of them gets a reason.
-6. An offer can be accepted until its deadline, and never afterward.
+6. An offer can be accepted until its deadline, and never afterward. It stands, with that deadline,
+   until it's answered, withdrawn or overdue, and the next change that takes the time ends it then.
 7. No open place stands empty while someone is eligible for it, so an upgrade passes the old one on.
+8. An open offer is of an open place that's a gain for its candidate.
+9. Every choice is some place's kind, and a decline or a missed deadline only counts against the
+   person who gave it, for that vacancy.
 
 ## Other rules
 - The line includes holders, even those who have their first choice, so `position` counts them and
@@ -45,3 +49,4 @@ SPEC.md leaves these open. Each has the answer that the package gives today.
 - The caller's time is taken as given. An earlier time than before revives no offer.
 - An absence covers its start but not its end. Absences may overlap, and be in any order.
 - Names and kinds are compared exactly, so "Ann" and "ann" are two people.
+- A saved list that breaks rule 1, 2, 8 or 9 is refused whole, and isn't repaired.

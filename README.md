@@ -75,24 +75,54 @@ With 10,000 candidates and 2,000 places, a change takes a millisecond or two. Ev
 everyone who was skipped, so opening all of those places in one call takes about 100 MB.
 
 ## What's proved
+Of every list, including one that was loaded, since loading checks these and refuses it otherwise:
 - A place has at most one holder or open offer, and a candidate has at most one open offer and one
-  place. That includes a list that was loaded, since loading checks it.
+  place.
+- An open offer is of an open place that its candidate chose, and ranks above any that they hold.
+- Every choice is the kind of some place.
+- A decline or a missed deadline is only kept for someone in the line, and for an open place that
+  nobody holds and that isn't on offer to them.
+
+Of every change:
 - Nobody loses a held place except by their own `accept`, `give_up_place` or `leave`. Accepting
   gives them the place that was offered.
 - Only joining at the back and leaving change the line, so a skipped candidate keeps their position.
-- An open offer can be accepted or declined before its deadline, and not from then on.
-- The one function that makes offers picks the first eligible candidate, gives them the whole reply
-  time, and lists everyone ahead of them with a true reason.
-- After each change that takes the time, no open place is empty while someone is eligible for it.
-- A change that's refused changes nothing.
+- Choices, absences and which places are open change only as the call asks.
+- It's refused just when it should be, and then changes nothing. An open offer can be accepted or
+  declined before its deadline, and not from then on.
+
+Of every change that takes the time and isn't refused, and the events that it returns:
+- An open offer stands, with its deadline, unless the call answers or withdraws it, or it's overdue.
+  Only closing its place, leaving, or new choices under which it's no gain withdraw it. Any other
+  overdue offer expires. Each offer that ends is reported, and no other is reported as ended.
+- A new offer goes to the first eligible candidate, with the whole reply time. It's reported with
+  everyone who's ahead of them, each with a reason that's true of the list as the call leaves it.
+  Every `offered` event is of such an offer.
+- If someone gets an offer, no place that they rank higher and could have had is left empty, or
+  offered by the same call to someone behind them.
+- No open place is left empty while someone is eligible for it. One that the call freed and nobody
+  can take is reported as `unfilled`, with a true reason for the whole line.
+- A decline or a missed deadline is recorded only when that happens. It's forgotten just when the
+  candidate reconsiders or leaves, or the place is closed or gets a holder.
+
+Of reading and saving:
+- `next_due` is the first moment at which an offer is overdue or one could be made. Nothing happens
+  between calls, so calling `advance` then is up to you.
+- `skip_reason` gives a true reason, or none just if the candidate is eligible.
+- Loading's checks pass every list that the package saves, and give back the same places and
+  candidates in the same order. The JSON text in between is only tested.
+
+The claims are on `WaitingList` and its methods, in the terms of rules.stet, and in proved.stet and
+saving.stet. Those about events are written on each change, so a new change needs its own.
 
 ## What's only tested
 These are tested by examples, and against a plain model in tests/model.tests:
-- which of several vacant places a candidate is offered, and which reason is given if several apply
-- that overdue offers expire, and when a decline or a missed deadline is recorded and forgotten
-- that the events report all that happened, and what `next_due` and `waiting_for` return
-- what `open`, `close`, `set_choices` and the other changes do beyond the rules above
-- that a saved list loads as it was
+- which of several vacant places of one kind is offered, and which reason is given if several apply
+- the `opened`, `closed`, `assigned` and `vacated` events, the order of events, that none is
+  repeated, and that `unfilled` is only reported when a place comes free
+- what `position` and `waiting_for` return, and the order of `open_offers`
+- that a list reads back from its JSON text, which is also tried on generated names and times
 
-Turning dates into absences is tested by examples alone. Two internal lookups are checked at run
-time, and would panic if the package had a bug.
+Turning dates into absences is tested by examples and on generated dates. Which `Refusal` a change
+gives, and its wording, are tested by examples. Two internal lookups are checked at run time, and
+would panic if the package had a bug.
