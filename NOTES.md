@@ -20,7 +20,7 @@ SPEC.md leaves these open. Each has the answer that the package gives today.
 4. A candidate who's skipped keeps their position.
 5. A place is offered to the first eligible candidate, and everyone ahead of them gets a reason.
 6. An offer can be accepted until its deadline, and never afterward. It stands, with that deadline,
-   until it's answered, withdrawn or overdue, and the next change that takes the time ends it then.
+   until it's answered, withdrawn or overdue. The next change that takes the time ends an overdue one.
 7. No open place stands empty while someone is eligible for it, so an upgrade passes the old one on.
 8. An open offer is of an open place that's a gain for its candidate.
 9. Every choice is some place's kind, and a decline or a missed deadline only counts against the
