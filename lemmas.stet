@@ -92,9 +92,9 @@ spec fn WaitingList.lists_every_vacancy(self, vacant: Map<Text, List<Text>>) -> 
   }
 }
 
-spec fn WaitingList.lists_by_kind(self, vacant: Map<Text, List<Text>>) -> Bool {
+spec fn WaitingList.lists_only_vacancies(self, vacant: Map<Text, List<Text>>) -> Bool {
   every kind, places in vacant {
-    every place in places { @kind_of(place) == kind }
+    every place in places { @stands_empty(place) and @kind_of(place) == kind }
   }
 }
 
@@ -158,5 +158,32 @@ proof fn an_offer_in_turn_overtakes_nobody(
 
   prove every other: Text {
     if after.stands_empty(other) { before.stands_empty(other) }
+  }
+}
+
+// `listed` has the vacancies before an offer of this place, and `left` is that without the place.
+proof fn an_offer_fills_one_vacancy(
+  before: WaitingList,
+  after: WaitingList,
+  name: Text,
+  place: Text,
+  listed: Map<Text, List<Text>>,
+  left: Map<Text, List<Text>>,
+) {
+  require before.lists_every_vacancy(listed) and before.lists_only_vacancies(listed)
+  require only_offers_changed(before, after) and adds_one_offer(before, after, name, place)
+  require every kind: Text {
+    left.get(kind)
+      == if before.kind_of(place) == kind {
+        listed.get(kind).map(places => places.filter(other => other != place))
+      } else {
+        listed.get(kind)
+      }
+  }
+
+  claim after.lists_every_vacancy(left) and after.lists_only_vacancies(left)
+
+  prove every other: Text {
+    after.stands_empty(other) == (before.stands_empty(other) and other != place)
   }
 }

@@ -200,12 +200,12 @@ fn WaitingList.offer_vacant_places(edit self, now: Moment) -> List<Event> {
   }
 
   var events = List<Event>()
-  vacant = @vacant_by_kind()
+  var vacant = @vacant_by_kind()
   if vacant.is_empty() { return events }
   line = @line()
   for at, name in line {
     invariant only_offers_changed(old self, self)
-    invariant @lists_every_vacancy(vacant) and @lists_by_kind(vacant)
+    invariant @lists_every_vacancy(vacant) and @lists_only_vacancies(vacant)
     invariant every i in 0..at { @has_nothing_for(line[i], now) }
     invariant only_adds_offers(old self, self, now)
     invariant same_passes(old self, self)
@@ -228,6 +228,9 @@ fn WaitingList.offer_vacant_places(edit self, now: Moment) -> List<Event> {
       prove event is :offered(offer, skipped) and skipped.size == at and offer.candidate == name
       proof an_offer_in_turn_overtakes_nobody(old self, earlier, self, name, place, at, now)
       events.push(event)
+      spec listed = vacant
+      vacant[@places[place].kind].retain(other => other != place)
+      proof an_offer_fills_one_vacancy(earlier, self, name, place, listed, vacant)
     }
   }
 
@@ -235,7 +238,7 @@ fn WaitingList.offer_vacant_places(edit self, now: Moment) -> List<Event> {
 }
 
 fn WaitingList.vacant_by_kind(self) -> Map<Text, List<Text>> {
-  claim @lists_every_vacancy(result) and @lists_by_kind(result)
+  claim @lists_every_vacancy(result) and @lists_only_vacancies(result)
 
   var vacant = Map<Text, List<Text>>()
   for name, place in @places {
@@ -245,7 +248,8 @@ fn WaitingList.vacant_by_kind(self) -> Map<Text, List<Text>> {
   vacant
 }
 
-// Some of the places in `vacant` may have been offered since it was made.
+// Every change asks this about the whole line, so it mustn't look at every vacancy. It only passes
+// over those that the candidate has declined or missed.
 fn WaitingList.best_place_for(
   self,
   name: Str,
@@ -253,13 +257,14 @@ fn WaitingList.best_place_for(
   now: Moment,
 ) -> Text? {
   require @candidates.has(name)
+  proved require @lists_every_vacancy(vacant) and @lists_only_vacancies(vacant)
   claim if result is some(place) { @stands_empty(place) and @is_eligible(name, place, now) }
-  claim if result is none and @lists_every_vacancy(vacant) { @has_nothing_for(name, now) }
-  claim if result is some(place) and @lists_every_vacancy(vacant) and @lists_by_kind(vacant) {
-    @has_nothing_better_for(name, place, now)
-  }
+  claim if result is none { @has_nothing_for(name, now) }
+  claim if result is some(place) { @has_nothing_better_for(name, place, now) }
 
-  wanted = @wanted_by(name)
+  candidate = @candidates[name]
+  if candidate.offer is not none or is_away(candidate.absences, now) { return none }
+  wanted = gains(candidate.choices, candidate.held, @places)
   for at, kind in wanted {
     invariant every i in 0..at {
       if vacant.get(wanted[i]) is some(tried) { @has_none_among(tried, name, now) }
@@ -269,9 +274,7 @@ fn WaitingList.best_place_for(
     for tried, place in places {
       invariant @has_none_among(places[..tried], name, now)
 
-      if @known_place(place).is_vacant() and @reason_to_skip(name, place, now) is none {
-        return place
-      }
+      if not @known_place(place).passes.has(name) { return place }
     }
   }
 
