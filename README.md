@@ -94,7 +94,8 @@ Of every change:
 Of every change that takes the time and isn't refused, and the events that it returns:
 - An open offer stands, with its deadline, unless the call answers or withdraws it, or it's overdue.
   Only closing its place, leaving, or new choices under which it's no gain withdraw it. Any other
-  overdue offer expires. Each offer that ends is reported, and no other is reported as ended.
+  overdue offer expires. Each offer that ends is reported, only as having ended the way it did, and
+  no other is reported as ended.
 - A new offer goes to the first eligible candidate, with the whole reply time. It's reported with
   everyone who's ahead of them, each with a reason that's true of the list as the call leaves it.
   Every `offered` event is of such an offer.

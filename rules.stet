@@ -165,15 +165,26 @@ pub spec fn WaitingList.unwanted_offer(self, name: Str, choices: [Text]) -> Offe
   if is_gain(choices, @held_by(name), try @kind_of(offer.place), @places) { none } else { offer }
 }
 
-// Rule 6, of one change and the events that it returned. `ended` is the offer that the change
-// itself answers or withdraws, if any.
+pub spec fn withdrawal_of(offer: Offer?) -> Event? { :withdrawn(try offer) }
+
+spec fn offer_ended_by(ending: Event?) -> Offer? {
+  match try ending {
+    :accepted(offer) | :declined(offer) | :withdrawn(offer) => offer
+    else => none
+  }
+}
+
+// Rule 6, of one change and the events that it returned. If the change itself answers or withdraws
+// an offer, `ending` is the event that says so.
 pub spec fn keeps_deadlines(
   before: WaitingList,
   after: WaitingList,
   events: [Event],
   now: Moment,
-  ended: Offer?,
+  ending: Event?,
 ) -> Bool {
+  ended = offer_ended_by(ending)
+
   // Any other offer stands as it is until its deadline, and is then reported as expired.
   (every name: Text {
     if before.offer_to(name) is some(offer) and offer != ended {
@@ -187,11 +198,13 @@ pub spec fn keeps_deadlines(
           or offer.deadline == now + before.reply_time
       }
     })
-    // Nobody is told that an offer has ended when it hasn't.
+    // The change's own answer or withdrawal is reported.
+    and (if ending is some(event) { events.has(event) })
+    // Nobody is told that an offer has ended when it hasn't, or in a way that it didn't.
     and every event in events {
       match event {
         :expired(offer) => before.has_offer(offer) and now >= offer.deadline and offer != ended
-        :accepted(offer) | :declined(offer) | :withdrawn(offer) => offer == ended
+        :accepted(_) | :declined(_) | :withdrawn(_) => event == ending
         else => true
       }
     }

@@ -139,7 +139,7 @@ pub fn WaitingList.open(edit self, places: [Str], now: Moment) -> List<Event> fa
   claim if succeeds { @wastes_no_place(now) }
   claim if succeeds { offers_in_turn(old self, self, result, now) }
   claim if succeeds { records_passes(old self, self, result, forgiven: none) }
-  claim if succeeds { keeps_deadlines(old self, self, result, now, ended: none) }
+  claim if succeeds { keeps_deadlines(old self, self, result, now, ending: none) }
 
   for place in places { @check_place(place) }
   var events = List<Event>()
@@ -172,12 +172,8 @@ pub fn WaitingList.close(edit self, place: Str, now: Moment) -> List<Event> fail
   claim if succeeds { offers_in_turn(old self, self, result, now) }
   claim if succeeds { records_passes(old self, self, result, forgiven: none) }
 
-  spec withdrawn = (old self).offer_of(place)
-  claim if succeeds {
-    keeps_deadlines(old self, self, result, now, ended: withdrawn)
-  }
-
-  claim if succeeds and withdrawn is some(offer) { result.has(:withdrawn(offer)) }
+  spec ending = withdrawal_of((old self).offer_of(place))
+  claim if succeeds { keeps_deadlines(old self, self, result, now, ending) }
 
   @check_place(place)
   var events = List<Event>()
@@ -212,7 +208,7 @@ pub fn WaitingList.join(
   claim if succeeds { @wastes_no_place(now) }
   claim if succeeds { offers_in_turn(old self, self, result, now) }
   claim if succeeds { records_passes(old self, self, result, forgiven: none) }
-  claim if succeeds { keeps_deadlines(old self, self, result, now, ended: none) }
+  claim if succeeds { keeps_deadlines(old self, self, result, now, ending: none) }
 
   if @candidates.has(candidate) { fail :already_joined(candidate) }
   @check_choices(choices)
@@ -236,12 +232,8 @@ pub fn WaitingList.set_choices(
   claim if succeeds { offers_in_turn(old self, self, result, now) }
   claim if succeeds { records_passes(old self, self, result, forgiven: none) }
 
-  spec withdrawn = (old self).unwanted_offer(candidate, old choices)
-  claim if succeeds {
-    keeps_deadlines(old self, self, result, now, ended: withdrawn)
-  }
-
-  claim if succeeds and withdrawn is some(offer) { result.has(:withdrawn(offer)) }
+  spec ending = withdrawal_of((old self).unwanted_offer(candidate, old choices))
+  claim if succeeds { keeps_deadlines(old self, self, result, now, ending) }
 
   @check_candidate(candidate)
   @check_choices(choices)
@@ -270,7 +262,7 @@ pub fn WaitingList.set_absences(
   claim if succeeds { @wastes_no_place(now) }
   claim if succeeds { offers_in_turn(old self, self, result, now) }
   claim if succeeds { records_passes(old self, self, result, forgiven: none) }
-  claim if succeeds { keeps_deadlines(old self, self, result, now, ended: none) }
+  claim if succeeds { keeps_deadlines(old self, self, result, now, ending: none) }
 
   @check_candidate(candidate)
   @candidates[candidate].absences = absences
@@ -292,7 +284,7 @@ pub fn WaitingList.assign(edit self, candidate: Str, place: Str, now: Moment) ->
   claim if succeeds { @wastes_no_place(now) }
   claim if succeeds { offers_in_turn(old self, self, result, now) }
   claim if succeeds { records_passes(old self, self, result, forgiven: none) }
-  claim if succeeds { keeps_deadlines(old self, self, result, now, ended: none) }
+  claim if succeeds { keeps_deadlines(old self, self, result, now, ending: none) }
 
   claim others_keep_their_places(old self, self, candidate)
 
@@ -321,12 +313,8 @@ pub fn WaitingList.leave(edit self, candidate: Str, now: Moment) -> List<Event> 
   claim if succeeds { offers_in_turn(old self, self, result, now) }
   claim if succeeds { records_passes(old self, self, result, forgiven: none) }
 
-  spec withdrawn = (old self).offer_to(candidate)
-  claim if succeeds {
-    keeps_deadlines(old self, self, result, now, ended: withdrawn)
-  }
-
-  claim if succeeds and withdrawn is some(offer) { result.has(:withdrawn(offer)) }
+  spec ending = withdrawal_of((old self).offer_to(candidate))
+  claim if succeeds { keeps_deadlines(old self, self, result, now, ending) }
 
   claim others_keep_their_places(old self, self, candidate)
 
@@ -360,7 +348,7 @@ pub fn WaitingList.give_up_place(edit self, candidate: Str, now: Moment) -> List
   claim if succeeds { @wastes_no_place(now) }
   claim if succeeds { offers_in_turn(old self, self, result, now) }
   claim if succeeds { records_passes(old self, self, result, forgiven: none) }
-  claim if succeeds { keeps_deadlines(old self, self, result, now, ended: none) }
+  claim if succeeds { keeps_deadlines(old self, self, result, now, ending: none) }
 
   @check_candidate(candidate)
   better = copy @wanted_by(candidate)
@@ -381,8 +369,7 @@ pub fn WaitingList.accept(edit self, candidate: Str, place: Str, now: Moment) ->
   claim if succeeds { records_passes(old self, self, result, forgiven: none) }
   claim if succeeds {
     (old self).offer_to(candidate) is some(offer)
-      and result.has(:accepted(offer))
-      and keeps_deadlines(old self, self, result, now, ended: offer)
+      and keeps_deadlines(old self, self, result, now, ending: :accepted(offer))
   }
 
   offer = @answerable_offer(candidate, place, now)
@@ -404,8 +391,7 @@ pub fn WaitingList.decline(edit self, candidate: Str, place: Str, now: Moment) -
   claim if succeeds { records_passes(old self, self, result, forgiven: none) }
   claim if succeeds {
     (old self).offer_to(candidate) is some(offer)
-      and result.has(:declined(offer))
-      and keeps_deadlines(old self, self, result, now, ended: offer)
+      and keeps_deadlines(old self, self, result, now, ending: :declined(offer))
   }
 
   offer = @answerable_offer(candidate, place, now)
@@ -426,7 +412,7 @@ pub fn WaitingList.reconsider(edit self, candidate: Str, place: Str, now: Moment
     records_passes(old self, self, result, forgiven: (candidate, place))
   }
 
-  claim if succeeds { keeps_deadlines(old self, self, result, now, ended: none) }
+  claim if succeeds { keeps_deadlines(old self, self, result, now, ending: none) }
 
   @check_candidate(candidate)
   @check_place(place)
@@ -443,7 +429,7 @@ pub fn WaitingList.advance(edit self, now: Moment) -> List<Event> {
   claim @wastes_no_place(now)
   claim offers_in_turn(old self, self, result, now)
   claim records_passes(old self, self, result, forgiven: none)
-  claim keeps_deadlines(old self, self, result, now, ended: none)
+  claim keeps_deadlines(old self, self, result, now, ending: none)
 
   @settle([], now)
 }
