@@ -49,6 +49,9 @@ people concerned, and set a timer to call `advance` at `next_due(now)`. Any chan
 also catches up on deadlines, so its events may be about other people. A change that isn't allowed
 fails with a `Refusal`.
 
+A list is saved as JSON. To save its events too, put both in a record of your own that `is Json`.
+In a type that's saved as `Bytes`, make the field a `json.AsText<WaitingList>`.
+
 | Change | What it does |
 |-|-|
 | `add_place(place, kind)` | Adds a closed place. With no kind, its name is its kind. |
@@ -71,8 +74,10 @@ A candidate is eligible for a place unless they didn't choose its kind, hold one
 least as high, declined it or missed its deadline, can't be reached, or have an open offer.
 NOTES.md has the finer points.
 
-With 10,000 candidates and 2,000 places, a change takes a millisecond or two. Every offer lists
-everyone who was skipped, so opening all of those places in one call takes about 100 MB.
+With 10,000 candidates who each have a few choices, and 2,000 places, a change takes a millisecond
+or two, however many places are vacant. But every `offered` or `unfilled` event lists everyone who
+was skipped. So opening all of those places in one call takes about 100 MB if the front of the line
+can take them, and over a second and 1.3 GB if nobody can, as during a holiday.
 
 ## What's proved
 Of every list, including one that was loaded, since loading checks these and refuses it otherwise:
@@ -126,4 +131,4 @@ These are tested by examples, and against a plain model in tests/model.tests:
 
 Turning dates into absences is tested by examples and on generated dates. Which `Refusal` a change
 gives, and its wording, are tested by examples. Two internal lookups are checked at run time, and
-would panic if the package had a bug.
+would panic if the package had a bug. Speed is tested by the scripts in test/.

@@ -1,4 +1,4 @@
-// Lets a list be saved as JSON, or as a field of the caller's own saved type.
+// Lets a list be saved as JSON, alone or as a field of the caller's own type.
 
 part of waitlist
 

@@ -1,5 +1,6 @@
-import json
-import waitlist { Absence, ReplyTime, WaitingList }
+import bytes { Bytes }
+import json { Json }
+import waitlist { Absence, Event, ReplyTime, WaitingList }
 import ./garden { away, day, garden, move_in, offer, offers_in }
 
 fn busy_garden() -> WaitingList {
@@ -29,6 +30,18 @@ test "a saved list carries on where it left off" {
   var list = json.decode<WaitingList>(saved)
   expect list.line() == ["Zoe", "Ann"] and list.next_due(day(2)) == day(8)
   expect offers_in(list.open(["S2"], day(2))) == [offer("Zoe", "S2", 9)]
+}
+
+data Outbox is Json { list: WaitingList, unsent: List<Event> }
+data Row is Bytes { outbox: json.AsText<Outbox> }
+
+test "a list and its events can be saved in the caller's own types" {
+  var list = busy_garden()
+  unsent = list.advance(day(8))
+  row = bytes.encode(Row { outbox: json.AsText(Outbox { list, unsent }) })
+  loaded = (bytes.try_decode<Row>(row) else panic("the row wasn't read")).outbox.value
+  expect json.encode(loaded.list) == json.encode(list)
+  expect loaded.unsent == unsent and unsent.size == 2
 }
 
 test "a saved list that breaks a rule is refused" {
