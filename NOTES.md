@@ -3,15 +3,32 @@
 ## Open questions
 SPEC.md leaves these open. Each has the answer that the package gives today.
 
+- **Should someone who didn't answer be offered the other vacant places of that kind?** Today they
+  are, one after another, and this can keep places empty for a long time. If 50 lockers are offered
+  together to 50 people who never answer, those people swap the offers among themselves at each
+  deadline. With a week to reply, the last lockers reach the rest of the line after 50 weeks, unless
+  the caller takes those people off the list. The alternative is for a missed deadline to count for
+  every place of that kind that's vacant or on offer at the time.
 - **What does a candidate rank?** Kinds of place, such as "sunny plot" or "Monday class". A place
   that's given no kind is a kind of its own, so single places can be ranked too.
 - **Does declining or missing a deadline cost a candidate their position?** No. It only costs them
   that place, until they reconsider, someone has held it, or it has been closed and opened again.
 - **Is a candidate skipped if they leave before the deadline?** No. They're skipped only if they
-  can't be reached at the moment of the offer, and an absence doesn't extend a deadline.
+  can't be reached at the moment of the offer, and an absence doesn't extend a deadline. So an offer
+  made a minute before a holiday is missed, and isn't made again when they're back, even if the
+  place is still empty. The alternative is not to count a deadline that passes while they're away.
 - **Does a place wait for a candidate who's considering another offer?** No. They're skipped, even
-  if they rank the new place higher.
+  if they rank the new place higher, and it opens only a second later. The alternative is to replace
+  their offer with the better one.
 - **Where does a holder wait for an upgrade?** At the position that they joined at.
+- **Does an overdue offer end at its deadline, or at the next change?** It can't be answered from
+  its deadline on, but otherwise counts as open until a change has caught up with it, and a change
+  does its own work first. The alternative is for every call to act as if `advance` had come just
+  before. The difference only shows when the caller's timer is late:
+  - `close`, `leave` and `set_choices` may report it as withdrawn, with no missed deadline.
+  - `assign` is refused for its place and its candidate, and `skip_reason` may give `has_open_offer`.
+  - `reconsider` expires it and makes the candidate eligible at once. So they get a whole new reply
+    time ahead of the next in line, who'd have had the offer if the timer had been on time.
 
 ## Rules that must always hold
 1. A place has at most one holder or open offer, and never both.
@@ -41,12 +58,9 @@ SPEC.md leaves these open. Each has the answer that the package gives today.
 - `assign` is refused if the place has a holder or an offer, or the candidate has a place or an offer.
 - A reply at or after the deadline is refused as `too_late`, or as `no_such_offer` once another call
   has ended the offer. The refusal doesn't pass the place on: the next change does.
-- An overdue offer that `close`, `leave` or `set_choices` withdraws is reported as withdrawn, and
-  doesn't count as a missed deadline.
-- `reconsider` also covers a deadline that has passed with no call since. The old offer expires, and
-  the candidate is eligible at once, since nobody else has been offered the place yet.
 - An offer's reply time runs from the call that made it, however late that call was.
 - The caller's time is taken as given. An earlier time than before revives no offer.
 - An absence covers its start but not its end. Absences may overlap, and be in any order.
+- `Absence.days` uses one UTC offset for both ends, so it's an hour out if the clocks change between.
 - Names and kinds are compared exactly, so "Ann" and "ann" are two people.
 - A saved list that breaks rule 1, 2, 8 or 9 is refused whole, and isn't repaired.

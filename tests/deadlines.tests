@@ -66,3 +66,31 @@ test "reconsidering after a late reply counts, even if no call has ended the off
   expect list.reconsider("Ann", "S1", day(8))
     == [:expired(offer("Ann", "S1", 7)), :offered(offer("Ann", "S1", 15), [])]
 }
+
+// These show today's answers to open questions in NOTES.md.
+
+test "candidates who don't answer are offered each other's places before the line moves on" {
+  var list = garden()
+  for name in ["Ann", "Bo", "Cy"] { _ = list.join(name, ["sunny"], [], day(0)) }
+  _ = list.open(["S1", "S2"], day(0))
+  expect offers_in(list.advance(day(7))) == [offer("Ann", "S2", 14), offer("Bo", "S1", 14)]
+  expect offers_in(list.advance(day(14))) == [offer("Cy", "S1", 21)]
+}
+
+test "a deadline that passes during an absence counts as missed" {
+  var list = garden()
+  _ = list.join("Ann", ["sunny"], [away(1, 20)], day(0))
+  _ = list.open(["S1"], day(0))
+  _ = list.advance(day(7))
+  expect list.next_due(day(7)) is none
+  expect list.skip_reason("Ann", "S1", day(20)) == :missed_deadline
+}
+
+test "an overdue offer counts as open until a change has caught up with it" {
+  var list = ann_is_deciding()
+  expect list.skip_reason("Ann", "S2", day(8)) == :has_open_offer
+  expect list.assign("Cy", "S1", day(8)) fails :place_in_use("S1")
+  expect list.set_choices("Ann", [], day(8))[0] == :withdrawn(offer("Ann", "S1", 7))
+  _ = list.set_choices("Ann", ["sunny"], day(8))
+  expect list.skip_reason("Ann", "S1", day(8)) is none
+}
