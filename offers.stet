@@ -205,6 +205,8 @@ fn WaitingList.offer_vacant_places(edit self, now: Moment) -> List<Event> {
   line = @line()
   for at, name in line {
     invariant only_offers_changed(old self, self)
+
+    // Each place is struck from `vacant` as it's offered, so nobody further down looks at it again.
     invariant @lists_every_vacancy(vacant) and @lists_only_vacancies(vacant)
     invariant every i in 0..at { @has_nothing_for(line[i], now) }
     invariant only_adds_offers(old self, self, now)
