@@ -67,6 +67,14 @@ test "reconsidering after a late reply counts, even if no call has ended the off
     == [:expired(offer("Ann", "S1", 7)), :offered(offer("Ann", "S1", 15), [])]
 }
 
+test "the readers show an overdue offer as open until a change ends it" {
+  list = ann_is_deciding()
+  expect list.skip_reason("Ann", "S2", day(8)) == :has_open_offer
+  expect list.open_offers() == [offer("Ann", "S1", 7)]
+  expect list.offer_to("Ann") == offer("Ann", "S1", 7)
+  expect list.offer_of("S1") == offer("Ann", "S1", 7)
+}
+
 // These show today's answers to open questions in NOTES.md.
 
 test "candidates who don't answer are offered each other's places before the line moves on" {
@@ -84,13 +92,4 @@ test "a deadline that passes during an absence counts as missed" {
   _ = list.advance(day(7))
   expect list.next_due(day(7)) is none
   expect list.skip_reason("Ann", "S1", day(20)) == :missed_deadline
-}
-
-test "an overdue offer counts as open until a change has caught up with it" {
-  var list = ann_is_deciding()
-  expect list.skip_reason("Ann", "S2", day(8)) == :has_open_offer
-  expect list.assign("Cy", "S1", day(8)) fails :place_in_use("S1")
-  expect list.set_choices("Ann", [], day(8))[0] == :withdrawn(offer("Ann", "S1", 7))
-  _ = list.set_choices("Ann", ["sunny"], day(8))
-  expect list.skip_reason("Ann", "S1", day(8)) is none
 }

@@ -15,6 +15,13 @@ pub fn garden() -> WaitingList {
   list
 }
 
+// Like `garden`, but with these places, each given by its name and its kind.
+pub fn list_of(places: [(Str, Str)]) -> WaitingList {
+  var list = WaitingList.new(24h * 7)
+  for (place, kind) in places { list.add_place(place, kind) }
+  list
+}
+
 pub fn offer(candidate: Str, place: Str, deadline: Int) -> Offer {
   Offer { candidate, place, deadline: day(deadline) }
 }
