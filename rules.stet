@@ -142,13 +142,17 @@ pub spec fn WaitingList.choices_above_own(self, candidate: Str) -> [Text]? {
   choices[..rank(choices, try @kind_of(try @held_by(candidate)))]
 }
 
-pub spec fn WaitingList.can_assign(self, candidate: Str, place: Str) -> Bool {
+spec fn has_time_left(offer: Offer?, now: Moment) -> Bool {
+  offer is some(open) and now < open.deadline
+}
+
+pub spec fn WaitingList.can_assign(self, candidate: Str, place: Str, now: Moment) -> Bool {
   @has_joined(candidate)
     and @held_by(candidate) is none
-    and @offer_to(candidate) is none
+    and not has_time_left(@offer_to(candidate), now)
     and @kind_of(place) is not none
     and @holder_of(place) is none
-    and @offer_of(place) is none
+    and not has_time_left(@offer_of(place), now)
 }
 
 pub spec fn WaitingList.can_answer(self, candidate: Str, place: Str, now: Moment) -> Bool {
@@ -165,7 +169,9 @@ pub spec fn WaitingList.unwanted_offer(self, name: Str, choices: [Text]) -> Offe
   if is_gain(choices, @held_by(name), try @kind_of(offer.place), @places) { none } else { offer }
 }
 
-pub spec fn withdrawal_of(offer: Offer?) -> Event? { :withdrawn(try offer) }
+pub spec fn withdrawal_of(offer: Offer?, now: Moment) -> Event? {
+  if has_time_left(offer, now) { :withdrawn(try offer) } else { none }
+}
 
 spec fn offer_ended_by(ending: Event?) -> Offer? {
   match try ending {
@@ -183,12 +189,15 @@ pub spec fn keeps_deadlines(
   now: Moment,
   ending: Event?,
 ) -> Bool {
-  ended = offer_ended_by(ending)
-
-  // Any other offer stands as it is until its deadline, and is then reported as expired.
+  // An overdue offer is reported as expired, whatever the change. Any other stands as it is, unless
+  // it's the one that the change ends.
   (every name: Text {
-    if before.offer_to(name) is some(offer) and offer != ended {
-      if now < offer.deadline { after.offer_to(name) == offer } else { events.has(:expired(offer)) }
+    if before.offer_to(name) is some(offer) {
+      if now >= offer.deadline {
+        events.has(:expired(offer))
+      } else {
+        offer == offer_ended_by(ending) or after.offer_to(name) == offer
+      }
     }
   })
     // An offer that's open afterward is one that still had time, or a new one with all of its time.
@@ -203,8 +212,9 @@ pub spec fn keeps_deadlines(
     // Nobody is told that an offer has ended when it hasn't, or in a way that it didn't.
     and every event in events {
       match event {
-        :expired(offer) => before.has_offer(offer) and now >= offer.deadline and offer != ended
-        :accepted(_) | :declined(_) | :withdrawn(_) => event == ending
+        :expired(offer) => before.has_offer(offer) and now >= offer.deadline
+        :accepted(offer) | :declined(offer) | :withdrawn(offer) =>
+          event == ending and now < offer.deadline
         else => true
       }
     }

@@ -172,7 +172,7 @@ pub fn WaitingList.close(edit self, place: Str, now: Moment) -> List<Event> fail
   claim if succeeds { offers_in_turn(old self, self, result, now) }
   claim if succeeds { records_passes(old self, self, result, forgiven: none) }
 
-  spec ending = withdrawal_of((old self).offer_of(place))
+  spec ending = withdrawal_of((old self).offer_of(place), now)
   claim if succeeds { keeps_deadlines(old self, self, result, now, ending) }
 
   @check_place(place)
@@ -232,7 +232,7 @@ pub fn WaitingList.set_choices(
   claim if succeeds { offers_in_turn(old self, self, result, now) }
   claim if succeeds { records_passes(old self, self, result, forgiven: none) }
 
-  spec ending = withdrawal_of((old self).unwanted_offer(candidate, old choices))
+  spec ending = withdrawal_of((old self).unwanted_offer(candidate, old choices), now)
   claim if succeeds { keeps_deadlines(old self, self, result, now, ending) }
 
   @check_candidate(candidate)
@@ -273,7 +273,7 @@ pub fn WaitingList.set_absences(
 // what before this list was kept. The place is opened too, so that it's offered when they move on.
 pub fn WaitingList.assign(edit self, candidate: Str, place: Str, now: Moment) -> List<Event>
     fails Refusal {
-  claim succeeds == (old self).can_assign(candidate, place)
+  claim succeeds == (old self).can_assign(candidate, place, now)
   claim if fails { identical(self, old self) }
   claim if succeeds { @is_open(place) == true }
   claim other_places_stay(old self, self, place)
@@ -313,7 +313,7 @@ pub fn WaitingList.leave(edit self, candidate: Str, now: Moment) -> List<Event> 
   claim if succeeds { offers_in_turn(old self, self, result, now) }
   claim if succeeds { records_passes(old self, self, result, forgiven: none) }
 
-  spec ending = withdrawal_of((old self).offer_to(candidate))
+  spec ending = withdrawal_of((old self).offer_to(candidate), now)
   claim if succeeds { keeps_deadlines(old self, self, result, now, ending) }
 
   claim others_keep_their_places(old self, self, candidate)

@@ -109,9 +109,9 @@ fn Model.move_in(edit self, person: Person, plot: Plot) {
   @passes.retain((key, _) => key.1 != plot)
 }
 
-fn Model.take_promise(edit self, person: Person, plot: Plot, now: Moment) -> Promise? {
+fn Model.take_promise(edit self, person: Person, plot: Plot) -> Promise? {
   promise = try @promise_to(person)
-  if promise.plot != plot or promise.deadline <= now { return none }
+  if promise.plot != plot { return none }
   @promises.retain(each => each != promise)
   promise
 }
@@ -120,10 +120,17 @@ fn absences(trips: [Trip], today: Int) -> List<Absence> {
   trips.map(trip => away(today + trip.start, today + trip.start + trip.length + 1))
 }
 
-// Returns none if the step is refused.
+// Returns none if the step is refused, and then nothing changes.
 fn Model.apply(edit self, step: Step, today: Int) -> List<Event>? {
+  var next = copy self
+  events = try next.attempt(step, today)
+  self = next
+  events
+}
+
+fn Model.attempt(edit self, step: Step, today: Int) -> List<Event>? {
   now = day(today)
-  var report = Report {}
+  var report = @expire(now)
   match step {
     :open(plots) => for plot in plots {
       if not @open.has(plot) { report.frees(plot, :opened(plot.title)) }
@@ -167,26 +174,26 @@ fn Model.apply(edit self, step: Step, today: Int) -> List<Event>? {
       report.events.push(:assigned(person.name, plot.title))
     }
     :accept(person, plot) => {
-      report.events.push(:accepted((try @take_promise(person, plot, now)).offer()))
+      report.events.push(:accepted((try @take_promise(person, plot)).offer()))
       @move_out(person, edit report)
       @move_in(person, plot)
     }
     :decline(person, plot) => {
-      report.frees(plot, :declined((try @take_promise(person, plot, now)).offer()))
+      report.frees(plot, :declined((try @take_promise(person, plot)).offer()))
       @passes[(person, plot)] = :declined
     }
     :reconsider(person, plot) => {
       _ = try @seat(person)
-      @expire(edit report, now)
       @passes.swap_remove((person, plot))
     }
     :advance => {}
   }
 
-  @catch_up(report, now)
+  @make_offers(report, now)
 }
 
-fn Model.expire(edit self, edit report: Report, now: Moment) {
+fn Model.expire(edit self, now: Moment) -> Report {
+  var report = Report {}
   for member in copy @members {
     promise = @promise_to(member.person) else continue
     if now < promise.deadline { continue }
@@ -194,10 +201,11 @@ fn Model.expire(edit self, edit report: Report, now: Moment) {
     @passes[(promise.person, promise.plot)] = :missed_deadline
     report.frees(promise.plot, :expired(promise.offer()))
   }
+
+  report
 }
 
-fn Model.catch_up(edit self, take report: Report, now: Moment) -> List<Event> {
-  @expire(edit report, now)
+fn Model.make_offers(edit self, take report: Report, now: Moment) -> List<Event> {
   for seat, member in copy @members {
     possible = Plot.all.filter(plot => @is_vacant(plot) and @reason(member, plot, now) is none)
     plot = possible.min_by(plot => rank(member, plot.kind)) else continue
@@ -259,7 +267,7 @@ fn compare(edit list: WaitingList, edit model: Model, step: Step, today: Int) {
   due = list.next_due(day(today))
   for later in today..today + 40 {
     var ahead = copy model
-    expect ahead.catch_up(Report {}, day(later)).is_empty() == (due != day(later))
+    expect (ahead.attempt(:advance, later) == []) == (due != day(later))
     if due == day(later) { return }
   }
 
