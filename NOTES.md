@@ -21,14 +21,6 @@ SPEC.md leaves these open. Each has the answer that the package gives today.
   if they rank the new place higher, and it opens only a second later. The alternative is to replace
   their offer with the better one.
 - **Where does a holder wait for an upgrade?** At the position that they joined at.
-- **Does an overdue offer end at its deadline, or at the next change?** It can't be answered from
-  its deadline on, but otherwise counts as open until a change has caught up with it, and a change
-  does its own work first. The alternative is for every call to act as if `advance` had come just
-  before. The difference only shows when the caller's timer is late:
-  - `close`, `leave` and `set_choices` may report it as withdrawn, with no missed deadline.
-  - `assign` is refused for its place and its candidate, and `skip_reason` may give `has_open_offer`.
-  - `reconsider` expires it and makes the candidate eligible at once. So they get a whole new reply
-    time ahead of the next in line, who'd have had the offer if the timer had been on time.
 
 ## Rules that must always hold
 1. A place has at most one holder or open offer, and never both.
@@ -37,7 +29,8 @@ SPEC.md leaves these open. Each has the answer that the package gives today.
 4. A candidate who's skipped keeps their position.
 5. A place is offered to the first eligible candidate, and everyone ahead of them gets a reason.
 6. An offer can be accepted until its deadline, and never afterward. It stands, with that deadline,
-   until it's answered, withdrawn or overdue. The next change that takes the time ends an overdue one.
+   until it's answered, withdrawn or overdue. An offer that reaches its deadline unanswered is
+   reported as expired, whichever change that takes the time comes next.
 7. No open place stands empty while someone is eligible for it, so an upgrade passes the old one on.
 8. An open offer is of an open place that's a gain for its candidate.
 9. Every choice is some place's kind, and a decline or a missed deadline only counts against the
@@ -55,7 +48,13 @@ SPEC.md leaves these open. Each has the answer that the package gives today.
 - A held place whose kind isn't among its holder's choices ranks below all of them.
 - New choices keep a candidate's position, and withdraw their offer only if it's no longer a gain.
 - Someone who leaves and joins again starts at the back, with no declines or missed deadlines.
-- `assign` is refused if the place has a holder or an offer, or the candidate has a place or an offer.
+- A change that takes the time ends overdue offers first, then does its own work, and then makes new
+  offers, once. Its events are in that order. A refused call ends no offer.
+- The readers, `skip_reason` too, show an overdue offer as open until a change ends it.
+- `reconsider` after an overdue offer may renew it ahead of the next in line, since it's the
+  organiser's own decision.
+- `assign` is refused if the place has a holder or the candidate has a place, or if either has an
+  offer that isn't overdue.
 - A reply at or after the deadline is refused as `too_late`, or as `no_such_offer` once another call
   has ended the offer. The refusal doesn't pass the place on: the next change does.
 - An offer's reply time runs from the call that made it, however late that call was.

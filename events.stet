@@ -7,6 +7,10 @@ pub data Offer { candidate: Text, place: Text, deadline: Moment }
 
 fn Offer.is_overdue(self, now: Moment) -> Bool { now >= @deadline }
 
+fn is_answerable(offer: Offer?, now: Moment) -> Bool {
+  offer is some(open) and not open.is_overdue(now)
+}
+
 // Why a place wasn't offered to a candidate. If several apply, the first of these is given.
 pub table SkipReason | explanation: Str {
   not_chosen         | "didn't ask for this kind of place"

@@ -1,4 +1,5 @@
-// Who is offered which place. Every change to the list ends by calling `settle`.
+// Who is offered which place. A change that takes the time checks that it's allowed, calls
+// `expire_offers`, does its own work, and ends by calling `settle`.
 
 part of waitlist
 
@@ -47,35 +48,28 @@ fn WaitingList.reason_to_skip(self, name: Str, place: Str, now: Moment) -> SkipR
   none
 }
 
-// Ends the overdue offers and makes the new ones. Their events follow those of the change itself.
+// Makes the new offers. Their events follow those of the change so far.
 fn WaitingList.settle(edit self, take events: List<Event>, now: Moment) -> List<Event> {
-  claim only_offers_changed(old self, self)
-  claim @wastes_no_place(now)
-  claim adds_missed_deadlines(old self, self, now)
-  claim nobody_is_overtaken(old self, self, now)
-
-  // Offers stand until their deadlines, and a new one is reported.
-  claim every name: Text {
-    if (old self).offer_to(name) is some(offer) {
-      if now < offer.deadline { @offer_to(name) == offer } else { result.has(:expired(offer)) }
-    }
+  proved require every name: Text {
+    if @offer_to(name) is some(offer) { now < offer.deadline }
   }
 
+  claim only_offers_changed(old self, self)
+  claim @wastes_no_place(now)
+  claim same_passes(old self, self)
+  claim nobody_is_overtaken(old self, self, now)
+
+  // Offers stand, and a new one is reported.
+  claim only_adds_offers(old self, self, now)
   claim every name: Text {
-    if @offer_to(name) is some(offer) {
-      ((old self).has_offer(offer) and now < offer.deadline)
-        or (offer.deadline == now + @reply_time and announces(result, offer))
-    }
+    if @offer_to(name) is some(offer) { (old self).has_offer(offer) or announces(result, offer) }
   }
 
   // The change's own events are kept, and those that are added are true.
   claim every event in old events { result.has(event) }
   claim every event in result {
-    (old events).has(event) or match event {
-      :expired(offer) => (old self).has_offer(offer) and now >= offer.deadline
-      :offered(_, _) | :unfilled(_, _) => @bears_out(event, now)
-      else => false
-    }
+    (old events).has(event)
+      or (event is :offered(_, _) | :unfilled(_, _) and @bears_out(event, now))
   }
 
   // A place that was freed, by the change or by a deadline, isn't left empty in silence.
@@ -85,7 +79,6 @@ fn WaitingList.settle(edit self, take events: List<Event>, now: Moment) -> List<
     }
   }
 
-  events.append(@expire_offers(now))
   freed = events.filter_map(event => event.freed_place().map(place => copy place))
   events.append(@offer_vacant_places(now))
 

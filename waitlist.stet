@@ -142,15 +142,18 @@ pub fn WaitingList.open(edit self, places: [Str], now: Moment) -> List<Event> fa
   claim if succeeds { keeps_deadlines(old self, self, result, now, ending: none) }
 
   for place in places { @check_place(place) }
-  var events = List<Event>()
+  var events = @expire_offers(now)
+  spec caught_up = self
+  spec expired = events
   for at, place in places {
     invariant every name: Text {
       @is_open(name) == if places[..at].has(name) { true } else { (old self).is_open(name) }
     }
 
-    invariant every event in events { event is :opened(_) }
+    invariant every event in events { expired.has(event) or event is :opened(_) }
+    invariant every event in expired { events.has(event) }
     invariant every name: Text {
-      if @stands_empty(name) { (old self).stands_empty(name) or events.has(:opened(name)) }
+      if @stands_empty(name) { caught_up.stands_empty(name) or events.has(:opened(name)) }
     }
 
     if @places[place].is_open { continue }
@@ -176,7 +179,8 @@ pub fn WaitingList.close(edit self, place: Str, now: Moment) -> List<Event> fail
   claim if succeeds { keeps_deadlines(old self, self, result, now, ending) }
 
   @check_place(place)
-  var events = List<Event>()
+  var events = @expire_offers(now)
+  spec caught_up = self
   if @places[place].is_open { events.push(:closed(place)) }
   if @offer_of(place) is some(offer) {
     @end_offer(offer.candidate)
@@ -185,7 +189,7 @@ pub fn WaitingList.close(edit self, place: Str, now: Moment) -> List<Event> fail
 
   @places[place].is_open = false
   @places[place].passes.clear()
-  prove only_forgets(old self, self, place)
+  prove only_forgets(caught_up, self, place)
   @settle(events, now)
 }
 
@@ -212,8 +216,9 @@ pub fn WaitingList.join(
 
   if @candidates.has(candidate) { fail :already_joined(candidate) }
   @check_choices(choices)
+  events = @expire_offers(now)
   @candidates[candidate] = Candidate { choices, absences }
-  @settle([], now)
+  @settle(events, now)
 }
 
 // Replaces a candidate's choices. They keep their position and any place that they hold. Their open
@@ -237,7 +242,7 @@ pub fn WaitingList.set_choices(
 
   @check_candidate(candidate)
   @check_choices(choices)
-  var events = List<Event>()
+  var events = @expire_offers(now)
   if @offer_to(candidate) is some(offer)
       and not gains(choices, @held_by(candidate), @places).has(@places[offer.place].kind) {
     @end_offer(candidate)
@@ -265,8 +270,9 @@ pub fn WaitingList.set_absences(
   claim if succeeds { keeps_deadlines(old self, self, result, now, ending: none) }
 
   @check_candidate(candidate)
+  events = @expire_offers(now)
   @candidates[candidate].absences = absences
-  @settle([], now)
+  @settle(events, now)
 }
 
 // Makes a candidate a place's holder with no offer, ahead of the line. It's for recording who held
@@ -290,14 +296,19 @@ pub fn WaitingList.assign(edit self, candidate: Str, place: Str, now: Moment) ->
 
   @check_candidate(candidate)
   @check_place(place)
-  if @places[place].use is not :empty { fail :place_in_use(place) }
-  if @held_by(candidate) is not none or @offer_to(candidate) is not none {
+  if @holder_of(place) is not none or is_answerable(@offer_of(place), now) {
+    fail :place_in_use(place)
+  }
+
+  if @held_by(candidate) is not none or is_answerable(@offer_to(candidate), now) {
     fail :has_place_or_offer(candidate)
   }
 
+  var events = @expire_offers(now)
   @move_in(candidate, place)
   @places[place].is_open = true
-  @settle([:assigned(candidate, place)], now)
+  events.push(:assigned(candidate, place))
+  @settle(events, now)
 }
 
 // Takes a candidate off the list, and frees any place that they hold or have been offered.
@@ -319,7 +330,7 @@ pub fn WaitingList.leave(edit self, candidate: Str, now: Moment) -> List<Event> 
   claim others_keep_their_places(old self, self, candidate)
 
   @check_candidate(candidate)
-  var events = List<Event>()
+  var events = @expire_offers(now)
   if @end_offer(candidate) is some(offer) { events.push(:withdrawn(offer)) }
   if @vacate(candidate) is some(place) { events.push(:vacated(candidate, place)) }
   @forget(candidate)
@@ -351,10 +362,13 @@ pub fn WaitingList.give_up_place(edit self, candidate: Str, now: Moment) -> List
   claim if succeeds { keeps_deadlines(old self, self, result, now, ending: none) }
 
   @check_candidate(candidate)
+  place = @held_by(candidate) else fail :holds_nothing(candidate)
+  var events = @expire_offers(now)
   better = copy @wanted_by(candidate)
-  place = @vacate(candidate) else fail :holds_nothing(candidate)
+  _ = @vacate(candidate)
   @candidates[candidate].choices = better
-  @settle([:vacated(candidate, place)], now)
+  events.push(:vacated(candidate, place))
+  @settle(events, now)
 }
 
 // Gives a candidate the place that they were offered, and offers their old one to the line.
@@ -373,11 +387,13 @@ pub fn WaitingList.accept(edit self, candidate: Str, place: Str, now: Moment) ->
   }
 
   offer = @answerable_offer(candidate, place, now)
-  var events: List<Event> = [:accepted(offer)]
+  var events = @expire_offers(now)
+  spec caught_up = self
+  events.push(:accepted(offer))
   @end_offer(candidate)
   if @vacate(candidate) is some(old_place) { events.push(:vacated(candidate, old_place)) }
   @move_in(candidate, place)
-  prove only_forgets(old self, self, place)
+  prove only_forgets(caught_up, self, place)
   @settle(events, now)
 }
 
@@ -395,9 +411,11 @@ pub fn WaitingList.decline(edit self, candidate: Str, place: Str, now: Moment) -
   }
 
   offer = @answerable_offer(candidate, place, now)
+  var events = @expire_offers(now)
   @end_offer(candidate)
   @places[place].passes[candidate] = :declined
-  @settle([:declined(offer)], now)
+  events.push(:declined(offer))
+  @settle(events, now)
 }
 
 // Makes a candidate eligible again for a place that they declined, or whose deadline they missed.
@@ -416,8 +434,6 @@ pub fn WaitingList.reconsider(edit self, candidate: Str, place: Str, now: Moment
 
   @check_candidate(candidate)
   @check_place(place)
-
-  // An offer that's overdue has to end first, or its missed deadline would undo this call.
   events = @expire_offers(now)
   @places[place].passes.swap_remove(candidate)
   @settle(events, now)
@@ -431,7 +447,8 @@ pub fn WaitingList.advance(edit self, now: Moment) -> List<Event> {
   claim records_passes(old self, self, result, forgiven: none)
   claim keeps_deadlines(old self, self, result, now, ending: none)
 
-  @settle([], now)
+  events = @expire_offers(now)
+  @settle(events, now)
 }
 
 // Returns the first moment, from `now` on, at which `advance` would do something. That's a
