@@ -84,12 +84,3 @@ test "candidates who don't answer are offered each other's places before the lin
   expect offers_in(list.advance(day(7))) == [offer("Ann", "S2", 14), offer("Bo", "S1", 14)]
   expect offers_in(list.advance(day(14))) == [offer("Cy", "S1", 21)]
 }
-
-test "a deadline that passes during an absence counts as missed" {
-  var list = garden()
-  _ = list.join("Ann", ["sunny"], [away(1, 20)], day(0))
-  _ = list.open(["S1"], day(0))
-  _ = list.advance(day(7))
-  expect list.next_due(day(7)) is none
-  expect list.skip_reason("Ann", "S1", day(20)) == :missed_deadline
-}

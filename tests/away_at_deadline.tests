@@ -1,0 +1,52 @@
+import waitlist { WaitingList }
+import ./garden { away, day, list_of, offer, skip }
+
+// Ann is offered P on day 0 until day 7, and is away from day 1 until she's back.
+fn ann_goes_away(back: Int) -> WaitingList {
+  var list = list_of([("P", "plot")])
+  _ = list.join("Ann", ["plot"], [away(1, back)], day(0))
+  _ = list.open(["P"], day(0))
+  list
+}
+
+test "an offer that expires during a holiday is made again afterward" {
+  var list = ann_goes_away(back: 10)
+  expect list.advance(day(7))
+    == [:expired(offer("Ann", "P", 7)), :unfilled("P", [skip("Ann", :unreachable)])]
+
+  expect list.next_due(day(7)) == day(10)
+  expect list.advance(day(10)) == [:offered(offer("Ann", "P", 17), [])]
+}
+
+test "being away is judged at the deadline, however late the call is" {
+  var list = ann_goes_away(back: 10)
+  expect list.advance(day(12))
+    == [:expired(offer("Ann", "P", 7)), :offered(offer("Ann", "P", 19), [])]
+}
+
+test "someone who's back at the deadline has missed it" {
+  var list = ann_goes_away(back: 7)
+  expect list.advance(day(7))
+    == [:expired(offer("Ann", "P", 7)), :unfilled("P", [skip("Ann", :missed_deadline)])]
+}
+
+test "absences that are changed after the deadline don't change what it cost" {
+  var excused = ann_goes_away(back: 10)
+  expect excused.set_absences("Ann", [], day(8))
+    == [:expired(offer("Ann", "P", 7)), :offered(offer("Ann", "P", 15), [])]
+
+  var missed = ann_goes_away(back: 2)
+  _ = missed.set_absences("Ann", [away(1, 10)], day(8))
+  expect missed.skip_reason("Ann", "P", day(10)) == :missed_deadline
+}
+
+test "an offer that's made to someone else during the holiday stands" {
+  var list = ann_goes_away(back: 10)
+  _ = list.join("Bo", ["plot"], [], day(0))
+  expect list.advance(day(7))
+    == [:expired(offer("Ann", "P", 7)), :offered(offer("Bo", "P", 14), [skip("Ann", :unreachable)])]
+
+  expect list.advance(day(10)) == []
+  expect list.decline("Bo", "P", day(11))
+    == [:declined(offer("Bo", "P", 14)), :offered(offer("Ann", "P", 18), [])]
+}
