@@ -333,6 +333,21 @@ spec fn pass_given(before: WaitingList, events: [Event], name: Text, place: Text
   offer = try before.offer_to(name)
   if offer.place != place { return none }
   if events.has(:declined(offer)) { return :declined }
+  if before.applies(:unreachable, name, place, offer.deadline) { return none }
   if events.has(:expired(offer)) { return :missed_deadline }
   none
+}
+
+// Whether those who are away at their deadline can still have, at any time, all that they could.
+pub spec fn absence_costs_no_place(before: WaitingList, after: WaitingList) -> Bool {
+  every name: Text {
+    if before.offer_to(name) is some(offer)
+        and before.applies(:unreachable, name, offer.place, offer.deadline) {
+      every place: Text {
+        every moment: Moment {
+          if before.could_take(name, place, moment) { after.could_take(name, place, moment) }
+        }
+      }
+    }
+  }
 }

@@ -446,6 +446,7 @@ pub fn WaitingList.advance(edit self, now: Moment) -> List<Event> {
   claim offers_in_turn(old self, self, result, now)
   claim records_passes(old self, self, result, forgiven: none)
   claim keeps_deadlines(old self, self, result, now, ending: none)
+  claim absence_costs_no_place(old self, self)
 
   events = @expire_offers(now)
   @settle(events, now)

@@ -64,11 +64,15 @@ fn Model.is_gain(self, member: Member, kind: Kind) -> Bool {
   rank(member, kind) < rank(member, held.kind)
 }
 
+fn Member.is_away(self, moment: Moment) -> Bool {
+  @absences.any(trip => trip.from <= moment and moment < trip.until)
+}
+
 fn Model.reason(self, member: Member, plot: Plot, now: Moment) -> SkipReason? {
   if not member.choices.has(plot.kind) { return :not_chosen }
   if not @is_gain(member, plot.kind) { return :holds_as_good }
   if @passes.get((member.person, plot)) is some(reason) { return reason }
-  if member.absences.any(trip => trip.from <= now and now < trip.until) { return :unreachable }
+  if member.is_away(now) { return :unreachable }
   if @promise_to(member.person) is not none { return :has_open_offer }
   none
 }
@@ -198,8 +202,9 @@ fn Model.expire(edit self, now: Moment) -> Report {
     promise = @promise_to(member.person) else continue
     if now < promise.deadline { continue }
     @promises.retain(each => each != promise)
-    @passes[(promise.person, promise.plot)] = :missed_deadline
     report.frees(promise.plot, :expired(promise.offer()))
+    if member.is_away(promise.deadline) { continue }
+    @passes[(promise.person, promise.plot)] = :missed_deadline
   }
 
   report
