@@ -13,10 +13,6 @@ SPEC.md leaves these open. Each has the answer that the package gives today.
   that's given no kind is a kind of its own, so single places can be ranked too.
 - **Does declining or missing a deadline cost a candidate their position?** No. It only costs them
   that place, until they reconsider, someone has held it, or it has been closed and opened again.
-- **Is a candidate skipped if they leave before the deadline?** No. They're skipped only if they
-  can't be reached at the moment of the offer, and an absence doesn't extend a deadline. So an offer
-  made a minute before a holiday is missed, and isn't made again when they're back, even if the
-  place is still empty. The alternative is not to count a deadline that passes while they're away.
 - **Does a place wait for a candidate who's considering another offer?** No. They're skipped, even
   if they rank the new place higher, and it opens only a second later. The alternative is to replace
   their offer with the better one.
@@ -35,6 +31,7 @@ SPEC.md leaves these open. Each has the answer that the package gives today.
 8. An open offer is of an open place that's a gain for its candidate.
 9. Every choice is some place's kind, and a decline or a missed deadline only counts against the
    person who gave it, for that vacancy.
+10. A deadline that passes while someone is away costs them that offer and nothing else.
 
 ## Other rules
 - The line includes holders, even those who have their first choice, so `position` counts them and
@@ -59,6 +56,10 @@ SPEC.md leaves these open. Each has the answer that the package gives today.
   has ended the offer. The refusal doesn't pass the place on: the next change does.
 - An offer's reply time runs from the call that made it, however late that call was.
 - The caller's time is taken as given. An earlier time than before revives no offer.
+- A candidate is skipped as away only if they can't be reached at the moment of the offer. An absence
+  moves no deadline, and coming back doesn't take back an offer that someone else has by then.
+- Whether someone was away at their deadline is judged at that moment, by the absences that the list
+  had then, however late the next call is.
 - An absence covers its start but not its end. Absences may overlap, and be in any order.
 - `Absence.days` uses one UTC offset for both ends, so it's an hour out if the clocks change between.
 - Names and kinds are compared exactly, so "Ann" and "ann" are two people.

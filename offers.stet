@@ -162,8 +162,10 @@ fn WaitingList.expire_offers(edit self, now: Moment) -> List<Event> {
     }
 
     offer = @end_offer(due.candidate) else panic("an open offer is listed once")
-    @places[offer.place].passes[offer.candidate] = :missed_deadline
     events.push(:expired(offer))
+    if not is_away(@candidates[offer.candidate].absences, offer.deadline) {
+      @places[offer.place].passes[offer.candidate] = :missed_deadline
+    }
   }
 
   events
