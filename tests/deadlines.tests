@@ -74,13 +74,3 @@ test "the readers show an overdue offer as open until a change ends it" {
   expect list.offer_to("Ann") == offer("Ann", "S1", 7)
   expect list.offer_of("S1") == offer("Ann", "S1", 7)
 }
-
-// These show today's answers to open questions in NOTES.md.
-
-test "candidates who don't answer are offered each other's places before the line moves on" {
-  var list = garden()
-  for name in ["Ann", "Bo", "Cy"] { _ = list.join(name, ["sunny"], [], day(0)) }
-  _ = list.open(["S1", "S2"], day(0))
-  expect offers_in(list.advance(day(7))) == [offer("Ann", "S2", 14), offer("Bo", "S1", 14)]
-  expect offers_in(list.advance(day(14))) == [offer("Cy", "S1", 21)]
-}

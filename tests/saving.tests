@@ -32,6 +32,23 @@ test "a saved list carries on where it left off" {
   expect offers_in(list.open(["S2"], day(2))) == [offer("Zoe", "S2", 9)]
 }
 
+// A miss used to count only for the place that was offered, so Ann went on to get S2.
+const saved_with_one_miss = [
+  `{"reply_seconds":604800,"places":[`,
+  `["S1",{"kind":"sunny","is_open":true,"use":"empty","passes":{"Ann":"missed_deadline"}}],`,
+  `["S2",{"kind":"sunny","is_open":true,"use":{"offered":"Ann"},"passes":{}}],`,
+  `["S3",{"kind":"sunny","is_open":true,"use":"empty","passes":{}}]],"line":[`,
+  `["Ann",{"choices":["sunny"],"absences":[],`,
+  `"offer":{"candidate":"Ann","place":"S2","deadline":"1970-01-15T00:00:00.000Z"}}]]}`,
+].join("")
+
+test "an older list loads with just the misses that it recorded" {
+  var list = json.decode<WaitingList>(saved_with_one_miss)
+  expect json.encode(list) == saved_with_one_miss
+  expect list.skip_reason("Ann", "S1", day(8)) == :missed_deadline
+  expect offers_in(list.decline("Ann", "S2", day(8))) == [offer("Ann", "S3", 15)]
+}
+
 data Outbox is Json { list: WaitingList, unsent: List<Event> }
 data Row is Bytes { outbox: json.AsText<Outbox> }
 
