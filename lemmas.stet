@@ -46,12 +46,6 @@ spec fn opens_nothing_up(before: WaitingList, after: WaitingList, now: Moment) -
     }
 }
 
-spec fn same_passes(before: WaitingList, after: WaitingList) -> Bool {
-  every name: Text {
-    every place: Text { after.pass(name, place) == before.pass(name, place) }
-  }
-}
-
 // Whether the only new passes are the deadlines that were missed by now.
 spec fn adds_missed_deadlines(before: WaitingList, after: WaitingList, now: Moment) -> Bool {
   every name: Text {

@@ -305,12 +305,45 @@ spec fn WaitingList.pass(self, name: Text, place: Text) -> Pass? {
   (try @places.get(place)).passes.get(name)
 }
 
-// Whether a change recorded the declines and missed deadlines that it reported, and no others, and
-// forgot only those that it should. `forgiven` is the candidate and the place of a `reconsider`.
+pub spec fn same_passes(before: WaitingList, after: WaitingList) -> Bool {
+  every name: Text {
+    every place: Text { after.pass(name, place) == before.pass(name, place) }
+  }
+}
+
+// Whether this candidate's offer is overdue, and they could be reached at its deadline.
+spec fn WaitingList.has_missed_offer(self, name: Text, now: Moment) -> Bool {
+  @offer_to(name) is some(offer)
+    and now >= offer.deadline
+    and not @applies(:unreachable, name, offer.place, offer.deadline)
+}
+
+// Whether a deadline that this candidate missed would count for this place.
+spec fn WaitingList.is_at_stake(self, name: Text, place: Text) -> Bool {
+  @is_open(place) == true
+    and @holder_of(place) is none
+    and @choices_of(name) is some(choices)
+    and @kind_of(place) is some(kind)
+    and is_gain(choices, @held_by(name), kind, @places)
+}
+
+// Returns the pass as it will be once the overdue offers have ended. A decline stays a decline.
+spec fn WaitingList.pass_by(self, name: Text, place: Text, now: Moment) -> Pass? {
+  if @pass(name, place) is none and @has_missed_offer(name, now) and @is_at_stake(name, place) {
+    :missed_deadline
+  } else {
+    @pass(name, place)
+  }
+}
+
+// Rule 9, of one change: it recorded the deadlines that were missed and any decline that it
+// reported, and no others, and forgot only those that it should. `forgiven` is the candidate and
+// the place of a `reconsider`.
 pub spec fn records_passes(
   before: WaitingList,
   after: WaitingList,
   events: [Event],
+  now: Moment,
   forgiven: (Text, Text)?,
 ) -> Bool {
   every name: Text {
@@ -318,8 +351,10 @@ pub spec fn records_passes(
       after.pass(name, place)
         == if forgiven == (name, place) or not after.keeps_passes(name, place) {
           none
+        } else if reports_decline(before, events, name, place) {
+          :declined
         } else {
-          pass_given(before, events, name, place) else before.pass(name, place)
+          before.pass_by(name, place, now)
         }
     }
   }
@@ -329,13 +364,15 @@ spec fn WaitingList.keeps_passes(self, name: Text, place: Text) -> Bool {
   @has_joined(name) and @is_open(place) == true and @holder_of(place) is none
 }
 
-spec fn pass_given(before: WaitingList, events: [Event], name: Text, place: Text) -> Pass? {
-  offer = try before.offer_to(name)
-  if offer.place != place { return none }
-  if events.has(:declined(offer)) { return :declined }
-  if before.applies(:unreachable, name, place, offer.deadline) { return none }
-  if events.has(:expired(offer)) { return :missed_deadline }
-  none
+spec fn reports_decline(before: WaitingList, events: [Event], name: Text, place: Text) -> Bool {
+  before.offer_to(name) is some(offer) and offer.place == place and events.has(:declined(offer))
+}
+
+// Whether nobody who let a deadline go by was given another place to keep from the line.
+pub spec fn silence_brings_no_offer(before: WaitingList, after: WaitingList, now: Moment) -> Bool {
+  every name: Text {
+    if before.has_missed_offer(name, now) { after.offer_to(name) is none }
+  }
 }
 
 // Whether those who are away at their deadline can still have, at any time, all that they could.

@@ -119,7 +119,7 @@ pub fn WaitingList.add_place(edit self, place: Str, kind: Str? = none) fails Ref
 
   claim other_places_stay(old self, self, place)
   claim every name: Text { @offer_to(name) == (old self).offer_to(name) }
-  claim records_passes(old self, self, [], forgiven: none)
+  claim same_passes(old self, self)
 
   if @places.has(place) { fail :place_exists(place) }
   @places[place] = Place { kind: kind else place }
@@ -138,7 +138,7 @@ pub fn WaitingList.open(edit self, places: [Str], now: Moment) -> List<Event> fa
 
   claim if succeeds { @wastes_no_place(now) }
   claim if succeeds { offers_in_turn(old self, self, result, now) }
-  claim if succeeds { records_passes(old self, self, result, forgiven: none) }
+  claim if succeeds { records_passes(old self, self, result, now, forgiven: none) }
   claim if succeeds { keeps_deadlines(old self, self, result, now, ending: none) }
 
   for place in places { @check_place(place) }
@@ -173,7 +173,7 @@ pub fn WaitingList.close(edit self, place: Str, now: Moment) -> List<Event> fail
   claim other_places_stay(old self, self, place)
   claim if succeeds { @wastes_no_place(now) }
   claim if succeeds { offers_in_turn(old self, self, result, now) }
-  claim if succeeds { records_passes(old self, self, result, forgiven: none) }
+  claim if succeeds { records_passes(old self, self, result, now, forgiven: none) }
 
   spec ending = withdrawal_of((old self).offer_of(place), now)
   claim if succeeds { keeps_deadlines(old self, self, result, now, ending) }
@@ -211,7 +211,7 @@ pub fn WaitingList.join(
   claim if succeeds { @line() == (old self).line() + [candidate] }
   claim if succeeds { @wastes_no_place(now) }
   claim if succeeds { offers_in_turn(old self, self, result, now) }
-  claim if succeeds { records_passes(old self, self, result, forgiven: none) }
+  claim if succeeds { records_passes(old self, self, result, now, forgiven: none) }
   claim if succeeds { keeps_deadlines(old self, self, result, now, ending: none) }
 
   if @candidates.has(candidate) { fail :already_joined(candidate) }
@@ -235,7 +235,7 @@ pub fn WaitingList.set_choices(
   claim others_keep_their_wishes(old self, self, candidate)
   claim if succeeds { @wastes_no_place(now) }
   claim if succeeds { offers_in_turn(old self, self, result, now) }
-  claim if succeeds { records_passes(old self, self, result, forgiven: none) }
+  claim if succeeds { records_passes(old self, self, result, now, forgiven: none) }
 
   spec ending = withdrawal_of((old self).unwanted_offer(candidate, old choices), now)
   claim if succeeds { keeps_deadlines(old self, self, result, now, ending) }
@@ -266,7 +266,7 @@ pub fn WaitingList.set_absences(
   claim others_keep_their_wishes(old self, self, candidate)
   claim if succeeds { @wastes_no_place(now) }
   claim if succeeds { offers_in_turn(old self, self, result, now) }
-  claim if succeeds { records_passes(old self, self, result, forgiven: none) }
+  claim if succeeds { records_passes(old self, self, result, now, forgiven: none) }
   claim if succeeds { keeps_deadlines(old self, self, result, now, ending: none) }
 
   @check_candidate(candidate)
@@ -289,7 +289,7 @@ pub fn WaitingList.assign(edit self, candidate: Str, place: Str, now: Moment) ->
 
   claim if succeeds { @wastes_no_place(now) }
   claim if succeeds { offers_in_turn(old self, self, result, now) }
-  claim if succeeds { records_passes(old self, self, result, forgiven: none) }
+  claim if succeeds { records_passes(old self, self, result, now, forgiven: none) }
   claim if succeeds { keeps_deadlines(old self, self, result, now, ending: none) }
 
   claim others_keep_their_places(old self, self, candidate)
@@ -322,7 +322,7 @@ pub fn WaitingList.leave(edit self, candidate: Str, now: Moment) -> List<Event> 
 
   claim if succeeds { @wastes_no_place(now) }
   claim if succeeds { offers_in_turn(old self, self, result, now) }
-  claim if succeeds { records_passes(old self, self, result, forgiven: none) }
+  claim if succeeds { records_passes(old self, self, result, now, forgiven: none) }
 
   spec ending = withdrawal_of((old self).offer_to(candidate), now)
   claim if succeeds { keeps_deadlines(old self, self, result, now, ending) }
@@ -358,7 +358,7 @@ pub fn WaitingList.give_up_place(edit self, candidate: Str, now: Moment) -> List
   claim others_keep_their_places(old self, self, candidate)
   claim if succeeds { @wastes_no_place(now) }
   claim if succeeds { offers_in_turn(old self, self, result, now) }
-  claim if succeeds { records_passes(old self, self, result, forgiven: none) }
+  claim if succeeds { records_passes(old self, self, result, now, forgiven: none) }
   claim if succeeds { keeps_deadlines(old self, self, result, now, ending: none) }
 
   @check_candidate(candidate)
@@ -380,7 +380,7 @@ pub fn WaitingList.accept(edit self, candidate: Str, place: Str, now: Moment) ->
   claim others_keep_their_places(old self, self, candidate)
   claim if succeeds { @wastes_no_place(now) }
   claim if succeeds { offers_in_turn(old self, self, result, now) }
-  claim if succeeds { records_passes(old self, self, result, forgiven: none) }
+  claim if succeeds { records_passes(old self, self, result, now, forgiven: none) }
   claim if succeeds {
     (old self).offer_to(candidate) is some(offer)
       and keeps_deadlines(old self, self, result, now, ending: :accepted(offer))
@@ -404,7 +404,7 @@ pub fn WaitingList.decline(edit self, candidate: Str, place: Str, now: Moment) -
   claim if fails { identical(self, old self) }
   claim if succeeds { @wastes_no_place(now) }
   claim if succeeds { offers_in_turn(old self, self, result, now) }
-  claim if succeeds { records_passes(old self, self, result, forgiven: none) }
+  claim if succeeds { records_passes(old self, self, result, now, forgiven: none) }
   claim if succeeds {
     (old self).offer_to(candidate) is some(offer)
       and keeps_deadlines(old self, self, result, now, ending: :declined(offer))
@@ -427,7 +427,7 @@ pub fn WaitingList.reconsider(edit self, candidate: Str, place: Str, now: Moment
   claim if succeeds { @wastes_no_place(now) }
   claim if succeeds { offers_in_turn(old self, self, result, now) }
   claim if succeeds {
-    records_passes(old self, self, result, forgiven: (candidate, place))
+    records_passes(old self, self, result, now, forgiven: (candidate, place))
   }
 
   claim if succeeds { keeps_deadlines(old self, self, result, now, ending: none) }
@@ -444,8 +444,9 @@ pub fn WaitingList.reconsider(edit self, candidate: Str, place: Str, now: Moment
 pub fn WaitingList.advance(edit self, now: Moment) -> List<Event> {
   claim @wastes_no_place(now)
   claim offers_in_turn(old self, self, result, now)
-  claim records_passes(old self, self, result, forgiven: none)
+  claim records_passes(old self, self, result, now, forgiven: none)
   claim keeps_deadlines(old self, self, result, now, ending: none)
+  claim silence_brings_no_offer(old self, self, now)
   claim absence_costs_no_place(old self, self)
 
   events = @expire_offers(now)

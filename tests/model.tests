@@ -204,7 +204,12 @@ fn Model.expire(edit self, now: Moment) -> Report {
     @promises.retain(each => each != promise)
     report.frees(promise.plot, :expired(promise.offer()))
     if member.is_away(promise.deadline) { continue }
-    @passes[(promise.person, promise.plot)] = :missed_deadline
+    for plot in Plot.all {
+      if not @open.has(plot) or @holdings.values().has(plot) { continue }
+      if @is_gain(member, plot.kind) and @passes.get((member.person, plot)) != :declined {
+        @passes[(member.person, plot)] = :missed_deadline
+      }
+    }
   }
 
   report
