@@ -1,22 +1,7 @@
 # Notes
 
 ## Open questions
-SPEC.md leaves these open. Each has the answer that the package gives today.
-
-- **Should someone who didn't answer be offered the other vacant places of that kind?** Today they
-  are, one after another, and this can keep places empty for a long time. If 50 lockers are offered
-  together to 50 people who never answer, those people swap the offers among themselves at each
-  deadline. With a week to reply, the last lockers reach the rest of the line after 50 weeks, unless
-  the caller takes those people off the list. The alternative is for a missed deadline to count for
-  every place of that kind that's vacant or on offer at the time.
-- **What does a candidate rank?** Kinds of place, such as "sunny plot" or "Monday class". A place
-  that's given no kind is a kind of its own, so single places can be ranked too.
-- **Does declining or missing a deadline cost a candidate their position?** No. It only costs them
-  that place, until they reconsider, someone has held it, or it has been closed and opened again.
-- **Does a place wait for a candidate who's considering another offer?** No. They're skipped, even
-  if they rank the new place higher, and it opens only a second later. The alternative is to replace
-  their offer with the better one.
-- **Where does a holder wait for an upgrade?** At the position that they joined at.
+None.
 
 ## Rules that must always hold
 1. A place has at most one holder or open offer, and never both.
@@ -30,10 +15,20 @@ SPEC.md leaves these open. Each has the answer that the package gives today.
 7. No open place stands empty while someone is eligible for it, so an upgrade passes the old one on.
 8. An open offer is of an open place that's a gain for its candidate.
 9. Every choice is some place's kind, and a decline or a missed deadline only counts against the
-   person who gave it, for that vacancy.
+   person who gave it. A decline counts for that one vacancy. A missed deadline counts for just the
+   places that, when the offer expires, are open, have no holder and would be a gain for them, of any
+   kind and even if they're on offer to someone else. Nobody is offered a place that either counts for.
 10. A deadline that passes while someone is away costs them that offer and nothing else.
 
 ## Other rules
+- Candidates rank kinds of place, such as "sunny plot" or "Monday class". A place that's given no kind
+  is a kind of its own, so single places can be ranked too.
+- A holder waits for an upgrade at the position that they joined at. Declining or missing an offer
+  costs no position.
+- Someone who's considering an offer is skipped for other places, even better ones.
+- A place that someone declined stays `declined` if they then miss a deadline.
+- A decline or a missed deadline is forgotten for each place on its own: when the candidate
+  reconsiders that place, someone holds it, or it's closed.
 - The line includes holders, even those who have their first choice, so `position` counts them and
   they're listed as skipped. `waiting_for` has only those who'd gain by a kind of place.
 - If several reasons apply to a skipped candidate, the first in README.md's list is given.
@@ -63,4 +58,5 @@ SPEC.md leaves these open. Each has the answer that the package gives today.
 - An absence covers its start but not its end. Absences may overlap, and be in any order.
 - `Absence.days` uses one UTC offset for both ends, so it's an hour out if the clocks change between.
 - Names and kinds are compared exactly, so "Ann" and "ann" are two people.
-- A saved list that breaks rule 1, 2, 8 or 9 is refused whole, and isn't repaired.
+- A saved list that breaks rule 1, 2, 8 or 9 is refused whole, and isn't repaired. One that was
+  saved when a miss counted for only one place loads with just the misses that it recorded.

@@ -16,7 +16,7 @@ pub table SkipReason | explanation: Str {
   not_chosen         | "didn't ask for this kind of place"
   holds_as_good      | "already holds a place that they rank at least as high"
   declined           | "declined this place"
-  missed_deadline    | "didn't answer an offer of this place in time"
+  missed_deadline    | "didn't answer an offer in time"
   unreachable        | "can't be reached"
   has_open_offer     | "already has an open offer"
 }

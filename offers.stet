@@ -164,11 +164,23 @@ fn WaitingList.expire_offers(edit self, now: Moment) -> List<Event> {
     offer = @end_offer(due.candidate) else panic("an open offer is listed once")
     events.push(:expired(offer))
     if not is_away(@candidates[offer.candidate].absences, offer.deadline) {
-      @places[offer.place].passes[offer.candidate] = :missed_deadline
+      @record_miss(offer.candidate)
     }
   }
 
   events
+}
+
+// A miss counts for every place that the candidate could be offered next. If it counted for just
+// one, people who never answer would swap their offers at each deadline, and hold up the line.
+fn WaitingList.record_miss(edit self, name: Str) {
+  require @candidates.has(name) and @candidates[name].offer is none
+
+  wanted = Set.of(copy @wanted_by(name))
+  for _, edit place in @places {
+    if not place.is_open or place.use is :held(_) or not wanted.has(place.kind) { continue }
+    if not place.passes.has(name) { place.passes[name] = :missed_deadline }
+  }
 }
 
 fn WaitingList.overdue_offers(self, now: Moment) -> List<Offer> {

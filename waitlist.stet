@@ -47,7 +47,8 @@ Refusal is Shown {
 type Use = empty | offered(candidate: Text) | held(candidate: Text)
 type Pass = declined | missed_deadline
 
-// `passes` has those who let an offer of the place go since it was last held.
+// `passes` has those who declined the place, or missed a deadline that counts for it, since it was
+// last held.
 data Place { kind: Text, is_open: Bool = false, use: Use = :empty, passes: Map<Text, Pass> = Map() }
 
 // The choices are kinds of place, best first.
@@ -165,7 +166,7 @@ pub fn WaitingList.open(edit self, places: [Str], now: Moment) -> List<Event> fa
 }
 
 // Stops offering a place, and withdraws its open offer. A holder keeps it for as long as they like.
-// If it's opened again, those who declined it or missed its deadline get another chance.
+// If it's opened again, no earlier decline or missed deadline counts for it.
 pub fn WaitingList.close(edit self, place: Str, now: Moment) -> List<Event> fails Refusal {
   claim succeeds == ((old self).kind_of(place) is not none)
   claim if fails { identical(self, old self) }
@@ -418,8 +419,8 @@ pub fn WaitingList.decline(edit self, candidate: Str, place: Str, now: Moment) -
   @settle(events, now)
 }
 
-// Makes a candidate eligible again for a place that they declined, or whose deadline they missed.
-// It doesn't take back an offer that someone else has by now.
+// Makes a candidate eligible again for one place that they declined, or that their missed deadline
+// counts for. It doesn't take back an offer that someone else has by now.
 pub fn WaitingList.reconsider(edit self, candidate: Str, place: Str, now: Moment) -> List<Event>
     fails Refusal {
   claim succeeds == ((old self).has_joined(candidate) and (old self).kind_of(place) is not none)
