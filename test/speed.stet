@@ -122,5 +122,11 @@ fn main() -> u8 {
   for number in 0..20_000 { _ = list.join("pupil {number}", choices, [], start) }
   if not keeps_pace("open, for a long line", list, :open(names), start) { is_fast = false }
 
+  // Here every offer expires in the call, and each miss counts for every place.
+  for layout in Layout.all {
+    (silent, now) = stalled(:has_open_offer, layout, 200)
+    if not keeps_pace("expiring, {layout}", silent, :advance, now + 24h) { is_fast = false }
+  }
+
   if is_fast { 0 } else { 1 }
 }
