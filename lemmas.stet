@@ -46,31 +46,6 @@ spec fn opens_nothing_up(before: WaitingList, after: WaitingList, now: Moment) -
     }
 }
 
-// Whether the only new passes are the deadlines that were missed by now.
-spec fn adds_missed_deadlines(before: WaitingList, after: WaitingList, now: Moment) -> Bool {
-  every name: Text {
-    every place: Text {
-      after.pass(name, place)
-        == if before.offer_to(name) is some(offer)
-            and offer.place == place
-            and now >= offer.deadline {
-              :missed_deadline
-            } else {
-              before.pass(name, place)
-            }
-    }
-  }
-}
-
-// Whether a change forgot every pass of this place, and left the other places' alone.
-spec fn only_forgets(before: WaitingList, after: WaitingList, cleared: Text) -> Bool {
-  every name: Text {
-    every place: Text {
-      after.pass(name, place) == if place == cleared { none } else { before.pass(name, place) }
-    }
-  }
-}
-
 // Whether this event says that the place may need a new offer.
 spec fn frees(event: Event, place: Text) -> Bool {
   match event {
@@ -179,5 +154,24 @@ proof fn an_offer_fills_one_vacancy(
 
   prove every other: Text {
     after.stands_empty(other) == (before.stands_empty(other) and other != place)
+  }
+}
+
+// This is why it doesn't matter in which order overdue offers are ended.
+proof fn offers_change_no_stakes(before: WaitingList, after: WaitingList) {
+  require only_offers_changed(before, after)
+  claim every name: Text {
+    every place: Text {
+      after.is_at_stake(name, place) == before.is_at_stake(name, place)
+    }
+  }
+
+  prove every place: Text { after.holder_of(place) == before.holder_of(place) }
+  prove every choices: List<Text> {
+    every held: Text? {
+      every kind: Text {
+        is_gain(choices, held, kind, after.places) == is_gain(choices, held, kind, before.places)
+      }
+    }
   }
 }

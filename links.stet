@@ -35,6 +35,16 @@ fn WaitingList.begin_offer(edit self, offer: Offer) {
 // Returns the offer that the candidate had, if any.
 fn WaitingList.end_offer(edit self, candidate: Str) -> ignorable Offer? {
   require @candidates.has(candidate)
+  claim result == (old self).offer_to(candidate)
+  claim only_offers_changed(old self, self) and same_passes(old self, self)
+  claim every name: Text {
+    @offer_to(name) == if name == candidate { none } else { (old self).offer_to(name) }
+  }
+
+  claim every place: Text { @holder_of(place) == (old self).holder_of(place) }
+  claim every place: Text {
+    @stands_empty(place) == ((old self).stands_empty(place) or result?.place == place)
+  }
 
   offer = try @candidates[candidate].offer.take()
   @places[offer.place].use = :empty

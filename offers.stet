@@ -56,28 +56,7 @@ fn WaitingList.settle(edit self, take events: List<Event>, now: Moment) -> List<
 
   claim only_offers_changed(old self, self)
   claim @wastes_no_place(now)
-  claim same_passes(old self, self)
-  claim nobody_is_overtaken(old self, self, now)
-
-  // Offers stand, and a new one is reported.
-  claim only_adds_offers(old self, self, now)
-  claim every name: Text {
-    if @offer_to(name) is some(offer) { (old self).has_offer(offer) or announces(result, offer) }
-  }
-
-  // The change's own events are kept, and those that are added are true.
-  claim every event in old events { result.has(event) }
-  claim every event in result {
-    (old events).has(event)
-      or (event is :offered(_, _) | :unfilled(_, _) and @bears_out(event, now))
-  }
-
-  // A place that was freed, by the change or by a deadline, isn't left empty in silence.
-  claim every place: Text {
-    if @stands_empty(place) and not reports_unfilled(result, place) {
-      (old self).stands_empty(place) and every event in old events { not frees(event, place) }
-    }
-  }
+  claim makes_offers(old self, self, old events, result, now)
 
   freed = events.filter_map(event => event.freed_place().map(place => copy place))
   events.append(@offer_vacant_places(now))
@@ -102,30 +81,29 @@ fn WaitingList.settle(edit self, take events: List<Event>, now: Moment) -> List<
   events
 }
 
+// This comes before a change's own work, so the list is still as it was at each deadline.
 fn WaitingList.expire_offers(edit self, now: Moment) -> List<Event> {
   claim only_offers_changed(old self, self)
-  claim adds_missed_deadlines(old self, self, now)
+  claim ends_overdue_offers(old self, self, result, now)
   claim every name: Text {
-    if (old self).offer_to(name) is some(offer) and now >= offer.deadline {
-      @offer_to(name) is none and result.has(:expired(offer))
-    } else {
-      @offer_to(name) == (old self).offer_to(name)
-    }
+    @offer_to(name)
+      == if has_time_left((old self).offer_to(name), now) {
+        (old self).offer_to(name)
+      } else {
+        none
+      }
   }
 
-  claim every event in result {
-    event is :expired(offer) and (old self).has_offer(offer) and now >= offer.deadline
-  }
-
-  claim every place: Text {
-    if @stands_empty(place) and not (old self).stands_empty(place) {
-      any event in result { frees(event, place) }
-    }
+  claim every name: Text { @candidates.has(name) == (old self).candidates.has(name) }
+  claim every place: Text { @places.has(place) == (old self).places.has(place) }
+  claim every kind: Text {
+    if is_a_kind(kind, (old self).places) { is_a_kind(kind, @places) }
   }
 
   var events = List<Event>()
   overdue = @overdue_offers(now)
   for at, due in overdue {
+    invariant only_offers_changed(old self, self)
     invariant every name: Text {
       @offer_to(name) is none or @offer_to(name) == (old self).offer_to(name)
     }
@@ -139,8 +117,8 @@ fn WaitingList.expire_offers(edit self, now: Moment) -> List<Event> {
     invariant every name: Text {
       every place: Text {
         @pass(name, place)
-          == if (old self).offer_to(name)?.place == place and @offer_to(name) is none {
-            :missed_deadline
+          == if @offer_to(name) is none {
+            (old self).pass_by(name, place, now)
           } else {
             (old self).pass(name, place)
           }
@@ -163,6 +141,14 @@ fn WaitingList.expire_offers(edit self, now: Moment) -> List<Event> {
 
     offer = @end_offer(due.candidate) else panic("an open offer is listed once")
     events.push(:expired(offer))
+    prove offer == due
+    proof offers_change_no_stakes(old self, self)
+    prove (old self).has_missed_offer(due.candidate, now)
+      == not is_away(@candidates[offer.candidate].absences, offer.deadline)
+    prove every place: Text {
+      @pass(due.candidate, place) == (old self).pass(due.candidate, place)
+    }
+
     if not is_away(@candidates[offer.candidate].absences, offer.deadline) {
       @record_miss(offer.candidate)
     }
@@ -175,9 +161,42 @@ fn WaitingList.expire_offers(edit self, now: Moment) -> List<Event> {
 // one, people who never answer would swap their offers at each deadline, and hold up the line.
 fn WaitingList.record_miss(edit self, name: Str) {
   require @candidates.has(name) and @candidates[name].offer is none
+  claim only_offers_changed(old self, self)
+  claim every other: Text { @offer_to(other) == (old self).offer_to(other) }
+  claim every place: Text { @stands_empty(place) == (old self).stands_empty(place) }
+  claim every other: Text {
+    every place: Text {
+      @pass(other, place)
+        == if other == name and (old self).is_at_stake(name, place) {
+          (old self).pass(name, place) else :missed_deadline
+        } else {
+          (old self).pass(other, place)
+        }
+    }
+  }
 
   wanted = Set.of(copy @wanted_by(name))
+  prove every kind: Text {
+    wanted.has(kind) == is_gain(@candidates[name].choices, @held_by(name), kind, @places)
+  }
+
+  prove every key, place in @places {
+    @is_at_stake(name, key)
+      == (place.is_open and place.use is not :held(_) and wanted.has(place.kind))
+  }
+
   for _, edit place in @places {
+    invariant every key: Text {
+      every other: Text {
+        @pass(other, key)
+          == if other == name and not _rest.has(key) and (old self).is_at_stake(name, key) {
+            (old self).pass(name, key) else :missed_deadline
+          } else {
+            (old self).pass(other, key)
+          }
+      }
+    }
+
     if not place.is_open or place.use is :held(_) or not wanted.has(place.kind) { continue }
     if not place.passes.has(name) { place.passes[name] = :missed_deadline }
   }

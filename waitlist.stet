@@ -4,7 +4,7 @@ pub module
 
 must only panic explicitly
 
-part events, links, offers, rules, lemmas, saving
+part events, links, offers, rules, stages, lemmas, saving
 
 import json { Json }
 import time
@@ -144,8 +144,7 @@ pub fn WaitingList.open(edit self, places: [Str], now: Moment) -> List<Event> fa
 
   for place in places { @check_place(place) }
   var events = @expire_offers(now)
-  spec caught_up = self
-  spec expired = events
+  spec (caught_up, expired) = (self, events)
   for at, place in places {
     invariant every name: Text {
       @is_open(name) == if places[..at].has(name) { true } else { (old self).is_open(name) }
@@ -162,6 +161,7 @@ pub fn WaitingList.open(edit self, places: [Str], now: Moment) -> List<Event> fa
     events.push(:opened(place))
   }
 
+  prove does_own_work(caught_up, self, expired, events, ending: none, forgiven: none)
   @settle(events, now)
 }
 
@@ -181,16 +181,15 @@ pub fn WaitingList.close(edit self, place: Str, now: Moment) -> List<Event> fail
 
   @check_place(place)
   var events = @expire_offers(now)
-  spec caught_up = self
+  spec (caught_up, expired) = (self, events)
   if @places[place].is_open { events.push(:closed(place)) }
   if @offer_of(place) is some(offer) {
     @end_offer(offer.candidate)
     events.push(:withdrawn(offer))
   }
 
-  @places[place].is_open = false
-  @places[place].passes.clear()
-  prove only_forgets(caught_up, self, place)
+  @shut(place)
+  prove does_own_work(caught_up, self, expired, events, ending, forgiven: none)
   @settle(events, now)
 }
 
@@ -218,7 +217,9 @@ pub fn WaitingList.join(
   if @candidates.has(candidate) { fail :already_joined(candidate) }
   @check_choices(choices)
   events = @expire_offers(now)
+  spec (caught_up, expired) = (self, events)
   @candidates[candidate] = Candidate { choices, absences }
+  prove does_own_work(caught_up, self, expired, events, ending: none, forgiven: none)
   @settle(events, now)
 }
 
@@ -244,13 +245,15 @@ pub fn WaitingList.set_choices(
   @check_candidate(candidate)
   @check_choices(choices)
   var events = @expire_offers(now)
+  spec (caught_up, expired) = (self, events)
   if @offer_to(candidate) is some(offer)
       and not gains(choices, @held_by(candidate), @places).has(@places[offer.place].kind) {
     @end_offer(candidate)
     events.push(:withdrawn(offer))
   }
 
-  @candidates[candidate].choices = choices
+  @choose(candidate, choices)
+  prove does_own_work(caught_up, self, expired, events, ending, forgiven: none)
   @settle(events, now)
 }
 
@@ -272,7 +275,9 @@ pub fn WaitingList.set_absences(
 
   @check_candidate(candidate)
   events = @expire_offers(now)
+  spec (caught_up, expired) = (self, events)
   @candidates[candidate].absences = absences
+  prove does_own_work(caught_up, self, expired, events, ending: none, forgiven: none)
   @settle(events, now)
 }
 
@@ -306,9 +311,11 @@ pub fn WaitingList.assign(edit self, candidate: Str, place: Str, now: Moment) ->
   }
 
   var events = @expire_offers(now)
+  spec (caught_up, expired) = (self, events)
   @move_in(candidate, place)
   @places[place].is_open = true
   events.push(:assigned(candidate, place))
+  prove does_own_work(caught_up, self, expired, events, ending: none, forgiven: none)
   @settle(events, now)
 }
 
@@ -332,15 +339,17 @@ pub fn WaitingList.leave(edit self, candidate: Str, now: Moment) -> List<Event> 
 
   @check_candidate(candidate)
   var events = @expire_offers(now)
+  spec (caught_up, expired) = (self, events)
   if @end_offer(candidate) is some(offer) { events.push(:withdrawn(offer)) }
   if @vacate(candidate) is some(place) { events.push(:vacated(candidate, place)) }
   @forget(candidate)
   prove every place: Text {
     if @stands_empty(place) {
-      (old self).stands_empty(place) or any event in events { frees(event, place) }
+      caught_up.stands_empty(place) or any event in events { frees(event, place) }
     }
   }
 
+  prove does_own_work(caught_up, self, expired, events, ending, forgiven: none)
   @settle(events, now)
 }
 
@@ -363,12 +372,12 @@ pub fn WaitingList.give_up_place(edit self, candidate: Str, now: Moment) -> List
   claim if succeeds { keeps_deadlines(old self, self, result, now, ending: none) }
 
   @check_candidate(candidate)
-  place = @held_by(candidate) else fail :holds_nothing(candidate)
+  if @held_by(candidate) is none { fail :holds_nothing(candidate) }
   var events = @expire_offers(now)
-  better = copy @wanted_by(candidate)
-  _ = @vacate(candidate)
-  @candidates[candidate].choices = better
-  events.push(:vacated(candidate, place))
+  spec (caught_up, expired) = (self, events)
+  @choose(candidate, copy @wanted_by(candidate))
+  if @vacate(candidate) is some(place) { events.push(:vacated(candidate, place)) }
+  prove does_own_work(caught_up, self, expired, events, ending: none, forgiven: none)
   @settle(events, now)
 }
 
@@ -389,12 +398,13 @@ pub fn WaitingList.accept(edit self, candidate: Str, place: Str, now: Moment) ->
 
   offer = @answerable_offer(candidate, place, now)
   var events = @expire_offers(now)
-  spec caught_up = self
+  spec (caught_up, expired) = (self, events)
+  spec ending = Event.accepted(offer)
   events.push(:accepted(offer))
   @end_offer(candidate)
   if @vacate(candidate) is some(old_place) { events.push(:vacated(candidate, old_place)) }
   @move_in(candidate, place)
-  prove only_forgets(caught_up, self, place)
+  prove does_own_work(caught_up, self, expired, events, ending, forgiven: none)
   @settle(events, now)
 }
 
@@ -413,9 +423,12 @@ pub fn WaitingList.decline(edit self, candidate: Str, place: Str, now: Moment) -
 
   offer = @answerable_offer(candidate, place, now)
   var events = @expire_offers(now)
+  spec (caught_up, expired) = (self, events)
   @end_offer(candidate)
   @places[place].passes[candidate] = :declined
+  spec ending = Event.declined(offer)
   events.push(:declined(offer))
+  prove does_own_work(caught_up, self, expired, events, ending, forgiven: none)
   @settle(events, now)
 }
 
@@ -436,7 +449,9 @@ pub fn WaitingList.reconsider(edit self, candidate: Str, place: Str, now: Moment
   @check_candidate(candidate)
   @check_place(place)
   events = @expire_offers(now)
+  spec (caught_up, expired) = (self, events)
   @places[place].passes.swap_remove(candidate)
+  prove does_own_work(caught_up, self, expired, events, ending: none, forgiven: (candidate, place))
   @settle(events, now)
 }
 
@@ -447,10 +462,13 @@ pub fn WaitingList.advance(edit self, now: Moment) -> List<Event> {
   claim offers_in_turn(old self, self, result, now)
   claim records_passes(old self, self, result, now, forgiven: none)
   claim keeps_deadlines(old self, self, result, now, ending: none)
-  claim silence_brings_no_offer(old self, self, now)
-  claim absence_costs_no_place(old self, self)
+  claim silence_brings_no_offer(old self, self, now) and absence_costs_no_place(old self, self) by {
+    expiring_does_no_harm(old self, self, result, now)
+  }
 
   events = @expire_offers(now)
+  spec (caught_up, expired) = (self, events)
+  prove does_own_work(caught_up, self, expired, events, ending: none, forgiven: none)
   @settle(events, now)
 }
 
@@ -481,6 +499,43 @@ pub fn WaitingList.next_due(self, now: Moment) -> Moment? {
   due.min()
 }
 
+// Closes a place that isn't on offer, and forgets its declines and missed deadlines.
+fn WaitingList.shut(edit self, place: Str) {
+  require @places.has(place) and @places[place].use is not :offered(_)
+  claim @is_open(place) == false and other_places_stay(old self, self, place)
+  claim every other: Text {
+    @kind_of(other) == (old self).kind_of(other)
+      and @holder_of(other) == (old self).holder_of(other)
+      and @stands_empty(other) == (other != place and (old self).stands_empty(other))
+  }
+
+  claim every name: Text {
+    every other: Text {
+      @pass(name, other) == if other == place { none } else { (old self).pass(name, other) }
+    }
+  }
+
+  @places[place].is_open = false
+  @places[place].passes.clear()
+}
+
+// Replaces a candidate's choices with ones under which any offer that they have is still a gain.
+fn WaitingList.choose(edit self, candidate: Str, take choices: List<Text>) {
+  require @candidates.has(candidate)
+  proved require @has_kinds(choices) and @unwanted_offer(candidate, choices) is none
+  claim @choices_of(candidate) == old choices
+    and others_keep_their_wishes(old self, self, candidate)
+  claim @line() == (old self).line()
+  claim every name: Text {
+    @offer_to(name) == (old self).offer_to(name)
+      and @held_by(name) == (old self).held_by(name)
+      and @absences_of(name) == (old self).absences_of(name)
+      and @candidates.has(name) == (old self).candidates.has(name)
+  }
+
+  @candidates[candidate].choices = choices
+}
+
 // A reply names its place, so that a late or repeated one isn't taken to answer a different offer.
 fn WaitingList.answerable_offer(self, candidate: Str, place: Str, now: Moment) -> Offer
     fails Refusal {
@@ -500,6 +555,8 @@ fn WaitingList.check_candidate(self, candidate: Str) fails Refusal {
 
 // A misspelled kind would otherwise leave a candidate waiting forever, with no sign of it.
 fn WaitingList.check_choices(self, choices: [Text]) fails Refusal {
+  claim succeeds == @has_kinds(choices)
+
   for kind in choices {
     if not @places.any((_, place) => place.kind == kind) { fail :unknown_kind(kind) }
   }

@@ -1,0 +1,169 @@
+// A change has three stages: it ends the overdue offers, does its own work, and makes new offers.
+// This says what each stage does, and proves that together they keep the rules in rules.stet.
+
+part of waitlist
+
+// The first stage, which reports `expired`.
+spec fn ends_overdue_offers(
+  before: WaitingList,
+  after: WaitingList,
+  expired: [Event],
+  now: Moment,
+) -> Bool {
+  opaque
+
+  after.reply_time == before.reply_time
+    and (every name: Text {
+      if before.offer_to(name) is some(offer) and now >= offer.deadline {
+        after.offer_to(name) is none and expired.has(:expired(offer))
+      } else {
+        after.offer_to(name) == before.offer_to(name)
+      }
+    })
+    and (every name: Text {
+      every place: Text { after.pass(name, place) == before.pass_by(name, place, now) }
+    })
+    and (every event in expired {
+      event is :expired(offer) and before.has_offer(offer) and now >= offer.deadline
+    })
+    and every place: Text {
+      if after.stands_empty(place) {
+        before.stands_empty(place) or any event in expired { frees(event, place) }
+      }
+    }
+}
+
+// The second stage, which adds to `expired` to make `events`. It ends no offer but the one that
+// `ending` reports.
+spec fn does_own_work(
+  before: WaitingList,
+  after: WaitingList,
+  expired: [Event],
+  events: [Event],
+  ending: Event?,
+  forgiven: (Text, Text)?,
+) -> Bool {
+  opaque
+
+  ended = offer_ended_by(ending)
+  after.reply_time == before.reply_time
+    and (if ending is some(event) {
+      events.has(event) and ended is some(offer) and before.has_offer(offer)
+    })
+    and (every name: Text {
+      after.offer_to(name) == if ended?.candidate == name { none } else { before.offer_to(name) }
+    })
+    and (every event in expired { events.has(event) })
+    and (every event in events {
+      expired.has(event)
+        or event == ending
+        or event is :opened(_) | :closed(_) | :assigned(_, _) | :vacated(_, _)
+    })
+    and (every place: Text {
+      if after.stands_empty(place) {
+        before.stands_empty(place) or any event in events { frees(event, place) }
+      }
+    })
+    and every name: Text {
+      every place: Text {
+        after.pass(name, place)
+          == if forgiven == (name, place) or not after.keeps_passes(name, place) {
+            none
+          } else if ending is some(:declined(offer))
+              and offer.candidate == name
+              and offer.place == place {
+                :declined
+              } else {
+                before.pass(name, place)
+              }
+      }
+    }
+}
+
+// The last stage, which adds to `so_far` to make `events`.
+spec fn makes_offers(
+  before: WaitingList,
+  after: WaitingList,
+  so_far: [Event],
+  events: [Event],
+  now: Moment,
+) -> Bool {
+  opaque
+
+  only_offers_changed(before, after)
+    and same_passes(before, after)
+    and nobody_is_overtaken(before, after, now)
+    // Offers stand, and a new one is reported.
+    and only_adds_offers(before, after, now)
+    and (every name: Text {
+      if after.offer_to(name) is some(offer) { before.has_offer(offer) or announces(events, offer) }
+    })
+    // The change's own events are kept, and those that are added are true.
+    and (every event in so_far { events.has(event) })
+    and (every event in events {
+      so_far.has(event)
+        or (event is :offered(_, _) | :unfilled(_, _) and after.bears_out(event, now))
+    })
+    // A place that was freed, by the change or by a deadline, isn't left empty in silence.
+    and every place: Text {
+      if after.stands_empty(place) and not reports_unfilled(events, place) {
+        before.stands_empty(place) and every event in so_far { not frees(event, place) }
+      }
+    }
+}
+
+// A change gets this lemma by proving `does_own_work` just before it calls `settle`.
+proof fn the_stages_keep_the_rules(
+  start: WaitingList,
+  caught_up: WaitingList,
+  worked: WaitingList,
+  after: WaitingList,
+  expired: [Event],
+  so_far: [Event],
+  events: [Event],
+  now: Moment,
+  ending: Event?,
+  forgiven: (Text, Text)?,
+) {
+  about ends_overdue_offers(start, caught_up, expired, now),
+    does_own_work(caught_up, worked, expired, so_far, ending, forgiven),
+    makes_offers(worked, after, so_far, events, now)
+
+  require ends_overdue_offers(start, caught_up, expired, now)
+  require does_own_work(caught_up, worked, expired, so_far, ending, forgiven)
+  require makes_offers(worked, after, so_far, events, now)
+
+  claim offers_in_turn(start, after, events, now)
+  claim keeps_deadlines(start, after, events, now, ending)
+  claim records_passes(start, after, events, now, forgiven)
+
+  prove every name: Text {
+    every place: Text {
+      after.keeps_passes(name, place) == worked.keeps_passes(name, place)
+    }
+  }
+}
+
+// A change with no work of its own does neither of the harms that a missed deadline could.
+proof fn expiring_does_no_harm(
+  start: WaitingList,
+  after: WaitingList,
+  events: [Event],
+  now: Moment,
+) {
+  require only_offers_changed(start, after)
+  require keeps_deadlines(start, after, events, now, ending: none)
+  require records_passes(start, after, events, now, forgiven: none)
+
+  claim silence_brings_no_offer(start, after, now)
+  claim absence_costs_no_place(start, after)
+
+  offers_change_no_stakes(start, after)
+  prove every name: Text {
+    if after.offer_to(name) is some(offer) {
+      after.is_at_stake(name, offer.place)
+        and after.keeps_passes(name, offer.place)
+        and after.pass(name, offer.place) is none
+    }
+  }
+}
