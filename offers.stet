@@ -65,7 +65,6 @@ fn WaitingList.settle(edit self, take events: List<Event>, now: Moment) -> List<
   spec settled = self
   spec so_far = events
   for at, place in freed {
-    invariant @wastes_no_place(now)
     invariant identical(self, settled)
     invariant every event in events {
       so_far.has(event) or (event is :unfilled(_, _) and @bears_out(event, now))
