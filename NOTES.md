@@ -58,5 +58,6 @@ None.
 - An absence covers its start but not its end. Absences may overlap, and be in any order.
 - `Absence.days` uses one UTC offset for both ends, so it's an hour out if the clocks change between.
 - Names and kinds are compared exactly, so "Ann" and "ann" are two people.
-- A saved list that breaks rule 1, 2, 8 or 9 is refused whole, and isn't repaired. One that was
-  saved when a miss counted for only one place loads with just the misses that it recorded.
+- A saved list that breaks rule 1, 2, 8 or 9 is refused whole, and isn't repaired. Loading can't tell
+  which places a miss should have counted for, so a list has just the misses that it recorded, even
+  one from a version in which a miss counted for one place.

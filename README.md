@@ -46,7 +46,7 @@ demo/main.stet is a longer program, with a holiday, a decline and a missed deadl
 A list is a plain value, which reads no clock, sends nothing and stores nothing. Each change takes
 the time and returns events (events.stet). After each one, save the list with its events, tell the
 people concerned, and set a timer to call `advance` at `next_due(now)`. Any change but `add_place`
-also catches up on deadlines, so its events may be about other people. A change that isn't allowed
+first ends overdue offers, so its events may be about other people. A change that isn't allowed
 fails with a `Refusal`.
 
 A list is saved as JSON. To save its events too, put both in a record of your own that `is Json`.
@@ -61,7 +61,7 @@ In a type that's saved as `Bytes`, make the field a `json.AsText<WaitingList>`.
 | `accept(candidate, place, now)`, `decline(…)` | Answers an offer. |
 | `advance(now)` | Ends overdue offers, and makes those that are due. |
 | `set_choices(candidate, choices, now)`, `set_absences(…)` | Changes what a candidate wants, or when they're away. |
-| `reconsider(candidate, place, now)` | Makes a candidate eligible again for a place that they declined or missed. |
+| `reconsider(candidate, place, now)` | Makes a candidate eligible again for one place that they declined or missed. |
 | `give_up_place(candidate, now)` | Frees a place. Its holder goes on waiting for better ones. |
 | `leave(candidate, now)` | Leaves the list, and frees any place or offer. |
 | `assign(candidate, place, now)` | Records an existing holder with no offer, and opens the place for later. |
@@ -71,13 +71,28 @@ To read a list, use `line`, `position`, `waiting_for`, `held_by`, `holder_of`, `
 `is_open`.
 
 A candidate is eligible for a place unless they didn't choose its kind, hold one that they rank at
-least as high, declined it or missed its deadline, can't be reached, or have an open offer.
-NOTES.md has the finer points.
+least as high, declined it, missed a deadline that counts for it, can't be reached, or have an open
+offer. A missed deadline counts for every place that's then open, has no holder and would be a gain
+for them, or for none if they're away at the deadline. NOTES.md has the finer points.
 
 With 10,000 candidates who each have a few choices, and 2,000 places, a change takes a millisecond
-or two, however many places are vacant. But every `offered` or `unfilled` event lists everyone who
-was skipped. So opening all of those places in one call takes about 100 MB if the front of the line
-can take them, and over a second and 1.3 GB if nobody can, as during a holiday.
+or two, however many places are vacant, and the list saves as 1 MB. Two things cost more.
+
+Every `offered` or `unfilled` event lists everyone who was skipped. So opening all of those places
+in one call takes about 100 MB if the front of the line can take them, and over a second and 1.3 GB
+if nobody can, as during a holiday.
+
+A missed deadline is kept with each place that it counts for, until that place is taken or closed.
+When 2,000 offers expire together on that list (test/silence.stet):
+
+| The places | Time for the call | Saved size afterward, without the events |
+|-|-|-|
+| 200 kinds, and each candidate chose two | 0.5 s | 2.2 MB |
+| All of one kind | 2.5 s, in about 1 GB of memory | 123 MB |
+
+With one kind, each further 2,000 who don't answer add as much again to the size. If the line runs
+out and the places stand vacant, every change and `next_due` also takes about 0.8 s for each 2,000
+who missed them. Closing the places forgets the misses.
 
 ## What's proved
 Of every list, including one that was loaded, since loading checks these and refuses it otherwise:
@@ -94,13 +109,13 @@ Of every change:
 - Only joining at the back and leaving change the line, so a skipped candidate keeps their position.
 - Choices, absences and which places are open change only as the call asks.
 - It's refused just when it should be, and then changes nothing. An open offer can be accepted or
-  declined before its deadline, and not from then on.
+  declined before its deadline, and not from then on. An overdue one doesn't block `assign`.
 
 Of every change that takes the time and isn't refused, and the events that it returns:
-- An open offer stands, with its deadline, unless the call answers or withdraws it, or it's overdue.
-  Only closing its place, leaving, or new choices under which it's no gain withdraw it. Any other
-  overdue offer expires. Each offer that ends is reported, only as having ended the way it did, and
-  no other is reported as ended.
+- Every overdue offer is reported as expired. Any other stands, with its deadline, unless the call
+  answers or withdraws it. Only closing its place, leaving, or new choices under which it's no gain
+  withdraw it. Each offer that ends is reported, only as having ended the way it did, and no other
+  is reported as ended.
 - A new offer goes to the first eligible candidate, with the whole reply time. It's reported with
   everyone who's ahead of them, each with a reason that's true of the list as the call leaves it.
   Every `offered` event is of such an offer.
@@ -108,8 +123,14 @@ Of every change that takes the time and isn't refused, and the events that it re
   offered by the same call to someone behind them.
 - No open place is left empty while someone is eligible for it. One that the call freed and nobody
   can take is reported as `unfilled`, with a true reason for the whole line.
-- A decline or a missed deadline is recorded only when that happens. It's forgotten just when the
-  candidate reconsiders or leaves, or the place is closed or gets a holder.
+- A decline is recorded only when it's given, for that place. A missed deadline is recorded for just
+  the places that were open, had no holder and were a gain before the call, and doesn't replace a
+  decline. It's recorded for none if the candidate was away at the deadline. Each is forgotten just
+  when the candidate reconsiders that place or leaves, or the place is closed or gets a holder.
+
+Of `advance`:
+- It makes no offer to someone whose deadline it finds missed, unless they were away at that
+  deadline. If they were, they can still have every place that they could before.
 
 Of reading and saving:
 - `next_due` is the first moment at which an offer is overdue or one could be made. Nothing happens
@@ -120,12 +141,13 @@ Of reading and saving:
 
 The claims are on `WaitingList` and its methods, in the terms of rules.stet, and in proved.stet and
 saving.stet. Those about events are written on each change, so a new change needs its own.
+stages.stet has the lemma that proves them.
 
 ## What's only tested
 These are tested by examples, and against a plain model in tests/model.tests:
 - which of several vacant places of one kind is offered, and which reason is given if several apply
-- the `opened`, `closed`, `assigned` and `vacated` events, the order of events, that none is
-  repeated, and that `unfilled` is only reported when a place comes free
+- the `opened`, `closed`, `assigned` and `vacated` events, the order of events (with `expired`
+  first), that none is repeated, and that `unfilled` is only reported when a place comes free
 - what `position` and `waiting_for` return, and the order of `open_offers`
 - that a list reads back from its JSON text, which is also tried on generated names and times
 
