@@ -18,7 +18,12 @@ None.
    person who gave it. A decline counts for that one vacancy. A missed deadline counts for just the
    places that, when the offer expires, are open, have no holder and would be a gain for them, of any
    kind and even if they're on offer to someone else. Nobody is offered a place that either counts for.
+   No missed deadline is kept for a suspended candidate, since coming back would forget it.
 10. A deadline that passes while someone is away costs them that offer and nothing else.
+11. A suspended candidate never has an open offer, even in a loaded list.
+12. Only the organiser or a limit suspends someone. A deadline during an absence, or a declined
+    upgrade, never does.
+13. Suspension costs nobody their position or the place that they hold.
 
 ## Other rules
 - Candidates rank kinds of place, such as "sunny plot" or "Monday class". A place that's given no kind
@@ -29,6 +34,26 @@ None.
 - A place that someone declined stays `declined` if they then miss a deadline.
 - A decline or a missed deadline is forgotten for each place on its own: when the candidate
   reconsiders that place, someone holds it, or it's closed.
+- Each candidate has a count of misses and of declines, even with no limits. An expired offer adds one
+  miss, however many places it counts for, or none if they were away at the deadline. A decline adds
+  one decline unless they hold a place, and always resets their misses. Accepting resets both.
+  Withdrawing, assigning and reconsidering change neither. Resetting a count by answering frees no
+  place that was missed or declined.
+- A miss that leaves the count at or above the miss limit suspends until reinstatement. A counted
+  decline that does so for the decline limit suspends for that limit's length. Either starts at the
+  time of the call, and its `suspended` event comes directly after the `expired` or `declined` one.
+- Setting, changing or removing a limit suspends and frees nobody, and moves no suspension's end.
+  Offers that are overdue at that call end under the old limits.
+- `suspend` reports `suspended`, replaces any current suspension with its cause, start and end, and
+  then withdraws any open offer. It changes neither count. An end that isn't after the call's time is
+  refused.
+- A suspended candidate is still in the line and in `waiting_for`. They can change their choices and
+  absences, give up or be assigned a place, and reconsider, and none of that lifts the suspension.
+- Reinstating ends any suspension, resets both counts and forgets all of the candidate's missed
+  deadlines, even if they weren't suspended. Declined places stay declined, and open offers stand. It
+  reports `reinstated` only if a suspension ended.
+- A suspension with an end is over at that moment, which is a due moment. The first change from then
+  on that takes the time reinstates its candidate, just as `reinstate` would, whatever the cause was.
 - The line includes holders, even those who have their first choice, so `position` counts them and
   they're listed as skipped. `waiting_for` has only those who'd gain by a kind of place.
 - If several reasons apply to a skipped candidate, the first in README.md's list is given.
@@ -39,18 +64,21 @@ None.
   appears, and a candidate may have no choices.
 - A held place whose kind isn't among its holder's choices ranks below all of them.
 - New choices keep a candidate's position, and withdraw their offer only if it's no longer a gain.
-- Someone who leaves and joins again starts at the back, with no declines or missed deadlines.
-- A change that takes the time ends overdue offers first, then does its own work, and then makes new
-  offers, once. Its events are in that order. A refused call ends no offer.
-- The readers, `skip_reason` too, show an overdue offer as open until a change ends it.
+- Someone who leaves and joins again starts at the back, with no declines, missed deadlines,
+  counts or suspension.
+- A change that takes the time ends overdue offers first, then reinstates those whose suspensions are
+  over, in the line's order, then does its own work, and then makes new offers, once. Its events are
+  in that order. A refused call ends no offer and no suspension.
+- The readers, `skip_reason` too, show an overdue offer as open, and a suspension that's over as
+  current, until a change ends it.
 - `reconsider` after an overdue offer may renew it ahead of the next in line, since it's the
-  organiser's own decision.
+  organiser's own decision. So may `reinstate`.
 - `assign` is refused if the place has a holder or the candidate has a place, or if either has an
   offer that isn't overdue.
 - A reply at or after the deadline is refused as `too_late`, or as `no_such_offer` once another call
   has ended the offer. The refusal doesn't pass the place on: the next change does.
 - An offer's reply time runs from the call that made it, however late that call was.
-- The caller's time is taken as given. An earlier time than before revives no offer.
+- The caller's time is taken as given. An earlier time than before revives no offer or suspension.
 - A candidate is skipped as away only if they can't be reached at the moment of the offer. An absence
   moves no deadline, and coming back doesn't take back an offer that someone else has by then.
 - Whether someone was away at their deadline is judged at that moment, by the absences that the list
@@ -58,6 +86,8 @@ None.
 - An absence covers its start but not its end. Absences may overlap, and be in any order.
 - `Absence.days` uses one UTC offset for both ends, so it's an hour out if the clocks change between.
 - Names and kinds are compared exactly, so "Ann" and "ann" are two people.
-- A saved list that breaks rule 1, 2, 8 or 9 is refused whole, and isn't repaired. Loading can't tell
-  which places a miss should have counted for, so a list has just the misses that it recorded, even
-  one from a version in which a miss counted for one place.
+- A saved list that breaks rule 1, 2, 8, 9 or 11 is refused whole, and isn't repaired. Loading can't
+  tell which places a miss should have counted for, so a list has just the misses that it recorded,
+  even one from a version in which a miss counted for one place.
+- New lists, and those saved before there were limits, have no limits, no suspensions and zero counts,
+  whatever declines and missed deadlines they recorded.
