@@ -149,6 +149,7 @@ fn WaitingList.expire_offers(edit self, now: Moment) -> List<Event> {
     }
 
     if not is_away(@candidates[offer.candidate].absences, offer.deadline) {
+      @count_miss(offer.candidate)
       @record_miss(offer.candidate)
     }
   }

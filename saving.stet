@@ -10,6 +10,9 @@ data Saved {
   line: List<(Text, Candidate)>,
 }
 
+// Most counts are zero, and a long line would be much larger with them.
+Candidate is Json { omits_defaults = true }
+
 pub WaitingList is Json
 
 pub WaitingList is StandIn {

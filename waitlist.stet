@@ -4,7 +4,7 @@ pub module
 
 must only panic explicitly
 
-part events, links, offers, rules, stages, lemmas, saving
+part events, links, offers, suspensions, rules, stages, lemmas, saving
 
 import json { Json }
 import time
@@ -12,6 +12,7 @@ import ./absences { is_away, next_reachable }
 
 pub type Absence = absences.Absence
 pub type ReplyTime = Duration where it > 0s
+pub type Count = Int where it >= 0
 
 // Why a call was refused. A call that's refused changes nothing.
 pub type Refusal =
@@ -57,6 +58,8 @@ data Candidate {
   absences: List<Absence>,
   held: Text? = none,
   offer: Offer? = none,
+  misses: Count = 0,
+  declines: Count = 0,
 }
 
 // Both Maps are keyed by name, and their order matters. Candidates are in the order that they
@@ -404,6 +407,7 @@ pub fn WaitingList.accept(edit self, candidate: Str, place: Str, now: Moment) ->
   @end_offer(candidate)
   if @vacate(candidate) is some(old_place) { events.push(:vacated(candidate, old_place)) }
   @move_in(candidate, place)
+  @reset_counts(candidate)
   prove does_own_work(caught_up, self, expired, events, ending, forgiven: none)
   @settle(events, now)
 }
@@ -428,6 +432,7 @@ pub fn WaitingList.decline(edit self, candidate: Str, place: Str, now: Moment) -
   @places[place].passes[candidate] = :declined
   spec ending = Event.declined(offer)
   events.push(:declined(offer))
+  @count_decline(candidate)
   prove does_own_work(caught_up, self, expired, events, ending, forgiven: none)
   @settle(events, now)
 }
@@ -580,6 +585,15 @@ pub fn WaitingList.choices_of(self, candidate: Str) -> List<Text>? {
 
 pub fn WaitingList.absences_of(self, candidate: Str) -> List<Absence>? {
   @candidates.get(candidate)?.absences
+}
+
+// Returns how many offers a candidate has let expire since they last answered or were reinstated.
+pub fn WaitingList.misses_of(self, candidate: Str) -> Count? { @candidates.get(candidate)?.misses }
+
+// Returns how many offers a candidate has declined while holding no place, since they last accepted
+// or were reinstated.
+pub fn WaitingList.declines_of(self, candidate: Str) -> Count? {
+  @candidates.get(candidate)?.declines
 }
 
 // Returns the open offers, in the line's order. An overdue one is here until a call ends it.

@@ -38,3 +38,8 @@ pub fn move_in(edit list: WaitingList, candidate: Str, choices: List<Text>, plac
   _ = list.open([place], day(0))
   _ = list.accept(candidate, place, day(0))
 }
+
+// Returns a candidate's misses, and then their declines.
+pub fn counts(list: WaitingList, candidate: Str) -> (Int, Int)? {
+  (try list.misses_of(candidate), try list.declines_of(candidate))
+}

@@ -35,7 +35,14 @@ type Step =
   | reconsider(Person, Plot)
   | advance
 
-data Member { person: Person, choices: List<Kind>, absences: List<Absence> }
+data Member {
+  person: Person,
+  choices: List<Kind>,
+  absences: List<Absence>,
+  misses: Int = 0,
+  declines: Int = 0,
+}
+
 data Promise { person: Person, plot: Plot, deadline: Moment }
 
 type Model {
@@ -181,10 +188,15 @@ fn Model.attempt(edit self, step: Step, today: Int) -> List<Event>? {
       report.events.push(:accepted((try @take_promise(person, plot)).offer()))
       @move_out(person, edit report)
       @move_in(person, plot)
+      edit member = @members[try @seat(person)]
+      (member.misses, member.declines) = (0, 0)
     }
     :decline(person, plot) => {
       report.frees(plot, :declined((try @take_promise(person, plot)).offer()))
       @passes[(person, plot)] = :declined
+      seat = try @seat(person)
+      @members[seat].misses = 0
+      if not @holdings.has(person) { @members[seat].declines += 1 }
     }
     :reconsider(person, plot) => {
       _ = try @seat(person)
@@ -198,12 +210,13 @@ fn Model.attempt(edit self, step: Step, today: Int) -> List<Event>? {
 
 fn Model.expire(edit self, now: Moment) -> Report {
   var report = Report {}
-  for member in copy @members {
+  for seat, member in copy @members {
     promise = @promise_to(member.person) else continue
     if now < promise.deadline { continue }
     @promises.retain(each => each != promise)
     report.frees(promise.plot, :expired(promise.offer()))
     if member.is_away(promise.deadline) { continue }
+    @members[seat].misses += 1
     for plot in Plot.all {
       if not @open.has(plot) or @holdings.values().has(plot) { continue }
       if @is_gain(member, plot.kind) and @passes.get((member.person, plot)) != :declined {
@@ -257,6 +270,7 @@ fn compare(edit list: WaitingList, edit model: Model, step: Step, today: Int) {
     name = member.person.name
     expect list.position(name) == seat + 1
     expect list.choices_of(name) == names(member.choices)
+    expect list.misses_of(name) == member.misses and list.declines_of(name) == member.declines
     expect list.held_by(name) == model.holdings.get(member.person)?.title
     expect list.offer_to(name) == model.promise_to(member.person)?.offer()
     for plot in Plot.all {

@@ -1,7 +1,7 @@
 import bytes { Bytes }
 import json { Json }
 import waitlist { Absence, Event, ReplyTime, WaitingList }
-import ./garden { away, day, garden, move_in, offer, offers_in }
+import ./garden { away, counts, day, garden, move_in, offer, offers_in }
 
 fn busy_garden() -> WaitingList {
   var list = garden()
@@ -45,6 +45,7 @@ const saved_with_one_miss = [
 test "an older list loads with just the misses that it recorded" {
   var list = json.decode<WaitingList>(saved_with_one_miss)
   expect json.encode(list) == saved_with_one_miss
+  expect counts(list, "Ann") == (0, 0)
   expect list.skip_reason("Ann", "S1", day(8)) == :missed_deadline
   expect offers_in(list.decline("Ann", "S2", day(8))) == [offer("Ann", "S3", 15)]
 }
