@@ -11,10 +11,16 @@ fn is_answerable(offer: Offer?, now: Moment) -> Bool {
   offer is some(open) and not open.is_overdue(now)
 }
 
+pub type SuspensionCause = organiser
+
+// It keeps a candidate from being offered anything, until they're reinstated.
+pub data Suspension { candidate: Text, cause: SuspensionCause, from: Moment }
+
 // Why a place wasn't offered to a candidate. If several apply, the first of these is given.
 pub table SkipReason | explanation: Str {
   not_chosen         | "didn't ask for this kind of place"
   holds_as_good      | "already holds a place that they rank at least as high"
+  suspended          | "is suspended from offers"
   declined           | "declined this place"
   missed_deadline    | "didn't answer an offer in time"
   unreachable        | "can't be reached"
@@ -33,10 +39,12 @@ pub type Event =
   | accepted(offer: Offer)
   | declined(offer: Offer)
   | expired(offer: Offer)
-  // The place was closed, or the candidate left or no longer wants it.
+  // The place was closed, or the candidate left, was suspended or no longer wants it.
   | withdrawn(offer: Offer)
   | assigned(candidate: Text, place: Text)
   | vacated(candidate: Text, place: Text)
+  | suspended(suspension: Suspension)
+  | reinstated(candidate: Text)
 
 // Returns the place that this event leaves in need of a new offer.
 fn Event.freed_place(self) -> Str? {
@@ -44,5 +52,6 @@ fn Event.freed_place(self) -> Str? {
     :opened(place) | :vacated(_, place) => place
     :declined(offer) | :expired(offer) | :withdrawn(offer) => offer.place
     :closed(_) | :offered(_, _) | :unfilled(_, _) | :accepted(_) | :assigned(_, _) => none
+    :suspended(_) | :reinstated(_) => none
   }
 }

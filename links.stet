@@ -27,6 +27,7 @@ fn WaitingList.begin_offer(edit self, offer: Offer) {
     @places,
   )
   proved require not @places[offer.place].passes.has(offer.candidate)
+  proved require @suspension_of(offer.candidate) is none
 
   @candidates[offer.candidate].offer = offer
   @places[offer.place].use = :offered(offer.candidate)

@@ -37,6 +37,7 @@ fn WaitingList.reason_to_skip(self, name: Str, place: Str, now: Moment) -> SkipR
   kind = @places[place].kind
   if not candidate.choices.has(kind) { return :not_chosen }
   if not @wanted_by(name).has(kind) { return :holds_as_good }
+  if candidate.suspension is not none { return :suspended }
   match @places[place].passes.get(name) {
     some(:declined) => return :declined
     some(:missed_deadline) => return :missed_deadline
@@ -291,7 +292,8 @@ fn WaitingList.best_place_for(
   claim if result is some(place) { @has_nothing_better_for(name, place, now) }
 
   candidate = @candidates[name]
-  if candidate.offer is not none or is_away(candidate.absences, now) { return none }
+  if candidate.offer is not none or candidate.suspension is not none { return none }
+  if is_away(candidate.absences, now) { return none }
   wanted = gains(candidate.choices, candidate.held, @places)
   for at, kind in wanted {
     invariant every i in 0..at {

@@ -24,12 +24,21 @@ spec fn is_a_kind(kind: Text, places: Map<Text, Place>) -> Bool {
 }
 
 spec fn has_no_stale_pass(place: Place, candidates: Map<Text, Candidate>) -> Bool {
-  every name, _ in place.passes {
-    candidates.has(name) and place.is_open and match place.use {
-      :empty => true
-      :offered(to) => to != name
-      :held(_) => false
-    }
+  every name, pass in place.passes {
+    candidates.has(name)
+      and (pass is :declined or candidates[name].suspension is none)
+      and place.is_open
+      and match place.use {
+        :empty => true
+        :offered(to) => to != name
+        :held(_) => false
+      }
+  }
+}
+
+spec fn fits_suspension(name: Text, candidate: Candidate) -> Bool {
+  if candidate.suspension is some(suspension) {
+    suspension.candidate == name and candidate.offer is none
   }
 }
 
@@ -47,6 +56,7 @@ pub spec fn WaitingList.applies(
     :holds_as_good => candidate.held is some(held)
       and @places.get(held) is some(own)
       and rank(candidate.choices, own.kind) <= rank(candidate.choices, offered.kind)
+    :suspended => candidate.suspension is not none
     :declined => offered.passes.get(name) == :declined
     :missed_deadline => offered.passes.get(name) == :missed_deadline
     :unreachable => any absence in candidate.absences { absence.from <= now < absence.until }
@@ -60,6 +70,7 @@ spec fn WaitingList.could_take(self, name: Str, place: Str, now: Moment) -> Bool
     and @places.has(place)
     and not @applies(:not_chosen, name, place, now)
     and not @applies(:holds_as_good, name, place, now)
+    and not @applies(:suspended, name, place, now)
     and not @applies(:declined, name, place, now)
     and not @applies(:missed_deadline, name, place, now)
     and not @applies(:unreachable, name, place, now)

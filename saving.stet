@@ -27,7 +27,7 @@ pub WaitingList is StandIn {
   }
 
   rejection =
-    "must have a reply time, no name twice, and places, choices, offers and declines that agree"
+    "must have a reply time, no name twice, and places, choices, offers and suspensions that agree"
 
   fn from_stand_in(take saved: Saved) -> WaitingList? {
     // These checks refuse no list that the package can make, and the line keeps its order.
@@ -51,6 +51,7 @@ pub WaitingList is StandIn {
     if not candidates.all((name, each) => candidate_is_linked(name, each, places)) { return none }
     if not candidates.all((_, each) => offer_is_possible(each, places)) { return none }
     if not places.all((_, place) => passes_are_possible(place, candidates)) { return none }
+    if not candidates.all((name, each) => suspension_is_possible(name, each)) { return none }
     if not choices_are_kinds(candidates, places) { return none }
     WaitingList { reply_time, places, candidates }
   }
@@ -109,5 +110,14 @@ fn passes_are_possible(place: Place, candidates: Map<Text, Candidate>) -> Bool {
 
   if not place.is_open or place.use is :held(_) { return place.passes.is_empty() }
   if place.use is :offered(to) and place.passes.has(to) { return false }
-  place.passes.all((name, _) => candidates.has(name))
+  place.passes.all((name, pass) => {
+    candidates.get(name) is some(candidate) and (pass is :declined or candidate.suspension is none)
+  })
+}
+
+fn suspension_is_possible(name: Str, candidate: Candidate) -> Bool {
+  claim result == fits_suspension(name, candidate)
+
+  suspension = candidate.suspension else return true
+  suspension.candidate == name and candidate.offer is none
 }

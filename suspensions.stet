@@ -1,4 +1,4 @@
-// Counts each candidate's misses and declines.
+// Counts each candidate's misses and declines, and begins and ends their suspensions.
 
 part of waitlist
 
@@ -22,4 +22,26 @@ fn WaitingList.reset_counts(edit self, name: Str) {
 
   @candidates[name].misses = 0
   @candidates[name].declines = 0
+}
+
+// Every way back from a suspension forgets the candidate's missed deadlines, and until then their
+// reason is `suspended`. So the misses are dropped now, and not saved in the meantime.
+fn WaitingList.begin_suspension(edit self, suspension: Suspension) {
+  require @candidates.has(suspension.candidate) and @offer_to(suspension.candidate) is none
+
+  @forget_misses(suspension.candidate)
+  @candidates[suspension.candidate].suspension = suspension
+}
+
+fn WaitingList.end_suspension(edit self, name: Str) {
+  require @candidates.has(name)
+
+  @candidates[name].suspension = none
+  @reset_counts(name)
+}
+
+fn WaitingList.forget_misses(edit self, name: Str) {
+  for _, edit place in @places {
+    if place.passes.get(name) == :missed_deadline { place.passes.swap_remove(name) }
+  }
 }

@@ -60,6 +60,7 @@ data Candidate {
   offer: Offer? = none,
   misses: Count = 0,
   declines: Count = 0,
+  suspension: Suspension? = none,
 }
 
 // Both Maps are keyed by name, and their order matters. Candidates are in the order that they
@@ -83,7 +84,11 @@ pub type WaitingList {
   }
 
   // A decline or a missed deadline doesn't outlast its candidate, or the vacancy that it was about.
+  // No missed deadline is kept for someone who's suspended.
   claim every _, place in @places { has_no_stale_pass(place, @candidates) }
+
+  // A suspended candidate has no open offer.
+  claim every name, candidate in @candidates { fits_suspension(name, candidate) }
 
   // Every offer gets the reply time that the list was made with.
   claim every pub method { @reply_time == (old self).reply_time }
@@ -460,6 +465,29 @@ pub fn WaitingList.reconsider(edit self, candidate: Str, place: Str, now: Moment
   @settle(events, now)
 }
 
+// Keeps a candidate from being offered anything, and withdraws their open offer. It replaces any
+// suspension that they have. They keep their position, and any place that they hold.
+pub fn WaitingList.suspend(edit self, candidate: Str, now: Moment) -> List<Event> fails Refusal {
+  @check_candidate(candidate)
+  var events = @expire_offers(now)
+  suspension = Suspension { candidate, cause: :organiser, from: now }
+  events.push(:suspended(suspension))
+  if @end_offer(candidate) is some(offer) { events.push(:withdrawn(offer)) }
+  @begin_suspension(suspension)
+  @settle(events, now)
+}
+
+// Ends any suspension, resets both counts and forgets the candidate's missed deadlines, so it also
+// suits someone who's only been out of touch. Places that they declined stay declined.
+pub fn WaitingList.reinstate(edit self, candidate: Str, now: Moment) -> List<Event> fails Refusal {
+  @check_candidate(candidate)
+  var events = @expire_offers(now)
+  if @suspension_of(candidate) is not none { events.push(:reinstated(candidate)) }
+  @forget_misses(candidate)
+  @end_suspension(candidate)
+  @settle(events, now)
+}
+
 // Ends the offers whose deadlines have come, and makes those that are due. A new offer gets the
 // whole reply time from `now`, however late this is called.
 pub fn WaitingList.advance(edit self, now: Moment) -> List<Event> {
@@ -596,6 +624,15 @@ pub fn WaitingList.declines_of(self, candidate: Str) -> Count? {
   @candidates.get(candidate)?.declines
 }
 
+pub fn WaitingList.suspension_of(self, candidate: Str) -> Suspension? {
+  (try @candidates.get(candidate)).suspension
+}
+
+// Returns the suspensions, in the line's order.
+pub fn WaitingList.suspensions(self) -> List<Suspension> {
+  @candidates.filter_map((_, candidate) => candidate.suspension)
+}
+
 // Returns the open offers, in the line's order. An overdue one is here until a call ends it.
 pub fn WaitingList.open_offers(self) -> List<Offer> {
   claim every offer in result { @has_offer(offer) }
@@ -622,7 +659,7 @@ pub fn WaitingList.holder_of(self, place: Str) -> Text? {
   if (try @places.get(place)).use is :held(candidate) { candidate } else { none }
 }
 
-// Returns those who'd gain by a place of this kind, in order, whether or not they can be reached.
+// Returns those who'd gain by a place of this kind, in order, even if they're away or suspended.
 pub fn WaitingList.waiting_for(self, kind: Str) -> List<Text> {
   @line().filter(name => @wanted_by(name).has(kind))
 }

@@ -25,6 +25,8 @@ fn describe(event: Event) -> Text {
     :withdrawn(offer) => "{offer.candidate}'s offer of {offer.place} is withdrawn"
     :assigned(candidate, place) => "{candidate} holds {place}"
     :vacated(candidate, place) => "{candidate} moves out of {place}"
+    :suspended(suspension) => "{suspension.candidate} is suspended"
+    :reinstated(candidate) => "{candidate} is reinstated"
   }
 }
 

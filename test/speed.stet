@@ -13,7 +13,7 @@ const start = Moment.epoch()
 // The places are all of one kind, or each is a kind of its own and candidates rank every one.
 type Layout = one_kind | all_ranked
 
-type Call = advance | next_due | join | leave | open(List<Text>)
+type Call = advance | next_due | join | leave | suspend | reinstate | open(List<Text>)
 
 data Outbox is Json { events: List<Event> }
 
@@ -54,6 +54,7 @@ fn stalled(reason: SkipReason, layout: Layout, size: Int) -> (WaitingList, Momen
   _ = open(edit list, taken + vacant, now)
   match reason {
     :not_chosen | :unreachable | :has_open_offer => {}
+    :suspended => for name in list.line() { _ = list.suspend(name, now) }
     :holds_as_good => for offer in list.open_offers() {
       _ = list.accept(offer.candidate, offer.place, now)
     }
@@ -79,6 +80,8 @@ fn perform(edit list: WaitingList, call: Call, now: Moment) -> List<Event> {
     }
     :join => list.join("newcomer", ["spare"], [], now)
     :leave => list.leave("pupil 0", now)
+    :suspend => list.suspend("pupil 0", now)
+    :reinstate => list.reinstate("pupil 0", now)
     :open(names) => open(edit list, names, now)
   }
 }
@@ -102,7 +105,7 @@ fn keeps_pace(title: Str, list: WaitingList, call: Call, now: Moment) -> Bool {
 }
 
 fn main() -> u8 {
-  calls: List<Call> = [:advance, :next_due, :join, :leave, :open(["spare"])]
+  calls: List<Call> = [:advance, :next_due, :join, :leave, :suspend, :reinstate, :open(["spare"])]
   var is_fast = true
   for reason in SkipReason.all {
     for layout in Layout.all {

@@ -1,6 +1,8 @@
 // What the example tests share.
 
-import waitlist { Absence, Event, Offer, Skip, SkipReason, WaitingList }
+import waitlist {
+  Absence, Event, Offer, Skip, SkipReason, Suspension, SuspensionCause, WaitingList,
+}
 
 pub fn day(number: Int) -> Moment { Moment.epoch() + 24h * number }
 pub fn away(from: Int, until: Int) -> Absence { Absence { from: day(from), until: day(until) } }
@@ -27,6 +29,10 @@ pub fn offer(candidate: Str, place: Str, deadline: Int) -> Offer {
 }
 
 pub fn skip(candidate: Str, reason: SkipReason) -> Skip { Skip { candidate, reason } }
+
+pub fn suspension(candidate: Str, cause: SuspensionCause, from: Int) -> Suspension {
+  Suspension { candidate, cause, from: day(from) }
+}
 
 pub fn offers_in(events: [Event]) -> List<Offer> {
   events.filter_map(event => if event is :offered(made, _) { made } else { none })

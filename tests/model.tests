@@ -3,7 +3,7 @@
 
 import json
 import random
-import waitlist { Absence, Event, Offer, Skip, SkipReason, WaitingList }
+import waitlist { Absence, Event, Offer, Skip, SkipReason, Suspension, WaitingList }
 import ./garden { away, day, garden }
 
 type Person = ann | bo | cy | di | ed
@@ -33,6 +33,8 @@ type Step =
   | accept(Person, Plot)
   | decline(Person, Plot)
   | reconsider(Person, Plot)
+  | suspend(Person)
+  | reinstate(Person)
   | advance
 
 data Member {
@@ -41,6 +43,7 @@ data Member {
   absences: List<Absence>,
   misses: Int = 0,
   declines: Int = 0,
+  suspension: Suspension? = none,
 }
 
 data Promise { person: Person, plot: Plot, deadline: Moment }
@@ -78,6 +81,7 @@ fn Member.is_away(self, moment: Moment) -> Bool {
 fn Model.reason(self, member: Member, plot: Plot, now: Moment) -> SkipReason? {
   if not member.choices.has(plot.kind) { return :not_chosen }
   if not @is_gain(member, plot.kind) { return :holds_as_good }
+  if member.suspension is not none { return :suspended }
   if @passes.get((member.person, plot)) is some(reason) { return reason }
   if member.is_away(now) { return :unreachable }
   if @promise_to(member.person) is not none { return :has_open_offer }
@@ -125,6 +129,19 @@ fn Model.take_promise(edit self, person: Person, plot: Plot) -> Promise? {
   if promise.plot != plot { return none }
   @promises.retain(each => each != promise)
   promise
+}
+
+// Unlike the package, this keeps a suspended member's missed deadlines until they're reinstated.
+fn Model.suspend(edit self, seat: Int, suspension: Suspension, edit report: Report) {
+  @members[seat].suspension = suspension
+  report.events.push(:suspended(suspension))
+}
+
+fn Model.reinstate(edit self, seat: Int, edit report: Report) {
+  person = @members[seat].person
+  if @members[seat].suspension is not none { report.events.push(:reinstated(person.name)) }
+  @members[seat] = Member { ..@members[seat], misses: 0, declines: 0, suspension: none }
+  @passes.retain((key, reason) => key.0 != person or reason == :declined)
 }
 
 fn absences(trips: [Trip], today: Int) -> List<Absence> {
@@ -202,6 +219,12 @@ fn Model.attempt(edit self, step: Step, today: Int) -> List<Event>? {
       _ = try @seat(person)
       @passes.swap_remove((person, plot))
     }
+    :suspend(person) => {
+      suspension = Suspension { candidate: person.name, cause: :organiser, from: now }
+      @suspend(try @seat(person), suspension, edit report)
+      @withdraw(person, edit report)
+    }
+    :reinstate(person) => @reinstate(try @seat(person), edit report)
     :advance => {}
   }
 
@@ -257,6 +280,8 @@ fn perform(edit list: WaitingList, step: Step, today: Int) -> List<Event> {
     :accept(who, plot) => list.accept(who.name, plot.title, now)
     :decline(who, plot) => list.decline(who.name, plot.title, now)
     :reconsider(who, plot) => list.reconsider(who.name, plot.title, now)
+    :suspend(who) => list.suspend(who.name, now)
+    :reinstate(who) => list.reinstate(who.name, now)
     :advance => list.advance(now)
   }
 }
@@ -271,6 +296,7 @@ fn compare(edit list: WaitingList, edit model: Model, step: Step, today: Int) {
     expect list.position(name) == seat + 1
     expect list.choices_of(name) == names(member.choices)
     expect list.misses_of(name) == member.misses and list.declines_of(name) == member.declines
+    expect list.suspension_of(name) == member.suspension
     expect list.held_by(name) == model.holdings.get(member.person)?.title
     expect list.offer_to(name) == model.promise_to(member.person)?.offer()
     for plot in Plot.all {
@@ -279,6 +305,7 @@ fn compare(edit list: WaitingList, edit model: Model, step: Step, today: Int) {
     }
   }
 
+  expect list.suspensions() == model.members.filter_map(member => member.suspension)
   expect list.open_offers()
     == model.members.filter_map(member => model.promise_to(member.person)?.offer())
   for plot in Plot.all {
@@ -320,7 +347,7 @@ fn likely_step(model: Model, edit rng: random.Rng) -> Step {
     }
   }
 
-  match rng.below(14) {
+  match rng.below(17) {
     0 | 1 => :open([plot, Plot.all[rng.below(4)]])
     2 => :close(plot)
     3..=5 => :join(person, kinds, trips)
@@ -330,6 +357,8 @@ fn likely_step(model: Model, edit rng: random.Rng) -> Step {
     10 => :travel(person, trips)
     11 => :assign(person, plot)
     12 => :reconsider(person, plot)
+    13 => :suspend(person)
+    14 | 15 => :reinstate(person)
     else => :advance
   }
 }

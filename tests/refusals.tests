@@ -11,6 +11,8 @@ test "each change says which name it doesn't know" {
   expect list.give_up_place("Bo", day(0)) fails :unknown_candidate("Bo")
   expect list.assign("Bo", "S1", day(0)) fails :unknown_candidate("Bo")
   expect list.reconsider("Bo", "S1", day(0)) fails :unknown_candidate("Bo")
+  expect list.suspend("Bo", day(0)) fails :unknown_candidate("Bo")
+  expect list.reinstate("Bo", day(0)) fails :unknown_candidate("Bo")
   expect list.close("s1", day(0)) fails :unknown_place("s1")
   expect list.assign("Ann", "sunny", day(0)) fails :unknown_place("sunny")
   expect list.reconsider("Ann", "S9", day(0)) fails :unknown_place("S9")

@@ -131,6 +131,21 @@ test "a decline or a missed deadline that couldn't have happened is refused" {
   expect json.decode<WaitingList>(damaged) fails json.Error { .. }
 }
 
+test "a saved suspension has to be its candidate's, who can have no offer or missed deadline" {
+  held = `"held":"H1"`
+  suspension = `"suspension":{"candidate":"Zoe","cause":"organiser","from":"1970-01-03T00:00:00Z"}`
+  suspended = saved.replace(held, "{held},{suspension}")
+  expect json.decode<WaitingList>(suspended).skip_reason("Zoe", "S1", day(2)) == :suspended
+
+  (right, wrong) = each(
+    (`"offer":{`, suspension.replace("Zoe", "Ann") + `,"offer":{`),
+    (`"candidate":"Zoe"`, `"candidate":"Ann"`),
+    (`"Zoe":"declined"`, `"Zoe":"missed_deadline"`),
+  )
+
+  expect json.decode<WaitingList>(suspended.replace(right, wrong)) fails json.Error { .. }
+}
+
 test "times are saved to the microsecond" {
   var list = WaitingList.new(24h * 400 + 1us)
   list.add_place("S1")

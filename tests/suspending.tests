@@ -1,0 +1,77 @@
+// The organiser suspends and reinstates people.
+
+import json
+import waitlist { SkipReason, WaitingList }
+import ./garden { away, counts, day, garden, move_in, offer, offers_in, skip, suspension }
+
+expect SkipReason.suspended.explanation == "is suspended from offers"
+
+// Ann has declined S1, and missed S2 and H1.
+fn out_of_touch() -> WaitingList {
+  var list = garden()
+  _ = list.join("Ann", ["sunny", "shady"], [], day(0))
+  _ = list.open(["S1", "S2", "H1"], day(0))
+  _ = list.decline("Ann", "S1", day(1))
+  _ = list.advance(day(8))
+  list
+}
+
+test "suspending withdraws an open offer, and costs no position or place" {
+  var list = garden()
+  move_in(edit list, "Ann", ["sunny", "shady"], "H1")
+  _ = list.join("Bo", ["sunny"], [], day(0))
+  _ = list.open(["S1"], day(0))
+  expect list.suspend("Ann", day(2)) == [
+    :suspended(suspension("Ann", :organiser, 2)),
+    :withdrawn(offer("Ann", "S1", 7)),
+    :offered(offer("Bo", "S1", 9), [skip("Ann", :suspended)]),
+  ]
+
+  expect list.position("Ann") == 1 and list.held_by("Ann") == "H1"
+  expect list.waiting_for("sunny") == ["Ann", "Bo"] and counts(list, "Ann") == (0, 0)
+  expect list.skip_reason("Ann", "H1", day(2)) == :holds_as_good
+
+  // Bo's offer stands.
+  expect list.reinstate("Ann", day(3)) == [:reinstated("Ann")]
+}
+
+test "reinstating forgets missed deadlines but not declines, whether or not it ends a suspension" {
+  var list = out_of_touch()
+  is_suspended = each(true, false)
+  if is_suspended {
+    _ = list.suspend("Ann", day(9))
+    expect list.skip_reason("Ann", "S1", day(9)) == :suspended and counts(list, "Ann") == (1, 1)
+  }
+
+  events = list.reinstate("Ann", day(10))
+  expect offers_in(events) == [offer("Ann", "S2", 17)]
+  expect events.has(:reinstated("Ann")) == is_suspended
+  expect counts(list, "Ann") == (0, 0) and list.suspensions() == []
+  expect list.skip_reason("Ann", "S1", day(10)) == :declined
+  expect list.skip_reason("Ann", "H1", day(10)) == :has_open_offer
+}
+
+test "nothing that a suspended candidate does lifts it, short of leaving" {
+  var list = out_of_touch()
+  _ = list.suspend("Ann", day(9))
+  expect list.set_choices("Ann", ["sunny", "corner"], day(10)) == []
+  expect list.set_absences("Ann", [away(20, 30)], day(10)) == []
+  expect list.reconsider("Ann", "S1", day(10)) == []
+  expect list.assign("Ann", "corner", day(10)) == [:assigned("Ann", "corner")]
+  expect offers_in(list.give_up_place("Ann", day(10))) == []
+  expect list.suspensions() == [suspension("Ann", :organiser, 9)]
+  expect list.next_due(day(10)) is none
+
+  _ = list.leave("Ann", day(11))
+  expect offers_in(list.join("Ann", ["sunny"], [], day(11))) == [offer("Ann", "S1", 18)]
+  expect counts(list, "Ann") == (0, 0) and list.suspensions() == []
+}
+
+test "suspensions are listed in the line's order, and saved" {
+  var list = out_of_touch()
+  _ = list.join("Bo", [], [], day(9))
+  _ = list.suspend("Bo", day(9))
+  _ = list.suspend("Ann", day(10))
+  expect json.decode<WaitingList>(json.encode(list)).suspensions()
+    == [suspension("Ann", :organiser, 10), suspension("Bo", :organiser, 9)]
+}
