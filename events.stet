@@ -13,8 +13,10 @@ fn is_answerable(offer: Offer?, now: Moment) -> Bool {
 
 pub type SuspensionCause = organiser
 
-// It keeps a candidate from being offered anything, until they're reinstated.
-pub data Suspension { candidate: Text, cause: SuspensionCause, from: Moment }
+// It keeps a candidate from being offered anything. With no end, it lasts until they're reinstated.
+pub data Suspension { candidate: Text, cause: SuspensionCause, from: Moment, until: Moment? }
+
+fn Suspension.is_over(self, now: Moment) -> Bool { @until is some(end) and now >= end }
 
 // Why a place wasn't offered to a candidate. If several apply, the first of these is given.
 pub table SkipReason | explanation: Str {

@@ -1,5 +1,5 @@
 // Who is offered which place. A change that takes the time checks that it's allowed, calls
-// `expire_offers`, does its own work, and ends by calling `settle`.
+// `catch_up`, does its own work, and ends by calling `settle`.
 
 part of waitlist
 
@@ -78,6 +78,13 @@ fn WaitingList.settle(edit self, take events: List<Event>, now: Moment) -> List<
     if @known_place(place).is_vacant() { events.push(@offer_to_first_eligible(place, now)) }
   }
 
+  events
+}
+
+// Does what has come due since the last change, apart from making offers.
+fn WaitingList.catch_up(edit self, now: Moment) -> List<Event> {
+  var events = @expire_offers(now)
+  events.append(@end_finished_suspensions(now))
   events
 }
 

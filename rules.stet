@@ -102,10 +102,15 @@ pub spec fn WaitingList.wastes_no_place(self, now: Moment) -> Bool {
   every name: Text { @has_nothing_for(name, now) }
 }
 
-// Whether an offer is overdue at this moment, or one could be made.
+// Whether an offer is overdue at this moment, a suspension is over, or an offer could be made.
 pub spec fn WaitingList.is_due(self, moment: Moment) -> Bool {
   not @wastes_no_place(moment)
-    or any name: Text { @offer_to(name) is some(offer) and moment >= offer.deadline }
+    or (any name: Text { @offer_to(name) is some(offer) and moment >= offer.deadline })
+    or any name: Text { @is_due_back(name, moment) }
+}
+
+spec fn WaitingList.is_due_back(self, name: Text, now: Moment) -> Bool {
+  @suspension_of(name) is some(suspension) and suspension.until is some(end) and now >= end
 }
 
 // Whether everyone but this candidate holds just what they held before.

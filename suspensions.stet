@@ -17,11 +17,9 @@ fn WaitingList.count_decline(edit self, name: Str) {
   if @held_by(name) is none { @candidates[name].declines += 1 }
 }
 
-fn WaitingList.reset_counts(edit self, name: Str) {
-  require @candidates.has(name)
-
-  @candidates[name].misses = 0
-  @candidates[name].declines = 0
+fn Candidate.reset_counts(edit self) {
+  @misses = 0
+  @declines = 0
 }
 
 // Every way back from a suspension forgets the candidate's missed deadlines, and until then their
@@ -33,11 +31,22 @@ fn WaitingList.begin_suspension(edit self, suspension: Suspension) {
   @candidates[suspension.candidate].suspension = suspension
 }
 
-fn WaitingList.end_suspension(edit self, name: Str) {
-  require @candidates.has(name)
+// These candidates have no missed deadlines to forget, so it needn't look at the places.
+fn WaitingList.end_finished_suspensions(edit self, now: Moment) -> List<Event> {
+  var events = List<Event>()
+  for name, edit candidate in @candidates {
+    if candidate.suspension is some(suspension) and suspension.is_over(now) {
+      candidate.reinstate()
+      events.push(:reinstated(name))
+    }
+  }
 
-  @candidates[name].suspension = none
-  @reset_counts(name)
+  events
+}
+
+fn Candidate.reinstate(edit self) {
+  @suspension = none
+  @reset_counts()
 }
 
 fn WaitingList.forget_misses(edit self, name: Str) {

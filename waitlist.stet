@@ -26,6 +26,7 @@ pub type Refusal =
   | holds_nothing(candidate: Text)
   | place_in_use(Text)
   | has_place_or_offer(candidate: Text)
+  | ends_too_soon(until: Moment)
 
 Refusal is Shown {
   fn text(self) -> Text {
@@ -41,6 +42,7 @@ Refusal is Shown {
       :holds_nothing(candidate) => "{candidate} holds no place"
       :place_in_use(place) => "{place} has a holder or an open offer"
       :has_place_or_offer(candidate) => "{candidate} already has a place or an open offer"
+      :ends_too_soon(until) => "a suspension until {until} would already be over"
     }
   }
 }
@@ -151,7 +153,7 @@ pub fn WaitingList.open(edit self, places: [Str], now: Moment) -> List<Event> fa
   claim if succeeds { keeps_deadlines(old self, self, result, now, ending: none) }
 
   for place in places { @check_place(place) }
-  var events = @expire_offers(now)
+  var events = @catch_up(now)
   spec (caught_up, expired) = (self, events)
   for at, place in places {
     invariant every name: Text {
@@ -188,7 +190,7 @@ pub fn WaitingList.close(edit self, place: Str, now: Moment) -> List<Event> fail
   claim if succeeds { keeps_deadlines(old self, self, result, now, ending) }
 
   @check_place(place)
-  var events = @expire_offers(now)
+  var events = @catch_up(now)
   spec (caught_up, expired) = (self, events)
   if @places[place].is_open { events.push(:closed(place)) }
   if @offer_of(place) is some(offer) {
@@ -224,7 +226,7 @@ pub fn WaitingList.join(
 
   if @candidates.has(candidate) { fail :already_joined(candidate) }
   @check_choices(choices)
-  events = @expire_offers(now)
+  events = @catch_up(now)
   spec (caught_up, expired) = (self, events)
   @candidates[candidate] = Candidate { choices, absences }
   prove does_own_work(caught_up, self, expired, events, ending: none, forgiven: none)
@@ -252,7 +254,7 @@ pub fn WaitingList.set_choices(
 
   @check_candidate(candidate)
   @check_choices(choices)
-  var events = @expire_offers(now)
+  var events = @catch_up(now)
   spec (caught_up, expired) = (self, events)
   if @offer_to(candidate) is some(offer)
       and not gains(choices, @held_by(candidate), @places).has(@places[offer.place].kind) {
@@ -282,7 +284,7 @@ pub fn WaitingList.set_absences(
   claim if succeeds { keeps_deadlines(old self, self, result, now, ending: none) }
 
   @check_candidate(candidate)
-  events = @expire_offers(now)
+  events = @catch_up(now)
   spec (caught_up, expired) = (self, events)
   @candidates[candidate].absences = absences
   prove does_own_work(caught_up, self, expired, events, ending: none, forgiven: none)
@@ -318,7 +320,7 @@ pub fn WaitingList.assign(edit self, candidate: Str, place: Str, now: Moment) ->
     fail :has_place_or_offer(candidate)
   }
 
-  var events = @expire_offers(now)
+  var events = @catch_up(now)
   spec (caught_up, expired) = (self, events)
   @move_in(candidate, place)
   @places[place].is_open = true
@@ -346,7 +348,7 @@ pub fn WaitingList.leave(edit self, candidate: Str, now: Moment) -> List<Event> 
   claim others_keep_their_places(old self, self, candidate)
 
   @check_candidate(candidate)
-  var events = @expire_offers(now)
+  var events = @catch_up(now)
   spec (caught_up, expired) = (self, events)
   if @end_offer(candidate) is some(offer) { events.push(:withdrawn(offer)) }
   if @vacate(candidate) is some(place) { events.push(:vacated(candidate, place)) }
@@ -381,7 +383,7 @@ pub fn WaitingList.give_up_place(edit self, candidate: Str, now: Moment) -> List
 
   @check_candidate(candidate)
   if @held_by(candidate) is none { fail :holds_nothing(candidate) }
-  var events = @expire_offers(now)
+  var events = @catch_up(now)
   spec (caught_up, expired) = (self, events)
   @choose(candidate, copy @wanted_by(candidate))
   if @vacate(candidate) is some(place) { events.push(:vacated(candidate, place)) }
@@ -405,14 +407,14 @@ pub fn WaitingList.accept(edit self, candidate: Str, place: Str, now: Moment) ->
   }
 
   offer = @answerable_offer(candidate, place, now)
-  var events = @expire_offers(now)
+  var events = @catch_up(now)
   spec (caught_up, expired) = (self, events)
   spec ending = Event.accepted(offer)
   events.push(:accepted(offer))
   @end_offer(candidate)
   if @vacate(candidate) is some(old_place) { events.push(:vacated(candidate, old_place)) }
   @move_in(candidate, place)
-  @reset_counts(candidate)
+  @candidates[candidate].reset_counts()
   prove does_own_work(caught_up, self, expired, events, ending, forgiven: none)
   @settle(events, now)
 }
@@ -431,7 +433,7 @@ pub fn WaitingList.decline(edit self, candidate: Str, place: Str, now: Moment) -
   }
 
   offer = @answerable_offer(candidate, place, now)
-  var events = @expire_offers(now)
+  var events = @catch_up(now)
   spec (caught_up, expired) = (self, events)
   @end_offer(candidate)
   @places[place].passes[candidate] = :declined
@@ -458,19 +460,22 @@ pub fn WaitingList.reconsider(edit self, candidate: Str, place: Str, now: Moment
 
   @check_candidate(candidate)
   @check_place(place)
-  events = @expire_offers(now)
+  events = @catch_up(now)
   spec (caught_up, expired) = (self, events)
   @places[place].passes.swap_remove(candidate)
   prove does_own_work(caught_up, self, expired, events, ending: none, forgiven: (candidate, place))
   @settle(events, now)
 }
 
-// Keeps a candidate from being offered anything, and withdraws their open offer. It replaces any
-// suspension that they have. They keep their position, and any place that they hold.
-pub fn WaitingList.suspend(edit self, candidate: Str, now: Moment) -> List<Event> fails Refusal {
+// Suspends a candidate until that moment, or with none until they're reinstated, and withdraws
+// their open offer. It replaces any suspension that they have. They keep their position and their
+// place.
+pub fn WaitingList.suspend(edit self, candidate: Str, until: Moment?, now: Moment) -> List<Event>
+    fails Refusal {
   @check_candidate(candidate)
-  var events = @expire_offers(now)
-  suspension = Suspension { candidate, cause: :organiser, from: now }
+  if until is some(end) and end <= now { fail :ends_too_soon(end) }
+  var events = @catch_up(now)
+  suspension = Suspension { candidate, cause: :organiser, from: now, until }
   events.push(:suspended(suspension))
   if @end_offer(candidate) is some(offer) { events.push(:withdrawn(offer)) }
   @begin_suspension(suspension)
@@ -481,15 +486,15 @@ pub fn WaitingList.suspend(edit self, candidate: Str, now: Moment) -> List<Event
 // suits someone who's only been out of touch. Places that they declined stay declined.
 pub fn WaitingList.reinstate(edit self, candidate: Str, now: Moment) -> List<Event> fails Refusal {
   @check_candidate(candidate)
-  var events = @expire_offers(now)
+  var events = @catch_up(now)
   if @suspension_of(candidate) is not none { events.push(:reinstated(candidate)) }
   @forget_misses(candidate)
-  @end_suspension(candidate)
+  @candidates[candidate].reinstate()
   @settle(events, now)
 }
 
-// Ends the offers whose deadlines have come, and makes those that are due. A new offer gets the
-// whole reply time from `now`, however late this is called.
+// Ends the offers and suspensions whose time is up, and makes the offers that are due. A new offer
+// gets the whole reply time from `now`, however late this is called.
 pub fn WaitingList.advance(edit self, now: Moment) -> List<Event> {
   claim @wastes_no_place(now)
   claim offers_in_turn(old self, self, result, now)
@@ -499,14 +504,15 @@ pub fn WaitingList.advance(edit self, now: Moment) -> List<Event> {
     expiring_does_no_harm(old self, self, result, now)
   }
 
-  events = @expire_offers(now)
+  events = @catch_up(now)
   spec (caught_up, expired) = (self, events)
   prove does_own_work(caught_up, self, expired, events, ending: none, forgiven: none)
   @settle(events, now)
 }
 
 // Returns the first moment, from `now` on, at which `advance` would do something. That's a
-// deadline, or the return of someone who wants a vacant place. Ask again after each change.
+// deadline, the end of a suspension, or the return of someone who wants a vacant place. Ask again
+// after each change.
 pub fn WaitingList.next_due(self, now: Moment) -> Moment? {
   claim if result is some(first) { first >= now and @is_due(first) }
   claim every moment: Moment {
@@ -523,6 +529,10 @@ pub fn WaitingList.next_due(self, now: Moment) -> Moment? {
           any first in due { first <= moment }
         }
       }
+    }
+
+    if candidate.suspension is some(suspension) and suspension.until is some(end) {
+      due.push(max(end, now))
     }
 
     back = next_reachable(candidate.absences, now)
@@ -628,7 +638,7 @@ pub fn WaitingList.suspension_of(self, candidate: Str) -> Suspension? {
   (try @candidates.get(candidate)).suspension
 }
 
-// Returns the suspensions, in the line's order.
+// Returns the suspensions, in the line's order. One that's over is here until a call ends it.
 pub fn WaitingList.suspensions(self) -> List<Suspension> {
   @candidates.filter_map((_, candidate) => candidate.suspension)
 }

@@ -54,7 +54,7 @@ fn stalled(reason: SkipReason, layout: Layout, size: Int) -> (WaitingList, Momen
   _ = open(edit list, taken + vacant, now)
   match reason {
     :not_chosen | :unreachable | :has_open_offer => {}
-    :suspended => for name in list.line() { _ = list.suspend(name, now) }
+    :suspended => for name in list.line() { _ = list.suspend(name, now + 24h, now) }
     :holds_as_good => for offer in list.open_offers() {
       _ = list.accept(offer.candidate, offer.place, now)
     }
@@ -80,7 +80,7 @@ fn perform(edit list: WaitingList, call: Call, now: Moment) -> List<Event> {
     }
     :join => list.join("newcomer", ["spare"], [], now)
     :leave => list.leave("pupil 0", now)
-    :suspend => list.suspend("pupil 0", now)
+    :suspend => list.suspend("pupil 0", none, now)
     :reinstate => list.reinstate("pupil 0", now)
     :open(names) => open(edit list, names, now)
   }
@@ -129,6 +129,12 @@ fn main() -> u8 {
   for layout in Layout.all {
     (silent, now) = stalled(:has_open_offer, layout, 200)
     if not keeps_pace("expiring, {layout}", silent, :advance, now + 24h) { is_fast = false }
+  }
+
+  // Here every suspension ends in the call.
+  for layout in Layout.all {
+    (suspended, now) = stalled(:suspended, layout, 200)
+    if not keeps_pace("coming back, {layout}", suspended, :advance, now + 24h) { is_fast = false }
   }
 
   if is_fast { 0 } else { 1 }

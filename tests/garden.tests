@@ -30,8 +30,13 @@ pub fn offer(candidate: Str, place: Str, deadline: Int) -> Offer {
 
 pub fn skip(candidate: Str, reason: SkipReason) -> Skip { Skip { candidate, reason } }
 
-pub fn suspension(candidate: Str, cause: SuspensionCause, from: Int) -> Suspension {
-  Suspension { candidate, cause, from: day(from) }
+pub fn suspension(
+  candidate: Str,
+  cause: SuspensionCause,
+  from: Int,
+  until: Int? = none,
+) -> Suspension {
+  Suspension { candidate, cause, from: day(from), until: until.map(number => day(number)) }
 }
 
 pub fn offers_in(events: [Event]) -> List<Offer> {

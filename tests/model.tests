@@ -33,7 +33,7 @@ type Step =
   | accept(Person, Plot)
   | decline(Person, Plot)
   | reconsider(Person, Plot)
-  | suspend(Person)
+  | suspend(Person, Days?)
   | reinstate(Person)
   | advance
 
@@ -159,6 +159,11 @@ fn Model.apply(edit self, step: Step, today: Int) -> List<Event>? {
 fn Model.attempt(edit self, step: Step, today: Int) -> List<Event>? {
   now = day(today)
   var report = @expire(now)
+  for seat, member in copy @members {
+    until = (member.suspension else continue).until else continue
+    if until <= now { @reinstate(seat, edit report) }
+  }
+
   match step {
     :open(plots) => for plot in plots {
       if not @open.has(plot) { report.frees(plot, :opened(plot.title)) }
@@ -219,8 +224,10 @@ fn Model.attempt(edit self, step: Step, today: Int) -> List<Event>? {
       _ = try @seat(person)
       @passes.swap_remove((person, plot))
     }
-    :suspend(person) => {
-      suspension = Suspension { candidate: person.name, cause: :organiser, from: now }
+    :suspend(person, length) => {
+      if length == 0 { return none }
+      until = length.map(days => day(today + days))
+      suspension = Suspension { candidate: person.name, cause: :organiser, from: now, until }
       @suspend(try @seat(person), suspension, edit report)
       @withdraw(person, edit report)
     }
@@ -280,7 +287,7 @@ fn perform(edit list: WaitingList, step: Step, today: Int) -> List<Event> {
     :accept(who, plot) => list.accept(who.name, plot.title, now)
     :decline(who, plot) => list.decline(who.name, plot.title, now)
     :reconsider(who, plot) => list.reconsider(who.name, plot.title, now)
-    :suspend(who) => list.suspend(who.name, now)
+    :suspend(who, length) => list.suspend(who.name, length.map(days => day(today + days)), now)
     :reinstate(who) => list.reinstate(who.name, now)
     :advance => list.advance(now)
   }
@@ -357,7 +364,7 @@ fn likely_step(model: Model, edit rng: random.Rng) -> Step {
     10 => :travel(person, trips)
     11 => :assign(person, plot)
     12 => :reconsider(person, plot)
-    13 => :suspend(person)
+    13 => :suspend(person, if rng.below(3) == 0 { none } else { rng.below(9) })
     14 | 15 => :reinstate(person)
     else => :advance
   }

@@ -11,7 +11,7 @@ test "each change says which name it doesn't know" {
   expect list.give_up_place("Bo", day(0)) fails :unknown_candidate("Bo")
   expect list.assign("Bo", "S1", day(0)) fails :unknown_candidate("Bo")
   expect list.reconsider("Bo", "S1", day(0)) fails :unknown_candidate("Bo")
-  expect list.suspend("Bo", day(0)) fails :unknown_candidate("Bo")
+  expect list.suspend("Bo", none, day(0)) fails :unknown_candidate("Bo")
   expect list.reinstate("Bo", day(0)) fails :unknown_candidate("Bo")
   expect list.close("s1", day(0)) fails :unknown_place("s1")
   expect list.assign("Ann", "sunny", day(0)) fails :unknown_place("sunny")
@@ -39,4 +39,5 @@ test wording {
   :holds_nothing("Ann")            => "Ann holds no place"
   :place_in_use("S1")              => "S1 has a holder or an open offer"
   :has_place_or_offer("Ann")       => "Ann already has a place or an open offer"
+  :ends_too_soon(day(2))           => "a suspension until 1970-01-03T00:00:00.000Z would already be over"
 }

@@ -2,7 +2,7 @@
 
 import json
 import waitlist { SkipReason, WaitingList }
-import ./garden { away, counts, day, garden, move_in, offer, offers_in, skip, suspension }
+import ./garden { away, counts, day, garden, list_of, move_in, offer, offers_in, skip, suspension }
 
 expect SkipReason.suspended.explanation == "is suspended from offers"
 
@@ -21,7 +21,7 @@ test "suspending withdraws an open offer, and costs no position or place" {
   move_in(edit list, "Ann", ["sunny", "shady"], "H1")
   _ = list.join("Bo", ["sunny"], [], day(0))
   _ = list.open(["S1"], day(0))
-  expect list.suspend("Ann", day(2)) == [
+  expect list.suspend("Ann", none, day(2)) == [
     :suspended(suspension("Ann", :organiser, 2)),
     :withdrawn(offer("Ann", "S1", 7)),
     :offered(offer("Bo", "S1", 9), [skip("Ann", :suspended)]),
@@ -39,7 +39,7 @@ test "reinstating forgets missed deadlines but not declines, whether or not it e
   var list = out_of_touch()
   is_suspended = each(true, false)
   if is_suspended {
-    _ = list.suspend("Ann", day(9))
+    _ = list.suspend("Ann", none, day(9))
     expect list.skip_reason("Ann", "S1", day(9)) == :suspended and counts(list, "Ann") == (1, 1)
   }
 
@@ -53,7 +53,7 @@ test "reinstating forgets missed deadlines but not declines, whether or not it e
 
 test "nothing that a suspended candidate does lifts it, short of leaving" {
   var list = out_of_touch()
-  _ = list.suspend("Ann", day(9))
+  _ = list.suspend("Ann", none, day(9))
   expect list.set_choices("Ann", ["sunny", "corner"], day(10)) == []
   expect list.set_absences("Ann", [away(20, 30)], day(10)) == []
   expect list.reconsider("Ann", "S1", day(10)) == []
@@ -70,8 +70,67 @@ test "nothing that a suspended candidate does lifts it, short of leaving" {
 test "suspensions are listed in the line's order, and saved" {
   var list = out_of_touch()
   _ = list.join("Bo", [], [], day(9))
-  _ = list.suspend("Bo", day(9))
-  _ = list.suspend("Ann", day(10))
+  _ = list.suspend("Bo", day(20), day(9))
+  _ = list.suspend("Ann", none, day(10))
   expect json.decode<WaitingList>(json.encode(list)).suspensions()
-    == [suspension("Ann", :organiser, 10), suspension("Bo", :organiser, 9)]
+    == [suspension("Ann", :organiser, 10), suspension("Bo", :organiser, 9, until: 20)]
+}
+
+test "a suspension with an end withdraws an offer, and is over at that moment" {
+  var list = list_of([("P", "plot")])
+  for name in ["Ann", "Bo"] { _ = list.join(name, ["plot"], [], day(0)) }
+  _ = list.open(["P"], day(0))
+  expect list.suspend("Ann", day(2), day(2)) fails :ends_too_soon(day(2))
+  expect list.suspend("Ann", day(5), day(2)) == [
+    :suspended(suspension("Ann", :organiser, 2, until: 5)),
+    :withdrawn(offer("Ann", "P", 7)),
+    :offered(offer("Bo", "P", 9), [skip("Ann", :suspended)]),
+  ]
+
+  expect list.next_due(day(2)) == day(5) and list.advance(day(5) - 1us) == []
+  expect list.advance(day(5)) == [:reinstated("Ann")]
+  expect offers_in(list.decline("Bo", "P", day(6))) == [offer("Ann", "P", 13)]
+}
+
+test "a new suspension replaces the old, and its end reinstates in full" {
+  var list = out_of_touch()
+  _ = list.suspend("Ann", each(none, day(11), day(50)), day(9))
+  expect list.suspend("Ann", day(20), day(10))
+    == [:suspended(suspension("Ann", :organiser, 10, until: 20))]
+
+  expect list.next_due(day(10)) == day(20)
+  expect list.advance(day(20)) == [:reinstated("Ann"), :offered(offer("Ann", "S2", 27), [])]
+  expect counts(list, "Ann") == (0, 0)
+}
+
+// By day 7, Bo's suspension and then Ann's are over, and Cy's offer is overdue.
+fn all_due() -> WaitingList {
+  var list = garden()
+  for name in ["Ann", "Bo", "Cy"] { _ = list.join(name, ["sunny"], [], day(0)) }
+  _ = list.suspend("Ann", day(4), day(0))
+  _ = list.suspend("Bo", day(3), day(0))
+  _ = list.open(["S1"], day(0))
+  list
+}
+
+test "suspensions end after overdue offers, before the change's own work, and in the line's order" {
+  var list = all_due()
+  expect list.suspend("Ann", none, day(8)) == [
+    :expired(offer("Cy", "S1", 7)),
+    :reinstated("Ann"),
+    :reinstated("Bo"),
+    :suspended(suspension("Ann", :organiser, 8)),
+    :offered(offer("Bo", "S1", 15), [skip("Ann", :suspended)]),
+  ]
+}
+
+test "a refused call ends no suspension, and the readers still show it" {
+  var list = all_due()
+  saved = json.encode(list)
+  expect list.suspend("Cy", day(7), day(8)) fails :ends_too_soon(day(7))
+  expect list.reinstate("Di", day(8)) fails :unknown_candidate("Di")
+  expect json.encode(list) == saved
+  expect list.suspensions().size == 2 and list.skip_reason("Bo", "S1", day(8)) == :suspended
+  expect list.next_due(day(5)) == day(5)
+  expect list.reinstate("Bo", day(5)) == [:reinstated("Ann"), :reinstated("Bo")]
 }
