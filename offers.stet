@@ -156,8 +156,10 @@ fn WaitingList.expire_offers(edit self, now: Moment) -> List<Event> {
       @pass(due.candidate, place) == (old self).pass(due.candidate, place)
     }
 
-    if not is_away(@candidates[offer.candidate].absences, offer.deadline) {
-      @count_miss(offer.candidate)
+    if is_away(@candidates[offer.candidate].absences, offer.deadline) { continue }
+    if @count_miss(offer.candidate, now) is some(suspension) {
+      events.push(:suspended(suspension))
+    } else {
       @record_miss(offer.candidate)
     }
   }

@@ -6,6 +6,7 @@ part of waitlist
 // or a tool may sort an object's keys, and that would reorder the line.
 data Saved {
   reply_seconds: time.Seconds,
+  miss_limit: Limit?,
   places: List<(Text, Place)>,
   line: List<(Text, Candidate)>,
 }
@@ -21,6 +22,7 @@ pub WaitingList is StandIn {
 
     Saved {
       reply_seconds: @reply_time,
+      miss_limit: @miss_limit,
       places: (copy @places).into_list(),
       line: (copy @candidates).into_list(),
     }
@@ -53,13 +55,14 @@ pub WaitingList is StandIn {
     if not places.all((_, place) => passes_are_possible(place, candidates)) { return none }
     if not candidates.all((name, each) => suspension_is_possible(name, each)) { return none }
     if not choices_are_kinds(candidates, places) { return none }
-    WaitingList { reply_time, places, candidates }
+    WaitingList { reply_time, miss_limit: saved.miss_limit, places, candidates }
   }
 }
 
 // Whether this has all of the list, in its order, and nothing else.
 spec fn describes(saved: Saved, list: WaitingList) -> Bool {
   saved.reply_seconds == list.reply_time
+    and saved.miss_limit == list.miss_limit
     and lists(saved.places, list.places)
     and lists(saved.line, list.candidates)
 }

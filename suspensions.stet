@@ -2,10 +2,16 @@
 
 part of waitlist
 
-fn WaitingList.count_miss(edit self, name: Str) {
-  require @candidates.has(name)
+// Returns the suspension that this miss begins, if any.
+fn WaitingList.count_miss(edit self, name: Str, now: Moment) -> Suspension? {
+  require @candidates.has(name) and @offer_to(name) is none
 
   @candidates[name].misses += 1
+  limit = try @miss_limit
+  if @candidates[name].misses < limit { return none }
+  suspension = Suspension { candidate: name, cause: :misses, from: now, until: none }
+  @begin_suspension(suspension)
+  suspension
 }
 
 // A decline shows that the candidate is still there. Declining an upgrade holds nothing against

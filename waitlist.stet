@@ -13,6 +13,7 @@ import ./absences { is_away, next_reachable }
 pub type Absence = absences.Absence
 pub type ReplyTime = Duration where it > 0s
 pub type Count = Int where it >= 0
+pub type Limit = Int where it >= 1
 
 // Why a call was refused. A call that's refused changes nothing.
 pub type Refusal =
@@ -69,6 +70,7 @@ data Candidate {
 // joined, which is the line. Places are in the order that they were added, which breaks ties.
 pub type WaitingList {
   pub readonly reply_time: ReplyTime,
+  pub readonly miss_limit: Limit? = none,
   places: Map<Text, Place>,
   candidates: Map<Text, Candidate>,
 }
@@ -490,6 +492,15 @@ pub fn WaitingList.reinstate(edit self, candidate: Str, now: Moment) -> List<Eve
   if @suspension_of(candidate) is not none { events.push(:reinstated(candidate)) }
   @forget_misses(candidate)
   @candidates[candidate].reinstate()
+  @settle(events, now)
+}
+
+// Sets how many misses suspend a candidate until they're reinstated, or with none, removes the
+// limit. It applies from each candidate's next miss, and offers that are overdue end under the old
+// limit.
+pub fn WaitingList.set_miss_limit(edit self, limit: Limit?, now: Moment) -> List<Event> {
+  events = @catch_up(now)
+  @miss_limit = limit
   @settle(events, now)
 }
 

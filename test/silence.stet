@@ -2,16 +2,18 @@
 // the saved sizes that README.md gives.
 
 import json
-import waitlist { WaitingList }
+import waitlist { Limit, WaitingList }
 
 const lockers = 2_000
 const pupils = 10_000
 
-// Each row is a kind of locker, and each pupil would take one in their own row or the next.
-fn expire_all(rows: Int) {
+// Each row is a kind of locker, and each pupil would take one in their own row or the next. Returns
+// the saved size afterward.
+fn expire_all(rows: Int, miss_limit: Limit?) -> Int {
   require 1 <= rows <= lockers
 
   var list = WaitingList.new(24h), now = Moment.epoch()
+  _ = list.set_miss_limit(miss_limit, now)
   for locker in 0..lockers { list.add_place("locker {locker}", "row {locker % rows}") }
   for number in 0..pupils {
     _ = list.join("pupil {number}", ["row {number % rows}", "row {(number + 1) % rows}"], [], now)
@@ -34,10 +36,13 @@ fn expire_all(rows: Int) {
     panic("the list didn't load")
   }
 
-  Console.print("{rows} rows: {took.ms()} ms, and {size_before} bytes saved grow to {saved.size}")
+  title = "{rows} rows, {list.suspensions().size} suspended"
+  Console.print("{title}: {took.ms()} ms, and {size_before} bytes saved grow to {saved.size}")
+  saved.size
 }
 
 fn main() {
-  expire_all(rows: 200)
-  expire_all(rows: 1)
+  _ = expire_all(rows: 200, miss_limit: none)
+  _ = expire_all(rows: 1, miss_limit: none)
+  if expire_all(rows: 1, miss_limit: 1) >= 3_000_000 { panic("the list doesn't save in 3 MB") }
 }

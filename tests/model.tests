@@ -9,6 +9,7 @@ import ./garden { away, day, garden }
 type Person = ann | bo | cy | di | ed
 type Kind = sunny | shady | corner
 type Days = Int where 0 <= it <= 8
+type Few = Int where 1 <= it <= 3
 
 // These are the plots that `garden` has, in its order.
 table Plot | title: Str | kind: Kind {
@@ -35,6 +36,7 @@ type Step =
   | reconsider(Person, Plot)
   | suspend(Person, Days?)
   | reinstate(Person)
+  | limit_misses(Few?)
   | advance
 
 data Member {
@@ -54,6 +56,7 @@ type Model {
   holdings: Map<Person, Plot> = Map(),
   promises: List<Promise> = [],
   passes: Map<(Person, Plot), SkipReason> = Map(),
+  miss_limit: Few? = none,
 }
 
 fn Model.seat(self, person: Person) -> Int? { @members.find_where(each => each.person == person) }
@@ -232,6 +235,7 @@ fn Model.attempt(edit self, step: Step, today: Int) -> List<Event>? {
       @withdraw(person, edit report)
     }
     :reinstate(person) => @reinstate(try @seat(person), edit report)
+    :limit_misses(limit) => @miss_limit = limit
     :advance => {}
   }
 
@@ -247,6 +251,12 @@ fn Model.expire(edit self, now: Moment) -> Report {
     report.frees(promise.plot, :expired(promise.offer()))
     if member.is_away(promise.deadline) { continue }
     @members[seat].misses += 1
+    if @miss_limit is some(limit) and @members[seat].misses >= limit {
+      name = member.person.name
+      suspension = Suspension { candidate: name, cause: :misses, from: now, until: none }
+      @suspend(seat, suspension, edit report)
+    }
+
     for plot in Plot.all {
       if not @open.has(plot) or @holdings.values().has(plot) { continue }
       if @is_gain(member, plot.kind) and @passes.get((member.person, plot)) != :declined {
@@ -289,6 +299,7 @@ fn perform(edit list: WaitingList, step: Step, today: Int) -> List<Event> {
     :reconsider(who, plot) => list.reconsider(who.name, plot.title, now)
     :suspend(who, length) => list.suspend(who.name, length.map(days => day(today + days)), now)
     :reinstate(who) => list.reinstate(who.name, now)
+    :limit_misses(limit) => list.set_miss_limit(limit, now)
     :advance => list.advance(now)
   }
 }
@@ -297,6 +308,7 @@ fn perform(edit list: WaitingList, step: Step, today: Int) -> List<Event> {
 fn compare(edit list: WaitingList, edit model: Model, step: Step, today: Int) {
   events: List<Event>? = perform(edit list, step, today) catch _ { none }
   expect events == model.apply(step, today)
+  expect list.miss_limit == model.miss_limit
   expect list.line() == model.members.map(member => copy member.person.name)
   for seat, member in model.members {
     name = member.person.name
@@ -354,7 +366,7 @@ fn likely_step(model: Model, edit rng: random.Rng) -> Step {
     }
   }
 
-  match rng.below(17) {
+  match rng.below(18) {
     0 | 1 => :open([plot, Plot.all[rng.below(4)]])
     2 => :close(plot)
     3..=5 => :join(person, kinds, trips)
@@ -366,6 +378,7 @@ fn likely_step(model: Model, edit rng: random.Rng) -> Step {
     12 => :reconsider(person, plot)
     13 => :suspend(person, if rng.below(3) == 0 { none } else { rng.below(9) })
     14 | 15 => :reinstate(person)
+    16 => :limit_misses(Few.of(rng.below(4)))
     else => :advance
   }
 }

@@ -45,7 +45,7 @@ const saved_with_one_miss = [
 test "an older list loads with just the misses that it recorded" {
   var list = json.decode<WaitingList>(saved_with_one_miss)
   expect json.encode(list) == saved_with_one_miss
-  expect counts(list, "Ann") == (0, 0)
+  expect counts(list, "Ann") == (0, 0) and list.suspensions() == [] and list.miss_limit is none
   expect list.skip_reason("Ann", "S1", day(8)) == :missed_deadline
   expect offers_in(list.decline("Ann", "S2", day(8))) == [offer("Ann", "S3", 15)]
 }
@@ -65,6 +65,7 @@ test "a list and its events can be saved in the caller's own types" {
 test "a saved list that breaks a rule is refused" {
   (right, wrong) = each(
     (`604800`, `0`),
+    (`604800`, `604800,"miss_limit":0`),
     (`["S2",`, `["corner",`),
     (`"line":[`, `"line":[["Zoe",{"choices":[],"absences":[]}],`),
     (`"use":"empty"`, `"use":{"held":"Zoe"}`),
