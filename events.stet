@@ -11,7 +11,7 @@ fn is_answerable(offer: Offer?, now: Moment) -> Bool {
   offer is some(open) and not open.is_overdue(now)
 }
 
-pub type SuspensionCause = misses | organiser
+pub type SuspensionCause = misses | declines | organiser
 
 // It keeps a candidate from being offered anything. With no end, it lasts until they're reinstated.
 pub data Suspension { candidate: Text, cause: SuspensionCause, from: Moment, until: Moment? }

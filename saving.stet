@@ -7,6 +7,7 @@ part of waitlist
 data Saved {
   reply_seconds: time.Seconds,
   miss_limit: Limit?,
+  decline_limit: DeclineLimit?,
   places: List<(Text, Place)>,
   line: List<(Text, Candidate)>,
 }
@@ -23,6 +24,7 @@ pub WaitingList is StandIn {
     Saved {
       reply_seconds: @reply_time,
       miss_limit: @miss_limit,
+      decline_limit: @decline_limit,
       places: (copy @places).into_list(),
       line: (copy @candidates).into_list(),
     }
@@ -55,7 +57,13 @@ pub WaitingList is StandIn {
     if not places.all((_, place) => passes_are_possible(place, candidates)) { return none }
     if not candidates.all((name, each) => suspension_is_possible(name, each)) { return none }
     if not choices_are_kinds(candidates, places) { return none }
-    WaitingList { reply_time, miss_limit: saved.miss_limit, places, candidates }
+    WaitingList {
+      reply_time,
+      miss_limit: saved.miss_limit,
+      decline_limit: saved.decline_limit,
+      places,
+      candidates,
+    }
   }
 }
 
@@ -63,6 +71,7 @@ pub WaitingList is StandIn {
 spec fn describes(saved: Saved, list: WaitingList) -> Bool {
   saved.reply_seconds == list.reply_time
     and saved.miss_limit == list.miss_limit
+    and saved.decline_limit == list.decline_limit
     and lists(saved.places, list.places)
     and lists(saved.line, list.candidates)
 }

@@ -14,13 +14,20 @@ fn WaitingList.count_miss(edit self, name: Str, now: Moment) -> Suspension? {
   suspension
 }
 
-// A decline shows that the candidate is still there. Declining an upgrade holds nothing against
-// them, since they only keep what they have.
-fn WaitingList.count_decline(edit self, name: Str) {
-  require @candidates.has(name)
+// Returns the suspension that this decline begins, if any. Any decline shows that the candidate is
+// still there, and declining an upgrade isn't held against them.
+fn WaitingList.count_decline(edit self, name: Str, now: Moment) -> Suspension? {
+  require @candidates.has(name) and @offer_to(name) is none
 
   @candidates[name].misses = 0
-  if @held_by(name) is none { @candidates[name].declines += 1 }
+  if @held_by(name) is not none { return none }
+  @candidates[name].declines += 1
+  limit = try @decline_limit
+  if @candidates[name].declines < limit.declines { return none }
+  until = now + limit.length
+  suspension = Suspension { candidate: name, cause: :declines, from: now, until }
+  @begin_suspension(suspension)
+  suspension
 }
 
 fn Candidate.reset_counts(edit self) {

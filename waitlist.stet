@@ -14,6 +14,10 @@ pub type Absence = absences.Absence
 pub type ReplyTime = Duration where it > 0s
 pub type Count = Int where it >= 0
 pub type Limit = Int where it >= 1
+pub type SuspensionLength = time.Seconds where it > 0s
+
+// This many declines suspend a candidate for this long.
+pub data DeclineLimit { declines: Limit, length: SuspensionLength }
 
 // Why a call was refused. A call that's refused changes nothing.
 pub type Refusal =
@@ -71,6 +75,7 @@ data Candidate {
 pub type WaitingList {
   pub readonly reply_time: ReplyTime,
   pub readonly miss_limit: Limit? = none,
+  pub readonly decline_limit: DeclineLimit? = none,
   places: Map<Text, Place>,
   candidates: Map<Text, Candidate>,
 }
@@ -441,7 +446,7 @@ pub fn WaitingList.decline(edit self, candidate: Str, place: Str, now: Moment) -
   @places[place].passes[candidate] = :declined
   spec ending = Event.declined(offer)
   events.push(:declined(offer))
-  @count_decline(candidate)
+  if @count_decline(candidate, now) is some(suspension) { events.push(:suspended(suspension)) }
   prove does_own_work(caught_up, self, expired, events, ending, forgiven: none)
   @settle(events, now)
 }
@@ -501,6 +506,14 @@ pub fn WaitingList.reinstate(edit self, candidate: Str, now: Moment) -> List<Eve
 pub fn WaitingList.set_miss_limit(edit self, limit: Limit?, now: Moment) -> List<Event> {
   events = @catch_up(now)
   @miss_limit = limit
+  @settle(events, now)
+}
+
+// Sets or removes the decline limit. It applies from each candidate's next decline, and moves the
+// end of no suspension that has begun.
+pub fn WaitingList.set_decline_limit(edit self, limit: DeclineLimit?, now: Moment) -> List<Event> {
+  events = @catch_up(now)
+  @decline_limit = limit
   @settle(events, now)
 }
 

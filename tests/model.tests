@@ -3,7 +3,7 @@
 
 import json
 import random
-import waitlist { Absence, Event, Offer, Skip, SkipReason, Suspension, WaitingList }
+import waitlist { Absence, DeclineLimit, Event, Offer, Skip, SkipReason, Suspension, WaitingList }
 import ./garden { away, day, garden }
 
 type Person = ann | bo | cy | di | ed
@@ -22,6 +22,9 @@ table Plot | title: Str | kind: Kind {
 // An absence that begins some days from now, and lasts for one day more than `length`.
 data Trip { start: Days, length: Days }
 
+// A decline limit, whose suspension lasts for one day more than `length`.
+data Penalty { declines: Few, length: Days }
+
 type Step =
   | open(List<Plot>)
   | close(Plot)
@@ -37,6 +40,7 @@ type Step =
   | suspend(Person, Days?)
   | reinstate(Person)
   | limit_misses(Few?)
+  | limit_declines(Penalty?)
   | advance
 
 data Member {
@@ -57,6 +61,7 @@ type Model {
   promises: List<Promise> = [],
   passes: Map<(Person, Plot), SkipReason> = Map(),
   miss_limit: Few? = none,
+  penalty: Penalty? = none,
 }
 
 fn Model.seat(self, person: Person) -> Int? { @members.find_where(each => each.person == person) }
@@ -221,7 +226,14 @@ fn Model.attempt(edit self, step: Step, today: Int) -> List<Event>? {
       @passes[(person, plot)] = :declined
       seat = try @seat(person)
       @members[seat].misses = 0
-      if not @holdings.has(person) { @members[seat].declines += 1 }
+      if not @holdings.has(person) {
+        @members[seat].declines += 1
+        if @penalty is some(penalty) and @members[seat].declines >= penalty.declines {
+          until = day(today + penalty.length + 1)
+          suspension = Suspension { candidate: person.name, cause: :declines, from: now, until }
+          @suspend(seat, suspension, edit report)
+        }
+      }
     }
     :reconsider(person, plot) => {
       _ = try @seat(person)
@@ -236,6 +248,7 @@ fn Model.attempt(edit self, step: Step, today: Int) -> List<Event>? {
     }
     :reinstate(person) => @reinstate(try @seat(person), edit report)
     :limit_misses(limit) => @miss_limit = limit
+    :limit_declines(penalty) => @penalty = penalty
     :advance => {}
   }
 
@@ -283,6 +296,10 @@ fn Model.make_offers(edit self, take report: Report, now: Moment) -> List<Event>
 
 fn names(kinds: [Kind]) -> List<Text> { kinds.map(kind => copy kind.name) }
 
+fn Penalty.limit(self) -> DeclineLimit {
+  DeclineLimit { declines: @declines, length: 24h * (@length + 1) }
+}
+
 fn perform(edit list: WaitingList, step: Step, today: Int) -> List<Event> {
   now = day(today)
   match step {
@@ -300,6 +317,7 @@ fn perform(edit list: WaitingList, step: Step, today: Int) -> List<Event> {
     :suspend(who, length) => list.suspend(who.name, length.map(days => day(today + days)), now)
     :reinstate(who) => list.reinstate(who.name, now)
     :limit_misses(limit) => list.set_miss_limit(limit, now)
+    :limit_declines(penalty) => list.set_decline_limit(penalty?.limit(), now)
     :advance => list.advance(now)
   }
 }
@@ -308,7 +326,7 @@ fn perform(edit list: WaitingList, step: Step, today: Int) -> List<Event> {
 fn compare(edit list: WaitingList, edit model: Model, step: Step, today: Int) {
   events: List<Event>? = perform(edit list, step, today) catch _ { none }
   expect events == model.apply(step, today)
-  expect list.miss_limit == model.miss_limit
+  expect list.miss_limit == model.miss_limit and list.decline_limit == model.penalty?.limit()
   expect list.line() == model.members.map(member => copy member.person.name)
   for seat, member in model.members {
     name = member.person.name
@@ -366,7 +384,8 @@ fn likely_step(model: Model, edit rng: random.Rng) -> Step {
     }
   }
 
-  match rng.below(18) {
+  length = rng.below(9)
+  match rng.below(19) {
     0 | 1 => :open([plot, Plot.all[rng.below(4)]])
     2 => :close(plot)
     3..=5 => :join(person, kinds, trips)
@@ -376,9 +395,10 @@ fn likely_step(model: Model, edit rng: random.Rng) -> Step {
     10 => :travel(person, trips)
     11 => :assign(person, plot)
     12 => :reconsider(person, plot)
-    13 => :suspend(person, if rng.below(3) == 0 { none } else { rng.below(9) })
+    13 => :suspend(person, if rng.below(3) == 0 { none } else { length })
     14 | 15 => :reinstate(person)
     16 => :limit_misses(Few.of(rng.below(4)))
+    17 => :limit_declines(Few.of(rng.below(4)).map(declines => Penalty { declines, length }))
     else => :advance
   }
 }

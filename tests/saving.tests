@@ -1,7 +1,7 @@
 import bytes { Bytes }
 import json { Json }
-import waitlist { Absence, Event, ReplyTime, WaitingList }
-import ./garden { away, counts, day, garden, move_in, offer, offers_in }
+import waitlist { Absence, DeclineLimit, Event, Limit, ReplyTime, WaitingList }
+import ./garden { away, counts, day, garden, move_in, offer, offers_in, suspension }
 
 fn busy_garden() -> WaitingList {
   var list = garden()
@@ -45,9 +45,31 @@ const saved_with_one_miss = [
 test "an older list loads with just the misses that it recorded" {
   var list = json.decode<WaitingList>(saved_with_one_miss)
   expect json.encode(list) == saved_with_one_miss
-  expect counts(list, "Ann") == (0, 0) and list.suspensions() == [] and list.miss_limit is none
+  expect counts(list, "Ann") == (0, 0) and list.suspensions() == []
+  expect list.miss_limit is none and list.decline_limit is none
   expect list.skip_reason("Ann", "S1", day(8)) == :missed_deadline
   expect offers_in(list.decline("Ann", "S2", day(8))) == [offer("Ann", "S3", 15)]
+}
+
+// Later versions have to go on reading this too.
+const saved_with_limits = [
+  `{"reply_seconds":604800,"miss_limit":1,"decline_limit":{"declines":1,"length":86400},"places":[`,
+  `["P",{"kind":"P","is_open":true,"use":"empty","passes":{"Bo":"declined"}}]],"line":[`,
+  `["Ann",{"choices":["P"],"absences":[],"misses":1,"suspension":{"candidate":"Ann",`,
+  `"cause":"misses","from":"1970-01-08T00:00:00.000Z"}}],`,
+  `["Bo",{"choices":["P"],"absences":[],"declines":1,"suspension":{"candidate":"Bo",`,
+  `"cause":"declines","from":"1970-01-09T00:00:00.000Z","until":"1970-01-10T00:00:00.000Z"}}]]}`,
+].join("")
+
+test "limits, counts and suspensions are saved" {
+  var list = json.decode<WaitingList>(saved_with_limits)
+  expect json.encode(list) == saved_with_limits
+  expect list.miss_limit == 1 and list.decline_limit == DeclineLimit { declines: 1, length: 24h }
+  expect counts(list, "Ann") == (1, 0) and counts(list, "Bo") == (0, 1)
+  expect list.suspensions()
+    == [suspension("Ann", :misses, 7), suspension("Bo", :declines, 8, until: 9)]
+
+  expect list.advance(day(9)) == [:reinstated("Bo")]
 }
 
 data Outbox is Json { list: WaitingList, unsent: List<Event> }
@@ -65,6 +87,8 @@ test "a list and its events can be saved in the caller's own types" {
 test "a saved list that breaks a rule is refused" {
   (right, wrong) = each(
     (`604800`, `0`),
+    (`604800`, `604800,"decline_limit":{"declines":0,"length":60}`),
+    (`604800`, `604800,"decline_limit":{"declines":1,"length":0}`),
     (`604800`, `604800,"miss_limit":0`),
     (`["S2",`, `["corner",`),
     (`"line":[`, `"line":[["Zoe",{"choices":[],"absences":[]}],`),
@@ -181,4 +205,21 @@ test "any names and times read back from JSON" (
   expect loaded.reply_time == reply_time and loaded.line() == [who, "{who} junior"]
   expect loaded.absences_of(who) == absences and loaded.open_offers() == list.open_offers()
   expect loaded.skip_reason(who, place, now) == :missed_deadline
+}
+
+test "any limits, and a suspension that they begin at any time, read back from JSON" (
+  miss_limit: Limit?,
+  limit: DeclineLimit,
+  now: Moment,
+) {
+  var list = busy_garden()
+  _ = list.set_miss_limit(miss_limit, day(1))
+  _ = list.set_decline_limit(limit, day(1))
+  expect json.decode<WaitingList>(json.encode(list)).decline_limit == limit
+
+  _ = list.set_decline_limit(DeclineLimit { ..limit, declines: 1 }, day(1))
+  _ = list.decline("Ann", "S1", min(now, day(7)))
+  _ = list.suspend("Zoe", none, now)
+  loaded = json.decode<WaitingList>(json.encode(list))
+  expect loaded.miss_limit == miss_limit and loaded.suspensions() == list.suspensions()
 }
