@@ -4,17 +4,75 @@
 part of waitlist
 
 spec fn only_offers_changed(before: WaitingList, after: WaitingList) -> Bool {
+  only_offers_and_standings_changed(before, after) and same_standings(before, after)
+}
+
+spec fn only_offers_and_standings_changed(before: WaitingList, after: WaitingList) -> Bool {
+  keeps_line_and_wishes(before, after)
+    and (every name: Text { after.held_by(name) == before.held_by(name) })
+    and every place: Text { after.is_open(place) == before.is_open(place) }
+}
+
+// The list's settings and each place's kind are kept too.
+spec fn keeps_line_and_wishes(before: WaitingList, after: WaitingList) -> Bool {
   after.reply_time == before.reply_time
+    and after.miss_limit == before.miss_limit
+    and after.decline_limit == before.decline_limit
     and after.line() == before.line()
     and (every name: Text {
-      after.held_by(name) == before.held_by(name)
-        and after.choices_of(name) == before.choices_of(name)
+      after.choices_of(name) == before.choices_of(name)
         and after.absences_of(name) == before.absences_of(name)
     })
-    and every place: Text {
-      after.kind_of(place) == before.kind_of(place)
-        and after.is_open(place) == before.is_open(place)
+    and every place: Text { after.kind_of(place) == before.kind_of(place) }
+}
+
+spec fn same_offers(before: WaitingList, after: WaitingList) -> Bool {
+  (every name: Text { after.offer_to(name) == before.offer_to(name) }) and every place: Text {
+    after.stands_empty(place) == before.stands_empty(place)
+      and after.holder_of(place) == before.holder_of(place)
+  }
+}
+
+// Whether this candidate now has this standing, and nothing else changed but that their missed
+// deadlines were dropped if it's a suspension.
+spec fn gives_standing(
+  before: WaitingList,
+  after: WaitingList,
+  name: Text,
+  standing: Standing,
+) -> Bool {
+  only_offers_and_standings_changed(before, after)
+    and same_offers(before, after)
+    and sets_standing(before, after, name, standing)
+    and if standing.suspension is none {
+      same_passes(before, after)
+    } else {
+      drops_misses(before, after, name)
     }
+}
+
+spec fn sets_standing(
+  before: WaitingList,
+  after: WaitingList,
+  name: Text,
+  standing: Standing,
+) -> Bool {
+  every other: Text {
+    after.standing(other) == if other == name { standing } else { before.standing(other) }
+  }
+}
+
+spec fn drops_misses(before: WaitingList, after: WaitingList, name: Text) -> Bool {
+  every other: Text {
+    every place: Text {
+      after.pass(other, place)
+        == if other == name {
+          unless_missed(before.pass(name, place))
+        } else {
+          before.pass(other, place)
+        }
+    }
+  }
 }
 
 // Whether a change left every open offer as it was, and gave any new one the whole reply time.
@@ -159,7 +217,7 @@ proof fn an_offer_fills_one_vacancy(
 
 // This is why it doesn't matter in which order overdue offers are ended.
 proof fn offers_change_no_stakes(before: WaitingList, after: WaitingList) {
-  require only_offers_changed(before, after)
+  require only_offers_and_standings_changed(before, after)
   claim every name: Text {
     every place: Text {
       after.is_at_stake(name, place) == before.is_at_stake(name, place)

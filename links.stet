@@ -56,6 +56,28 @@ fn WaitingList.move_in(edit self, candidate: Str, place: Str) {
   require @candidates.has(candidate) and @candidates[candidate].held is none
   require @candidates[candidate].offer is none
   require @places.has(place) and @places[place].use is :empty
+  claim same_standings(old self, self) and @line() == (old self).line()
+  claim @held_by(candidate) == place and others_keep_their_places(old self, self, candidate)
+  claim every name: Text {
+    @offer_to(name) == (old self).offer_to(name)
+      and @choices_of(name) == (old self).choices_of(name)
+      and @absences_of(name) == (old self).absences_of(name)
+      and @candidates.has(name) == (old self).candidates.has(name)
+  }
+
+  claim every other: Text {
+    @kind_of(other) == (old self).kind_of(other)
+      and @is_open(other) == (old self).is_open(other)
+      and @holder_of(other)
+        == (if other == place { candidate } else { (old self).holder_of(other) })
+      and @stands_empty(other) == (other != place and (old self).stands_empty(other))
+  }
+
+  claim every name: Text {
+    every other: Text {
+      @pass(name, other) == if other == place { none } else { (old self).pass(name, other) }
+    }
+  }
 
   @candidates[candidate].held = place
   @places[place].use = :held(candidate)
@@ -65,6 +87,14 @@ fn WaitingList.move_in(edit self, candidate: Str, place: Str) {
 // Returns the place that the candidate held, if any.
 fn WaitingList.vacate(edit self, candidate: Str) -> Text? {
   require @candidates.has(candidate)
+  claim result == (old self).held_by(candidate) and @held_by(candidate) is none
+  claim others_keep_their_places(old self, self, candidate)
+  claim same_standings(old self, self) and same_passes(old self, self)
+  claim every place: Text {
+    @holder_of(place) == (if result == place { none } else { (old self).holder_of(place) })
+      and @stands_empty(place)
+        == if result == place { @is_open(place) == true } else { (old self).stands_empty(place) }
+  }
 
   place = try @candidates[candidate].held.take()
   @places[place].use = :empty
@@ -90,6 +120,9 @@ fn WaitingList.forget(edit self, candidate: Str) {
   }
 
   claim every name: Text { @offer_to(name) == (old self).offer_to(name) }
+  claim every name: Text {
+    name == candidate or @standing(name) == (old self).standing(name)
+  }
 
   for _, edit place in @places { place.passes.swap_remove(candidate) }
 

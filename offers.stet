@@ -83,15 +83,9 @@ fn WaitingList.settle(edit self, take events: List<Event>, now: Moment) -> List<
 
 // Does what has come due since the last change, apart from making offers.
 fn WaitingList.catch_up(edit self, now: Moment) -> List<Event> {
-  var events = @expire_offers(now)
-  events.append(@end_finished_suspensions(now))
-  events
-}
-
-// This comes before a change's own work, so the list is still as it was at each deadline.
-fn WaitingList.expire_offers(edit self, now: Moment) -> List<Event> {
-  claim only_offers_changed(old self, self)
+  claim only_offers_and_standings_changed(old self, self)
   claim ends_overdue_offers(old self, self, result, now)
+  claim updates_standings(old self, self, result, now)
   claim every name: Text {
     @offer_to(name)
       == if has_time_left((old self).offer_to(name), now) {
@@ -107,10 +101,30 @@ fn WaitingList.expire_offers(edit self, now: Moment) -> List<Event> {
     if is_a_kind(kind, (old self).places) { is_a_kind(kind, @places) }
   }
 
+  var events = @expire_offers(now)
+  events.append(@end_finished_suspensions(now))
+  events
+}
+
+// This comes before a change's own work, so the list is still as it was at each deadline.
+fn WaitingList.expire_offers(edit self, now: Moment) -> List<Event> {
+  claim only_offers_and_standings_changed(old self, self)
+  claim ends_overdue_offers(old self, self, result, now)
+  claim every name: Text {
+    @standing(name) == (old self).standing_after_deadline(name, now)
+  }
+
+  claim every suspension: Suspension {
+    result.has(:suspended(suspension))
+      == ((old self).suspension_for_misses(suspension.candidate, now) == suspension)
+  }
+
+  claim every event in result { event is not :reinstated(_) }
+
   var events = List<Event>()
   overdue = @overdue_offers(now)
   for at, due in overdue {
-    invariant only_offers_changed(old self, self)
+    invariant only_offers_and_standings_changed(old self, self)
     invariant every name: Text {
       @offer_to(name) is none or @offer_to(name) == (old self).offer_to(name)
     }
@@ -132,12 +146,28 @@ fn WaitingList.expire_offers(edit self, now: Moment) -> List<Event> {
       }
     }
 
+    invariant every name: Text {
+      @standing(name)
+        == if @offer_to(name) is none {
+          (old self).standing_after_deadline(name, now)
+        } else {
+          (old self).standing(name)
+        }
+    }
+
+    invariant every suspension: Suspension {
+      events.has(:suspended(suspension))
+        == (@offer_to(suspension.candidate) is none
+          and (old self).suspension_for_misses(suspension.candidate, now) == suspension)
+    }
+
     invariant every i in 0..at {
       @offer_to(overdue[i].candidate) is none and events.has(:expired(overdue[i]))
     }
 
     invariant every event in events {
-      event is :expired(offer) and (old self).has_offer(offer) and now >= offer.deadline
+      event is :suspended(_)
+        or (event is :expired(offer) and (old self).has_offer(offer) and now >= offer.deadline)
     }
 
     invariant every place: Text {
@@ -162,6 +192,11 @@ fn WaitingList.expire_offers(edit self, now: Moment) -> List<Event> {
     } else {
       @record_miss(offer.candidate)
     }
+
+    // Stating this for the one candidate makes the invariant about passes much quicker to prove.
+    prove every place: Text {
+      @pass(due.candidate, place) == (old self).pass_by(due.candidate, place, now)
+    }
   }
 
   events
@@ -171,6 +206,7 @@ fn WaitingList.expire_offers(edit self, now: Moment) -> List<Event> {
 // one, people who never answer would swap their offers at each deadline, and hold up the line.
 fn WaitingList.record_miss(edit self, name: Str) {
   require @candidates.has(name) and @candidates[name].offer is none
+  proved require @suspension_of(name) is none
   claim only_offers_changed(old self, self)
   claim every other: Text { @offer_to(other) == (old self).offer_to(other) }
   claim every place: Text { @stands_empty(place) == (old self).stands_empty(place) }

@@ -42,3 +42,9 @@ pub proof fn an_offer_is_worth_taking(list: WaitingList, candidate: Text) {
       }
   }
 }
+
+pub proof fn nobody_suspended_has_an_offer(list: WaitingList, candidate: Text, place: Text) {
+  claim if list.suspension_of(candidate) is not none {
+    list.offer_to(candidate) is none and list.offer_of(place)?.candidate != candidate
+  }
+}

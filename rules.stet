@@ -343,32 +343,44 @@ spec fn WaitingList.is_at_stake(self, name: Text, place: Text) -> Bool {
     and is_gain(choices, @held_by(name), kind, @places)
 }
 
+spec fn unless_missed(pass: Pass?) -> Pass? {
+  if pass == :missed_deadline { none } else { pass }
+}
+
 // Returns the pass as it will be once the overdue offers have ended. A decline stays a decline.
 spec fn WaitingList.pass_by(self, name: Text, place: Text, now: Moment) -> Pass? {
-  if @pass(name, place) is none and @has_missed_offer(name, now) and @is_at_stake(name, place) {
+  if @suspension_for_misses(name, now) is not none {
+    unless_missed(@pass(name, place))
+  } else if @pass(name, place) is none
+      and @has_missed_offer(name, now)
+      and @is_at_stake(name, place) {
     :missed_deadline
   } else {
     @pass(name, place)
   }
 }
 
+// What the organiser decides about one candidate, by the change of that name.
+pub type Ruling = reconsider(Text, Text) | suspend(Suspension) | reinstate(Text)
+
 // Rule 9, of one change: it recorded the deadlines that were missed and any decline that it
-// reported, and no others, and forgot only those that it should. `forgiven` is the candidate and
-// the place of a `reconsider`.
+// reported, and no others, and forgot only those that it should.
 pub spec fn records_passes(
   before: WaitingList,
   after: WaitingList,
   events: [Event],
   now: Moment,
-  forgiven: (Text, Text)?,
+  ruling: Ruling?,
 ) -> Bool {
   every name: Text {
     every place: Text {
       after.pass(name, place)
-        == if forgiven == (name, place) or not after.keeps_passes(name, place) {
+        == if ruling == :reconsider(name, place) or not after.keeps_passes(name, place) {
           none
         } else if reports_decline(before, events, name, place) {
           :declined
+        } else if ruling == :reinstate(name) or after.suspension_of(name) is not none {
+          unless_missed(before.pass_by(name, place, now))
         } else {
           before.pass_by(name, place, now)
         }
@@ -382,6 +394,138 @@ spec fn WaitingList.keeps_passes(self, name: Text, place: Text) -> Bool {
 
 spec fn reports_decline(before: WaitingList, events: [Event], name: Text, place: Text) -> Bool {
   before.offer_to(name) is some(offer) and offer.place == place and events.has(:declined(offer))
+}
+
+// A candidate's counts and suspension. Someone who isn't in the line has none of these.
+spec data Standing { misses: Int = 0, declines: Int = 0, suspension: Suspension? = none }
+
+spec fn WaitingList.standing(self, name: Text) -> Standing {
+  Standing {
+    misses: @misses_of(name) else 0,
+    declines: @declines_of(name) else 0,
+    suspension: @suspension_of(name),
+  }
+}
+
+pub spec fn same_standings(before: WaitingList, after: WaitingList) -> Bool {
+  every name: Text { after.standing(name) == before.standing(name) }
+}
+
+// Returns the suspension that this candidate's overdue offer brings, if any.
+spec fn WaitingList.suspension_for_misses(self, name: Text, now: Moment) -> Suspension? {
+  limit = try @miss_limit
+  if not @has_missed_offer(name, now) or @standing(name).misses + 1 < limit { return none }
+  Suspension { candidate: name, cause: :misses, from: now, until: none }
+}
+
+// Returns the standing as it will be once the overdue offers have ended.
+spec fn WaitingList.standing_after_deadline(self, name: Text, now: Moment) -> Standing {
+  if not @has_missed_offer(name, now) { return @standing(name) }
+  Standing {
+    misses: @standing(name).misses + 1,
+    declines: @standing(name).declines,
+    suspension: @suspension_for_misses(name, now),
+  }
+}
+
+// Returns the standing as it will be once the suspensions that are over have ended too.
+spec fn WaitingList.standing_by(self, name: Text, now: Moment) -> Standing {
+  if @is_due_back(name, now) { Standing {} } else { @standing_after_deadline(name, now) }
+}
+
+// Returns the suspension that a decline by this candidate would bring, if any.
+spec fn WaitingList.suspension_for_declines(self, name: Text, now: Moment) -> Suspension? {
+  limit = try @decline_limit
+  if @held_by(name) is not none or @standing(name).declines + 1 < limit.declines { return none }
+  Suspension { candidate: name, cause: :declines, from: now, until: now + limit.length }
+}
+
+// Returns the suspension that a change's own work begins, if any.
+spec fn WaitingList.own_suspension(
+  self,
+  now: Moment,
+  ending: Event?,
+  ruling: Ruling?,
+) -> Suspension? {
+  if ruling is some(:suspend(suspension)) { return suspension }
+  if ending is some(:declined(offer)) {
+    @suspension_for_declines(offer.candidate, now)
+  } else {
+    none
+  }
+}
+
+// Returns what a change's own work makes of the standing that it finds.
+spec fn WaitingList.standing_after_work(
+  self,
+  name: Text,
+  found: Standing,
+  now: Moment,
+  ending: Event?,
+  ruling: Ruling?,
+) -> Standing {
+  if ruling == :reinstate(name) { return Standing {} }
+  if ruling is some(:suspend(suspension)) and suspension.candidate == name {
+    return Standing { ..found, suspension }
+  }
+
+  match ending {
+    some(:accepted(offer)) if offer.candidate == name => Standing {}
+    some(:declined(offer)) if offer.candidate == name => Standing {
+      misses: 0,
+      declines: found.declines + if @held_by(name) is none { 1 } else { 0 },
+      suspension: @suspension_for_declines(name, now),
+    }
+    else => found
+  }
+}
+
+// Whether one change left just the counts and suspensions that it should, and reported just the
+// suspensions that began or ended.
+pub spec fn keeps_standings(
+  before: WaitingList,
+  after: WaitingList,
+  events: [Event],
+  now: Moment,
+  ending: Event?,
+  ruling: Ruling?,
+) -> Bool {
+  opaque
+
+  (every name: Text {
+    if after.has_joined(name) {
+      after.standing(name)
+        == before.standing_after_work(name, before.standing_by(name, now), now, ending, ruling)
+    }
+  })
+    and (every suspension: Suspension {
+      events.has(:suspended(suspension))
+        == (before.suspension_for_misses(suspension.candidate, now) == suspension
+          or before.own_suspension(now, ending, ruling) == suspension)
+    })
+    and every name: Text {
+      events.has(:reinstated(name))
+        == (before.is_due_back(name, now)
+          or (ruling == :reinstate(name) and before.standing_by(name, now).suspension is not none))
+    }
+}
+
+// Rule 12. Anyone who's newly suspended had an offer, and has reached a limit that the list already
+// had. They weren't away at a deadline that did it, and held no place if a decline did.
+pub spec fn only_a_limit_suspends(before: WaitingList, after: WaitingList, name: Text) -> Bool {
+  suspension = after.suspension_of(name) else return true
+  if before.suspension_of(name) == suspension { return true }
+  offer = before.offer_to(name) else return false
+  match suspension.cause {
+    :misses => before.miss_limit is some(limit)
+      and after.standing(name).misses >= limit
+      and suspension.from >= offer.deadline
+      and not before.applies(:unreachable, name, offer.place, offer.deadline)
+    :declines => before.decline_limit is some(limit)
+      and after.standing(name).declines >= limit.declines
+      and before.held_by(name) is none
+    :organiser => false
+  }
 }
 
 // Whether nobody who let a deadline go by was given another place to keep from the line.

@@ -1,13 +1,13 @@
-// A change has three stages: it ends the overdue offers, does its own work, and makes new offers.
+// A change has three stages: it catches up with the time, does its own work, and makes new offers.
 // This says what each stage does, and proves that together they keep the rules in rules.stet.
 
 part of waitlist
 
-// The first stage, which reports `expired`.
+// What the first stage, which reports `due`, does to offers.
 spec fn ends_overdue_offers(
   before: WaitingList,
   after: WaitingList,
-  expired: [Event],
+  due: [Event],
   now: Moment,
 ) -> Bool {
   opaque
@@ -15,7 +15,7 @@ spec fn ends_overdue_offers(
   after.reply_time == before.reply_time
     and (every name: Text {
       if before.offer_to(name) is some(offer) and now >= offer.deadline {
-        after.offer_to(name) is none and expired.has(:expired(offer))
+        after.offer_to(name) is none and due.has(:expired(offer))
       } else {
         after.offer_to(name) == before.offer_to(name)
       }
@@ -23,25 +23,47 @@ spec fn ends_overdue_offers(
     and (every name: Text {
       every place: Text { after.pass(name, place) == before.pass_by(name, place, now) }
     })
-    and (every event in expired {
-      event is :expired(offer) and before.has_offer(offer) and now >= offer.deadline
+    and (every event in due {
+      event is :suspended(_) | :reinstated(_)
+        or (event is :expired(offer) and before.has_offer(offer) and now >= offer.deadline)
     })
     and every place: Text {
       if after.stands_empty(place) {
-        before.stands_empty(place) or any event in expired { frees(event, place) }
+        before.stands_empty(place) or any event in due { frees(event, place) }
       }
     }
 }
 
-// The second stage, which adds to `expired` to make `events`. It ends no offer but the one that
+// What the first stage does to counts and suspensions.
+spec fn updates_standings(
+  before: WaitingList,
+  after: WaitingList,
+  due: [Event],
+  now: Moment,
+) -> Bool {
+  opaque
+
+  after.decline_limit == before.decline_limit
+    and (every name: Text {
+      after.standing(name) == before.standing_by(name, now)
+        and after.held_by(name) == before.held_by(name)
+    })
+    and (every suspension: Suspension {
+      due.has(:suspended(suspension))
+        == (before.suspension_for_misses(suspension.candidate, now) == suspension)
+    })
+    and every name: Text { due.has(:reinstated(name)) == before.is_due_back(name, now) }
+}
+
+// The second stage, which adds to `due` to make `events`. It ends no offer but the one that
 // `ending` reports.
 spec fn does_own_work(
   before: WaitingList,
   after: WaitingList,
-  expired: [Event],
+  due: [Event],
   events: [Event],
   ending: Event?,
-  forgiven: (Text, Text)?,
+  ruling: Ruling?,
 ) -> Bool {
   opaque
 
@@ -53,11 +75,12 @@ spec fn does_own_work(
     and (every name: Text {
       after.offer_to(name) == if ended?.candidate == name { none } else { before.offer_to(name) }
     })
-    and (every event in expired { events.has(event) })
+    and (every event in due { events.has(event) })
     and (every event in events {
-      expired.has(event)
+      due.has(event)
         or event == ending
         or event is :opened(_) | :closed(_) | :assigned(_, _) | :vacated(_, _)
+        or event is :suspended(_) | :reinstated(_)
     })
     and (every place: Text {
       if after.stands_empty(place) {
@@ -67,16 +90,49 @@ spec fn does_own_work(
     and every name: Text {
       every place: Text {
         after.pass(name, place)
-          == if forgiven == (name, place) or not after.keeps_passes(name, place) {
+          == if ruling == :reconsider(name, place) or not after.keeps_passes(name, place) {
             none
           } else if ending is some(:declined(offer))
               and offer.candidate == name
               and offer.place == place {
                 :declined
-              } else {
-                before.pass(name, place)
-              }
+              } else if ruling == :reinstate(name)
+                  or after.suspension_of(name) != before.suspension_of(name) {
+                    unless_missed(before.pass(name, place))
+                  } else {
+                    before.pass(name, place)
+                  }
       }
+    }
+}
+
+// What the second stage does to counts and suspensions.
+spec fn works_on_standings(
+  before: WaitingList,
+  after: WaitingList,
+  due: [Event],
+  events: [Event],
+  now: Moment,
+  ending: Event?,
+  ruling: Ruling?,
+) -> Bool {
+  opaque
+
+  (every name: Text {
+    if after.has_joined(name) {
+      after.standing(name)
+        == before.standing_after_work(name, before.standing(name), now, ending, ruling)
+    }
+  })
+    and (every suspension: Suspension {
+      events.has(:suspended(suspension))
+        == (due.has(:suspended(suspension))
+          or before.own_suspension(now, ending, ruling) == suspension)
+    })
+    and every name: Text {
+      events.has(:reinstated(name))
+        == (due.has(:reinstated(name))
+          or (ruling == :reinstate(name) and before.suspension_of(name) is not none))
     }
 }
 
@@ -118,29 +174,59 @@ proof fn the_stages_keep_the_rules(
   caught_up: WaitingList,
   worked: WaitingList,
   after: WaitingList,
-  expired: [Event],
+  due: [Event],
   so_far: [Event],
   events: [Event],
   now: Moment,
   ending: Event?,
-  forgiven: (Text, Text)?,
+  ruling: Ruling?,
 ) {
-  about ends_overdue_offers(start, caught_up, expired, now),
-    does_own_work(caught_up, worked, expired, so_far, ending, forgiven),
+  about ends_overdue_offers(start, caught_up, due, now),
+    does_own_work(caught_up, worked, due, so_far, ending, ruling),
     makes_offers(worked, after, so_far, events, now)
 
-  require ends_overdue_offers(start, caught_up, expired, now)
-  require does_own_work(caught_up, worked, expired, so_far, ending, forgiven)
+  require ends_overdue_offers(start, caught_up, due, now)
+  require does_own_work(caught_up, worked, due, so_far, ending, ruling)
   require makes_offers(worked, after, so_far, events, now)
 
   claim offers_in_turn(start, after, events, now)
   claim keeps_deadlines(start, after, events, now, ending)
-  claim records_passes(start, after, events, now, forgiven)
+  claim records_passes(start, after, events, now, ruling)
 
   prove every name: Text {
     every place: Text {
       after.keeps_passes(name, place) == worked.keeps_passes(name, place)
     }
+  }
+}
+
+// A change gets this one by proving `works_on_standings` there too.
+proof fn the_stages_keep_the_standings(
+  start: WaitingList,
+  caught_up: WaitingList,
+  worked: WaitingList,
+  after: WaitingList,
+  due: [Event],
+  so_far: [Event],
+  events: [Event],
+  now: Moment,
+  ending: Event?,
+  ruling: Ruling?,
+) {
+  about updates_standings(start, caught_up, due, now),
+    works_on_standings(caught_up, worked, due, so_far, now, ending, ruling),
+    makes_offers(worked, after, so_far, events, now)
+
+  require ends_overdue_offers(start, caught_up, due, now)
+  require updates_standings(start, caught_up, due, now)
+  require does_own_work(caught_up, worked, due, so_far, ending, ruling)
+  require works_on_standings(caught_up, worked, due, so_far, now, ending, ruling)
+  require makes_offers(worked, after, so_far, events, now)
+
+  claim keeps_standings(start, after, events, now, ending, ruling)
+  claim every name: Text {
+    (ruling is some(:suspend(suspension)) and suspension.candidate == name)
+      or only_a_limit_suspends(start, after, name)
   }
 }
 
@@ -151,9 +237,10 @@ proof fn expiring_does_no_harm(
   events: [Event],
   now: Moment,
 ) {
-  require only_offers_changed(start, after)
+  require only_offers_and_standings_changed(start, after)
+  require keeps_standings(start, after, events, now, ending: none, ruling: none)
   require keeps_deadlines(start, after, events, now, ending: none)
-  require records_passes(start, after, events, now, forgiven: none)
+  require records_passes(start, after, events, now, ruling: none)
 
   claim silence_brings_no_offer(start, after, now)
   claim absence_costs_no_place(start, after)

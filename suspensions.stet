@@ -5,6 +5,21 @@ part of waitlist
 // Returns the suspension that this miss begins, if any.
 fn WaitingList.count_miss(edit self, name: Str, now: Moment) -> Suspension? {
   require @candidates.has(name) and @offer_to(name) is none
+  proved require @suspension_of(name) is none
+
+  spec was = (old self).standing(name)
+  claim gives_standing(old self, self, name, Standing {
+    ..was,
+    misses: was.misses + 1,
+    suspension: result,
+  })
+
+  claim result
+    == if @miss_limit is some(limit) and was.misses + 1 >= limit {
+      Suspension { candidate: name, cause: :misses, from: now, until: none }
+    } else {
+      none
+    }
 
   @candidates[name].misses += 1
   limit = try @miss_limit
@@ -18,6 +33,12 @@ fn WaitingList.count_miss(edit self, name: Str, now: Moment) -> Suspension? {
 // still there, and declining an upgrade isn't held against them.
 fn WaitingList.count_decline(edit self, name: Str, now: Moment) -> Suspension? {
   require @candidates.has(name) and @offer_to(name) is none
+  proved require @suspension_of(name) is none
+  claim result == (old self).suspension_for_declines(name, now)
+
+  spec declines = (old self).standing(name).declines
+    + if (old self).held_by(name) is none { 1 } else { 0 }
+  claim gives_standing(old self, self, name, Standing { declines, suspension: result })
 
   @candidates[name].misses = 0
   if @held_by(name) is not none { return none }
@@ -30,9 +51,13 @@ fn WaitingList.count_decline(edit self, name: Str, now: Moment) -> Suspension? {
   suspension
 }
 
-fn Candidate.reset_counts(edit self) {
-  @misses = 0
-  @declines = 0
+fn WaitingList.reset_counts(edit self, name: Str) {
+  require @candidates.has(name)
+  proved require @suspension_of(name) is none
+  claim gives_standing(old self, self, name, Standing {})
+
+  @candidates[name].misses = 0
+  @candidates[name].declines = 0
 }
 
 // Every way back from a suspension forgets the candidate's missed deadlines, and until then their
@@ -40,14 +65,35 @@ fn Candidate.reset_counts(edit self) {
 fn WaitingList.begin_suspension(edit self, suspension: Suspension) {
   require @candidates.has(suspension.candidate) and @offer_to(suspension.candidate) is none
 
+  spec was = (old self).standing(suspension.candidate)
+  claim gives_standing(old self, self, suspension.candidate, Standing { ..was, suspension })
+
   @forget_misses(suspension.candidate)
   @candidates[suspension.candidate].suspension = suspension
 }
 
 // These candidates have no missed deadlines to forget, so it needn't look at the places.
 fn WaitingList.end_finished_suspensions(edit self, now: Moment) -> List<Event> {
+  claim only_offers_and_standings_changed(old self, self) and same_offers(old self, self)
+  claim identical(@places, old @places)
+  claim every name: Text {
+    @standing(name)
+      == if (old self).is_due_back(name, now) { Standing {} } else { (old self).standing(name) }
+  }
+
+  claim every name: Text {
+    result.has(:reinstated(name)) == (old self).is_due_back(name, now)
+  }
+
+  claim every event in result { event is :reinstated(_) }
+
   var events = List<Event>()
   for name, edit candidate in @candidates {
+    invariant every other: Text {
+      events.has(:reinstated(other))
+        == (not _rest.has(other) and (old self).is_due_back(other, now))
+    }
+
     if candidate.suspension is some(suspension) and suspension.is_over(now) {
       candidate.reinstate()
       events.push(:reinstated(name))
@@ -57,13 +103,37 @@ fn WaitingList.end_finished_suspensions(edit self, now: Moment) -> List<Event> {
   events
 }
 
+fn WaitingList.start_afresh(edit self, name: Str) {
+  require @candidates.has(name)
+  claim only_offers_and_standings_changed(old self, self) and same_offers(old self, self)
+  claim sets_standing(old self, self, name, Standing {}) and drops_misses(old self, self, name)
+
+  @forget_misses(name)
+  @candidates[name].reinstate()
+}
+
 fn Candidate.reinstate(edit self) {
   @suspension = none
-  @reset_counts()
+  @misses = 0
+  @declines = 0
 }
 
 fn WaitingList.forget_misses(edit self, name: Str) {
+  claim only_offers_changed(old self, self) and same_offers(old self, self)
+  claim drops_misses(old self, self, name)
+
   for _, edit place in @places {
+    invariant every key: Text {
+      every other: Text {
+        @pass(other, key)
+          == if other == name and not _rest.has(key) {
+            unless_missed((old self).pass(name, key))
+          } else {
+            (old self).pass(other, key)
+          }
+      }
+    }
+
     if place.passes.get(name) == :missed_deadline { place.passes.swap_remove(name) }
   }
 }

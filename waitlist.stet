@@ -12,7 +12,6 @@ import ./absences { is_away, next_reachable }
 
 pub type Absence = absences.Absence
 pub type ReplyTime = Duration where it > 0s
-pub type Count = Int where it >= 0
 pub type Limit = Int where it >= 1
 pub type SuspensionLength = time.Seconds where it > 0s
 
@@ -65,8 +64,8 @@ data Candidate {
   absences: List<Absence>,
   held: Text? = none,
   offer: Offer? = none,
-  misses: Count = 0,
-  declines: Count = 0,
+  misses: Size = 0,
+  declines: Size = 0,
   suspension: Suspension? = none,
 }
 
@@ -99,10 +98,17 @@ pub type WaitingList {
   // A suspended candidate has no open offer.
   claim every name, candidate in @candidates { fits_suspension(name, candidate) }
 
-  // Every offer gets the reply time that the list was made with.
+  // Every offer gets the reply time that the list was made with, and a limit stays until it's set.
   claim every pub method { @reply_time == (old self).reply_time }
+  claim every pub method except [set_miss_limit] { @miss_limit == (old self).miss_limit }
+  claim every pub method except [set_decline_limit] { @decline_limit == (old self).decline_limit }
 
-  // Being skipped, declining and missing a deadline cost nobody their position or their place.
+  // Only the organiser or a limit suspends someone.
+  claim every pub method except [suspend] {
+    every name: Text { only_a_limit_suspends(old self, self, name) }
+  }
+
+  // Skips, declines, missed deadlines and suspensions cost nobody their position or their place.
   claim every pub method except [join, leave] { @line() == (old self).line() }
   claim every pub method except [accept, assign, give_up_place, leave] {
     every name: Text { @held_by(name) == (old self).held_by(name) }
@@ -124,6 +130,8 @@ pub type WaitingList {
 
 // Makes an empty list, whose offers each stay open for `reply_time`.
 pub fn WaitingList.new(reply_time: ReplyTime) -> WaitingList {
+  claim result.miss_limit is none and result.decline_limit is none
+
   WaitingList { reply_time, places: Map(), candidates: Map() }
 }
 
@@ -137,7 +145,7 @@ pub fn WaitingList.add_place(edit self, place: Str, kind: Str? = none) fails Ref
 
   claim other_places_stay(old self, self, place)
   claim every name: Text { @offer_to(name) == (old self).offer_to(name) }
-  claim same_passes(old self, self)
+  claim same_passes(old self, self) and same_standings(old self, self)
 
   if @places.has(place) { fail :place_exists(place) }
   @places[place] = Place { kind: kind else place }
@@ -156,19 +164,22 @@ pub fn WaitingList.open(edit self, places: [Str], now: Moment) -> List<Event> fa
 
   claim if succeeds { @wastes_no_place(now) }
   claim if succeeds { offers_in_turn(old self, self, result, now) }
-  claim if succeeds { records_passes(old self, self, result, now, forgiven: none) }
+  claim if succeeds { records_passes(old self, self, result, now, ruling: none) }
   claim if succeeds { keeps_deadlines(old self, self, result, now, ending: none) }
+  claim if succeeds {
+    keeps_standings(old self, self, result, now, ending: none, ruling: none)
+  }
 
   for place in places { @check_place(place) }
   var events = @catch_up(now)
-  spec (caught_up, expired) = (self, events)
+  spec (caught_up, due) = (self, events)
   for at, place in places {
     invariant every name: Text {
       @is_open(name) == if places[..at].has(name) { true } else { (old self).is_open(name) }
     }
 
-    invariant every event in events { expired.has(event) or event is :opened(_) }
-    invariant every event in expired { events.has(event) }
+    invariant every event in events { due.has(event) or event is :opened(_) }
+    invariant every event in due { events.has(event) }
     invariant every name: Text {
       if @stands_empty(name) { caught_up.stands_empty(name) or events.has(:opened(name)) }
     }
@@ -178,7 +189,8 @@ pub fn WaitingList.open(edit self, places: [Str], now: Moment) -> List<Event> fa
     events.push(:opened(place))
   }
 
-  prove does_own_work(caught_up, self, expired, events, ending: none, forgiven: none)
+  prove does_own_work(caught_up, self, due, events, ending: none, ruling: none)
+  prove works_on_standings(caught_up, self, due, events, now, ending: none, ruling: none)
   @settle(events, now)
 }
 
@@ -191,22 +203,21 @@ pub fn WaitingList.close(edit self, place: Str, now: Moment) -> List<Event> fail
   claim other_places_stay(old self, self, place)
   claim if succeeds { @wastes_no_place(now) }
   claim if succeeds { offers_in_turn(old self, self, result, now) }
-  claim if succeeds { records_passes(old self, self, result, now, forgiven: none) }
+  claim if succeeds { records_passes(old self, self, result, now, ruling: none) }
 
   spec ending = withdrawal_of((old self).offer_of(place), now)
   claim if succeeds { keeps_deadlines(old self, self, result, now, ending) }
+  claim if succeeds {
+    keeps_standings(old self, self, result, now, ending, ruling: none)
+  }
 
   @check_place(place)
   var events = @catch_up(now)
-  spec (caught_up, expired) = (self, events)
-  if @places[place].is_open { events.push(:closed(place)) }
-  if @offer_of(place) is some(offer) {
-    @end_offer(offer.candidate)
-    events.push(:withdrawn(offer))
-  }
-
-  @shut(place)
-  prove does_own_work(caught_up, self, expired, events, ending, forgiven: none)
+  spec (caught_up, due) = (self, events)
+  prove ending == withdrawal_of(@offer_of(place), now)
+  @withdraw_and_shut(place, edit events, now)
+  prove does_own_work(caught_up, self, due, events, ending, ruling: none)
+  prove works_on_standings(caught_up, self, due, events, now, ending, ruling: none)
   @settle(events, now)
 }
 
@@ -228,15 +239,19 @@ pub fn WaitingList.join(
   claim if succeeds { @line() == (old self).line() + [candidate] }
   claim if succeeds { @wastes_no_place(now) }
   claim if succeeds { offers_in_turn(old self, self, result, now) }
-  claim if succeeds { records_passes(old self, self, result, now, forgiven: none) }
+  claim if succeeds { records_passes(old self, self, result, now, ruling: none) }
   claim if succeeds { keeps_deadlines(old self, self, result, now, ending: none) }
+  claim if succeeds {
+    keeps_standings(old self, self, result, now, ending: none, ruling: none)
+  }
 
   if @candidates.has(candidate) { fail :already_joined(candidate) }
   @check_choices(choices)
   events = @catch_up(now)
-  spec (caught_up, expired) = (self, events)
+  spec (caught_up, due) = (self, events)
   @candidates[candidate] = Candidate { choices, absences }
-  prove does_own_work(caught_up, self, expired, events, ending: none, forgiven: none)
+  prove does_own_work(caught_up, self, due, events, ending: none, ruling: none)
+  prove works_on_standings(caught_up, self, due, events, now, ending: none, ruling: none)
   @settle(events, now)
 }
 
@@ -254,15 +269,18 @@ pub fn WaitingList.set_choices(
   claim others_keep_their_wishes(old self, self, candidate)
   claim if succeeds { @wastes_no_place(now) }
   claim if succeeds { offers_in_turn(old self, self, result, now) }
-  claim if succeeds { records_passes(old self, self, result, now, forgiven: none) }
+  claim if succeeds { records_passes(old self, self, result, now, ruling: none) }
 
   spec ending = withdrawal_of((old self).unwanted_offer(candidate, old choices), now)
   claim if succeeds { keeps_deadlines(old self, self, result, now, ending) }
+  claim if succeeds {
+    keeps_standings(old self, self, result, now, ending, ruling: none)
+  }
 
   @check_candidate(candidate)
   @check_choices(choices)
   var events = @catch_up(now)
-  spec (caught_up, expired) = (self, events)
+  spec (caught_up, due) = (self, events)
   if @offer_to(candidate) is some(offer)
       and not gains(choices, @held_by(candidate), @places).has(@places[offer.place].kind) {
     @end_offer(candidate)
@@ -270,7 +288,8 @@ pub fn WaitingList.set_choices(
   }
 
   @choose(candidate, choices)
-  prove does_own_work(caught_up, self, expired, events, ending, forgiven: none)
+  prove does_own_work(caught_up, self, due, events, ending, ruling: none)
+  prove works_on_standings(caught_up, self, due, events, now, ending, ruling: none)
   @settle(events, now)
 }
 
@@ -287,14 +306,18 @@ pub fn WaitingList.set_absences(
   claim others_keep_their_wishes(old self, self, candidate)
   claim if succeeds { @wastes_no_place(now) }
   claim if succeeds { offers_in_turn(old self, self, result, now) }
-  claim if succeeds { records_passes(old self, self, result, now, forgiven: none) }
+  claim if succeeds { records_passes(old self, self, result, now, ruling: none) }
   claim if succeeds { keeps_deadlines(old self, self, result, now, ending: none) }
+  claim if succeeds {
+    keeps_standings(old self, self, result, now, ending: none, ruling: none)
+  }
 
   @check_candidate(candidate)
   events = @catch_up(now)
-  spec (caught_up, expired) = (self, events)
+  spec (caught_up, due) = (self, events)
   @candidates[candidate].absences = absences
-  prove does_own_work(caught_up, self, expired, events, ending: none, forgiven: none)
+  prove does_own_work(caught_up, self, due, events, ending: none, ruling: none)
+  prove works_on_standings(caught_up, self, due, events, now, ending: none, ruling: none)
   @settle(events, now)
 }
 
@@ -312,8 +335,11 @@ pub fn WaitingList.assign(edit self, candidate: Str, place: Str, now: Moment) ->
 
   claim if succeeds { @wastes_no_place(now) }
   claim if succeeds { offers_in_turn(old self, self, result, now) }
-  claim if succeeds { records_passes(old self, self, result, now, forgiven: none) }
+  claim if succeeds { records_passes(old self, self, result, now, ruling: none) }
   claim if succeeds { keeps_deadlines(old self, self, result, now, ending: none) }
+  claim if succeeds {
+    keeps_standings(old self, self, result, now, ending: none, ruling: none)
+  }
 
   claim others_keep_their_places(old self, self, candidate)
 
@@ -328,11 +354,21 @@ pub fn WaitingList.assign(edit self, candidate: Str, place: Str, now: Moment) ->
   }
 
   var events = @catch_up(now)
-  spec (caught_up, expired) = (self, events)
+  spec (caught_up, due) = (self, events)
+  prove @held_by(candidate) is none and @offer_to(candidate) is none
+  prove @holder_of(place) is none and @offer_of(place) is none
   @move_in(candidate, place)
   @places[place].is_open = true
   events.push(:assigned(candidate, place))
-  prove does_own_work(caught_up, self, expired, events, ending: none, forgiven: none)
+
+  // This makes the next step much quicker to prove.
+  prove every name: Text {
+    @offer_to(name) == caught_up.offer_to(name)
+      and @suspension_of(name) == caught_up.suspension_of(name)
+  }
+
+  prove does_own_work(caught_up, self, due, events, ending: none, ruling: none)
+  prove works_on_standings(caught_up, self, due, events, now, ending: none, ruling: none)
   @settle(events, now)
 }
 
@@ -347,26 +383,23 @@ pub fn WaitingList.leave(edit self, candidate: Str, now: Moment) -> List<Event> 
 
   claim if succeeds { @wastes_no_place(now) }
   claim if succeeds { offers_in_turn(old self, self, result, now) }
-  claim if succeeds { records_passes(old self, self, result, now, forgiven: none) }
+  claim if succeeds { records_passes(old self, self, result, now, ruling: none) }
 
   spec ending = withdrawal_of((old self).offer_to(candidate), now)
   claim if succeeds { keeps_deadlines(old self, self, result, now, ending) }
+  claim if succeeds {
+    keeps_standings(old self, self, result, now, ending, ruling: none)
+  }
 
   claim others_keep_their_places(old self, self, candidate)
 
   @check_candidate(candidate)
   var events = @catch_up(now)
-  spec (caught_up, expired) = (self, events)
-  if @end_offer(candidate) is some(offer) { events.push(:withdrawn(offer)) }
-  if @vacate(candidate) is some(place) { events.push(:vacated(candidate, place)) }
-  @forget(candidate)
-  prove every place: Text {
-    if @stands_empty(place) {
-      caught_up.stands_empty(place) or any event in events { frees(event, place) }
-    }
-  }
-
-  prove does_own_work(caught_up, self, expired, events, ending, forgiven: none)
+  spec (caught_up, due) = (self, events)
+  prove ending == withdrawal_of(@offer_to(candidate), now)
+  @remove(candidate, edit events, now)
+  prove does_own_work(caught_up, self, due, events, ending, ruling: none)
+  prove works_on_standings(caught_up, self, due, events, now, ending, ruling: none)
   @settle(events, now)
 }
 
@@ -385,16 +418,20 @@ pub fn WaitingList.give_up_place(edit self, candidate: Str, now: Moment) -> List
   claim others_keep_their_places(old self, self, candidate)
   claim if succeeds { @wastes_no_place(now) }
   claim if succeeds { offers_in_turn(old self, self, result, now) }
-  claim if succeeds { records_passes(old self, self, result, now, forgiven: none) }
+  claim if succeeds { records_passes(old self, self, result, now, ruling: none) }
   claim if succeeds { keeps_deadlines(old self, self, result, now, ending: none) }
+  claim if succeeds {
+    keeps_standings(old self, self, result, now, ending: none, ruling: none)
+  }
 
   @check_candidate(candidate)
   if @held_by(candidate) is none { fail :holds_nothing(candidate) }
   var events = @catch_up(now)
-  spec (caught_up, expired) = (self, events)
+  spec (caught_up, due) = (self, events)
   @choose(candidate, copy @wanted_by(candidate))
   if @vacate(candidate) is some(place) { events.push(:vacated(candidate, place)) }
-  prove does_own_work(caught_up, self, expired, events, ending: none, forgiven: none)
+  prove does_own_work(caught_up, self, due, events, ending: none, ruling: none)
+  prove works_on_standings(caught_up, self, due, events, now, ending: none, ruling: none)
   @settle(events, now)
 }
 
@@ -407,22 +444,20 @@ pub fn WaitingList.accept(edit self, candidate: Str, place: Str, now: Moment) ->
   claim others_keep_their_places(old self, self, candidate)
   claim if succeeds { @wastes_no_place(now) }
   claim if succeeds { offers_in_turn(old self, self, result, now) }
-  claim if succeeds { records_passes(old self, self, result, now, forgiven: none) }
+  claim if succeeds { records_passes(old self, self, result, now, ruling: none) }
   claim if succeeds {
     (old self).offer_to(candidate) is some(offer)
       and keeps_deadlines(old self, self, result, now, ending: :accepted(offer))
+      and keeps_standings(old self, self, result, now, ending: :accepted(offer), ruling: none)
   }
 
   offer = @answerable_offer(candidate, place, now)
   var events = @catch_up(now)
-  spec (caught_up, expired) = (self, events)
+  spec (caught_up, due) = (self, events)
   spec ending = Event.accepted(offer)
-  events.push(:accepted(offer))
-  @end_offer(candidate)
-  if @vacate(candidate) is some(old_place) { events.push(:vacated(candidate, old_place)) }
-  @move_in(candidate, place)
-  @candidates[candidate].reset_counts()
-  prove does_own_work(caught_up, self, expired, events, ending, forgiven: none)
+  @take_up(offer, edit events, now)
+  prove does_own_work(caught_up, self, due, events, ending, ruling: none)
+  prove works_on_standings(caught_up, self, due, events, now, ending, ruling: none)
   @settle(events, now)
 }
 
@@ -433,21 +468,23 @@ pub fn WaitingList.decline(edit self, candidate: Str, place: Str, now: Moment) -
   claim if fails { identical(self, old self) }
   claim if succeeds { @wastes_no_place(now) }
   claim if succeeds { offers_in_turn(old self, self, result, now) }
-  claim if succeeds { records_passes(old self, self, result, now, forgiven: none) }
+  claim if succeeds { records_passes(old self, self, result, now, ruling: none) }
   claim if succeeds {
     (old self).offer_to(candidate) is some(offer)
       and keeps_deadlines(old self, self, result, now, ending: :declined(offer))
+      and keeps_standings(old self, self, result, now, ending: :declined(offer), ruling: none)
   }
 
   offer = @answerable_offer(candidate, place, now)
   var events = @catch_up(now)
-  spec (caught_up, expired) = (self, events)
+  spec (caught_up, due) = (self, events)
   @end_offer(candidate)
   @places[place].passes[candidate] = :declined
   spec ending = Event.declined(offer)
   events.push(:declined(offer))
   if @count_decline(candidate, now) is some(suspension) { events.push(:suspended(suspension)) }
-  prove does_own_work(caught_up, self, expired, events, ending, forgiven: none)
+  prove does_own_work(caught_up, self, due, events, ending, ruling: none)
+  prove works_on_standings(caught_up, self, due, events, now, ending, ruling: none)
   @settle(events, now)
 }
 
@@ -459,18 +496,21 @@ pub fn WaitingList.reconsider(edit self, candidate: Str, place: Str, now: Moment
   claim if fails { identical(self, old self) }
   claim if succeeds { @wastes_no_place(now) }
   claim if succeeds { offers_in_turn(old self, self, result, now) }
-  claim if succeeds {
-    records_passes(old self, self, result, now, forgiven: (candidate, place))
-  }
-
   claim if succeeds { keeps_deadlines(old self, self, result, now, ending: none) }
+
+  spec ruling = Ruling.reconsider(candidate, place)
+  claim if succeeds { records_passes(old self, self, result, now, ruling) }
+  claim if succeeds {
+    keeps_standings(old self, self, result, now, ending: none, ruling)
+  }
 
   @check_candidate(candidate)
   @check_place(place)
   events = @catch_up(now)
-  spec (caught_up, expired) = (self, events)
+  spec (caught_up, due) = (self, events)
   @places[place].passes.swap_remove(candidate)
-  prove does_own_work(caught_up, self, expired, events, ending: none, forgiven: (candidate, place))
+  prove does_own_work(caught_up, self, due, events, ending: none, ruling)
+  prove works_on_standings(caught_up, self, due, events, now, ending: none, ruling)
   @settle(events, now)
 }
 
@@ -479,24 +519,62 @@ pub fn WaitingList.reconsider(edit self, candidate: Str, place: Str, now: Moment
 // place.
 pub fn WaitingList.suspend(edit self, candidate: Str, until: Moment?, now: Moment) -> List<Event>
     fails Refusal {
+  claim succeeds == ((old self).has_joined(candidate) and if until is some(end) { end > now })
+  claim if fails { identical(self, old self) }
+  claim if succeeds { @wastes_no_place(now) }
+  claim if succeeds { offers_in_turn(old self, self, result, now) }
+
+  spec ending = withdrawal_of((old self).offer_to(candidate), now)
+  spec ruling = Ruling.suspend(Suspension { candidate, cause: :organiser, from: now, until })
+  claim if succeeds { records_passes(old self, self, result, now, ruling) }
+  claim if succeeds { keeps_deadlines(old self, self, result, now, ending) }
+  claim if succeeds { keeps_standings(old self, self, result, now, ending, ruling) }
+  claim every other: Text {
+    other == candidate or only_a_limit_suspends(old self, self, other)
+  }
+
   @check_candidate(candidate)
   if until is some(end) and end <= now { fail :ends_too_soon(end) }
   var events = @catch_up(now)
+  spec (caught_up, due) = (self, events)
   suspension = Suspension { candidate, cause: :organiser, from: now, until }
   events.push(:suspended(suspension))
   if @end_offer(candidate) is some(offer) { events.push(:withdrawn(offer)) }
   @begin_suspension(suspension)
+
+  // This makes the next step much quicker to prove.
+  prove ending == withdrawal_of(caught_up.offer_to(candidate), now)
+  prove every name: Text {
+    name == candidate or @suspension_of(name) == caught_up.suspension_of(name)
+  }
+
+  prove does_own_work(caught_up, self, due, events, ending, ruling)
+  prove works_on_standings(caught_up, self, due, events, now, ending, ruling)
   @settle(events, now)
 }
 
 // Ends any suspension, resets both counts and forgets the candidate's missed deadlines, so it also
 // suits someone who's only been out of touch. Places that they declined stay declined.
 pub fn WaitingList.reinstate(edit self, candidate: Str, now: Moment) -> List<Event> fails Refusal {
+  claim succeeds == (old self).has_joined(candidate)
+  claim if fails { identical(self, old self) }
+  claim if succeeds { @wastes_no_place(now) }
+  claim if succeeds { offers_in_turn(old self, self, result, now) }
+  claim if succeeds { keeps_deadlines(old self, self, result, now, ending: none) }
+
+  spec ruling = Ruling.reinstate(candidate)
+  claim if succeeds { records_passes(old self, self, result, now, ruling) }
+  claim if succeeds {
+    keeps_standings(old self, self, result, now, ending: none, ruling)
+  }
+
   @check_candidate(candidate)
   var events = @catch_up(now)
+  spec (caught_up, due) = (self, events)
   if @suspension_of(candidate) is not none { events.push(:reinstated(candidate)) }
-  @forget_misses(candidate)
-  @candidates[candidate].reinstate()
+  @start_afresh(candidate)
+  prove does_own_work(caught_up, self, due, events, ending: none, ruling)
+  prove works_on_standings(caught_up, self, due, events, now, ending: none, ruling)
   @settle(events, now)
 }
 
@@ -504,16 +582,36 @@ pub fn WaitingList.reinstate(edit self, candidate: Str, now: Moment) -> List<Eve
 // limit. It applies from each candidate's next miss, and offers that are overdue end under the old
 // limit.
 pub fn WaitingList.set_miss_limit(edit self, limit: Limit?, now: Moment) -> List<Event> {
+  claim @miss_limit == limit
+  claim @wastes_no_place(now)
+  claim offers_in_turn(old self, self, result, now)
+  claim records_passes(old self, self, result, now, ruling: none)
+  claim keeps_deadlines(old self, self, result, now, ending: none)
+  claim keeps_standings(old self, self, result, now, ending: none, ruling: none)
+
   events = @catch_up(now)
+  spec (caught_up, due) = (self, events)
   @miss_limit = limit
+  prove does_own_work(caught_up, self, due, events, ending: none, ruling: none)
+  prove works_on_standings(caught_up, self, due, events, now, ending: none, ruling: none)
   @settle(events, now)
 }
 
 // Sets or removes the decline limit. It applies from each candidate's next decline, and moves the
 // end of no suspension that has begun.
 pub fn WaitingList.set_decline_limit(edit self, limit: DeclineLimit?, now: Moment) -> List<Event> {
+  claim @decline_limit == limit
+  claim @wastes_no_place(now)
+  claim offers_in_turn(old self, self, result, now)
+  claim records_passes(old self, self, result, now, ruling: none)
+  claim keeps_deadlines(old self, self, result, now, ending: none)
+  claim keeps_standings(old self, self, result, now, ending: none, ruling: none)
+
   events = @catch_up(now)
+  spec (caught_up, due) = (self, events)
   @decline_limit = limit
+  prove does_own_work(caught_up, self, due, events, ending: none, ruling: none)
+  prove works_on_standings(caught_up, self, due, events, now, ending: none, ruling: none)
   @settle(events, now)
 }
 
@@ -522,15 +620,17 @@ pub fn WaitingList.set_decline_limit(edit self, limit: DeclineLimit?, now: Momen
 pub fn WaitingList.advance(edit self, now: Moment) -> List<Event> {
   claim @wastes_no_place(now)
   claim offers_in_turn(old self, self, result, now)
-  claim records_passes(old self, self, result, now, forgiven: none)
+  claim records_passes(old self, self, result, now, ruling: none)
   claim keeps_deadlines(old self, self, result, now, ending: none)
+  claim keeps_standings(old self, self, result, now, ending: none, ruling: none)
   claim silence_brings_no_offer(old self, self, now) and absence_costs_no_place(old self, self) by {
     expiring_does_no_harm(old self, self, result, now)
   }
 
   events = @catch_up(now)
-  spec (caught_up, expired) = (self, events)
-  prove does_own_work(caught_up, self, expired, events, ending: none, forgiven: none)
+  spec (caught_up, due) = (self, events)
+  prove does_own_work(caught_up, self, due, events, ending: none, ruling: none)
+  prove works_on_standings(caught_up, self, due, events, now, ending: none, ruling: none)
   @settle(events, now)
 }
 
@@ -549,6 +649,14 @@ pub fn WaitingList.next_due(self, now: Moment) -> Moment? {
     invariant every moment in due { moment >= now and @is_due(moment) }
     invariant every other: Text {
       every moment: Moment {
+        if moment >= now and not _rest.has(other) and @is_due_back(other, moment) {
+          any first in due { first <= moment }
+        }
+      }
+    }
+
+    invariant every other: Text {
+      every moment: Moment {
         if moment >= now and not _rest.has(other) and not @has_nothing_for(other, moment) {
           any first in due { first <= moment }
         }
@@ -556,6 +664,7 @@ pub fn WaitingList.next_due(self, now: Moment) -> Moment? {
     }
 
     if candidate.suspension is some(suspension) and suspension.until is some(end) {
+      prove @is_due_back(name, max(end, now))
       due.push(max(end, now))
     }
 
@@ -566,10 +675,86 @@ pub fn WaitingList.next_due(self, now: Moment) -> Moment? {
   due.min()
 }
 
+// Does the work of `close`.
+fn WaitingList.withdraw_and_shut(edit self, place: Str, edit events: List<Event>, now: Moment) {
+  require @places.has(place)
+  proved require if @offer_of(place) is some(offer) { now < offer.deadline }
+  claim @is_open(place) == false and other_places_stay(old self, self, place)
+  claim keeps_line_and_wishes(old self, self)
+  claim every name: Text { @held_by(name) == (old self).held_by(name) }
+  claim every name: Text {
+    @offer_to(name) is none or @offer_to(name) == (old self).offer_to(name)
+  }
+
+  spec ending = withdrawal_of((old self).offer_of(place), now)
+  claim does_own_work(old self, self, old events, events, ending, ruling: none)
+  claim works_on_standings(old self, self, old events, events, now, ending, ruling: none)
+
+  if @places[place].is_open { events.push(:closed(place)) }
+  if @offer_of(place) is some(offer) {
+    @end_offer(offer.candidate)
+    events.push(:withdrawn(offer))
+  }
+
+  @shut(place)
+}
+
+// Does the work of `accept`.
+fn WaitingList.take_up(edit self, offer: Offer, edit events: List<Event>, now: Moment) {
+  proved require @has_offer(offer)
+  claim @held_by(offer.candidate) == offer.place
+  claim others_keep_their_places(old self, self, offer.candidate)
+  claim keeps_line_and_wishes(old self, self)
+  claim every place: Text { @is_open(place) == (old self).is_open(place) }
+  claim every name: Text {
+    @offer_to(name) is none or @offer_to(name) == (old self).offer_to(name)
+  }
+
+  spec ending = Event.accepted(offer)
+  claim does_own_work(old self, self, old events, events, ending, ruling: none)
+  claim works_on_standings(old self, self, old events, events, now, ending, ruling: none)
+
+  events.push(:accepted(offer))
+  @reset_counts(offer.candidate)
+  @end_offer(offer.candidate)
+  if @vacate(offer.candidate) is some(place) { events.push(:vacated(offer.candidate, place)) }
+  @move_in(offer.candidate, offer.place)
+}
+
+// Does the work of `leave`.
+fn WaitingList.remove(edit self, candidate: Str, edit events: List<Event>, now: Moment) {
+  require @candidates.has(candidate)
+  proved require if @offer_to(candidate) is some(offer) { now < offer.deadline }
+  claim @line() == (old self).line().filter(name => name != candidate)
+  claim others_keep_their_places(old self, self, candidate)
+  claim others_keep_their_wishes(old self, self, candidate)
+  claim every place: Text {
+    @kind_of(place) == (old self).kind_of(place) and @is_open(place) == (old self).is_open(place)
+  }
+
+  claim every name: Text {
+    @offer_to(name) is none or @offer_to(name) == (old self).offer_to(name)
+  }
+
+  spec ending = withdrawal_of((old self).offer_to(candidate), now)
+  claim does_own_work(old self, self, old events, events, ending, ruling: none)
+  claim works_on_standings(old self, self, old events, events, now, ending, ruling: none)
+
+  if @end_offer(candidate) is some(offer) { events.push(:withdrawn(offer)) }
+  if @vacate(candidate) is some(place) { events.push(:vacated(candidate, place)) }
+  @forget(candidate)
+  prove every place: Text {
+    if @stands_empty(place) {
+      (old self).stands_empty(place) or any event in events { frees(event, place) }
+    }
+  }
+}
+
 // Closes a place that isn't on offer, and forgets its declines and missed deadlines.
 fn WaitingList.shut(edit self, place: Str) {
   require @places.has(place) and @places[place].use is not :offered(_)
   claim @is_open(place) == false and other_places_stay(old self, self, place)
+  claim same_standings(old self, self)
   claim every other: Text {
     @kind_of(other) == (old self).kind_of(other)
       and @holder_of(other) == (old self).holder_of(other)
@@ -592,7 +777,7 @@ fn WaitingList.choose(edit self, candidate: Str, take choices: List<Text>) {
   proved require @has_kinds(choices) and @unwanted_offer(candidate, choices) is none
   claim @choices_of(candidate) == old choices
     and others_keep_their_wishes(old self, self, candidate)
-  claim @line() == (old self).line()
+  claim @line() == (old self).line() and same_standings(old self, self)
   claim every name: Text {
     @offer_to(name) == (old self).offer_to(name)
       and @held_by(name) == (old self).held_by(name)
@@ -650,11 +835,11 @@ pub fn WaitingList.absences_of(self, candidate: Str) -> List<Absence>? {
 }
 
 // Returns how many offers a candidate has let expire since they last answered or were reinstated.
-pub fn WaitingList.misses_of(self, candidate: Str) -> Count? { @candidates.get(candidate)?.misses }
+pub fn WaitingList.misses_of(self, candidate: Str) -> Size? { @candidates.get(candidate)?.misses }
 
 // Returns how many offers a candidate has declined while holding no place, since they last accepted
 // or were reinstated.
-pub fn WaitingList.declines_of(self, candidate: Str) -> Count? {
+pub fn WaitingList.declines_of(self, candidate: Str) -> Size? {
   @candidates.get(candidate)?.declines
 }
 
@@ -664,6 +849,11 @@ pub fn WaitingList.suspension_of(self, candidate: Str) -> Suspension? {
 
 // Returns the suspensions, in the line's order. One that's over is here until a call ends it.
 pub fn WaitingList.suspensions(self) -> List<Suspension> {
+  claim every suspension in result { @suspension_of(suspension.candidate) == suspension }
+  claim every name: Text {
+    if @suspension_of(name) is some(suspension) { result.has(suspension) }
+  }
+
   @candidates.filter_map((_, candidate) => candidate.suspension)
 }
 
