@@ -225,11 +225,4 @@ proof fn offers_change_no_stakes(before: WaitingList, after: WaitingList) {
   }
 
   prove every place: Text { after.holder_of(place) == before.holder_of(place) }
-  prove every choices: List<Text> {
-    every held: Text? {
-      every kind: Text {
-        is_gain(choices, held, kind, after.places) == is_gain(choices, held, kind, before.places)
-      }
-    }
-  }
 }

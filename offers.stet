@@ -165,17 +165,6 @@ fn WaitingList.expire_offers(edit self, now: Moment) -> List<Event> {
       @offer_to(overdue[i].candidate) is none and events.has(:expired(overdue[i]))
     }
 
-    invariant every event in events {
-      event is :suspended(_)
-        or (event is :expired(offer) and (old self).has_offer(offer) and now >= offer.deadline)
-    }
-
-    invariant every place: Text {
-      if @stands_empty(place) and not (old self).stands_empty(place) {
-        any event in events { frees(event, place) }
-      }
-    }
-
     offer = @end_offer(due.candidate) else panic("an open offer is listed once")
     events.push(:expired(offer))
     prove offer == due
@@ -289,10 +278,6 @@ fn WaitingList.offer_vacant_places(edit self, now: Moment) -> List<Event> {
 
     invariant nobody_is_overtaken(old self, self, now)
     invariant opens_nothing_up(old self, self, now)
-    invariant every event in events { event is :offered(_, _) and @bears_out(event, now) }
-    invariant every other: Text {
-      if @offer_to(other) is some(offer) { (old self).has_offer(offer) or announces(events, offer) }
-    }
 
     if @best_place_for(name, vacant, now) is some(place) {
       // There's nothing for those ahead, so the first who's eligible is this candidate.

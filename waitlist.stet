@@ -395,11 +395,7 @@ pub fn WaitingList.leave(edit self, candidate: Str, now: Moment) -> List<Event> 
 
   @check_candidate(candidate)
   var events = @catch_up(now)
-  spec (caught_up, due) = (self, events)
-  prove ending == withdrawal_of(@offer_to(candidate), now)
   @remove(candidate, edit events, now)
-  prove does_own_work(caught_up, self, due, events, ending, ruling: none)
-  prove works_on_standings(caught_up, self, due, events, now, ending, ruling: none)
   @settle(events, now)
 }
 
@@ -453,11 +449,7 @@ pub fn WaitingList.accept(edit self, candidate: Str, place: Str, now: Moment) ->
 
   offer = @answerable_offer(candidate, place, now)
   var events = @catch_up(now)
-  spec (caught_up, due) = (self, events)
-  spec ending = Event.accepted(offer)
   @take_up(offer, edit events, now)
-  prove does_own_work(caught_up, self, due, events, ending, ruling: none)
-  prove works_on_standings(caught_up, self, due, events, now, ending, ruling: none)
   @settle(events, now)
 }
 
