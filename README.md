@@ -46,8 +46,8 @@ demo/main.stet is a longer program, with a holiday, a decline and a missed deadl
 A list is a plain value, which reads no clock, sends nothing and stores nothing. Each change takes
 the time and returns events (events.stet). After each one, save the list with its events, tell the
 people concerned, and set a timer to call `advance` at `next_due(now)`. Any change but `add_place`
-first ends overdue offers, so its events may be about other people. A change that isn't allowed
-fails with a `Refusal`.
+first ends overdue offers, and then suspensions that are over, so its events may be about other
+people. A change that isn't allowed fails with a `Refusal`.
 
 A list is saved as JSON. To save its events too, put both in a record of your own that `is Json`.
 In a type that's saved as `Bytes`, make the field a `json.AsText<WaitingList>`.
@@ -59,21 +59,32 @@ In a type that's saved as `Bytes`, make the field a `json.AsText<WaitingList>`.
 | `close(place, now)` | Stops offering a place, and withdraws its offer. A holder stays. |
 | `join(candidate, choices, absences, now)` | Joins the back of the line. Choices are kinds, best first. Make an absence with `Absence.days(first, last, utc_offset)` or `Absence.between(from, until)`. |
 | `accept(candidate, place, now)`, `decline(…)` | Answers an offer. |
-| `advance(now)` | Ends overdue offers, and makes those that are due. |
+| `advance(now)` | Ends overdue offers and suspensions that are over, and makes the offers that are due. |
 | `set_choices(candidate, choices, now)`, `set_absences(…)` | Changes what a candidate wants, or when they're away. |
 | `reconsider(candidate, place, now)` | Makes a candidate eligible again for one place that they declined or missed. |
 | `give_up_place(candidate, now)` | Frees a place. Its holder goes on waiting for better ones. |
 | `leave(candidate, now)` | Leaves the list, and frees any place or offer. |
 | `assign(candidate, place, now)` | Records an existing holder with no offer, and opens the place for later. |
+| `set_miss_limit(limit, now)` | Suspends people whose misses reach `limit`, until they're reinstated. `none` removes the limit. |
+| `set_decline_limit(limit, now)` | Suspends people for a while when their declines reach a limit, such as `DeclineLimit { declines: 2, length: 24h * 30 }`. `none` removes it. |
+| `suspend(candidate, until, now)` | Suspends someone until that moment, or with `none` until they're reinstated, and withdraws their offer. |
+| `reinstate(candidate, now)` | Ends any suspension, resets both counts and forgets the candidate's missed deadlines. |
 
 To read a list, use `line`, `position`, `waiting_for`, `held_by`, `holder_of`, `offer_to`,
-`offer_of`, `open_offers`, `skip_reason`, `choices_of`, `absences_of`, `place_names`, `kind_of` and
-`is_open`.
+`offer_of`, `open_offers`, `skip_reason`, `choices_of`, `absences_of`, `place_names`, `kind_of`,
+`is_open`, `misses_of`, `declines_of`, `suspension_of` and `suspensions`, and the fields `miss_limit`
+and `decline_limit`.
 
 A candidate is eligible for a place unless they didn't choose its kind, hold one that they rank at
-least as high, declined it, missed a deadline that counts for it, can't be reached, or have an open
-offer. A missed deadline counts for every place that's then open, has no holder and would be a gain
-for them, or for none if they're away at the deadline. NOTES.md has the finer points.
+least as high, are suspended, declined it, missed a deadline that counts for it, can't be reached, or
+have an open offer. A missed deadline counts for every place that's then open, has no holder and
+would be a gain for them, or for none if they're away at the deadline.
+
+Each candidate has a count of misses, which any answer resets, and of declines, which accepting
+resets. A deadline during an absence and a declined upgrade aren't counted. A list starts with no
+limits. A `Limit` is 1 or more and a `SuspensionLength` is positive, so check what a user types with
+`Limit.of` and `SuspensionLength.of`. A suspended candidate keeps their position and any place that
+they hold. NOTES.md has the finer points.
 
 With 10,000 candidates who each have a few choices, and 2,000 places, a change takes a millisecond
 or two, however many places are vacant, and the list saves as 1 MB. Two things cost more.
@@ -89,10 +100,11 @@ When 2,000 offers expire together on that list (test/silence.stet):
 |-|-|-|
 | 200 kinds, and each candidate chose two | 0.5 s | 2.2 MB |
 | All of one kind | 2.5 s, in about 1 GB of memory | 123 MB |
+| All of one kind, with a miss limit of 1 | 0.8 s | 1.2 MB |
 
-With one kind, each further 2,000 who don't answer add as much again to the size. If the line runs
+With one kind and no limit, each further 2,000 who don't answer add 122 MB more. If the line runs
 out and the places stand vacant, every change and `next_due` also takes about 0.8 s for each 2,000
-who missed them. Closing the places forgets the misses.
+who missed them. Closing the places forgets the misses, and none is kept for someone who's suspended.
 
 ## What's proved
 Of every list, including one that was loaded, since loading checks these and refuses it otherwise:
@@ -102,20 +114,24 @@ Of every list, including one that was loaded, since loading checks these and ref
 - Every choice is the kind of some place.
 - A decline or a missed deadline is only kept for someone in the line, and for an open place that
   nobody holds and that isn't on offer to them.
+- A suspended candidate has no open offer, and no missed deadline is kept for them.
 
 Of every change:
 - Nobody loses a held place except by their own `accept`, `give_up_place` or `leave`. Accepting
   gives them the place that was offered.
-- Only joining at the back and leaving change the line, so a skipped candidate keeps their position.
-- Choices, absences and which places are open change only as the call asks.
+- Only joining at the back and leaving change the line, so a skipped or suspended candidate keeps
+  their position.
+- Choices, absences, limits and which places are open change only as the call asks.
+- Nobody is suspended except by `suspend`, or on reaching a limit that the list had before the call.
+  A deadline during an absence, or a declined upgrade, never does it.
 - It's refused just when it should be, and then changes nothing. An open offer can be accepted or
   declined before its deadline, and not from then on. An overdue one doesn't block `assign`.
 
 Of every change that takes the time and isn't refused, and the events that it returns:
 - Every overdue offer is reported as expired. Any other stands, with its deadline, unless the call
-  answers or withdraws it. Only closing its place, leaving, or new choices under which it's no gain
-  withdraw it. Each offer that ends is reported, only as having ended the way it did, and no other
-  is reported as ended.
+  answers or withdraws it. Only closing its place, leaving, `suspend`, or new choices under which
+  it's no gain withdraw it. Each offer that ends is reported, only as having ended the way it did,
+  and no other is reported as ended.
 - A new offer goes to the first eligible candidate, with the whole reply time. It's reported with
   everyone who's ahead of them, each with a reason that's true of the list as the call leaves it.
   Every `offered` event is of such an offer.
@@ -127,30 +143,39 @@ Of every change that takes the time and isn't refused, and the events that it re
   the places that were open, had no holder and were a gain before the call, and doesn't replace a
   decline. It's recorded for none if the candidate was away at the deadline. Each is forgotten just
   when the candidate reconsiders that place or leaves, or the place is closed or gets a holder.
+  A missed deadline is also dropped when its candidate is suspended or reinstated.
+- Each candidate's counts and suspension, with its cause, start and end, are just what NOTES.md says.
+  A miss or a counted decline that reaches its limit suspends them. A suspension ends only when it's
+  over or replaced, or they're reinstated or leave. One that's over is ended, with both counts reset.
+- `suspended` is reported for just the suspensions that the call began, and `reinstated` for just the
+  candidates whose suspension it ended by `reinstate` or because it was over.
 
 Of `advance`:
 - It makes no offer to someone whose deadline it finds missed, unless they were away at that
   deadline. If they were, they can still have every place that they could before.
 
 Of reading and saving:
-- `next_due` is the first moment at which an offer is overdue or one could be made. Nothing happens
-  between calls, so calling `advance` then is up to you.
+- `next_due` is the first moment at which an offer is overdue, a suspension is over or an offer could
+  be made. Nothing happens between calls, so calling `advance` then is up to you.
 - `skip_reason` gives a true reason, or none just if the candidate is eligible.
-- Loading's checks pass every list that the package saves, and give back the same places and
+- `suspensions` lists every suspension, and no others.
+- Loading's checks pass every list that the package saves, and give back the same limits, places and
   candidates in the same order. The JSON text in between is only tested.
 
 The claims are on `WaitingList` and its methods, in the terms of rules.stet, and in proved.stet and
 saving.stet. Those about events are written on each change, so a new change needs its own.
-stages.stet has the lemma that proves them.
+stages.stet has the lemmas that prove them.
 
 ## What's only tested
 These are tested by examples, and against a plain model in tests/model.tests:
 - which of several vacant places of one kind is offered, and which reason is given if several apply
 - the `opened`, `closed`, `assigned` and `vacated` events, the order of events (with `expired`
-  first), that none is repeated, and that `unfilled` is only reported when a place comes free
-- what `position` and `waiting_for` return, and the order of `open_offers`
+  first, and a limit's `suspended` directly after its cause), that none is repeated, and that
+  `unfilled` is only reported when a place comes free
+- what `position` and `waiting_for` return, and the order of `open_offers` and `suspensions`
 - that a list reads back from its JSON text, which is also tried on generated names and times
 
 Turning dates into absences is tested by examples and on generated dates. Which `Refusal` a change
-gives, and its wording, are tested by examples. Two internal lookups are checked at run time, and
-would panic if the package had a bug. Speed is tested by the scripts in test/.
+gives, its wording, and that older saved lists load, are tested by examples. Two internal lookups are
+checked at run time, and would panic if the package had a bug. So would adding to a count that had
+been edited to 2^56 in a saved list. Speed is tested by the scripts in test/.
