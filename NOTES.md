@@ -1,7 +1,16 @@
 # Notes
 
 ## Open questions
-None.
+The ticket on changing a place's kind clashes with two rules below, which it doesn't name. They're
+kept, on just the inputs where they clash.
+- **May an offer stand when a change of kind makes it no gain?** The ticket says that open offers
+  stand, and rule 8 that each is a gain. Say Ann wants only sunny, and the plot that she's offered is
+  made shady. For now that offer is withdrawn, as it would be after new choices. Otherwise she could
+  accept a plot that she never asked for, or give up a better one for it.
+- **May the last place of a kind change while someone has chosen that kind?** The ticket says that
+  nobody's choices are edited, and rule 9 that every choice is some place's kind. For now the change
+  is refused as `last_of_kind`. The organiser can first change those people's choices, or add another
+  place of that kind. Otherwise they'd wait for a kind that doesn't exist, with no sign of it.
 
 ## Rules that must always hold
 1. A place has at most one holder or open offer, and never both.
@@ -24,6 +33,8 @@ None.
 12. Only the organiser or a limit suspends someone. A deadline during an absence, or a declined
     upgrade, never does.
 13. Suspension costs nobody their position or the place that they hold.
+14. Changing a place's kind costs nobody their position or the place that they hold.
+15. Changing a place's kind changes no other place's kind.
 
 ## Other rules
 - Candidates rank kinds of place, such as "sunny plot" or "Monday class". A place that's given no kind
@@ -64,6 +75,14 @@ None.
   appears, and a candidate may have no choices.
 - A held place whose kind isn't among its holder's choices ranks below all of them.
 - New choices keep a candidate's position, and withdraw their offer only if it's no longer a gain.
+- A place whose kind is changed keeps its name, its order among the places, its holder, and the
+  declines and missed deadlines that count for it, and stays open or closed. From then on it counts as
+  its new kind everywhere, and nobody's choices are edited. The new kind may be one that no place has.
+- Offers that are overdue at a change of kind end under the old kinds. It then reports `reclassified`,
+  unless the place already has that kind, and then `withdrawn` if the offer of that place, or the offer
+  to its holder, is no longer a gain. That adds to neither count. Every other offer stands.
+- A kind's last place can't change while that kind is among anyone's choices, even those of a holder
+  or of someone who's suspended. A closed place counts as a place of its kind.
 - Someone who leaves and joins again starts at the back, with no declines, missed deadlines,
   counts or suspension.
 - A change that takes the time ends overdue offers first, then reinstates those whose suspensions are
