@@ -41,12 +41,13 @@ pub type Event =
   | accepted(offer: Offer)
   | declined(offer: Offer)
   | expired(offer: Offer)
-  // The place was closed, or the candidate left, was suspended or no longer wants it.
+  // The place was closed, the candidate left or was suspended, or it's no longer a gain for them.
   | withdrawn(offer: Offer)
   | assigned(candidate: Text, place: Text)
   | vacated(candidate: Text, place: Text)
   | suspended(suspension: Suspension)
   | reinstated(candidate: Text)
+  | reclassified(place: Text, old_kind: Text, new_kind: Text)
 
 // Returns the place that this event leaves in need of a new offer.
 fn Event.freed_place(self) -> Str? {
@@ -54,6 +55,6 @@ fn Event.freed_place(self) -> Str? {
     :opened(place) | :vacated(_, place) => place
     :declined(offer) | :expired(offer) | :withdrawn(offer) => offer.place
     :closed(_) | :offered(_, _) | :unfilled(_, _) | :accepted(_) | :assigned(_, _) => none
-    :suspended(_) | :reinstated(_) => none
+    :suspended(_) | :reinstated(_) | :reclassified(_, _, _) => none
   }
 }

@@ -16,7 +16,11 @@ fn gains(choices: [Text], held: Text?, places: Map<Text, Place>) -> [Text] {
   require if held is some(name) { places.has(name) } else { true }
 
   own = held else return choices
-  rank = choices.find(places[own].kind) else return choices
+  ranked_above(choices, places[own].kind)
+}
+
+fn ranked_above(choices: [Text], kind: Str) -> [Text] {
+  rank = choices.find(kind) else return choices
   choices[..rank]
 }
 

@@ -31,6 +31,7 @@ pub type Refusal =
   | place_in_use(Text)
   | has_place_or_offer(candidate: Text)
   | ends_too_soon(until: Moment)
+  | last_of_kind(place: Text, kind: Text)
 
 Refusal is Shown {
   fn text(self) -> Text {
@@ -47,6 +48,8 @@ Refusal is Shown {
       :place_in_use(place) => "{place} has a holder or an open offer"
       :has_place_or_offer(candidate) => "{candidate} already has a place or an open offer"
       :ends_too_soon(until) => "a suspension until {until} would already be over"
+      :last_of_kind(place, kind) =>
+        "{place} is the only place of the kind {kind}, which someone has chosen"
     }
   }
 }
@@ -121,7 +124,7 @@ pub type WaitingList {
   claim every pub method except [join, leave, set_absences] {
     every name: Text { @absences_of(name) == (old self).absences_of(name) }
   }
-  claim every pub method except [add_place] {
+  claim every pub method except [add_place, reclassify] {
     every name: Text { @kind_of(name) == (old self).kind_of(name) }
   }
   claim every pub method except [add_place, open, close, assign] {
@@ -218,6 +221,18 @@ pub fn WaitingList.close(edit self, place: Str, now: Moment) -> List<Event> fail
   @withdraw_and_shut(place, edit events, now)
   prove does_own_work(caught_up, self, due, events, ending, ruling: none)
   prove works_on_standings(caught_up, self, due, events, now, ending, ruling: none)
+  @settle(events, now)
+}
+
+// Changes a place's kind, and nothing else about it. The offer of it, or the offer to its holder,
+// is withdrawn if that's no longer a gain. The last place of a kind can't change while anyone has
+// that kind among their choices.
+pub fn WaitingList.reclassify(edit self, place: Str, kind: Str, now: Moment) -> List<Event>
+    fails Refusal {
+  @check_place(place)
+  @check_new_kind(place, kind)
+  var events = @catch_up(now)
+  @change_kind(place, kind, edit events)
   @settle(events, now)
 }
 
@@ -691,6 +706,36 @@ fn WaitingList.withdraw_and_shut(edit self, place: Str, edit events: List<Event>
   @shut(place)
 }
 
+// Does the work of `reclassify`.
+fn WaitingList.change_kind(edit self, place: Str, kind: Str, edit events: List<Event>) {
+  require @places.has(place)
+
+  if @places[place].kind == kind { return }
+  events.push(:reclassified(place, @places[place].kind, kind))
+  if @offer_spoiled_by(place, kind) is some(offer) {
+    @end_offer(offer.candidate)
+    events.push(:withdrawn(offer))
+  }
+
+  @places[place].kind = kind
+}
+
+// Returns the open offer that would be no gain if this place had this kind. That can only be the
+// offer of the place, or the offer to its holder.
+fn WaitingList.offer_spoiled_by(self, place: Str, kind: Str) -> Offer? {
+  require @places.has(place)
+
+  match @places[place].use {
+    :empty => none
+    :offered(name) => if @wanted_by(name).has(kind) { none } else { @offer_to(name) }
+    :held(name) => {
+      offer = try @offer_to(name)
+      better = ranked_above(@candidates[name].choices, kind)
+      if better.has(@places[offer.place].kind) { none } else { offer }
+    }
+  }
+}
+
 // Does the work of `accept`.
 fn WaitingList.take_up(edit self, offer: Offer, edit events: List<Event>, now: Moment) {
   proved require @has_offer(offer)
@@ -803,6 +848,18 @@ fn WaitingList.check_choices(self, choices: [Text]) fails Refusal {
 
   for kind in choices {
     if not @places.any((_, place) => place.kind == kind) { fail :unknown_kind(kind) }
+  }
+}
+
+// So would a kind whose last place became something else.
+fn WaitingList.check_new_kind(self, place: Str, kind: Str) fails Refusal {
+  require @places.has(place)
+
+  old_kind = @places[place].kind
+  if kind == old_kind { return }
+  if @places.any((name, other) => name != place and other.kind == old_kind) { return }
+  if @candidates.any((_, candidate) => candidate.choices.has(old_kind)) {
+    fail :last_of_kind(place, old_kind)
   }
 }
 

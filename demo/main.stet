@@ -27,6 +27,7 @@ fn describe(event: Event) -> Text {
     :vacated(candidate, place) => "{candidate} moves out of {place}"
     :suspended(suspension) => "{suspension.candidate} is suspended"
     :reinstated(candidate) => "{candidate} is reinstated"
+    :reclassified(place, old_kind, new_kind) => "{place} changes from {old_kind} to {new_kind}"
   }
 }
 

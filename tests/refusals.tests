@@ -16,6 +16,7 @@ test "each change says which name it doesn't know" {
   expect list.close("s1", day(0)) fails :unknown_place("s1")
   expect list.assign("Ann", "sunny", day(0)) fails :unknown_place("sunny")
   expect list.reconsider("Ann", "S9", day(0)) fails :unknown_place("S9")
+  expect list.reclassify("sunny", "shady", day(0)) fails :unknown_place("sunny")
 }
 
 test "a late reply is told which offer it missed" {
@@ -40,4 +41,5 @@ test wording {
   :place_in_use("S1")              => "S1 has a holder or an open offer"
   :has_place_or_offer("Ann")       => "Ann already has a place or an open offer"
   :ends_too_soon(day(2))           => "a suspension until 1970-01-03T00:00:00.000Z would already be over"
+  :last_of_kind("H1", "shady")     => "H1 is the only place of the kind shady, which someone has chosen"
 }
