@@ -7,12 +7,12 @@ import waitlist { Absence, DeclineLimit, Event, Offer, Skip, SkipReason, Suspens
 import ./garden { away, day, garden }
 
 type Person = ann | bo | cy | di | ed
-type Kind = sunny | shady | corner
+type Kind = sunny | shady | corner | raised
 type Days = Int where 0 <= it <= 8
 type Few = Int where 1 <= it <= 3
 
 // These are the plots that `garden` has, in its order.
-table Plot | title: Str | kind: Kind {
+table Plot | title: Str | first_kind: Kind {
   s1       | "S1"       | :sunny
   s2       | "S2"       | :sunny
   h1       | "H1"       | :shady
@@ -28,6 +28,7 @@ data Penalty { declines: Few, length: Days }
 type Step =
   | open(List<Plot>)
   | close(Plot)
+  | reclassify(Plot, Kind)
   | join(Person, List<Kind>, List<Trip>)
   | leave(Person)
   | give_up(Person)
@@ -57,6 +58,7 @@ data Promise { person: Person, plot: Plot, deadline: Moment }
 type Model {
   members: List<Member> = [],
   open: Set<Plot> = Set(),
+  new_kinds: Map<Plot, Kind> = Map(),
   holdings: Map<Person, Plot> = Map(),
   promises: List<Promise> = [],
   passes: Map<(Person, Plot), SkipReason> = Map(),
@@ -65,6 +67,12 @@ type Model {
 }
 
 fn Model.seat(self, person: Person) -> Int? { @members.find_where(each => each.person == person) }
+
+fn Model.kind(self, plot: Plot) -> Kind { @new_kinds.get(plot) else plot.first_kind }
+
+fn Model.has_kinds(self, kinds: [Kind]) -> Bool {
+  kinds.all(kind => Plot.all.any(plot => @kind(plot) == kind))
+}
 
 fn Model.promise_to(self, person: Person) -> Promise? {
   @promises.first_where(each => each.person == person)
@@ -79,7 +87,7 @@ fn rank(member: Member, kind: Kind) -> Int { member.choices.find(kind) else memb
 
 fn Model.is_gain(self, member: Member, kind: Kind) -> Bool {
   held = @holdings.get(member.person) else return member.choices.has(kind)
-  rank(member, kind) < rank(member, held.kind)
+  rank(member, kind) < rank(member, @kind(held))
 }
 
 fn Member.is_away(self, moment: Moment) -> Bool {
@@ -87,8 +95,8 @@ fn Member.is_away(self, moment: Moment) -> Bool {
 }
 
 fn Model.reason(self, member: Member, plot: Plot, now: Moment) -> SkipReason? {
-  if not member.choices.has(plot.kind) { return :not_chosen }
-  if not @is_gain(member, plot.kind) { return :holds_as_good }
+  if not member.choices.has(@kind(plot)) { return :not_chosen }
+  if not @is_gain(member, @kind(plot)) { return :holds_as_good }
   if member.suspension is not none { return :suspended }
   if @passes.get((member.person, plot)) is some(reason) { return reason }
   if member.is_away(now) { return :unreachable }
@@ -119,6 +127,11 @@ fn Model.withdraw(edit self, person: Person, edit report: Report) {
   promise = @promise_to(person) else return
   @promises.retain(each => each != promise)
   report.frees(promise.plot, :withdrawn(promise.offer()))
+}
+
+fn Model.withdraw_if_no_gain(edit self, member: Member, edit report: Report) {
+  promise = @promise_to(member.person) else return
+  if not @is_gain(member, @kind(promise.plot)) { @withdraw(member.person, edit report) }
 }
 
 fn Model.move_out(edit self, person: Person, edit report: Report) {
@@ -184,8 +197,17 @@ fn Model.attempt(edit self, step: Step, today: Int) -> List<Event>? {
         @passes.swap_remove((person, plot))
       }
     }
+    :reclassify(plot, kind) => {
+      if kind != @kind(plot) {
+        report.events.push(:reclassified(plot.title, @kind(plot).name, kind.name))
+      }
+
+      @new_kinds[plot] = kind
+      if not @members.all(member => @has_kinds(member.choices)) { return none }
+      for member in copy @members { @withdraw_if_no_gain(member, edit report) }
+    }
     :join(person, choices, trips) => {
-      if @seat(person) is not none { return none }
+      if @seat(person) is not none or not @has_kinds(choices) { return none }
       @members.push(Member { person, choices, absences: absences(trips, today) })
     }
     :leave(person) => {
@@ -196,16 +218,16 @@ fn Model.attempt(edit self, step: Step, today: Int) -> List<Event>? {
     }
     :give_up(person) => {
       held = try @holdings.get(person)
+      kind = @kind(held)
       edit member = @members[try @seat(person)]
-      member.choices.truncate(rank(member, held.kind))
+      member.choices.truncate(rank(member, kind))
       @move_out(person, edit report)
     }
     :choose(person, choices) => {
       seat = try @seat(person)
+      if not @has_kinds(choices) { return none }
       @members[seat].choices = choices
-      if @promise_to(person) is some(promise) and not @is_gain(@members[seat], promise.plot.kind) {
-        @withdraw(person, edit report)
-      }
+      @withdraw_if_no_gain(@members[seat], edit report)
     }
     :travel(person, trips) => @members[try @seat(person)].absences = absences(trips, today)
     :assign(person, plot) => {
@@ -272,7 +294,7 @@ fn Model.expire(edit self, now: Moment) -> Report {
 
     for plot in Plot.all {
       if not @open.has(plot) or @holdings.values().has(plot) { continue }
-      if @is_gain(member, plot.kind) and @passes.get((member.person, plot)) != :declined {
+      if @is_gain(member, @kind(plot)) and @passes.get((member.person, plot)) != :declined {
         @passes[(member.person, plot)] = :missed_deadline
       }
     }
@@ -284,7 +306,7 @@ fn Model.expire(edit self, now: Moment) -> Report {
 fn Model.make_offers(edit self, take report: Report, now: Moment) -> List<Event> {
   for seat, member in copy @members {
     possible = Plot.all.filter(plot => @is_vacant(plot) and @reason(member, plot, now) is none)
-    plot = possible.min_by(plot => rank(member, plot.kind)) else continue
+    plot = possible.min_by(plot => rank(member, @kind(plot))) else continue
     promise = Promise { person: member.person, plot, deadline: now + 24h * 7 }
     report.events.push(:offered(promise.offer(), @skips(@members[..seat], plot, now)))
     @promises.push(promise)
@@ -305,6 +327,7 @@ fn perform(edit list: WaitingList, step: Step, today: Int) -> List<Event> {
   match step {
     :open(plots) => list.open(plots.map(plot => plot.title), now)
     :close(plot) => list.close(plot.title, now)
+    :reclassify(plot, kind) => list.reclassify(plot.title, kind.name, now)
     :join(who, kinds, trips) => list.join(who.name, names(kinds), absences(trips, today), now)
     :leave(who) => list.leave(who.name, now)
     :give_up(who) => list.give_up_place(who.name, now)
@@ -345,9 +368,14 @@ fn compare(edit list: WaitingList, edit model: Model, step: Step, today: Int) {
   expect list.suspensions() == model.members.filter_map(member => member.suspension)
   expect list.open_offers()
     == model.members.filter_map(member => model.promise_to(member.person)?.offer())
+  for kind in Kind.all {
+    gainers = model.members.filter(member => model.is_gain(member, kind))
+    expect list.waiting_for(kind.name) == gainers.map(member => copy member.person.name)
+  }
+
+  expect list.place_names() == Plot.all.map(plot => copy plot.title)
   for plot in Plot.all {
-    gainers = model.members.filter(member => model.is_gain(member, plot.kind))
-    expect list.waiting_for(plot.kind.name) == gainers.map(member => copy member.person.name)
+    expect list.kind_of(plot.title) == model.kind(plot).name
     expect list.is_open(plot.title) == model.open.has(plot)
   }
 
@@ -374,7 +402,7 @@ test "any steps agree with the model" (steps: List<(Step, Days)>) {
 fn likely_step(model: Model, edit rng: random.Rng) -> Step {
   person = Person.all[rng.below(5)]
   plot = Plot.all[rng.below(4)]
-  kinds = List.filled_by(1 + rng.below(4), _ => Kind.all[rng.below(3)])
+  kinds = List.filled_by(1 + rng.below(4), _ => model.kind(Plot.all[rng.below(4)]))
   trips = List.filled_by(rng.below(3), _ => Trip { start: rng.below(9), length: rng.below(9) })
   if model.promise_to(person) is some(promise) and rng.below(3) > 0 {
     return if rng.below(2) == 0 {
@@ -385,7 +413,7 @@ fn likely_step(model: Model, edit rng: random.Rng) -> Step {
   }
 
   length = rng.below(9)
-  match rng.below(19) {
+  match rng.below(22) {
     0 | 1 => :open([plot, Plot.all[rng.below(4)]])
     2 => :close(plot)
     3..=5 => :join(person, kinds, trips)
@@ -399,13 +427,14 @@ fn likely_step(model: Model, edit rng: random.Rng) -> Step {
     14 | 15 => :reinstate(person)
     16 => :limit_misses(Few.of(rng.below(4)))
     17 => :limit_declines(Few.of(rng.below(4)).map(declines => Penalty { declines, length }))
+    18..=20 => :reclassify(plot, Kind.all[rng.below(4)])
     else => :advance
   }
 }
 
 test "long, busy runs agree with the model, across saves and a clock that goes back" {
   var rng = random.new(each(0..40)), list = garden(), model = Model {}, today = 0
-  for _ in 0..300 {
+  for _ in 0..350 {
     today += rng.below(5) - 1
     compare(edit list, edit model, likely_step(model, edit rng), today)
     if rng.below(10) == 0 { list = json.decode<WaitingList>(json.encode(list)) }
