@@ -226,3 +226,26 @@ proof fn offers_change_no_stakes(before: WaitingList, after: WaitingList) {
 
   prove every place: Text { after.holder_of(place) == before.holder_of(place) }
 }
+
+// Ending overdue offers changes neither whether a new kind is allowed, nor what it withdraws.
+proof fn a_new_kind_can_be_judged_first(
+  before: WaitingList,
+  after: WaitingList,
+  place: Text,
+  kind: Text,
+  now: Moment,
+) {
+  require only_offers_and_standings_changed(before, after) and before.can_reclassify(place, kind)
+  require every name: Text {
+    after.offer_to(name)
+      == if has_time_left(before.offer_to(name), now) { before.offer_to(name) } else { none }
+  }
+
+  claim after.can_reclassify(place, kind)
+  claim withdrawal_of(after.offer_lost_by(place, kind), now)
+    == withdrawal_of(before.offer_lost_by(place, kind), now)
+
+  prove after.holder_of(place) == before.holder_of(place)
+  prove after.offer_of(place)
+    == if has_time_left(before.offer_of(place), now) { before.offer_of(place) } else { none }
+}

@@ -185,6 +185,53 @@ pub spec fn WaitingList.unwanted_offer(self, name: Str, choices: [Text]) -> Offe
   if is_gain(choices, @held_by(name), try @kind_of(offer.place), @places) { none } else { offer }
 }
 
+// Whether this place exists, and every choice would still be some place's kind if it had this one.
+pub spec fn WaitingList.can_reclassify(self, place: Str, kind: Str) -> Bool {
+  @kind_of(place) is not none and every name: Text {
+    if @choices_of(name) is some(choices) {
+      every choice in choices {
+        choice == kind or any other: Text { other != place and @kind_of(other) == choice }
+      }
+    }
+  }
+}
+
+// Returns the offer of this place or to its holder, if it wouldn't be a gain under this kind.
+pub spec fn WaitingList.offer_lost_by(self, place: Str, kind: Str) -> Offer? {
+  if @offer_of(place) is some(offer) {
+    choices = try @choices_of(offer.candidate)
+    return if is_gain(choices, @held_by(offer.candidate), kind, @places) { none } else { offer }
+  }
+
+  holder = try @holder_of(place)
+  upgrade = try @offer_to(holder)
+  choices = try @choices_of(holder)
+  if rank(choices, try @kind_of(upgrade.place)) < rank(choices, kind) { none } else { upgrade }
+}
+
+// Whether every offer that had time left, and would be a gain afterward, still stands.
+pub spec fn keeps_useful_offers(before: WaitingList, after: WaitingList, now: Moment) -> Bool {
+  every name: Text {
+    if before.offer_to(name) is some(offer)
+        and now < offer.deadline
+        and after.choices_of(name) is some(choices)
+        and after.kind_of(offer.place) is some(kind)
+        and is_gain(choices, after.held_by(name), kind, after.places) {
+      after.offer_to(name) == offer
+    }
+  }
+}
+
+// Whether `reclassified` is reported just if this place had another kind, and with both kinds.
+pub spec fn reports_new_kind(before: WaitingList, events: [Event], place: Str, kind: Str) -> Bool {
+  was = before.kind_of(place) else return false
+  (was == kind or events.has(:reclassified(place, was, kind))) and every event in events {
+    if event is :reclassified(changed, old_kind, new_kind) {
+      changed == place and old_kind == was and new_kind == kind and was != kind
+    }
+  }
+}
+
 pub spec fn withdrawal_of(offer: Offer?, now: Moment) -> Event? {
   if has_time_left(offer, now) { :withdrawn(try offer) } else { none }
 }

@@ -80,7 +80,7 @@ spec fn does_own_work(
       due.has(event)
         or event == ending
         or event is :opened(_) | :closed(_) | :assigned(_, _) | :vacated(_, _)
-        or event is :suspended(_) | :reinstated(_)
+        or event is :suspended(_) | :reinstated(_) | :reclassified(_, _, _)
     })
     and (every place: Text {
       if after.stands_empty(place) {
@@ -253,4 +253,28 @@ proof fn expiring_does_no_harm(
         and after.pass(name, offer.place) is none
     }
   }
+}
+
+// The one offer that a change of kind may withdraw is no gain afterward.
+proof fn a_new_kind_ends_no_useful_offer(
+  start: WaitingList,
+  after: WaitingList,
+  events: [Event],
+  place: Text,
+  kind: Text,
+  now: Moment,
+) {
+  require after.kind_of(place) == kind and other_places_stay(start, after, place)
+  require every name: Text {
+    after.choices_of(name) == start.choices_of(name) and after.held_by(name) == start.held_by(name)
+  }
+
+  require keeps_deadlines(
+    start,
+    after,
+    events,
+    now,
+    withdrawal_of(start.offer_lost_by(place, kind), now),
+  )
+  claim keeps_useful_offers(start, after, now)
 }

@@ -229,10 +229,31 @@ pub fn WaitingList.close(edit self, place: Str, now: Moment) -> List<Event> fail
 // that kind among their choices.
 pub fn WaitingList.reclassify(edit self, place: Str, kind: Str, now: Moment) -> List<Event>
     fails Refusal {
+  claim succeeds == (old self).can_reclassify(place, kind)
+  claim if fails { identical(self, old self) }
+  claim if succeeds {
+    @kind_of(place) == kind and reports_new_kind(old self, result, place, kind)
+  }
+
+  claim other_places_stay(old self, self, place)
+  claim if succeeds { @wastes_no_place(now) }
+  claim if succeeds { offers_in_turn(old self, self, result, now) }
+  claim if succeeds { records_passes(old self, self, result, now, ruling: none) }
+  claim if succeeds { keeps_useful_offers(old self, self, now) } by {
+    a_new_kind_ends_no_useful_offer(old self, self, result, place, kind, now)
+  }
+
+  spec ending = withdrawal_of((old self).offer_lost_by(place, kind), now)
+  claim if succeeds { keeps_deadlines(old self, self, result, now, ending) }
+  claim if succeeds {
+    keeps_standings(old self, self, result, now, ending, ruling: none)
+  }
+
   @check_place(place)
   @check_new_kind(place, kind)
   var events = @catch_up(now)
-  @change_kind(place, kind, edit events)
+  proof a_new_kind_can_be_judged_first(old self, self, place, kind, now)
+  @change_kind(place, kind, edit events, now)
   @settle(events, now)
 }
 
@@ -707,8 +728,34 @@ fn WaitingList.withdraw_and_shut(edit self, place: Str, edit events: List<Event>
 }
 
 // Does the work of `reclassify`.
-fn WaitingList.change_kind(edit self, place: Str, kind: Str, edit events: List<Event>) {
+fn WaitingList.change_kind(
+  edit self,
+  place: Str,
+  kind: Str,
+  edit events: List<Event>,
+  now: Moment,
+) {
   require @places.has(place)
+  proved require @can_reclassify(place, kind)
+  proved require every name: Text {
+    if @offer_to(name) is some(offer) { now < offer.deadline }
+  }
+
+  proved require every event in events { event is not :reclassified(_, _, _) }
+  claim @kind_of(place) == kind and other_places_stay(old self, self, place)
+  claim @is_open(place) == (old self).is_open(place) and @line() == (old self).line()
+  claim every name: Text {
+    @held_by(name) == (old self).held_by(name)
+      and @choices_of(name) == (old self).choices_of(name)
+      and @absences_of(name) == (old self).absences_of(name)
+      and (@offer_to(name) is none or @offer_to(name) == (old self).offer_to(name))
+  }
+
+  claim reports_new_kind(old self, events, place, kind)
+
+  spec ending = withdrawal_of((old self).offer_lost_by(place, kind), now)
+  claim does_own_work(old self, self, old events, events, ending, ruling: none)
+  claim works_on_standings(old self, self, old events, events, now, ending, ruling: none)
 
   if @places[place].kind == kind { return }
   events.push(:reclassified(place, @places[place].kind, kind))
@@ -724,6 +771,7 @@ fn WaitingList.change_kind(edit self, place: Str, kind: Str, edit events: List<E
 // offer of the place, or the offer to its holder.
 fn WaitingList.offer_spoiled_by(self, place: Str, kind: Str) -> Offer? {
   require @places.has(place)
+  claim result == @offer_lost_by(place, kind)
 
   match @places[place].use {
     :empty => none
@@ -854,6 +902,15 @@ fn WaitingList.check_choices(self, choices: [Text]) fails Refusal {
 // So would a kind whose last place became something else.
 fn WaitingList.check_new_kind(self, place: Str, kind: Str) fails Refusal {
   require @places.has(place)
+  claim succeeds == @can_reclassify(place, kind)
+
+  prove every name: Text {
+    if @choices_of(name) is some(choices) {
+      every choice in choices {
+        any other: Text { @kind_of(other) == choice }
+      }
+    }
+  }
 
   old_kind = @places[place].kind
   if kind == old_kind { return }
