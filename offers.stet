@@ -280,6 +280,7 @@ fn WaitingList.offer_vacant_places(edit self, now: Moment) -> List<Event> {
       @offer_to(other) == (old self).offer_to(other) or @is_among_first(other, at)
     }
 
+    // The lemma after each offer carries this on to the next candidate.
     invariant nobody_is_overtaken(old self, self, now)
     invariant opens_nothing_up(old self, self, now)
 
