@@ -57,6 +57,7 @@ In a type that's saved as `Bytes`, make the field a `json.AsText<WaitingList>`.
 | `add_place(place, kind)` | Adds a closed place. With no kind, its name is its kind. |
 | `open(places, now)` | Starts offering places. Pass together those that come free together, so that each candidate gets their best choice. |
 | `close(place, now)` | Stops offering a place, and withdraws its offer. A holder stays. |
+| `reclassify(place, kind, now)` | Changes a place's kind, even to one that's new. It keeps its holder, its order and its declines and missed deadlines. An offer of it, or to its holder, is withdrawn if that's no longer a gain. It's refused for the last place of a kind that someone has chosen. |
 | `join(candidate, choices, absences, now)` | Joins the back of the line. Choices are kinds, best first. Make an absence with `Absence.days(first, last, utc_offset)` or `Absence.between(from, until)`. |
 | `accept(candidate, place, now)`, `decline(…)` | Answers an offer. |
 | `advance(now)` | Ends overdue offers and suspensions that are over, and makes the offers that are due. |
@@ -121,7 +122,7 @@ Of every change:
   gives them the place that was offered.
 - Only joining at the back and leaving change the line, so a skipped or suspended candidate keeps
   their position.
-- Choices, absences, limits and which places are open change only as the call asks.
+- Choices, absences, limits, each place's kind and which places are open change only as the call asks.
 - Nobody is suspended except by `suspend`, or on reaching a limit that the list had before the call.
   A deadline during an absence, or a declined upgrade, never does it.
 - It's refused just when it should be, and then changes nothing. An open offer can be accepted or
@@ -129,9 +130,9 @@ Of every change:
 
 Of every change that takes the time and isn't refused, and the events that it returns:
 - Every overdue offer is reported as expired. Any other stands, with its deadline, unless the call
-  answers or withdraws it. Only closing its place, leaving, `suspend`, or new choices under which
-  it's no gain withdraw it. Each offer that ends is reported, only as having ended the way it did,
-  and no other is reported as ended.
+  answers or withdraws it. Only closing its place, leaving, `suspend`, or new choices or a new kind
+  under which it's no gain withdraw it. Each offer that ends is reported, only as having ended the
+  way it did, and no other is reported as ended.
 - A new offer goes to the first eligible candidate, with the whole reply time. It's reported with
   everyone who's ahead of them, each with a reason that's true of the list as the call leaves it.
   Every `offered` event is of such an offer.
@@ -154,6 +155,13 @@ Of `advance`:
 - It makes no offer to someone whose deadline it finds missed, unless they were away at that
   deadline. If they were, they can still have every place that they could before.
 
+Of `reclassify`:
+- It gives the place its new kind, changes no other place's, and costs nobody their position or the
+  place that they hold.
+- It's refused just if the place is unknown, or someone's choice would no longer be any place's kind.
+- It reports `reclassified`, with the place and both kinds, just if they differ.
+- Every offer that has time left and is still a gain stands.
+
 Of reading and saving:
 - `next_due` is the first moment at which an offer is overdue, a suspension is over or an offer could
   be made. Nothing happens between calls, so calling `advance` then is up to you.
@@ -172,7 +180,9 @@ These are tested by examples, and against a plain model in tests/model.tests:
 - the `opened`, `closed`, `assigned` and `vacated` events, the order of events (with `expired`
   first, and a limit's `suspended` directly after its cause), that none is repeated, and that
   `unfilled` is only reported when a place comes free
-- what `position` and `waiting_for` return, and the order of `open_offers` and `suspensions`
+- that no change but `reclassify` reports `reclassified`
+- what `position` and `waiting_for` return, and the order of `place_names`, `open_offers` and
+  `suspensions`
 - that a list reads back from its JSON text, which is also tried on generated names and times
 
 Turning dates into absences is tested by examples and on generated dates. Which `Refusal` a change
