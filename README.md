@@ -63,7 +63,7 @@ In a type that's saved as `Bytes`, make the field a `json.AsText<WaitingList>`.
 | `advance(now)` | Ends overdue offers and suspensions that are over, and makes the offers that are due. |
 | `set_choices(candidate, choices, now)`, `set_absences(…)` | Changes what a candidate wants, or when they're away. |
 | `reconsider(candidate, place, now)` | Makes a candidate eligible again for one place that they declined or missed. |
-| `give_up_place(candidate, now)` | Frees a place. Its holder goes on waiting for better ones. |
+| `give_up_place(candidate, now)` | Frees a place. Its holder keeps their position, but only the choices that they ranked above it, which may be none. |
 | `leave(candidate, now)` | Leaves the list, and frees any place or offer. |
 | `assign(candidate, place, now)` | Records an existing holder with no offer, and opens the place for later. |
 | `set_miss_limit(limit, now)` | Suspends people whose misses reach `limit`, until they're reinstated. `none` removes the limit. |
@@ -108,10 +108,14 @@ out and the places stand vacant, every change and `next_due` also takes about 0.
 who missed them. Closing the places forgets the misses, and none is kept for someone who's suspended.
 
 ## What's proved
+A place is a *gain* for a candidate if they chose its kind, and rank it above any place that they
+hold. The rules are about the list as each call leaves it, at the time that you pass in. Nothing
+happens between calls, so calling `advance` at `next_due` is up to you.
+
 Of every list, including one that was loaded, since loading checks these and refuses it otherwise:
 - A place has at most one holder or open offer, and a candidate has at most one open offer and one
   place.
-- An open offer is of an open place that its candidate chose, and ranks above any that they hold.
+- An open offer is of an open place that's a gain for its candidate.
 - Every choice is the kind of some place.
 - A decline or a missed deadline is only kept for someone in the line, and for an open place that
   nobody holds and that isn't on offer to them.
@@ -122,38 +126,44 @@ Of every change:
   gives them the place that was offered.
 - Only joining at the back and leaving change the line, so a skipped or suspended candidate keeps
   their position.
-- Choices, absences, limits, each place's kind and which places are open change only as the call asks.
+- Choices, absences, limits, each place's kind and which places are open change only as the table
+  of changes says. That includes `give_up_place`, which drops choices, and `assign`, which opens its
+  place.
 - Nobody is suspended except by `suspend`, or on reaching a limit that the list had before the call.
   A deadline during an absence, or a declined upgrade, never does it.
-- It's refused just when it should be, and then changes nothing. An open offer can be accepted or
-  declined before its deadline, and not from then on. An overdue one doesn't block `assign`.
+- A change is refused just when it isn't allowed, as with an unknown name, and then changes nothing.
+- An open offer can be accepted or declined before its deadline, and not from then on. An overdue
+  one doesn't block `assign`.
 
 Of every change that takes the time and isn't refused, and the events that it returns:
 - Every overdue offer is reported as expired. Any other stands, with its deadline, unless the call
-  answers or withdraws it. Only closing its place, leaving, `suspend`, or new choices or a new kind
-  under which it's no gain withdraw it. Each offer that ends is reported, only as having ended the
-  way it did, and no other is reported as ended.
-- A new offer goes to the first eligible candidate, with the whole reply time. It's reported with
-  everyone who's ahead of them, each with a reason that's true of the list as the call leaves it.
-  Every `offered` event is of such an offer.
+  answers or withdraws it.
+- An offer is only withdrawn when its place is closed, its candidate leaves or is suspended by
+  `suspend`, or new choices or a new kind make it no gain.
+- Each offer that ends is reported as ending the way that it did, and no other is reported as ended.
+- A new offer goes to the first eligible candidate, with the whole reply time, and is reported. Every
+  `offered` event is of an open offer, and gives a true reason for skipping each person ahead.
 - If someone gets an offer, no place that they rank higher and could have had is left empty, or
   offered by the same call to someone behind them.
 - No open place is left empty while someone is eligible for it. One that the call freed and nobody
   can take is reported as `unfilled`, with a true reason for the whole line.
-- A decline is recorded only when it's given, for that place. A missed deadline is recorded for just
-  the places that were open, had no holder and were a gain before the call, and doesn't replace a
-  decline. It's recorded for none if the candidate was away at the deadline. Each is forgotten just
-  when the candidate reconsiders that place or leaves, or the place is closed or gets a holder.
-  A missed deadline is also dropped when its candidate is suspended or reinstated.
-- Each candidate's counts and suspension, with its cause, start and end, are just what NOTES.md says.
-  A miss or a counted decline that reaches its limit suspends them. A suspension ends only when it's
-  over or replaced, or they're reinstated or leave. One that's over is ended, with both counts reset.
-- `suspended` is reported for just the suspensions that the call began, and `reinstated` for just the
-  candidates whose suspension it ended by `reinstate` or because it was over.
+- A decline counts only for the place that was declined.
+- A missed deadline counts for just the places that, before the call, were open, had no holder and
+  were a gain. It counts for none if the candidate was away at the deadline, and replaces no decline.
+- A decline or a missed deadline stops counting for a place just when the candidate reconsiders it or
+  leaves, or the place is closed or gets a holder. A missed deadline also stops counting when its
+  candidate is suspended or reinstated.
+- Each candidate's counts, and their suspension's cause, start and end, follow the rules in NOTES.md.
+  A miss or a counted decline that reaches its limit suspends them.
+- A suspension ends only when it's over or replaced, or its candidate is reinstated or leaves. The
+  call ends each one that's over, and resets both of that candidate's counts.
+- `suspended` is reported for just the suspensions that the call began. `reinstated` is reported for
+  just those that were over, or that `reinstate` ended.
 
 Of `advance`:
-- It makes no offer to someone whose deadline it finds missed, unless they were away at that
-  deadline. If they were, they can still have every place that they could before.
+- When it ends an overdue offer, it makes that candidate no new one, unless they were away at the
+  deadline. If they were, they can still have every place that they could before. Another change,
+  such as `open`, may end someone's overdue offer and offer them a place in the same call.
 
 Of `reclassify`:
 - It gives the place its new kind, changes no other place's, and costs nobody their position or the
@@ -163,10 +173,12 @@ Of `reclassify`:
 - Every offer that has time left and is still a gain stands.
 
 Of reading and saving:
-- `next_due` is the first moment at which an offer is overdue, a suspension is over or an offer could
-  be made. Nothing happens between calls, so calling `advance` then is up to you.
-- `skip_reason` gives a true reason, or none just if the candidate is eligible.
-- `suspensions` lists every suspension, and no others.
+- `next_due(now)` is the first moment, from `now` on, at which an offer is overdue, a suspension is
+  over or an offer could be made.
+- `skip_reason` gives a true reason, or none just if the candidate is eligible. None doesn't mean
+  that the place is free: it may be closed, held or on offer to someone else. An overdue offer, or a
+  suspension that's over, is still a reason until a change ends it.
+- `open_offers` and `suspensions` list every one, and no others.
 - Loading's checks pass every list that the package saves, and give back the same limits, places and
   candidates in the same order. The JSON text in between is only tested.
 
@@ -178,8 +190,10 @@ stages.stet has the lemmas that prove them.
 These are tested by examples, and against a plain model in tests/model.tests:
 - which of several vacant places of one kind is offered, and which reason is given if several apply
 - the `opened`, `closed`, `assigned` and `vacated` events, the order of events (with `expired`
-  first, and a limit's `suspended` directly after its cause), that none is repeated, and that
-  `unfilled` is only reported when a place comes free
+  first, and a limit's `suspended` directly after its cause), and that `unfilled` is only reported
+  when a place comes free
+- that no event is repeated in a call, and that a second call at the same moment doesn't report an
+  offer again
 - that no change but `reclassify` reports `reclassified`
 - what `position` and `waiting_for` return, and the order of `place_names`, `open_offers` and
   `suspensions`
