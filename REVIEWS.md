@@ -52,3 +52,55 @@ days. S1 and S2 are sunny, and H1 and H2 are shady.
    away for just that day. `advance` on day 7 offers S1 to Bo, but on day 8 offers it to Ann again.
 10. **One wrong clock reading can't be undone.** An `advance` that's ten years ahead expires Ann's
     offer as a miss, and gives Bo ten years to answer. Going back to the right time changes neither.
+
+## 2027-01-07, of 52ebcca
+**No bug found.** The code is the same as in the review above, so this one looked elsewhere.
+
+### What was tried
+- A separate model in Python, of the rules in the tickets and NOTES.md, with up to 30 candidates and
+  10 places. On 800,000 random calls, of which 320,000 were allowed, it agreed on every event and its
+  order, each refusal's words, each skip reason, `position`, `waiting_for` and `next_due`. The clock
+  sometimes ran backward, and the list was reloaded after a fifth of the calls.
+- 40,000 such calls each on a caller made by `stet release`, and on one built as JavaScript.
+- A server that keeps a list in Stet's store as a `json.AsText`. With 12 callers accepting and
+  declining at once, each of 20 offers took just one answer, and the list survived a restart.
+- Saved text that's doubled, nested, indented, or has a byte-order mark, a repeated key or local
+  times, and a saved list used as a name in another. Each loaded unchanged or was refused, but see 16.
+- On a list of 10,000, a chain of 2,000 upgrades took 1.2 s in all, and 10,000 declines of one place
+  took 10 s.
+
+### For the owner to decide
+These were seen, and break no rule in README.md or NOTES.md, but could hurt someone. They're numbered
+on from the review above, and use the same places and reply time.
+
+11. **A large list can get stuck in Stet's store.** README.md's list of 2,000 lockers of one kind, with
+    no miss limit, saves as 0.9 MB until its offers expire together, and then as 123 MB. The store
+    refuses a change of over 64 MiB, so the offers stay overdue. Each later change ends them first,
+    and is refused too: `advance`, `join`, `leave`, `close` and even `set_miss_limit`. Setting a miss
+    limit of 1 with a false time, from before the deadline, got it going again. That was with the
+    server's limits on CPU and memory raised. With its defaults, `advance` was stopped even for 1,000
+    lockers and 3,000 candidates. README.md gives the sizes, but not that they can stop a list.
+12. **A repeated `give_up_place` can give up a different place,** since it names none, unlike `accept`
+    and `decline`. Ann wants sunny, then shady, holds H1 and is offered S1. She gives up H1 and accepts
+    S1. If her first request is then delivered again, S1 is offered to Bo, and she's left with no
+    place and no choices.
+13. **Honouring a late reply suspends the person who gave it.** The miss limit is 1. Ann wants sunny,
+    then shady, and her acceptance of H1 is refused as `too_late`. The organiser assigns her H1, and
+    that call reports `expired`, `suspended` with no end, and `assigned`. Unless they also reinstate
+    her, S1 goes to Bo, who's behind her, when it opens on day 30.
+14. **Swapping two holders can leave one with nothing.** Ann holds S1 and wants shady, Bo holds H1 and
+    wants sunny, and Cy is waiting for either. `assign` refuses a holder, so both give up their places.
+    S1 is at once offered to Cy, and assigning it to Bo is refused. Closing both places first works,
+    but README.md doesn't say so.
+15. **One kind of suspension lifts another.** Ann is suspended for misses, with no end. Suspending her
+    on day 8 until day 10 replaces that, so on day 10 she's back with no misses, though she never got in
+    touch. And `reinstate`, the one call for someone who's back in touch, also ends a suspension by the
+    organiser, such as one for unpaid fees.
+16. **A misspelled field in a saved list is dropped without warning.** With `suspension` edited to
+    `suspention`, or `miss_limit` to `missLimit`, `json.decode` loads the list without it. This matters
+    if lists are edited by hand, or written by another program.
+17. **Declining one plot can count twice.** The decline limit is 2. Ann declines S1, which stays empty,
+    and is closed for a day and opened again. She's offered it again, declines again and is suspended.
+18. **Entering a very long line is slow,** since each `join` goes through the whole line. With one
+    place standing vacant, 10,000 joins take 2 s in all, and 50,000 take 75 s. With none vacant,
+    50,000 take 13 s.
