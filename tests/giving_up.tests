@@ -1,0 +1,16 @@
+// Giving up a place frees only the place that's meant.
+
+import ./garden { day, list_of, offer }
+
+test "a repeated request doesn't give up the place that was accepted since" {
+  var list = list_of([("S1", "sunny"), ("S2", "sunny"), ("H1", "shady")])
+  _ = list.join("Ann", ["sunny", "shady"], [], day(0))
+  _ = list.assign("Ann", "H1", day(0))
+  _ = list.join("Bo", ["sunny"], [], day(0))
+  expect list.open(["S1"], day(0)).has(:offered(offer("Ann", "S1", 7), []))
+  _ = list.give_up_place("Ann", day(1))
+  _ = list.accept("Ann", "S1", day(2))
+
+  _ = list.give_up_place("Ann", day(3)) catch _ {}
+  expect list.held_by("Ann") == "S1" and list.choices_of("Ann") == ["sunny"]
+}
