@@ -437,9 +437,9 @@ pub fn WaitingList.leave(edit self, candidate: Str, now: Moment) -> List<Event> 
 
 // Frees a candidate's place. They keep their position, and wait only for the choices that they
 // ranked above it, since they'd otherwise be offered the same place straight back.
-pub fn WaitingList.give_up_place(edit self, candidate: Str, now: Moment) -> List<Event>
+pub fn WaitingList.give_up_place(edit self, candidate: Str, place: Str, now: Moment) -> List<Event>
     fails Refusal {
-  claim succeeds == ((old self).held_by(candidate) is not none)
+  claim succeeds == ((old self).held_by(candidate) == place)
   claim if fails { identical(self, old self) }
   claim if succeeds {
     @choices_of(candidate) == (old self).choices_above_own(candidate)
@@ -447,6 +447,10 @@ pub fn WaitingList.give_up_place(edit self, candidate: Str, now: Moment) -> List
 
   claim others_keep_their_wishes(old self, self, candidate)
   claim if succeeds { @held_by(candidate) is none }
+  claim every other: Text {
+    other == place or @holder_of(other) == (old self).holder_of(other)
+  }
+
   claim others_keep_their_places(old self, self, candidate)
   claim if succeeds { @wastes_no_place(now) }
   claim if succeeds { offers_in_turn(old self, self, result, now) }
@@ -457,11 +461,12 @@ pub fn WaitingList.give_up_place(edit self, candidate: Str, now: Moment) -> List
   }
 
   @check_candidate(candidate)
+  @check_place(place)
   if @held_by(candidate) is none { fail :holds_nothing(candidate) }
   var events = @catch_up(now)
   spec (caught_up, due) = (self, events)
   @choose(candidate, copy @wanted_by(candidate))
-  if @vacate(candidate) is some(place) { events.push(:vacated(candidate, place)) }
+  if @vacate(candidate) is some(held) { events.push(:vacated(candidate, held)) }
   prove does_own_work(caught_up, self, due, events, ending: none, ruling: none)
   prove works_on_standings(caught_up, self, due, events, now, ending: none, ruling: none)
   @settle(events, now)

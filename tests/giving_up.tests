@@ -8,9 +8,9 @@ test "a repeated request doesn't give up the place that was accepted since" {
   _ = list.assign("Ann", "H1", day(0))
   _ = list.join("Bo", ["sunny"], [], day(0))
   expect list.open(["S1"], day(0)).has(:offered(offer("Ann", "S1", 7), []))
-  _ = list.give_up_place("Ann", day(1))
+  _ = list.give_up_place("Ann", "H1", day(1))
   _ = list.accept("Ann", "S1", day(2))
 
-  _ = list.give_up_place("Ann", day(3)) catch _ {}
+  _ = list.give_up_place("Ann", "H1", day(3)) catch _ {}
   expect list.held_by("Ann") == "S1" and list.choices_of("Ann") == ["sunny"]
 }

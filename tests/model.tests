@@ -31,7 +31,7 @@ type Step =
   | reclassify(Plot, Kind)
   | join(Person, List<Kind>, List<Trip>)
   | leave(Person)
-  | give_up(Person)
+  | give_up(Person, Plot)
   | choose(Person, List<Kind>)
   | travel(Person, List<Trip>)
   | assign(Person, Plot)
@@ -216,9 +216,9 @@ fn Model.attempt(edit self, step: Step, today: Int) -> List<Event>? {
       @move_out(person, edit report)
       @passes.retain((key, _) => key.0 != person)
     }
-    :give_up(person) => {
-      held = try @holdings.get(person)
-      kind = @kind(held)
+    :give_up(person, plot) => {
+      if @holdings.get(person) != plot { return none }
+      kind = @kind(plot)
       edit member = @members[try @seat(person)]
       member.choices.truncate(rank(member, kind))
       @move_out(person, edit report)
@@ -330,7 +330,7 @@ fn perform(edit list: WaitingList, step: Step, today: Int) -> List<Event> {
     :reclassify(plot, kind) => list.reclassify(plot.title, kind.name, now)
     :join(who, kinds, trips) => list.join(who.name, names(kinds), absences(trips, today), now)
     :leave(who) => list.leave(who.name, now)
-    :give_up(who) => list.give_up_place(who.name, now)
+    :give_up(who, plot) => list.give_up_place(who.name, plot.title, now)
     :choose(who, kinds) => list.set_choices(who.name, names(kinds), now)
     :travel(who, trips) => list.set_absences(who.name, absences(trips, today), now)
     :assign(who, plot) => list.assign(who.name, plot.title, now)
@@ -413,12 +413,12 @@ fn likely_step(model: Model, edit rng: random.Rng) -> Step {
   }
 
   length = rng.below(9)
-  match rng.below(22) {
+  match rng.below(23) {
     0 | 1 => :open([plot, Plot.all[rng.below(4)]])
     2 => :close(plot)
     3..=5 => :join(person, kinds, trips)
     6 => :leave(person)
-    7 => :give_up(person)
+    7 => :give_up(person, model.holdings.get(person) else plot)
     8 | 9 => :choose(person, kinds)
     10 => :travel(person, trips)
     11 => :assign(person, plot)
@@ -428,13 +428,14 @@ fn likely_step(model: Model, edit rng: random.Rng) -> Step {
     16 => :limit_misses(Few.of(rng.below(4)))
     17 => :limit_declines(Few.of(rng.below(4)).map(declines => Penalty { declines, length }))
     18..=20 => :reclassify(plot, Kind.all[rng.below(4)])
+    21 => :give_up(person, plot)
     else => :advance
   }
 }
 
 test "long, busy runs agree with the model, across saves and a clock that goes back" {
   var rng = random.new(each(0..40)), list = garden(), model = Model {}, today = 0
-  for _ in 0..350 {
+  for _ in 0..370 {
     today += rng.below(5) - 1
     compare(edit list, edit model, likely_step(model, edit rng), today)
     if rng.below(10) == 0 { list = json.decode<WaitingList>(json.encode(list)) }

@@ -8,7 +8,7 @@ test "each change says which name it doesn't know" {
   _ = list.join("Ann", ["sunny"], [], day(0))
   expect list.set_choices("ann", [], day(0)) fails :unknown_candidate("ann")
   expect list.set_absences("Bo", [], day(0)) fails :unknown_candidate("Bo")
-  expect list.give_up_place("Bo", day(0)) fails :unknown_candidate("Bo")
+  expect list.give_up_place("Bo", "S1", day(0)) fails :unknown_candidate("Bo")
   expect list.assign("Bo", "S1", day(0)) fails :unknown_candidate("Bo")
   expect list.reconsider("Bo", "S1", day(0)) fails :unknown_candidate("Bo")
   expect list.suspend("Bo", none, day(0)) fails :unknown_candidate("Bo")

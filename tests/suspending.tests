@@ -58,7 +58,7 @@ test "nothing that a suspended candidate does lifts it, short of leaving" {
   expect list.set_absences("Ann", [away(20, 30)], day(10)) == []
   expect list.reconsider("Ann", "S1", day(10)) == []
   expect list.assign("Ann", "corner", day(10)) == [:assigned("Ann", "corner")]
-  expect offers_in(list.give_up_place("Ann", day(10))) == []
+  expect offers_in(list.give_up_place("Ann", "corner", day(10))) == []
   expect list.suspensions() == [suspension("Ann", :organiser, 9)]
   expect list.next_due(day(10)) is none
 
