@@ -35,6 +35,7 @@ kept, on just the inputs where they clash.
 13. Suspension costs nobody their position or the place that they hold.
 14. Changing a place's kind costs nobody their position or the place that they hold.
 15. Changing a place's kind changes no other place's kind.
+16. Giving up a place frees only the place that's named.
 
 ## Other rules
 - Candidates rank kinds of place, such as "sunny plot" or "Monday class". A place that's given no kind

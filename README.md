@@ -63,7 +63,7 @@ In a type that's saved as `Bytes`, make the field a `json.AsText<WaitingList>`.
 | `advance(now)` | Ends overdue offers and suspensions that are over, and makes the offers that are due. |
 | `set_choices(candidate, choices, now)`, `set_absences(…)` | Changes what a candidate wants, or when they're away. |
 | `reconsider(candidate, place, now)` | Makes a candidate eligible again for one place that they declined or missed. |
-| `give_up_place(candidate, now)` | Frees a place. Its holder keeps their position, but only the choices that they ranked above it, which may be none. |
+| `give_up_place(candidate, place, now)` | Frees that place, and is refused unless the candidate holds it. They keep their position, but only the choices that they ranked above it, which may be none. |
 | `leave(candidate, now)` | Leaves the list, and frees any place or offer. |
 | `assign(candidate, place, now)` | Records an existing holder with no offer, and opens the place for later. |
 | `set_miss_limit(limit, now)` | Suspends people whose misses reach `limit`, until they're reinstated. `none` removes the limit. |
@@ -123,7 +123,7 @@ Of every list, including one that was loaded, since loading checks these and ref
 
 Of every change:
 - Nobody loses a held place except by their own `accept`, `give_up_place` or `leave`. Accepting
-  gives them the place that was offered.
+  gives them the place that was offered, and giving up frees only the place that's named.
 - Only joining at the back and leaving change the line, so a skipped or suspended candidate keeps
   their position.
 - Choices, absences, limits, each place's kind and which places are open change only as the table

@@ -27,7 +27,7 @@ pub type Refusal =
   | unknown_candidate(Text)
   | no_such_offer(candidate: Text, place: Text)
   | too_late(Offer)
-  | holds_nothing(candidate: Text)
+  | does_not_hold(candidate: Text, place: Text)
   | place_in_use(Text)
   | has_place_or_offer(candidate: Text)
   | ends_too_soon(until: Moment)
@@ -44,7 +44,7 @@ Refusal is Shown {
       :no_such_offer(candidate, place) => "{candidate} has no open offer of {place}"
       :too_late(offer) =>
         "the offer of {offer.place} to {offer.candidate} ended at {offer.deadline}"
-      :holds_nothing(candidate) => "{candidate} holds no place"
+      :does_not_hold(candidate, place) => "{candidate} doesn't hold {place}"
       :place_in_use(place) => "{place} has a holder or an open offer"
       :has_place_or_offer(candidate) => "{candidate} already has a place or an open offer"
       :ends_too_soon(until) => "a suspension until {until} would already be over"
@@ -436,7 +436,8 @@ pub fn WaitingList.leave(edit self, candidate: Str, now: Moment) -> List<Event> 
 }
 
 // Frees a candidate's place. They keep their position, and wait only for the choices that they
-// ranked above it, since they'd otherwise be offered the same place straight back.
+// ranked above it, since they'd otherwise be offered the same place straight back. The call names
+// the place, so that a late or repeated one can't cost them a place that they've moved to since.
 pub fn WaitingList.give_up_place(edit self, candidate: Str, place: Str, now: Moment) -> List<Event>
     fails Refusal {
   claim succeeds == ((old self).held_by(candidate) == place)
@@ -462,11 +463,12 @@ pub fn WaitingList.give_up_place(edit self, candidate: Str, place: Str, now: Mom
 
   @check_candidate(candidate)
   @check_place(place)
-  if @held_by(candidate) is none { fail :holds_nothing(candidate) }
+  if @held_by(candidate) != place { fail :does_not_hold(candidate, place) }
   var events = @catch_up(now)
   spec (caught_up, due) = (self, events)
   @choose(candidate, copy @wanted_by(candidate))
-  if @vacate(candidate) is some(held) { events.push(:vacated(candidate, held)) }
+  _ = @vacate(candidate)
+  events.push(:vacated(candidate, place))
   prove does_own_work(caught_up, self, due, events, ending: none, ruling: none)
   prove works_on_standings(caught_up, self, due, events, now, ending: none, ruling: none)
   @settle(events, now)

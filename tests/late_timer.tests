@@ -51,7 +51,7 @@ test "a refused call leaves an overdue offer for the next change to report" {
   var list = plot_on_offer(["Ann", "Bo"])
   saved = json.encode(list)
   expect list.decline("Ann", "P", day(8)) fails :too_late(_)
-  expect list.give_up_place("Ann", "P", day(8)) fails :holds_nothing("Ann")
+  expect list.give_up_place("Ann", "P", day(8)) fails :does_not_hold("Ann", "P")
   expect list.set_choices("Ann", ["plto"], day(8)) fails :unknown_kind("plto")
   expect list.assign("Cy", "P", day(8)) fails :unknown_candidate("Cy")
   expect json.encode(list) == saved

@@ -31,7 +31,7 @@ test "someone who gives up a place waits only for a better one" {
   _ = list.join("Bo", ["sunny"], [], day(0))
   expect offers_in(list.give_up_place("Ann", "S1", day(1))) == [offer("Bo", "S1", 8)]
   expect list.choices_of("Ann") == ["corner"] and list.position("Ann") == 1
-  expect list.give_up_place("Ann", "S1", day(1)) fails :holds_nothing("Ann")
+  expect list.give_up_place("Ann", "S1", day(1)) fails :does_not_hold("Ann", "S1")
 }
 
 test "closing a place withdraws its offer, which frees the candidate for another" {

@@ -37,7 +37,7 @@ test wording {
   :unknown_candidate("Bo")         => "Bo isn't on the list"
   :no_such_offer("Ann", "S2")      => "Ann has no open offer of S2"
   :too_late(offer("Ann", "S1", 7)) => "the offer of S1 to Ann ended at 1970-01-08T00:00:00.000Z"
-  :holds_nothing("Ann")            => "Ann holds no place"
+  :does_not_hold("Ann", "H1")      => "Ann doesn't hold H1"
   :place_in_use("S1")              => "S1 has a holder or an open offer"
   :has_place_or_offer("Ann")       => "Ann already has a place or an open offer"
   :ends_too_soon(day(2))           => "a suspension until 1970-01-03T00:00:00.000Z would already be over"
