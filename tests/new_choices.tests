@@ -1,0 +1,69 @@
+// New choices that make a candidate's own offer no gain decline it.
+
+import waitlist { DeclineLimit, Limit, WaitingList }
+import ./garden { counts, day, list_of, offer, skip, suspension }
+
+fn plots(declines: Limit?) -> WaitingList {
+  var list = list_of([("S1", "sunny"), ("S2", "sunny"), ("H1", "shady")])
+  _ = list.set_decline_limit(
+    declines.map(n => DeclineLimit { declines: n, length: 24h * 30 }),
+    day(0),
+  )
+  list
+}
+
+// Ann has until day 7 to take S1, and Bo is next.
+fn one_decline_suspends() -> WaitingList {
+  var list = plots(declines: 1)
+  for name in ["Ann", "Bo"] { _ = list.join(name, ["sunny"], [], day(0)) }
+  _ = list.open(["S1"], day(0))
+  list
+}
+
+test "clearing choices and putting them back doesn't dodge the decline limit" {
+  var list = one_decline_suspends()
+  expect list.set_choices("Ann", [], day(6)) == [
+    :declined(offer("Ann", "S1", 7)),
+    :suspended(suspension("Ann", :declines, 6, until: 36)),
+    :offered(offer("Bo", "S1", 13), [skip("Ann", :not_chosen)]),
+  ]
+
+  expect list.set_choices("Ann", ["sunny"], day(6)) == []
+  expect list.skip_reason("Ann", "S1", day(6)) == :suspended
+}
+
+test "an overdue offer expires first, and isn't declined" {
+  var list = one_decline_suspends()
+  expect list.set_choices("Ann", [], day(7)) == [
+    :expired(offer("Ann", "S1", 7)),
+    :offered(offer("Bo", "S1", 14), [skip("Ann", :not_chosen)]),
+  ]
+
+  expect counts(list, "Ann") == (1, 0)
+}
+
+test "the place stays declined, and new offers are made once, under the new choices" {
+  var list = plots(declines: none)
+  _ = list.join("Ann", ["sunny"], [], day(0))
+  _ = list.open(["S1", "S2", "H1"], day(0))
+  expect list.set_choices("Ann", ["shady"], day(2)) == [
+    :declined(offer("Ann", "S1", 7)),
+    :offered(offer("Ann", "H1", 9), []),
+    :unfilled("S1", [skip("Ann", :not_chosen)]),
+  ]
+
+  expect list.set_choices("Ann", ["sunny", "shady"], day(3)) == []
+  expect list.skip_reason("Ann", "S1", day(3)) == :declined and counts(list, "Ann") == (0, 1)
+}
+
+test "an upgrade that new choices decline isn't counted" {
+  var list = plots(declines: 1)
+  _ = list.join("Ann", ["sunny", "shady"], [], day(0))
+  _ = list.assign("Ann", "H1", day(0))
+  _ = list.open(["S1"], day(0))
+  expect list.set_choices("Ann", ["shady", "sunny"], day(1))
+    == [:declined(offer("Ann", "S1", 7)), :unfilled("S1", [skip("Ann", :holds_as_good)])]
+
+  expect counts(list, "Ann") == (0, 0) and list.suspensions() == []
+  expect list.held_by("Ann") == "H1"
+}
