@@ -48,3 +48,23 @@ pub proof fn nobody_suspended_has_an_offer(list: WaitingList, candidate: Text, p
     list.offer_to(candidate) is none and list.offer_of(place)?.candidate != candidate
   }
 }
+
+// If new choices end an offer that could still be declined, the counts and the suspension are just
+// those that declining it would leave.
+pub fn new_choices_dodge_no_limit(
+  list: WaitingList,
+  name: Str,
+  choices: List<Text>,
+  now: Moment,
+) -> Bool {
+  claim result
+
+  offer = list.offer_to(name) else return true
+  var chosen = copy list, declined = copy list
+  _ = chosen.set_choices(name, choices, now) catch _ { return true }
+  _ = declined.decline(name, offer.place, now) catch _ { return true }
+  chosen.offer_to(name) == offer
+    or (chosen.declines_of(name) == declined.declines_of(name)
+      and chosen.misses_of(name) == declined.misses_of(name)
+      and chosen.suspension_of(name) == declined.suspension_of(name))
+}

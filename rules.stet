@@ -236,6 +236,10 @@ pub spec fn withdrawal_of(offer: Offer?, now: Moment) -> Event? {
   if has_time_left(offer, now) { :withdrawn(try offer) } else { none }
 }
 
+pub spec fn decline_of(offer: Offer?, now: Moment) -> Event? {
+  if has_time_left(offer, now) { :declined(try offer) } else { none }
+}
+
 spec fn offer_ended_by(ending: Event?) -> Offer? {
   match try ending {
     :accepted(offer) | :declined(offer) | :withdrawn(offer) => offer

@@ -307,7 +307,7 @@ pub fn WaitingList.set_choices(
   claim if succeeds { offers_in_turn(old self, self, result, now) }
   claim if succeeds { records_passes(old self, self, result, now, ruling: none) }
 
-  spec ending = withdrawal_of((old self).unwanted_offer(candidate, old choices), now)
+  spec ending = decline_of((old self).unwanted_offer(candidate, old choices), now)
   claim if succeeds { keeps_deadlines(old self, self, result, now, ending) }
   claim if succeeds {
     keeps_standings(old self, self, result, now, ending, ruling: none)

@@ -158,6 +158,20 @@ fn Model.suspend(edit self, seat: Int, suspension: Suspension, edit report: Repo
   report.events.push(:suspended(suspension))
 }
 
+fn Model.decline(edit self, seat: Int, promise: Promise, today: Int, edit report: Report) {
+  @promises.retain(each => each != promise)
+  report.frees(promise.plot, :declined(promise.offer()))
+  @passes[(promise.person, promise.plot)] = :declined
+  @members[seat].misses = 0
+  if @holdings.has(promise.person) { return }
+  @members[seat].declines += 1
+  if @penalty is some(penalty) and @members[seat].declines >= penalty.declines {
+    (from, until) = (day(today), day(today + penalty.length + 1))
+    suspension = Suspension { candidate: promise.person.name, cause: :declines, from, until }
+    @suspend(seat, suspension, edit report)
+  }
+}
+
 fn Model.reinstate(edit self, seat: Int, edit report: Report) {
   person = @members[seat].person
   if @members[seat].suspension is not none { report.events.push(:reinstated(person.name)) }
@@ -227,7 +241,10 @@ fn Model.attempt(edit self, step: Step, today: Int) -> List<Event>? {
       seat = try @seat(person)
       if not @has_kinds(choices) { return none }
       @members[seat].choices = choices
-      @withdraw_if_no_gain(@members[seat], edit report)
+      if @promise_to(person) is some(promise)
+          and not @is_gain(@members[seat], @kind(promise.plot)) {
+        @decline(seat, promise, today, edit report)
+      }
     }
     :travel(person, trips) => @members[try @seat(person)].absences = absences(trips, today)
     :assign(person, plot) => {
@@ -244,18 +261,9 @@ fn Model.attempt(edit self, step: Step, today: Int) -> List<Event>? {
       (member.misses, member.declines) = (0, 0)
     }
     :decline(person, plot) => {
-      report.frees(plot, :declined((try @take_promise(person, plot)).offer()))
-      @passes[(person, plot)] = :declined
-      seat = try @seat(person)
-      @members[seat].misses = 0
-      if not @holdings.has(person) {
-        @members[seat].declines += 1
-        if @penalty is some(penalty) and @members[seat].declines >= penalty.declines {
-          until = day(today + penalty.length + 1)
-          suspension = Suspension { candidate: person.name, cause: :declines, from: now, until }
-          @suspend(seat, suspension, edit report)
-        }
-      }
+      promise = try @promise_to(person)
+      if promise.plot != plot { return none }
+      @decline(try @seat(person), promise, today, edit report)
     }
     :reconsider(person, plot) => {
       _ = try @seat(person)
