@@ -36,6 +36,7 @@ kept, on just the inputs where they clash.
 14. Changing a place's kind costs nobody their position or the place that they hold.
 15. Changing a place's kind changes no other place's kind.
 16. Giving up a place frees only the place that's named.
+17. An offer that ends because of its candidate's new choices costs them just what declining it would.
 
 ## Other rules
 - Candidates rank kinds of place, such as "sunny plot" or "Monday class". A place that's given no kind
@@ -75,7 +76,8 @@ kept, on just the inputs where they clash.
 - A choice has to be the kind of some place, open or closed. A repeated choice counts where it first
   appears, and a candidate may have no choices.
 - A held place whose kind isn't among its holder's choices ranks below all of them.
-- New choices keep a candidate's position, and withdraw their offer only if it's no longer a gain.
+- New choices keep a candidate's position, and decline their offer only if it's no longer a gain. An
+  overdue offer expires first. New offers are then made once, under the new choices.
 - A place whose kind is changed keeps its name, its order among the places, its holder, and the
   declines and missed deadlines that count for it, and stays open or closed. From then on it counts as
   its new kind everywhere, and nobody's choices are edited. The new kind may be one that no place has.

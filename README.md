@@ -61,7 +61,7 @@ In a type that's saved as `Bytes`, make the field a `json.AsText<WaitingList>`.
 | `join(candidate, choices, absences, now)` | Joins the back of the line. Choices are kinds, best first. Make an absence with `Absence.days(first, last, utc_offset)` or `Absence.between(from, until)`. |
 | `accept(candidate, place, now)`, `decline(…)` | Answers an offer. |
 | `advance(now)` | Ends overdue offers and suspensions that are over, and makes the offers that are due. |
-| `set_choices(candidate, choices, now)`, `set_absences(…)` | Changes what a candidate wants, or when they're away. |
+| `set_choices(candidate, choices, now)`, `set_absences(…)` | Changes what a candidate wants, or when they're away. New choices that make their open offer no gain decline it, just as `decline` would. |
 | `reconsider(candidate, place, now)` | Makes a candidate eligible again for one place that they declined or missed. |
 | `give_up_place(candidate, place, now)` | Frees that place, and is refused unless the candidate holds it. They keep their position, but only the choices that they ranked above it, which may be none. |
 | `leave(candidate, now)` | Leaves the list, and frees any place or offer. |
@@ -139,7 +139,9 @@ Of every change that takes the time and isn't refused, and the events that it re
 - Every overdue offer is reported as expired. Any other stands, with its deadline, unless the call
   answers or withdraws it.
 - An offer is only withdrawn when its place is closed, its candidate leaves or is suspended by
-  `suspend`, or new choices or a new kind make it no gain.
+  `suspend`, or a new kind makes it no gain.
+- New choices decline their candidate's offer just if it has time left and they make it no gain. That
+  does all that `decline` would to the place, the counts and the limit.
 - Each offer that ends is reported as ending the way that it did, and no other is reported as ended.
 - A new offer goes to the first eligible candidate, with the whole reply time, and is reported. Every
   `offered` event is of an open offer, and gives a true reason for skipping each person ahead.

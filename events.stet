@@ -39,9 +39,10 @@ pub type Event =
   // A place came free and the whole line was skipped. It's offered once someone is eligible.
   | unfilled(place: Text, skipped: List<Skip>)
   | accepted(offer: Offer)
+  // The candidate declined it, or made new choices under which it's no gain.
   | declined(offer: Offer)
   | expired(offer: Offer)
-  // The place was closed, the candidate left or was suspended, or it's no longer a gain for them.
+  // The place was closed, the candidate left or was suspended, or a new kind made it no gain.
   | withdrawn(offer: Offer)
   | assigned(candidate: Text, place: Text)
   | vacated(candidate: Text, place: Text)

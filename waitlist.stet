@@ -291,8 +291,9 @@ pub fn WaitingList.join(
   @settle(events, now)
 }
 
-// Replaces a candidate's choices. They keep their position and any place that they hold. Their open
-// offer is withdrawn if its place would no longer be a gain.
+// Replaces a candidate's choices. They keep their position and any place that they hold. If their
+// open offer would no longer be a gain, this declines it, so that it's no way round the decline
+// limit.
 pub fn WaitingList.set_choices(
   edit self,
   candidate: Str,
@@ -319,8 +320,7 @@ pub fn WaitingList.set_choices(
   spec (caught_up, due) = (self, events)
   if @offer_to(candidate) is some(offer)
       and not gains(choices, @held_by(candidate), @places).has(@places[offer.place].kind) {
-    @end_offer(candidate)
-    events.push(:withdrawn(offer))
+    @turn_down(offer, edit events, now)
   }
 
   @choose(candidate, choices)
@@ -512,14 +512,7 @@ pub fn WaitingList.decline(edit self, candidate: Str, place: Str, now: Moment) -
 
   offer = @answerable_offer(candidate, place, now)
   var events = @catch_up(now)
-  spec (caught_up, due) = (self, events)
-  @end_offer(candidate)
-  @places[place].passes[candidate] = :declined
-  spec ending = Event.declined(offer)
-  events.push(:declined(offer))
-  if @count_decline(candidate, now) is some(suspension) { events.push(:suspended(suspension)) }
-  prove does_own_work(caught_up, self, due, events, ending, ruling: none)
-  prove works_on_standings(caught_up, self, due, events, now, ending, ruling: none)
+  @turn_down(offer, edit events, now)
   @settle(events, now)
 }
 
@@ -811,6 +804,26 @@ fn WaitingList.take_up(edit self, offer: Offer, edit events: List<Event>, now: M
   @end_offer(offer.candidate)
   if @vacate(offer.candidate) is some(place) { events.push(:vacated(offer.candidate, place)) }
   @move_in(offer.candidate, offer.place)
+}
+
+// Declines an offer, for `decline` or `set_choices`.
+fn WaitingList.turn_down(edit self, offer: Offer, edit events: List<Event>, now: Moment) {
+  proved require @has_offer(offer) and now < offer.deadline
+  claim only_offers_and_standings_changed(old self, self)
+  claim every name: Text {
+    @offer_to(name) == if name == offer.candidate { none } else { (old self).offer_to(name) }
+  }
+
+  spec ending = Event.declined(offer)
+  claim does_own_work(old self, self, old events, events, ending, ruling: none)
+  claim works_on_standings(old self, self, old events, events, now, ending, ruling: none)
+
+  @end_offer(offer.candidate)
+  @places[offer.place].passes[offer.candidate] = :declined
+  events.push(:declined(offer))
+  if @count_decline(offer.candidate, now) is some(suspension) {
+    events.push(:suspended(suspension))
+  }
 }
 
 // Does the work of `leave`.

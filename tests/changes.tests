@@ -1,6 +1,6 @@
 import ./garden { away, day, garden, move_in, offer, offers_in }
 
-test "new choices keep the position, and withdraw an offer only if it's no longer a gain" {
+test "new choices keep the position, and decline an offer only if it's no longer a gain" {
   var list = garden()
   move_in(edit list, "Ann", ["sunny", "shady"], "H1")
   _ = list.join("Bo", ["sunny"], [], day(0))
@@ -9,7 +9,7 @@ test "new choices keep the position, and withdraw an offer only if it's no longe
   expect list.set_choices("Ann", ["suny"], day(1)) fails :unknown_kind("suny")
 
   events = list.set_choices("Ann", ["shady", "sunny"], day(2))
-  expect events[0] == :withdrawn(offer("Ann", "S1", 7))
+  expect events[0] == :declined(offer("Ann", "S1", 7))
   expect offers_in(events) == [offer("Bo", "S1", 9)]
   expect list.held_by("Ann") == "H1" and list.position("Ann") == 1
 }
