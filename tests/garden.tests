@@ -1,5 +1,6 @@
 // What the example tests share.
 
+import json
 import waitlist {
   Absence, Event, Offer, Skip, SkipReason, Suspension, SuspensionCause, WaitingList,
 }
@@ -54,3 +55,6 @@ pub fn move_in(edit list: WaitingList, candidate: Str, choices: List<Text>, plac
 pub fn counts(list: WaitingList, candidate: Str) -> (Int, Int)? {
   (try list.misses_of(candidate), try list.declines_of(candidate))
 }
+
+// Loads a list as README.md shows.
+pub fn load(saved: Str) -> WaitingList { json.decode<WaitingList>(saved) }
