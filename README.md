@@ -30,7 +30,12 @@ fn main() {
   }
 
   saved = json.encode(list)
-  Console.print(json.decode<WaitingList>(saved).holder_of("plot 1") else "nobody")
+  loaded = json.decode_strict<WaitingList>(saved) catch error {
+    Console.print("can't load the list: {error.public_message()}")
+    return
+  }
+
+  Console.print(loaded.holder_of("plot 1") else "nobody")
 }
 ```
 ```text
@@ -50,7 +55,13 @@ first ends overdue offers, and then suspensions that are over, so its events may
 people. A change that isn't allowed fails with a `Refusal`.
 
 A list is saved as JSON. To save its events too, put both in a record of your own that `is Json`.
-In a type that's saved as `Bytes`, make the field a `json.AsText<WaitingList>`.
+Load either with `json.decode_strict`, which refuses an unknown field at any depth. The error's
+`public_message()` names the field, which its plain text, meant for a log, may not.
+
+`json.decode` and `json.try_decode` can't refuse an unknown field, so **they drop a misspelled one
+without warning.** So does a `json.AsText<WaitingList>`, which holds a list in a type that's saved as
+`Bytes`. If anything but this package may write the JSON, keep it there as a `Text`, and load that
+with `json.decode_strict`.
 
 | Change | What it does |
 |-|-|
@@ -202,6 +213,6 @@ These are tested by examples, and against a plain model in tests/model.tests:
 - that a list reads back from its JSON text, which is also tried on generated names and times
 
 Turning dates into absences is tested by examples and on generated dates. Which `Refusal` a change
-gives, its wording, and that older saved lists load, are tested by examples. Two internal lookups are
+gives, its wording, that older saved lists load and that an unknown field is refused, are tested by examples. Two internal lookups are
 checked at run time, and would panic if the package had a bug. So would adding to a count that had
 been edited to 2^56 in a saved list. Speed is tested by the scripts in test/.

@@ -35,7 +35,7 @@ fn main() {
     panic("{refused} changes were refused, and {withdrawn} offers withdrawn")
   }
 
-  if json.decode<WaitingList>(json.encode(list)).open_offers().size != rows {
+  if json.decode_strict<WaitingList>(json.encode(list)).open_offers().size != rows {
     panic("the list didn't load with an offer for each row")
   }
 }

@@ -40,7 +40,7 @@ fn main() {
   for offer in offers { _ = list.accept(offer.candidate, offer.place, now) }
   report("accepting", edit since)
 
-  list = json.decode<WaitingList>(json.encode(list))
+  list = json.decode_strict<WaitingList>(json.encode(list))
   report("saving and loading", edit since)
 
   var chain = 0, next = offers_in(list.leave("pupil 0", now))

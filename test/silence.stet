@@ -32,7 +32,7 @@ fn expire_all(rows: Int, miss_limit: Limit?) -> Int {
   }
 
   saved = json.encode(list)
-  if json.decode<WaitingList>(saved).open_offers() != list.open_offers() {
+  if json.decode_strict<WaitingList>(saved).open_offers() != list.open_offers() {
     panic("the list didn't load")
   }
 

@@ -2,7 +2,7 @@
 
 import json
 import waitlist { WaitingList }
-import ./garden { away, counts, day, garden, move_in, offer }
+import ./garden { away, counts, day, garden, load, move_in, offer }
 
 // Ann has declined S1 and missed S2, and has until day 15 to take H1.
 fn one_of_each() -> WaitingList {
@@ -60,8 +60,8 @@ test "withdrawing, assigning and reconsidering change neither count" {
 
 test "counts are saved, and can't be negative" {
   saved = json.encode(one_of_each())
-  expect counts(json.decode<WaitingList>(saved), "Ann") == (1, 1)
+  expect counts(load(saved), "Ann") == (1, 1)
   name = each("misses", "declines")
   damaged = saved.replace(`"NAME":1`.replace("NAME", name), `"NAME":-1`.replace("NAME", name))
-  expect json.decode<WaitingList>(damaged) fails json.Error { .. }
+  expect load(damaged) fails json.Error { .. }
 }

@@ -57,4 +57,4 @@ pub fn counts(list: WaitingList, candidate: Str) -> (Int, Int)? {
 }
 
 // Loads a list as README.md shows.
-pub fn load(saved: Str) -> WaitingList { json.decode<WaitingList>(saved) }
+pub fn load(saved: Str) -> WaitingList { json.decode_strict<WaitingList>(saved) }

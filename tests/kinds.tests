@@ -2,7 +2,7 @@
 
 import json
 import waitlist { WaitingList }
-import ./garden { counts, day, garden, list_of, move_in, offer, offers_in, skip }
+import ./garden { counts, day, garden, list_of, load, move_in, offer, offers_in, skip }
 
 fn four_plots() -> WaitingList {
   list_of([("S1", "sunny"), ("S2", "sunny"), ("H1", "shady"), ("H2", "shady")])
@@ -75,7 +75,7 @@ test "a new kind can be chosen, and is saved" {
   expect list.reclassify("X", "raised bed", day(1)) fails :unknown_place("X")
 
   _ = list.join("Ann", ["raised bed"], [], day(1))
-  list = json.decode<WaitingList>(json.encode(list))
+  list = load(json.encode(list))
   expect offers_in(list.open(["H2"], day(2))) == [offer("Ann", "H2", 9)]
 }
 
@@ -137,7 +137,7 @@ test "an upgrade is withdrawn if either place's new kind makes it no better" {
     :unfilled("S1", [skip("Ann", :holds_as_good)]),
   ]
 
-  expect json.decode<WaitingList>(json.encode(list)).held_by("Ann") == "H1"
+  expect load(json.encode(list)).held_by("Ann") == "H1"
 }
 
 test "an upgrade stands if the held place becomes a kind that its holder didn't choose" {

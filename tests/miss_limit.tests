@@ -2,7 +2,7 @@
 
 import json
 import waitlist { Limit, WaitingList }
-import ./garden { away, counts, day, list_of, offer, offers_in, skip, suspension }
+import ./garden { away, counts, day, list_of, load, offer, offers_in, skip, suspension }
 
 // These people want any of these places, which are all closed.
 fn limited(limit: Limit?, names: [Str], places: [Str]) -> WaitingList {
@@ -102,7 +102,7 @@ test "a decline starts the misses again, the limit is saved, and joining again s
   _ = list.advance(day(17))
   expect counts(list, "Ann") == (1, 1) and list.suspensions() == []
 
-  list = json.decode<WaitingList>(json.encode(list))
+  list = load(json.encode(list))
   _ = list.open(["P4"], day(18))
   expect list.advance(day(25)).has(:suspended(suspension("Ann", :misses, 25)))
 

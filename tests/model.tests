@@ -4,7 +4,7 @@
 import json
 import random
 import waitlist { Absence, DeclineLimit, Event, Offer, Skip, SkipReason, Suspension, WaitingList }
-import ./garden { away, day, garden }
+import ./garden { away, day, garden, load }
 
 type Person = ann | bo | cy | di | ed
 type Kind = sunny | shady | corner | raised
@@ -446,6 +446,6 @@ test "long, busy runs agree with the model, across saves and a clock that goes b
   for _ in 0..370 {
     today += rng.below(5) - 1
     compare(edit list, edit model, likely_step(model, edit rng), today)
-    if rng.below(10) == 0 { list = json.decode<WaitingList>(json.encode(list)) }
+    if rng.below(10) == 0 { list = load(json.encode(list)) }
   }
 }

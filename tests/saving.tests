@@ -1,7 +1,7 @@
 import bytes { Bytes }
 import json { Json }
 import waitlist { Absence, DeclineLimit, Event, Limit, ReplyTime, WaitingList }
-import ./garden { away, counts, day, garden, move_in, offer, offers_in, suspension }
+import ./garden { away, counts, day, garden, load, move_in, offer, offers_in, suspension }
 
 fn busy_garden() -> WaitingList {
   var list = garden()
@@ -27,7 +27,7 @@ const saved = [
 
 test "a saved list carries on where it left off" {
   expect json.encode(busy_garden()) == saved
-  var list = json.decode<WaitingList>(saved)
+  var list = load(saved)
   expect list.line() == ["Zoe", "Ann"] and list.next_due(day(2)) == day(8)
   expect offers_in(list.open(["S2"], day(2))) == [offer("Zoe", "S2", 9)]
 }
@@ -43,7 +43,7 @@ const saved_with_one_miss = [
 ].join("")
 
 test "an older list loads with just the misses that it recorded" {
-  var list = json.decode<WaitingList>(saved_with_one_miss)
+  var list = load(saved_with_one_miss)
   expect json.encode(list) == saved_with_one_miss
   expect counts(list, "Ann") == (0, 0) and list.suspensions() == []
   expect list.miss_limit is none and list.decline_limit is none
@@ -62,7 +62,7 @@ const saved_with_limits = [
 ].join("")
 
 test "limits, counts and suspensions are saved" {
-  var list = json.decode<WaitingList>(saved_with_limits)
+  var list = load(saved_with_limits)
   expect json.encode(list) == saved_with_limits
   expect list.miss_limit == 1 and list.decline_limit == DeclineLimit { declines: 1, length: 24h }
   expect counts(list, "Ann") == (1, 0) and counts(list, "Bo") == (0, 1)
@@ -100,7 +100,7 @@ test "a saved list that breaks a rule is refused" {
     (`1970-01-06`, `1970-01-02`),
   )
 
-  expect json.decode<WaitingList>(saved.replace(right, wrong)) fails json.Error { .. }
+  expect load(saved.replace(right, wrong)) fails json.Error { .. }
 }
 
 test "a saved offer has to be of an open place that's a gain for its candidate" {
@@ -110,7 +110,7 @@ test "a saved offer has to be of an open place that's a gain for its candidate" 
     (`"choices":["sunny"]`, `"choices":[]`),
   )
 
-  expect json.decode<WaitingList>(saved.replace(right, wrong)) fails json.Error { .. }
+  expect load(saved.replace(right, wrong)) fails json.Error { .. }
 }
 
 test "a saved offer to a holder has to be an upgrade" {
@@ -118,26 +118,26 @@ test "a saved offer to a holder has to be an upgrade" {
   move_in(edit list, "Zoe", ["sunny", "shady"], "H1")
   _ = list.open(["S1"], day(0))
   upgrade = json.encode(list)
-  expect json.decode<WaitingList>(upgrade).offer_to("Zoe") == offer("Zoe", "S1", 7)
+  expect load(upgrade).offer_to("Zoe") == offer("Zoe", "S1", 7)
 
   worse = upgrade.replace(`["sunny","shady"]`, `["shady","sunny"]`)
-  expect json.decode<WaitingList>(worse) fails json.Error { .. }
+  expect load(worse) fails json.Error { .. }
   same_kind = upgrade.replace(`"kind":"shady"`, `"kind":"sunny"`).replace(`,"shady"]`, `]`)
-  expect json.decode<WaitingList>(same_kind) fails json.Error { .. }
+  expect load(same_kind) fails json.Error { .. }
 
   // A held place that isn't among the choices ranks last.
   unranked = upgrade.replace(`["sunny","shady"]`, `["sunny"]`)
-  expect json.decode<WaitingList>(unranked).offer_to("Zoe") == offer("Zoe", "S1", 7)
+  expect load(unranked).offer_to("Zoe") == offer("Zoe", "S1", 7)
 }
 
 test "a saved choice has to be the kind of some place, even a closed one" {
   choosing = saved.replace(`"choices":["sunny"]`, `"choices":["sunny","corner"]`)
-  expect json.decode<WaitingList>(choosing).choices_of("Ann") == ["sunny", "corner"]
+  expect load(choosing).choices_of("Ann") == ["sunny", "corner"]
 
   // S2 is a place's name, and not its kind.
   wrong = each(`"choices":["sunny","suny"]`, `"choices":["sunny","S2"]`)
   misspelled = saved.replace(`"choices":["sunny"]`, wrong)
-  expect json.decode<WaitingList>(misspelled) fails json.Error { .. }
+  expect load(misspelled) fails json.Error { .. }
 }
 
 test "a decline or a missed deadline that couldn't have happened is refused" {
@@ -153,14 +153,14 @@ test "a decline or a missed deadline that couldn't have happened is refused" {
   )
 
   damaged = saved.replace(right, wrong.replace("PASS", pass))
-  expect json.decode<WaitingList>(damaged) fails json.Error { .. }
+  expect load(damaged) fails json.Error { .. }
 }
 
 test "a saved suspension has to be its candidate's, who can have no offer or missed deadline" {
   held = `"held":"H1"`
   suspension = `"suspension":{"candidate":"Zoe","cause":"organiser","from":"1970-01-03T00:00:00Z"}`
   suspended = saved.replace(held, "{held},{suspension}")
-  expect json.decode<WaitingList>(suspended).skip_reason("Zoe", "S1", day(2)) == :suspended
+  expect load(suspended).skip_reason("Zoe", "S1", day(2)) == :suspended
 
   (right, wrong) = each(
     (`"offer":{`, suspension.replace("Zoe", "Ann") + `,"offer":{`),
@@ -168,7 +168,7 @@ test "a saved suspension has to be its candidate's, who can have no offer or mis
     (`"Zoe":"declined"`, `"Zoe":"missed_deadline"`),
   )
 
-  expect json.decode<WaitingList>(suspended.replace(right, wrong)) fails json.Error { .. }
+  expect load(suspended.replace(right, wrong)) fails json.Error { .. }
 }
 
 test "times are saved to the microsecond" {
@@ -176,7 +176,7 @@ test "times are saved to the microsecond" {
   list.add_place("S1")
   _ = list.join("Ann", ["S1"], [], day(0))
   _ = list.open(["S1"], day(20_000) + 2us)
-  loaded = json.decode<WaitingList>(json.encode(list))
+  loaded = load(json.encode(list))
   expect loaded.reply_time == list.reply_time and loaded.open_offers() == list.open_offers()
 }
 
@@ -184,7 +184,7 @@ test "an absence with no real beginning or end can be saved" {
   var list = garden()
   always = Absence { from: day(-99_999_999), until: day(99_999_999) }
   _ = list.join("Ann", ["sunny"], [always], day(0))
-  expect json.decode<WaitingList>(json.encode(list)).absences_of("Ann") == [always]
+  expect load(json.encode(list)).absences_of("Ann") == [always]
 }
 
 test "any names and times read back from JSON" (
@@ -201,7 +201,7 @@ test "any names and times read back from JSON" (
   _ = list.open([place], now)
   _ = list.set_absences(who, absences, now + reply_time)
 
-  loaded = json.decode<WaitingList>(json.encode(list))
+  loaded = load(json.encode(list))
   expect loaded.reply_time == reply_time and loaded.line() == [who, "{who} junior"]
   expect loaded.absences_of(who) == absences and loaded.open_offers() == list.open_offers()
   expect loaded.skip_reason(who, place, now) == :missed_deadline
@@ -215,11 +215,11 @@ test "any limits, and a suspension that they begin at any time, read back from J
   var list = busy_garden()
   _ = list.set_miss_limit(miss_limit, day(1))
   _ = list.set_decline_limit(limit, day(1))
-  expect json.decode<WaitingList>(json.encode(list)).decline_limit == limit
+  expect load(json.encode(list)).decline_limit == limit
 
   _ = list.set_decline_limit(DeclineLimit { ..limit, declines: 1 }, day(1))
   _ = list.decline("Ann", "S1", min(now, day(7)))
   _ = list.suspend("Zoe", none, now)
-  loaded = json.decode<WaitingList>(json.encode(list))
+  loaded = load(json.encode(list))
   expect loaded.miss_limit == miss_limit and loaded.suspensions() == list.suspensions()
 }

@@ -2,7 +2,9 @@
 
 import json
 import waitlist { SkipReason, WaitingList }
-import ./garden { away, counts, day, garden, list_of, move_in, offer, offers_in, skip, suspension }
+import ./garden {
+  away, counts, day, garden, list_of, load, move_in, offer, offers_in, skip, suspension,
+}
 
 expect SkipReason.suspended.explanation == "is suspended from offers"
 
@@ -72,7 +74,7 @@ test "suspensions are listed in the line's order, and saved" {
   _ = list.join("Bo", [], [], day(9))
   _ = list.suspend("Bo", day(20), day(9))
   _ = list.suspend("Ann", none, day(10))
-  expect json.decode<WaitingList>(json.encode(list)).suspensions()
+  expect load(json.encode(list)).suspensions()
     == [suspension("Ann", :organiser, 10), suspension("Bo", :organiser, 9, until: 20)]
 }
 
