@@ -40,3 +40,10 @@ test "an unknown field is refused by its name, in every kind of record" {
   expect refusal_of(saved.replace("\"{first}\":", "\"zebra\":1,\"{first}\":")) is some(message)
     and message.contains("zebra")
 }
+
+fn ending_on(end: Int) -> Text { saved_suspension().replace("{day(20)}", "{day(end)}") }
+
+test "a suspension has to end after it starts" {
+  expect load(ending_on(each(0, 1))) fails json.Error { .. }
+  expect load(ending_on(2)).suspensions() == [suspension("Ann", :organiser, 1, until: 2)]
+}
