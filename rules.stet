@@ -38,7 +38,9 @@ spec fn has_no_stale_pass(place: Place, candidates: Map<Text, Candidate>) -> Boo
 
 spec fn fits_suspension(name: Text, candidate: Candidate) -> Bool {
   if candidate.suspension is some(suspension) {
-    suspension.candidate == name and candidate.offer is none
+    suspension.candidate == name
+      and candidate.offer is none
+      and if suspension.until is some(end) { suspension.from < end }
   }
 }
 

@@ -98,7 +98,7 @@ pub type WaitingList {
   // No missed deadline is kept for someone who's suspended.
   claim every _, place in @places { has_no_stale_pass(place, @candidates) }
 
-  // A suspended candidate has no open offer.
+  // A suspended candidate has no open offer, and a suspension that has an end begins before it.
   claim every name, candidate in @candidates { fits_suspension(name, candidate) }
 
   // Every offer gets the reply time that the list was made with, and a limit stays until it's set.
