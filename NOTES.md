@@ -37,6 +37,7 @@ kept, on just the inputs where they clash.
 15. Changing a place's kind changes no other place's kind.
 16. Giving up a place frees only the place that's named.
 17. An offer that ends because of its candidate's new choices costs them just what declining it would.
+18. A suspension's end, if it has one, is after its start.
 
 ## Other rules
 - Candidates rank kinds of place, such as "sunny plot" or "Monday class". A place that's given no kind
@@ -108,7 +109,7 @@ kept, on just the inputs where they clash.
 - An absence covers its start but not its end. Absences may overlap, and be in any order.
 - `Absence.days` uses one UTC offset for both ends, so it's an hour out if the clocks change between.
 - Names and kinds are compared exactly, so "Ann" and "ann" are two people.
-- A saved list that breaks rule 1, 2, 8, 9 or 11 is refused whole, and isn't repaired. Loading can't
+- A saved list that breaks rule 1, 2, 8, 9, 11 or 18 is refused whole, and isn't repaired. Loading can't
   tell which places a miss should have counted for, so a list has just the misses that it recorded,
   even one from a version in which a miss counted for one place.
 - New lists, and those saved before there were limits, have no limits, no suspensions and zero counts,

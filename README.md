@@ -131,6 +131,7 @@ Of every list, including one that was loaded, since loading checks these and ref
 - A decline or a missed deadline is only kept for someone in the line, and for an open place that
   nobody holds and that isn't on offer to them.
 - A suspended candidate has no open offer, and no missed deadline is kept for them.
+- A suspension's end, if it has one, is after its start.
 
 Of every change:
 - Nobody loses a held place except by their own `accept`, `give_up_place` or `leave`. Accepting

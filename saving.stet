@@ -30,8 +30,7 @@ pub WaitingList is StandIn {
     }
   }
 
-  rejection =
-    "must have a reply time, no name twice, and places, choices, offers and suspensions that agree"
+  rejection = "must have a reply time, no name twice, no suspension that ends by its start, and places, choices, offers and suspensions that agree"
 
   fn from_stand_in(take saved: Saved) -> WaitingList? {
     // These checks refuse no list that the package can make, and the line keeps its order.
@@ -131,5 +130,7 @@ fn suspension_is_possible(name: Str, candidate: Candidate) -> Bool {
   claim result == fits_suspension(name, candidate)
 
   suspension = candidate.suspension else return true
-  suspension.candidate == name and candidate.offer is none
+  suspension.candidate == name
+    and candidate.offer is none
+    and not suspension.is_over(suspension.from)
 }

@@ -34,6 +34,9 @@ fn WaitingList.count_miss(edit self, name: Str, now: Moment) -> Suspension? {
 fn WaitingList.count_decline(edit self, name: Str, now: Moment) -> Suspension? {
   require @candidates.has(name) and @offer_to(name) is none
   proved require @suspension_of(name) is none
+
+  // At the last moment that there is, a suspension couldn't end any later than it began.
+  proved require now < now + 1us
   claim result == (old self).suspension_for_declines(name, now)
 
   spec declines = (old self).standing(name).declines
@@ -64,6 +67,7 @@ fn WaitingList.reset_counts(edit self, name: Str) {
 // reason is `suspended`. So the misses are dropped now, and not saved in the meantime.
 fn WaitingList.begin_suspension(edit self, suspension: Suspension) {
   require @candidates.has(suspension.candidate) and @offer_to(suspension.candidate) is none
+  proved require if suspension.until is some(end) { suspension.from < end }
 
   spec was = (old self).standing(suspension.candidate)
   claim gives_standing(old self, self, suspension.candidate, Standing { ..was, suspension })
