@@ -1,0 +1,88 @@
+// Nobody on a list of 10,000 answers, so 2,000 lockers of one kind pass down the whole line, and
+// every miss counts for all of them. This prints the times and the saved sizes that README.md
+// gives.
+
+import json
+import waitlist { Event, Offer, WaitingList }
+
+const lockers = 2_000
+const pupils = 10_000
+const size_limit = 10_000_000
+
+fn day(number: Int) -> Moment { Moment.epoch() + 24h * number }
+
+fn offer(pupil: Int, locker: Int, deadline: Int) -> Offer {
+  Offer { candidate: "pupil {pupil}", place: "locker {locker}", deadline: day(deadline) }
+}
+
+fn check(holds: Bool, problem: Str) {
+  if not holds { panic("{problem}") }
+}
+
+fn timed<E>(title: Str, change: fn() -> List<Event> fails E) {
+  began = Clock.monotonic()
+  events = change()
+  Console.print("{title}: {events.size} events in {(Clock.monotonic() - began).ms()} ms")
+}
+
+fn save_and_load(edit list: WaitingList) {
+  began = Clock.monotonic()
+  saved = json.encode(list)
+  check(saved.size < size_limit, "the list saves as {saved.size} bytes")
+  list = json.decode_strict<WaitingList>(saved)
+  Console.print("  saved as {saved.size} bytes and loaded in {(Clock.monotonic() - began).ms()} ms")
+}
+
+fn after_one_round() -> WaitingList {
+  var list = WaitingList.new(24h * 7)
+  for number in 1..=lockers { list.add_place("locker {number}", "locker") }
+  for number in 1..=pupils { _ = list.join("pupil {number}", ["locker"], [], day(0)) }
+  names = list.place_names()
+  _ = list.open(names.map(name => name[..]), day(0))
+
+  timed("day 7", () => list.advance(day(7)))
+  save_and_load(edit list)
+  check(list.offer_of("locker 1") == offer(2_001, 1, 14), "the second round didn't begin")
+  list
+}
+
+fn run_out_the_line(take list: WaitingList) {
+  for today in 14..=35 by 7 {
+    timed("day {today}", () => list.advance(day(today)))
+    save_and_load(edit list)
+    if today == 28 {
+      check(list.offer_of("locker 1") == offer(8_001, 1, 35), "the last round didn't begin")
+    }
+  }
+
+  check(list.open_offers() == [] and list.next_due(day(35)) is none, "something is still due")
+  check(list.line().all(name => list.misses_of(name) == 1), "a pupil doesn't have one miss")
+  timed("reconsidering", () => list.reconsider("pupil 5000", "locker 7", day(36)))
+  check(list.open_offers() == [offer(5_000, 7, 43)], "the reconsidered locker wasn't offered")
+  check(list.skip_reason("pupil 5000", "locker 8", day(36)) == :missed_deadline, "a miss was lost")
+}
+
+// Afterward no two lockers have been missed by the same pupils.
+fn reconsider_one_each(take list: WaitingList) {
+  began = Clock.monotonic()
+  for number in 1..=lockers {
+    events = list.reconsider("pupil {number}", "locker {number}", day(8))
+    check(events == [], "reconsidering reported something")
+  }
+
+  Console.print("reconsidering on day 8: {(Clock.monotonic() - began) / lockers} each")
+  save_and_load(edit list)
+  check(list.skip_reason("pupil 1", "locker 2", day(8)) == :missed_deadline, "a miss was lost")
+  timed("day 14", () => list.advance(day(14)))
+  save_and_load(edit list)
+  check(
+    list.open_offers() == List.filled_by(lockers, at => offer(at + 1, at + 1, 21)),
+    "a pupil wasn't offered the locker with their number",
+  )
+}
+
+fn main() {
+  list = after_one_round()
+  run_out_the_line(list)
+  reconsider_one_each(list)
+}
