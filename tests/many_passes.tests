@@ -1,0 +1,63 @@
+// However the declines and missed deadlines fall, saving keeps them all, and in little room.
+
+import json
+import random
+import waitlist { SkipReason, WaitingList }
+import ./garden { day, load }
+
+type Lockers = Int where 1 <= it <= 300
+type Pattern = List<List<SkipReason?>>
+
+const pupils = 6
+const percentages = [0, 1, 5, 50, 100]
+
+// For each pupil, this says which lockers they've declined or missed. Some have few, and some many.
+fn draw_pattern(lockers: Int, edit rng: random.Rng) -> Pattern {
+  List.filled_by(pupils, _ => {
+    (declined, missed) = (percentages[rng.below(5)], percentages[rng.below(5)])
+    List.filled_by(lockers, _ => draw_reason(declined, missed, edit rng))
+  })
+}
+
+fn draw_reason(declined: Int, missed: Int, edit rng: random.Rng) -> SkipReason? {
+  if rng.below(100) < declined { return :declined }
+  if rng.below(100) < missed { :missed_deadline } else { none }
+}
+
+// Writes the list as earlier versions did, with every pupil's name under each locker.
+fn saved_by_name(lockers: Int, pattern: Pattern) -> Text {
+  places = List.filled_by(lockers, locker => {
+    var passes = Map<Text, Text>()
+    for pupil, reasons in pattern {
+      if reasons[locker] is some(reason) { passes["pupil {pupil}"] = reason.name }
+    }
+
+    `["locker N",{"kind":"locker","is_open":true,"use":"empty","passes":PASSES}]`
+      .replace("N", "{locker}")
+      .replace("PASSES", json.encode(passes))
+  })
+
+  line = List.filled_by(pupils, pupil => {
+    `["pupil N",{"choices":["locker"],"absences":[]}]`.replace("N", "{pupil}")
+  })
+
+  `{"reply_seconds":604800,"places":[` + places.join(",") + `],"line":[` + line.join(",") + "]}"
+}
+
+fn pattern_of(list: WaitingList) -> Pattern {
+  list.line().map(name => list.place_names().map(place => list.skip_reason(name, place, day(0))))
+}
+
+test "any declines and missed deadlines are kept, in about two bits each" (
+  lockers: Lockers,
+  seed: u32,
+) {
+  var rng = random.new(seed)
+  pattern = draw_pattern(lockers, edit rng)
+  list = load(saved_by_name(lockers, pattern))
+  saved = json.encode(list)
+  expect pattern_of(list) == pattern and pattern_of(load(saved)) == pattern
+
+  // At this rate, 10,000 pupils' declines and misses of 2,000 lockers can't reach 9 MB.
+  expect saved.size <= saved_by_name(lockers, []).size + pupils * (lockers / 3 + 200)
+}
