@@ -13,7 +13,7 @@ spec fn only_offers_and_standings_changed(before: WaitingList, after: WaitingLis
     and every place: Text { after.is_open(place) == before.is_open(place) }
 }
 
-// The list's settings and each place's kind are kept too.
+// The list's settings and each place's kind and position are kept too.
 spec fn keeps_line_and_wishes(before: WaitingList, after: WaitingList) -> Bool {
   after.reply_time == before.reply_time
     and after.miss_limit == before.miss_limit
@@ -23,7 +23,10 @@ spec fn keeps_line_and_wishes(before: WaitingList, after: WaitingList) -> Bool {
       after.choices_of(name) == before.choices_of(name)
         and after.absences_of(name) == before.absences_of(name)
     })
-    and every place: Text { after.kind_of(place) == before.kind_of(place) }
+    and every place: Text {
+      after.kind_of(place) == before.kind_of(place)
+        and after.places.position(place) == before.places.position(place)
+    }
 }
 
 spec fn same_offers(before: WaitingList, after: WaitingList) -> Bool {
@@ -113,21 +116,27 @@ spec fn frees(event: Event, place: Text) -> Bool {
   }
 }
 
-spec fn WaitingList.lists_every_vacancy(self, vacant: Map<Text, List<Text>>) -> Bool {
+spec fn WaitingList.lists_every_vacancy(self, vacant: Map<Text, List<Size>>) -> Bool {
   every name, place in @places {
-    if @stands_empty(name) { vacant.has(place.kind) and vacant[place.kind].has(name) }
+    if @stands_empty(name) and @places.position(name) is some(position) {
+      vacant.has(place.kind) and vacant[place.kind].has(position)
+    }
   }
 }
 
-spec fn WaitingList.lists_only_vacancies(self, vacant: Map<Text, List<Text>>) -> Bool {
-  every kind, places in vacant {
-    every place in places { @stands_empty(place) and @kind_of(place) == kind }
+spec fn WaitingList.lists_only_vacancies(self, vacant: Map<Text, List<Size>>) -> Bool {
+  every kind, positions in vacant {
+    every position in positions {
+      position < @places.size
+        and @stands_empty(@places.key_at(position))
+        and @kind_of(@places.key_at(position)) == kind
+    }
   }
 }
 
-spec fn WaitingList.has_none_among(self, places: [Text], name: Str, now: Moment) -> Bool {
-  every place in places {
-    not (@stands_empty(place) and @is_eligible(name, place, now))
+spec fn WaitingList.has_none_among(self, positions: [Size], name: Str, now: Moment) -> Bool {
+  every position in positions {
+    position < @places.size and not @is_eligible(name, @places.key_at(position), now)
   }
 }
 
@@ -194,15 +203,16 @@ proof fn an_offer_fills_one_vacancy(
   after: WaitingList,
   name: Text,
   place: Text,
-  listed: Map<Text, List<Text>>,
-  left: Map<Text, List<Text>>,
+  listed: Map<Text, List<Size>>,
+  left: Map<Text, List<Size>>,
 ) {
   require before.lists_every_vacancy(listed) and before.lists_only_vacancies(listed)
   require only_offers_changed(before, after) and adds_one_offer(before, after, name, place)
   require every kind: Text {
     left.get(kind)
       == if before.kind_of(place) == kind {
-        listed.get(kind).map(places => places.filter(other => other != place))
+        listed.get(kind)
+          .map(positions => positions.filter(other => other != before.places.position(place)))
       } else {
         listed.get(kind)
       }

@@ -26,7 +26,7 @@ fn WaitingList.begin_offer(edit self, offer: Offer) {
     @places[offer.place].kind,
     @places,
   )
-  proved require not @places[offer.place].passes.has(offer.candidate)
+  proved require @pass(offer.candidate, offer.place) is none
   proved require @suspension_of(offer.candidate) is none
 
   @candidates[offer.candidate].offer = offer
@@ -79,9 +79,9 @@ fn WaitingList.move_in(edit self, candidate: Str, place: Str) {
     }
   }
 
+  @forget_passes(place)
   @candidates[candidate].held = place
   @places[place].use = :held(candidate)
-  @places[place].passes.clear()
 }
 
 // Returns the place that the candidate held, if any.
@@ -123,8 +123,6 @@ fn WaitingList.forget(edit self, candidate: Str) {
   claim every name: Text {
     name == candidate or @standing(name) == (old self).standing(name)
   }
-
-  for _, edit place in @places { place.passes.swap_remove(candidate) }
 
   // swap_remove would move the last candidate up the line.
   @candidates.retain((name, _) => name != candidate)

@@ -5,7 +5,7 @@ part of waitlist
 
 fn Place.is_vacant(self) -> Bool { @is_open and @use is :empty }
 
-// Looks up a name that this list gave out earlier, in an event or in its list of vacancies.
+// Looks up a name that this list gave out earlier, in an event.
 fn WaitingList.known_place(self, name: Str) -> read Place {
   @places.get(name) else panic("a place is never removed")
 }
@@ -38,11 +38,12 @@ fn WaitingList.reason_to_skip(self, name: Str, place: Str, now: Moment) -> SkipR
   claim if result is some(reason) { @applies(reason, name, place, now) }
 
   candidate = @candidates[name]
-  kind = @places[place].kind
+  position = @place_position(place)
+  kind = @places.value_at(position).kind
   if not candidate.choices.has(kind) { return :not_chosen }
   if not @wanted_by(name).has(kind) { return :holds_as_good }
   if candidate.suspension is not none { return :suspended }
-  match @places[place].passes.get(name) {
+  match candidate.pass(position) {
     some(:declined) => return :declined
     some(:missed_deadline) => return :missed_deadline
     none => {}
@@ -224,21 +225,21 @@ fn WaitingList.record_miss(edit self, name: Str) {
       == (place.is_open and place.use is not :held(_) and wanted.has(place.kind))
   }
 
-  for _, edit place in @places {
-    invariant every key: Text {
-      every other: Text {
-        @pass(other, key)
-          == if other == name and not _rest.has(key) and (old self).is_at_stake(name, key) {
-            (old self).pass(name, key) else :missed_deadline
-          } else {
-            (old self).pass(other, key)
-          }
-      }
+  var missed = @candidates[name].missed
+  for position in 0..@places.size {
+    invariant every other: Int {
+      missed.has(other)
+        == (@candidates[name].missed.has(other)
+          or (0 <= other < position and @is_at_stake(name, @places.key_at(other))))
     }
 
-    if not place.is_open or place.use is :held(_) or not wanted.has(place.kind) { continue }
-    if not place.passes.has(name) { place.passes[name] = :missed_deadline }
+    place = @places.value_at(position)
+    if place.is_open and place.use is not :held(_) and wanted.has(place.kind) {
+      missed.add(position)
+    }
   }
+
+  @candidates[name].missed = missed
 }
 
 fn WaitingList.overdue_offers(self, now: Moment) -> List<Offer> {
@@ -293,7 +294,8 @@ fn WaitingList.offer_vacant_places(edit self, now: Moment) -> List<Event> {
       proof an_offer_in_turn_overtakes_nobody(old self, earlier, self, name, place, at, now)
       events.push(event)
       spec listed = vacant
-      vacant[@places[place].kind].retain(other => other != place)
+      position = @place_position(place)
+      vacant[@places[place].kind].retain(other => other != position)
       proof an_offer_fills_one_vacancy(earlier, self, name, place, listed, vacant)
     }
   }
@@ -301,12 +303,14 @@ fn WaitingList.offer_vacant_places(edit self, now: Moment) -> List<Event> {
   events
 }
 
-fn WaitingList.vacant_by_kind(self) -> Map<Text, List<Text>> {
+// Returns the positions of the vacant places.
+fn WaitingList.vacant_by_kind(self) -> Map<Text, List<Size>> {
   claim @lists_every_vacancy(result) and @lists_only_vacancies(result)
 
-  var vacant = Map<Text, List<Text>>()
-  for name, place in @places {
-    if place.is_vacant() { vacant.get_or_insert(place.kind, []).push(name) }
+  var vacant = Map<Text, List<Size>>()
+  for position in 0..@places.size {
+    place = @places.value_at(position)
+    if place.is_vacant() { vacant.get_or_insert(place.kind, []).push(position) }
   }
 
   vacant
@@ -317,7 +321,7 @@ fn WaitingList.vacant_by_kind(self) -> Map<Text, List<Text>> {
 fn WaitingList.best_place_for(
   self,
   name: Str,
-  vacant: Map<Text, List<Text>>,
+  vacant: Map<Text, List<Size>>,
   now: Moment,
 ) -> Text? {
   require @candidates.has(name)
@@ -335,11 +339,11 @@ fn WaitingList.best_place_for(
       if vacant.get(wanted[i]) is some(tried) { @has_none_among(tried, name, now) }
     }
 
-    places = vacant.get(kind) else continue
-    for tried, place in places {
-      invariant @has_none_among(places[..tried], name, now)
+    positions = vacant.get(kind) else continue
+    for tried, position in positions {
+      invariant @has_none_among(positions[..tried], name, now)
 
-      if not @known_place(place).passes.has(name) { return place }
+      if candidate.pass(position) is none { return @places.key_at(position) }
     }
   }
 

@@ -1,11 +1,7 @@
 // A set of places, which takes one bit for each. A place is known by its position in its list.
 
-import json { Json }
-
 // Position p is bit p % 8 of byte p / 8. Unlike lib's BitSet, it's saved as just these bytes.
 pub type PlaceSet = distinct List<u8>
-
-pub PlaceSet is Json
 
 pub fn PlaceSet.new() -> PlaceSet {
   claim every position: Int { not result.has(position) }

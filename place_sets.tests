@@ -1,4 +1,4 @@
-import json
+import json { Json }
 
 type Position = Int where 0 <= it <= 40
 type Edit = add(Position) | remove(Position)
@@ -31,5 +31,7 @@ test "it agrees with a plain Set" (edits: List<Edit>, other_edits: List<Edit>) {
   expect set.has_all(other) == plain.has_all(other_plain)
 }
 
+data Holder is Json { set: PlaceSet }
+
 // Saved lists depend on this.
-expect json.encode(edited([:add(0), :add(9), :add(23)]).0) == `"AQKA"`
+expect json.encode(Holder { set: edited([:add(0), :add(9), :add(23)]).0 }) == `{"set":"AQKA"}`

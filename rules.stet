@@ -23,16 +23,15 @@ spec fn is_a_kind(kind: Text, places: Map<Text, Place>) -> Bool {
   any _, place in places { place.kind == kind }
 }
 
-spec fn has_no_stale_pass(place: Place, candidates: Map<Text, Candidate>) -> Bool {
-  every name, pass in place.passes {
-    candidates.has(name)
-      and (pass is :declined or candidates[name].suspension is none)
-      and place.is_open
-      and match place.use {
-        :empty => true
-        :offered(to) => to != name
-        :held(_) => false
-      }
+spec fn has_no_stale_pass(candidate: Candidate, places: Map<Text, Place>) -> Bool {
+  every position: Int {
+    if candidate.pass(position) is some(pass) {
+      0 <= position < places.size
+        and (pass is :declined or candidate.suspension is none)
+        and places.value_at(position).is_open
+        and places.value_at(position).use is not :held(_)
+        and candidate.offer?.place != places.key_at(position)
+    }
   }
 }
 
@@ -59,8 +58,8 @@ pub spec fn WaitingList.applies(
       and @places.get(held) is some(own)
       and rank(candidate.choices, own.kind) <= rank(candidate.choices, offered.kind)
     :suspended => candidate.suspension is not none
-    :declined => offered.passes.get(name) == :declined
-    :missed_deadline => offered.passes.get(name) == :missed_deadline
+    :declined => @pass(name, place) == :declined
+    :missed_deadline => @pass(name, place) == :missed_deadline
     :unreachable => any absence in candidate.absences { absence.from <= now < absence.until }
     :has_open_offer => candidate.offer is not none
   }
@@ -371,7 +370,7 @@ pub spec fn offers_in_turn(
 
 // A pass is a decline or a missed deadline that still counts against someone.
 spec fn WaitingList.pass(self, name: Text, place: Text) -> Pass? {
-  (try @places.get(place)).passes.get(name)
+  (try @candidates.get(name)).pass(try @places.position(place))
 }
 
 pub spec fn same_passes(before: WaitingList, after: WaitingList) -> Bool {

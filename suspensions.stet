@@ -76,7 +76,7 @@ fn WaitingList.begin_suspension(edit self, suspension: Suspension) {
   @candidates[suspension.candidate].suspension = suspension
 }
 
-// These candidates have no missed deadlines to forget, so it needn't look at the places.
+// These candidates have no missed deadlines to forget.
 fn WaitingList.end_finished_suspensions(edit self, now: Moment) -> List<Event> {
   claim only_offers_and_standings_changed(old self, self) and same_offers(old self, self)
   claim identical(@places, old @places)
@@ -120,24 +120,4 @@ fn Candidate.reinstate(edit self) {
   @suspension = none
   @misses = 0
   @declines = 0
-}
-
-fn WaitingList.forget_misses(edit self, name: Str) {
-  claim only_offers_changed(old self, self) and same_offers(old self, self)
-  claim drops_misses(old self, self, name)
-
-  for _, edit place in @places {
-    invariant every key: Text {
-      every other: Text {
-        @pass(other, key)
-          == if other == name and not _rest.has(key) {
-            unless_missed((old self).pass(name, key))
-          } else {
-            (old self).pass(other, key)
-          }
-      }
-    }
-
-    if place.passes.get(name) == :missed_deadline { place.passes.swap_remove(name) }
-  }
 }

@@ -4,11 +4,12 @@ pub module
 
 must only panic explicitly
 
-part events, links, offers, suspensions, rules, stages, lemmas, saving
+part events, links, offers, passes, suspensions, rules, stages, lemmas, saving
 
 import json { Json }
 import time
 import ./absences { is_away, next_reachable }
+import ./place_sets { PlaceSet }
 
 pub type Absence = absences.Absence
 pub type ReplyTime = Duration where it > 0s
@@ -55,13 +56,10 @@ Refusal is Shown {
 }
 
 type Use = empty | offered(candidate: Text) | held(candidate: Text)
-type Pass = declined | missed_deadline
 
-// `passes` has those who declined the place, or missed a deadline that counts for it, since it was
-// last held.
-data Place { kind: Text, is_open: Bool = false, use: Use = :empty, passes: Map<Text, Pass> = Map() }
+data Place { kind: Text, is_open: Bool = false, use: Use = :empty }
 
-// The choices are kinds of place, best first.
+// The choices are kinds of place, best first. `declined` and `missed` are their passes.
 data Candidate {
   choices: List<Text>,
   absences: List<Absence>,
@@ -70,6 +68,8 @@ data Candidate {
   misses: Size = 0,
   declines: Size = 0,
   suspension: Suspension? = none,
+  declined: PlaceSet = PlaceSet([]),
+  missed: PlaceSet = PlaceSet([]),
 }
 
 // Both Maps are keyed by name, and their order matters. Candidates are in the order that they
@@ -94,9 +94,9 @@ pub type WaitingList {
     every kind in candidate.choices { is_a_kind(kind, @places) }
   }
 
-  // A decline or a missed deadline doesn't outlast its candidate, or the vacancy that it was about.
+  // A decline or a missed deadline doesn't outlast the vacancy that it was about.
   // No missed deadline is kept for someone who's suspended.
-  claim every _, place in @places { has_no_stale_pass(place, @candidates) }
+  claim every _, candidate in @candidates { has_no_stale_pass(candidate, @places) }
 
   // A suspended candidate has no open offer, and a suspension that has an end begins before it.
   claim every name, candidate in @candidates { fits_suspension(name, candidate) }
@@ -536,7 +536,7 @@ pub fn WaitingList.reconsider(edit self, candidate: Str, place: Str, now: Moment
   @check_place(place)
   events = @catch_up(now)
   spec (caught_up, due) = (self, events)
-  @places[place].passes.swap_remove(candidate)
+  @candidates[candidate].remove_pass(@place_position(place))
   prove does_own_work(caught_up, self, due, events, ending: none, ruling)
   prove works_on_standings(caught_up, self, due, events, now, ending: none, ruling)
   @settle(events, now)
@@ -819,7 +819,7 @@ fn WaitingList.turn_down(edit self, offer: Offer, edit events: List<Event>, now:
   claim works_on_standings(old self, self, old events, events, now, ending, ruling: none)
 
   @end_offer(offer.candidate)
-  @places[offer.place].passes[offer.candidate] = :declined
+  @candidates[offer.candidate].add_pass(@place_position(offer.place), :declined)
   events.push(:declined(offer))
   if @count_decline(offer.candidate, now) is some(suspension) {
     events.push(:suspended(suspension))
@@ -872,8 +872,8 @@ fn WaitingList.shut(edit self, place: Str) {
     }
   }
 
+  @forget_passes(place)
   @places[place].is_open = false
-  @places[place].passes.clear()
 }
 
 // Replaces a candidate's choices with ones under which any offer that they have is still a gain.

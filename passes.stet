@@ -1,0 +1,54 @@
+// A pass is a decline or a missed deadline that still counts against someone for a place. One miss
+// can count for every place, so each candidate keeps theirs as bits, by the places' positions.
+// A place is never removed, so its position never changes.
+
+part of waitlist
+
+type Pass = declined | missed_deadline
+
+// A place that was declined stays declined, even if a deadline is then missed.
+fn Candidate.pass(self, position: Int) -> Pass? {
+  if @declined.has(position) { return :declined }
+  if @missed.has(position) { :missed_deadline } else { none }
+}
+
+fn Candidate.add_pass(edit self, position: Size, pass: Pass) {
+  match pass {
+    :declined => @declined.add(position)
+    :missed_deadline => @missed.add(position)
+  }
+}
+
+fn Candidate.remove_pass(edit self, position: Size) {
+  @declined.remove(position)
+  @missed.remove(position)
+}
+
+fn WaitingList.place_position(self, place: Str) -> Size {
+  require @places.has(place)
+
+  @places.position(place) else panic("the place was just looked up")
+}
+
+// Forgets everyone's passes of this place.
+fn WaitingList.forget_passes(edit self, place: Str) {
+  require @places.has(place)
+  claim only_offers_changed(old self, self) and same_offers(old self, self)
+  claim identical(@places, old @places)
+  claim every name: Text {
+    every other: Text {
+      @pass(name, other) == if other == place { none } else { (old self).pass(name, other) }
+    }
+  }
+
+  position = @place_position(place)
+  for _, edit candidate in @candidates { candidate.remove_pass(position) }
+}
+
+fn WaitingList.forget_misses(edit self, name: Str) {
+  require @candidates.has(name)
+  claim only_offers_changed(old self, self) and same_offers(old self, self)
+  claim drops_misses(old self, self, name)
+
+  @candidates[name].missed = PlaceSet.new()
+}
