@@ -12,7 +12,8 @@ data Saved {
   line: List<(Text, Candidate)>,
 }
 
-// `passes` has the names of those who have a pass of this place.
+// A candidate who has few passes is named in the `passes` of those places, as everyone was in
+// earlier versions. Anyone else's are saved with the candidate, as bits.
 data SavedPlace {
   kind: Text,
   is_open: Bool = false,
@@ -31,7 +32,11 @@ pub WaitingList is StandIn {
 
     var places = @places.map((name, place) => (copy name, place.for_saving()))
     var line = (copy @candidates).into_list()
-    for edit entry in line { name_passes(entry.0, edit entry.1, edit places) }
+    for edit entry in line {
+      if has_few_passes(entry.0, entry.1, @places.size) {
+        name_passes(entry.0, edit entry.1, edit places)
+      }
+    }
 
     Saved {
       reply_seconds: @reply_time,
@@ -73,6 +78,14 @@ pub WaitingList is StandIn {
 
 fn Place.for_saving(self) -> SavedPlace { SavedPlace { kind: @kind, is_open: @is_open, use: @use } }
 fn SavedPlace.loaded(self) -> Place { Place { kind: @kind, is_open: @is_open, use: @use } }
+
+// By name, each pass takes the name and up to 21 bytes. As bits, in base64, they all take at most a
+// third of a byte for each place. Names can be read and edited, so they're always allowed 200
+// bytes.
+fn has_few_passes(name: Str, candidate: Candidate, place_count: Size) -> Bool {
+  candidate.declined.count() + candidate.missed.count()
+    <= max(place_count / 3, 200) / (name.size + 21)
+}
 
 // Moves a candidate's passes to the places, under their name.
 fn name_passes(name: Str, edit candidate: Candidate, edit places: List<(Text, SavedPlace)>) {

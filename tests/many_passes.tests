@@ -61,3 +61,9 @@ test "any declines and missed deadlines are kept, in about two bits each" (
   // At this rate, 10,000 pupils' declines and misses of 2,000 lockers can't reach 9 MB.
   expect saved.size <= saved_by_name(lockers, []).size + pupils * (lockers / 3 + 200)
 }
+
+test "a few of them take no more room than they did, however many places there are" {
+  pattern: Pattern = List.filled_by(pupils, _ => List.filled(2_999, none) + [:declined])
+  saved = saved_by_name(3_000, pattern)
+  expect json.encode(load(saved)) == saved
+}

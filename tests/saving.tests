@@ -72,6 +72,45 @@ test "limits, counts and suspensions are saved" {
   expect list.advance(day(9)) == [:reinstated("Bo")]
 }
 
+// Ann has declined L0 and missed every other locker but L9. Later versions have to go on reading
+// this too.
+const ann_in_bits = `["Ann",{"choices":["locker"],"absences":[],"misses":1,"declines":1,"declined":"AQ==","missed":"/w0="}]`
+
+fn saved_with_bits() -> Text {
+  places = List.filled_by(
+    12,
+    number => `["LN",{"kind":"locker","is_open":true,"use":"empty","passes":{}}]`.replace(
+      "N",
+      "{number}",
+    ),
+  )
+  `{"reply_seconds":604800,"places":[` + places.join(",") + `],"line":[` + ann_in_bits + "]}"
+}
+
+test "someone's many declines and missed deadlines are saved as bits" {
+  var list = load(saved_with_bits())
+  expect json.encode(list) == saved_with_bits()
+  expect list.skip_reason("Ann", "L0", day(8)) == :declined
+  expect list.skip_reason("Ann", "L11", day(8)) == :missed_deadline
+  expect offers_in(list.advance(day(8))) == [offer("Ann", "L9", 15)]
+}
+
+test "bits that couldn't have been set are refused" {
+  (right, wrong) = each(
+    // There's no thirteenth place.
+    (`"/w0="`, `"/x0="`),
+    (`"AQ=="`, `"ARA="`),
+    (`"L0",{"kind":"locker","is_open":true`, `"L0",{"kind":"locker","is_open":false`),
+    (`"L11",{"kind":"locker","is_open":true`, `"L11",{"kind":"locker","is_open":false`),
+    (
+      `"misses":1`,
+      `"suspension":{"candidate":"Ann","cause":"misses","from":"1970-01-03T00:00:00Z"}`,
+    ),
+  )
+
+  expect load(saved_with_bits().replace(right, wrong)) fails json.Error { .. }
+}
+
 data Outbox is Json { list: WaitingList, unsent: List<Event> }
 data Row is Bytes { outbox: json.AsText<Outbox> }
 
