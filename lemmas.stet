@@ -259,3 +259,13 @@ proof fn a_new_kind_can_be_judged_first(
   prove after.offer_of(place)
     == if has_time_left(before.offer_of(place), now) { before.offer_of(place) } else { none }
 }
+
+// This says of places what a change knows of candidates.
+proof fn only_their_place_changes_hands(before: WaitingList, after: WaitingList, candidate: Text) {
+  require others_keep_their_places(before, after, candidate)
+  claim every place: Text {
+    after.holder_of(place) == before.holder_of(place)
+      or before.held_by(candidate) == place
+      or after.held_by(candidate) == place
+  }
+}

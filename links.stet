@@ -56,18 +56,15 @@ fn WaitingList.move_in(edit self, candidate: Str, place: Str) {
   require @candidates.has(candidate) and @candidates[candidate].held is none
   require @candidates[candidate].offer is none
   require @places.has(place) and @places[place].use is :empty
-  claim same_standings(old self, self) and @line() == (old self).line()
+  claim same_standings(old self, self) and keeps_line_and_wishes(old self, self)
   claim @held_by(candidate) == place and others_keep_their_places(old self, self, candidate)
   claim every name: Text {
     @offer_to(name) == (old self).offer_to(name)
-      and @choices_of(name) == (old self).choices_of(name)
-      and @absences_of(name) == (old self).absences_of(name)
       and @candidates.has(name) == (old self).candidates.has(name)
   }
 
   claim every other: Text {
-    @kind_of(other) == (old self).kind_of(other)
-      and @is_open(other) == (old self).is_open(other)
+    @is_open(other) == (old self).is_open(other)
       and @holder_of(other)
         == (if other == place { candidate } else { (old self).holder_of(other) })
       and @stands_empty(other) == (other != place and (old self).stands_empty(other))
@@ -90,6 +87,7 @@ fn WaitingList.vacate(edit self, candidate: Str) -> Text? {
   claim result == (old self).held_by(candidate) and @held_by(candidate) is none
   claim others_keep_their_places(old self, self, candidate)
   claim same_standings(old self, self) and same_passes(old self, self)
+  claim keeps_line_and_wishes(old self, self)
   claim every place: Text {
     @holder_of(place) == (if result == place { none } else { (old self).holder_of(place) })
       and @stands_empty(place)

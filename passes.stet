@@ -13,6 +13,16 @@ fn Candidate.pass(self, position: Int) -> Pass? {
 }
 
 fn Candidate.add_pass(edit self, position: Size, pass: Pass) {
+  claim differ_only_in_passes(old self, self)
+  claim every other: Int {
+    @pass(other)
+      == if other == position {
+        stronger((old self).pass(other), pass)
+      } else {
+        (old self).pass(other)
+      }
+  }
+
   match pass {
     :declined => @declined.add(position)
     :missed_deadline => @missed.add(position)
@@ -20,6 +30,11 @@ fn Candidate.add_pass(edit self, position: Size, pass: Pass) {
 }
 
 fn Candidate.remove_pass(edit self, position: Size) {
+  claim differ_only_in_passes(old self, self)
+  claim every other: Int {
+    @pass(other) == if other == position { none } else { (old self).pass(other) }
+  }
+
   @declined.remove(position)
   @missed.remove(position)
 }
@@ -51,4 +66,13 @@ fn WaitingList.forget_misses(edit self, name: Str) {
   claim drops_misses(old self, self, name)
 
   @candidates[name].missed = PlaceSet.new()
+}
+
+spec fn differ_only_in_passes(one: Candidate, other: Candidate) -> Bool {
+  identical(one, Candidate { ..other, declined: one.declined, missed: one.missed })
+}
+
+// Returns the pass that counts when a candidate has both.
+spec fn stronger(one: Pass?, other: Pass?) -> Pass? {
+  if one is none or other == :declined { other } else { one }
 }

@@ -30,7 +30,7 @@ spec fn has_no_stale_pass(candidate: Candidate, places: Map<Text, Place>) -> Boo
         and (pass is :declined or candidate.suspension is none)
         and places.value_at(position).is_open
         and places.value_at(position).use is not :held(_)
-        and candidate.offer?.place != places.key_at(position)
+        and if candidate.offer is some(offer) { places.position(offer.place) != position }
     }
   }
 }

@@ -31,11 +31,29 @@ pub WaitingList is StandIn {
     claim describes(result, self)
 
     var places = @places.map((name, place) => (copy name, place.for_saving()))
-    var line = (copy @candidates).into_list()
-    for edit entry in line {
-      if has_few_passes(entry.0, entry.1, @places.size) {
-        name_passes(entry.0, edit entry.1, edit places)
+    var line = List<(Text, Candidate)>()
+    for at in 0..@candidates.size {
+      invariant lists_places(places, @places) and line.size == at
+      invariant every i in 0..at {
+        line[i].0 == @candidates.key_at(i)
+          and stands_for(line[i].0, line[i].1, places, @candidates.value_at(i))
       }
+
+      invariant every name: Text {
+        every position: Int {
+          if named_pass(places, name, position) is not none { @is_among_first(name, at) }
+        }
+      }
+
+      name = @candidates.key_at(at)
+      var candidate = @candidates.value_at(at)
+      if has_few_passes(name, candidate, @places.size) {
+        name_passes(name, candidate, edit places)
+        candidate.declined = PlaceSet.new()
+        candidate.missed = PlaceSet.new()
+      }
+
+      line.push((name, candidate))
     }
 
     Saved {
@@ -60,6 +78,14 @@ pub WaitingList is StandIn {
     reply_time = try ReplyTime.of(saved.reply_seconds)
     places = try by_name(saved.places.map(((name, place)) => (copy name, place.loaded())))
     candidates = try with_named_passes(try by_name(saved.line), saved.places)
+    prove lists_places(saved.places, places) and lists_line(saved, candidates)
+    prove every list: WaitingList {
+      if describes(old saved, list) {
+        identical(places.entry_list(), list.places.entry_list())
+          and are_alike(candidates, list.candidates)
+      }
+    }
+
     if not places.all((name, place) => place_is_linked(name, place, candidates)) { return none }
     if not candidates.all((name, each) => candidate_is_linked(name, each, places)) { return none }
     if not candidates.all((_, each) => offer_is_possible(each, places)) { return none }
@@ -87,24 +113,78 @@ fn has_few_passes(name: Str, candidate: Candidate, place_count: Size) -> Bool {
     <= max(place_count / 3, 200) / (name.size + 21)
 }
 
-// Moves a candidate's passes to the places, under their name.
-fn name_passes(name: Str, edit candidate: Candidate, edit places: List<(Text, SavedPlace)>) {
-  for position in candidate.missed.positions() {
-    places[position].1.passes[name] = :missed_deadline
+// Names a candidate under each place that they have a pass of.
+fn name_passes(name: Str, candidate: Candidate, edit places: List<(Text, SavedPlace)>) {
+  proved require every position: Int {
+    if candidate.pass(position) is not none { position < places.size }
   }
 
-  for position in candidate.declined.positions() { places[position].1.passes[name] = :declined }
-  candidate.missed = PlaceSet.new()
-  candidate.declined = PlaceSet.new()
+  claim differ_only_in_names(old places, places)
+  claim every other: Text {
+    every position: Int {
+      named_pass(places, other, position)
+        == if other == name and candidate.pass(position) is not none {
+          candidate.pass(position)
+        } else {
+          named_pass(old places, other, position)
+        }
+    }
+  }
+
+  positions = candidate.declined.positions() + candidate.missed.positions()
+  for at, position in positions {
+    invariant differ_only_in_names(old places, places)
+    invariant every other: Text {
+      every each: Int {
+        named_pass(places, other, each)
+          == if other == name and any i in 0..at { positions[i] == each } {
+            candidate.pass(each)
+          } else {
+            named_pass(old places, other, each)
+          }
+      }
+    }
+
+    if candidate.pass(position) is some(pass) { places[position].1.passes[name] = pass }
+  }
 }
 
-// Moves them back. Returns none if a place names someone who isn't in the line.
+// Gives the candidates the passes that they're named for. Returns none if anyone else is named.
 fn with_named_passes(
   take candidates: Map<Text, Candidate>,
   places: [(Text, SavedPlace)],
 ) -> Map<Text, Candidate>? {
+  claim (result is not none) == names_only(places, old candidates)
+  claim if result is some(merged) {
+    merged.keys() == (old candidates).keys() and every name, saved in old candidates {
+      merged.has(name) and stands_for(name, saved, places, merged[name])
+    }
+  }
+
   for position, (_, place) in places {
+    invariant candidates.keys() == (old candidates).keys()
+    invariant names_only(places[..position], old candidates)
+    invariant every name, saved in old candidates {
+      candidates.has(name) and stands_for(name, saved, places[..position], candidates[name])
+    }
+
+    spec before = candidates
     for name, pass in place.passes {
+      invariant candidates.keys() == before.keys()
+      invariant every other, _ in place.passes { _rest.has(other) or before.has(other) }
+      invariant every other, was in before {
+        candidates.has(other)
+          and differ_only_in_passes(was, candidates[other])
+          and every each: Int {
+            candidates[other].pass(each)
+              == if each == position and not _rest.has(other) {
+                stronger(was.pass(each), place.passes.get(other))
+              } else {
+                was.pass(each)
+              }
+          }
+      }
+
       edit candidate = candidates.get(name) else return none
       candidate.add_pass(position, pass)
     }
@@ -118,41 +198,64 @@ spec fn describes(saved: Saved, list: WaitingList) -> Bool {
   saved.reply_seconds == list.reply_time
     and saved.miss_limit == list.miss_limit
     and saved.decline_limit == list.decline_limit
-    and describes_parts(saved, list.places, list.candidates)
+    and lists_places(saved.places, list.places)
+    and lists_line(saved, list.candidates)
 }
 
-spec fn describes_parts(
-  saved: Saved,
-  places: Map<Text, Place>,
-  candidates: Map<Text, Candidate>,
-) -> Bool {
-  saved.places.size == places.size
-    and saved.line.size == candidates.size
-    and (every i, (name, place) in saved.places {
-      name == places.key_at(i)
-        and place.loaded() == places.value_at(i)
-        and every other, _ in place.passes { candidates.has(other) }
-    })
-    and every i, (name, candidate) in saved.line {
-      name == candidates.key_at(i)
-        and differ_only_in_passes(candidate, candidates.value_at(i))
-        and every position: Int {
-          candidates.value_at(i).pass(position)
-            == stronger(candidate.pass(position), named_pass(saved.places, name, position))
-        }
+spec fn lists_places(saved: [(Text, SavedPlace)], places: Map<Text, Place>) -> Bool {
+  saved.size == places.size and every i in 0..saved.size {
+    saved[i].0 == places.key_at(i) and saved[i].1.loaded() == places.value_at(i)
+  }
+}
+
+spec fn lists_line(saved: Saved, candidates: Map<Text, Candidate>) -> Bool {
+  saved.line.size == candidates.size
+    and names_only(saved.places, candidates)
+    and every i in 0..saved.line.size {
+      saved.line[i].0 == candidates.key_at(i)
+        and stands_for(saved.line[i].0, saved.line[i].1, saved.places, candidates.value_at(i))
     }
 }
 
-spec fn differ_only_in_passes(one: Candidate, other: Candidate) -> Bool {
-  identical(one, Candidate { ..other, declined: one.declined, missed: one.missed })
+// Whether this is the candidate as saved, with each of their passes in it or named in the places.
+spec fn stands_for(
+  name: Text,
+  saved: Candidate,
+  places: [(Text, SavedPlace)],
+  candidate: Candidate,
+) -> Bool {
+  differ_only_in_passes(saved, candidate) and every position: Int {
+    candidate.pass(position) == stronger(saved.pass(position), named_pass(places, name, position))
+  }
+}
+
+spec fn names_only(places: [(Text, SavedPlace)], candidates: Map<Text, Candidate>) -> Bool {
+  every name: Text {
+    every position: Int {
+      if named_pass(places, name, position) is not none { candidates.has(name) }
+    }
+  }
+}
+
+spec fn differ_only_in_names(one: [(Text, SavedPlace)], other: [(Text, SavedPlace)]) -> Bool {
+  one.size == other.size and every i in 0..one.size {
+    one[i].0 == other[i].0 and one[i].1.loaded() == other[i].1.loaded()
+  }
+}
+
+// Whether they differ only in the bits that make no difference to a pass.
+spec fn are_alike(one: Map<Text, Candidate>, other: Map<Text, Candidate>) -> Bool {
+  every name: Text {
+    one.has(name) == other.has(name)
+      and if one.has(name) {
+        differ_only_in_passes(one[name], other[name])
+          and every position: Int { one[name].pass(position) == other[name].pass(position) }
+      }
+  }
 }
 
 spec fn named_pass(places: [(Text, SavedPlace)], name: Text, position: Int) -> Pass? {
   (try places.get(position)).1.passes.get(name)
-}
-
-spec fn stronger(one: Pass?, other: Pass?) -> Pass? {
-  if one is none or other == :declined { other } else { one }
 }
 
 spec fn lists<V: Owned + Copy>(pairs: [(Text, V)], map: Map<Text, V>) -> Bool {
@@ -201,6 +304,10 @@ fn passes_are_possible(candidates: Map<Text, Candidate>, places: Map<Text, Place
 
   var unheld = PlaceSet.new()
   for position in 0..places.size {
+    invariant every other: Int {
+      unheld.has(other) == (other < position and is_unheld(places, other))
+    }
+
     place = places.value_at(position)
     if place.is_open and place.use is not :held(_) { unheld.add(position) }
   }
@@ -208,8 +315,16 @@ fn passes_are_possible(candidates: Map<Text, Candidate>, places: Map<Text, Place
   candidates.all((_, each) => each.has_possible_passes(unheld, places))
 }
 
-// `unheld` has the open places that have no holder.
+spec fn is_unheld(places: Map<Text, Place>, position: Int) -> Bool {
+  0 <= position < places.size
+    and places.value_at(position).is_open
+    and places.value_at(position).use is not :held(_)
+}
+
 fn Candidate.has_possible_passes(self, unheld: PlaceSet, places: Map<Text, Place>) -> Bool {
+  proved require every position: Int { unheld.has(position) == is_unheld(places, position) }
+  claim result == has_no_stale_pass(self, places)
+
   if not unheld.has_all(@declined) or not unheld.has_all(@missed) { return false }
   if @suspension is not none and not @declined.has_all(@missed) { return false }
   offer = @offer else return true

@@ -450,6 +450,8 @@ pub fn WaitingList.give_up_place(edit self, candidate: Str, place: Str, now: Mom
   claim if succeeds { @held_by(candidate) is none }
   claim every other: Text {
     other == place or @holder_of(other) == (old self).holder_of(other)
+  } by {
+    only_their_place_changes_hands(old self, self, candidate)
   }
 
   claim others_keep_their_places(old self, self, candidate)
@@ -465,12 +467,7 @@ pub fn WaitingList.give_up_place(edit self, candidate: Str, place: Str, now: Mom
   @check_place(place)
   if @held_by(candidate) != place { fail :does_not_hold(candidate, place) }
   var events = @catch_up(now)
-  spec (caught_up, due) = (self, events)
-  @choose(candidate, copy @wanted_by(candidate))
-  _ = @vacate(candidate)
-  events.push(:vacated(candidate, place))
-  prove does_own_work(caught_up, self, due, events, ending: none, ruling: none)
-  prove works_on_standings(caught_up, self, due, events, now, ending: none, ruling: none)
+  @move_out(candidate, place, edit events, now)
   @settle(events, now)
 }
 
@@ -784,6 +781,32 @@ fn WaitingList.offer_spoiled_by(self, place: Str, kind: Str) -> Offer? {
   }
 }
 
+// Does the work of `give_up_place`.
+fn WaitingList.move_out(
+  edit self,
+  candidate: Str,
+  place: Str,
+  edit events: List<Event>,
+  now: Moment,
+) {
+  proved require @held_by(candidate) == place
+  claim @choices_of(candidate) == (old self).choices_above_own(candidate)
+  claim @held_by(candidate) is none and others_keep_their_places(old self, self, candidate)
+  claim @line() == (old self).line() and others_keep_their_wishes(old self, self, candidate)
+  claim @absences_of(candidate) == (old self).absences_of(candidate)
+  claim every name: Text { @offer_to(name) == (old self).offer_to(name) }
+  claim every other: Text {
+    @kind_of(other) == (old self).kind_of(other) and @is_open(other) == (old self).is_open(other)
+  }
+
+  claim does_own_work(old self, self, old events, events, ending: none, ruling: none)
+  claim works_on_standings(old self, self, old events, events, now, ending: none, ruling: none)
+
+  @choose(candidate, copy @wanted_by(candidate))
+  _ = @vacate(candidate)
+  events.push(:vacated(candidate, place))
+}
+
 // Does the work of `accept`.
 fn WaitingList.take_up(edit self, offer: Offer, edit events: List<Event>, now: Moment) {
   proved require @has_offer(offer)
@@ -803,7 +826,18 @@ fn WaitingList.take_up(edit self, offer: Offer, edit events: List<Event>, now: M
   @reset_counts(offer.candidate)
   @end_offer(offer.candidate)
   if @vacate(offer.candidate) is some(place) { events.push(:vacated(offer.candidate, place)) }
+  prove same_passes(old self, self)
+  prove sets_standing(old self, self, offer.candidate, Standing {})
   @move_in(offer.candidate, offer.place)
+
+  // This makes the claims much quicker to prove.
+  prove every name: Text { @suspension_of(name) == (old self).suspension_of(name) }
+  prove every name: Text {
+    every place: Text {
+      @pass(name, place)
+        == if @keeps_passes(name, place) { (old self).pass(name, place) } else { none }
+    }
+  }
 }
 
 // Declines an offer, for `decline` or `set_choices`.
@@ -883,6 +917,7 @@ fn WaitingList.choose(edit self, candidate: Str, take choices: List<Text>) {
   claim @choices_of(candidate) == old choices
     and others_keep_their_wishes(old self, self, candidate)
   claim @line() == (old self).line() and same_standings(old self, self)
+  claim same_passes(old self, self)
   claim every name: Text {
     @offer_to(name) == (old self).offer_to(name)
       and @held_by(name) == (old self).held_by(name)
