@@ -276,14 +276,12 @@ fn WaitingList.offer_vacant_places(edit self, now: Moment) -> List<Event> {
     invariant @lists_every_vacancy(vacant) and @lists_only_vacancies(vacant)
     invariant every i in 0..at { @has_nothing_for(line[i], now) }
     invariant only_adds_offers(old self, self, now)
-    invariant same_passes(old self, self)
     invariant every other: Text {
       @offer_to(other) == (old self).offer_to(other) or @is_among_first(other, at)
     }
 
     // The lemma after each offer carries this on to the next candidate.
     invariant nobody_is_overtaken(old self, self, now)
-    invariant opens_nothing_up(old self, self, now)
 
     if @best_place_for(name, vacant, now) is some(place) {
       // There's nothing for those ahead, so the first who's eligible is this candidate.

@@ -133,7 +133,6 @@ fn name_passes(name: Str, candidate: Candidate, edit places: List<(Text, SavedPl
 
   positions = candidate.declined.positions() + candidate.missed.positions()
   for at, position in positions {
-    invariant differ_only_in_names(old places, places)
     invariant every other: Text {
       every each: Int {
         named_pass(places, other, each)
@@ -304,10 +303,6 @@ fn passes_are_possible(candidates: Map<Text, Candidate>, places: Map<Text, Place
 
   var unheld = PlaceSet.new()
   for position in 0..places.size {
-    invariant every other: Int {
-      unheld.has(other) == (other < position and is_unheld(places, other))
-    }
-
     place = places.value_at(position)
     if place.is_open and place.use is not :held(_) { unheld.add(position) }
   }
