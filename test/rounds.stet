@@ -2,6 +2,7 @@
 // every miss counts for all of them. This prints the times and the saved sizes that README.md
 // gives.
 
+import codec
 import json
 import waitlist { Event, Offer, WaitingList }
 
@@ -57,9 +58,25 @@ fn run_out_the_line(take list: WaitingList) {
 
   check(list.open_offers() == [] and list.next_due(day(35)) is none, "something is still due")
   check(list.line().all(name => list.misses_of(name) == 1), "a pupil doesn't have one miss")
+  decline_every_other_locker(list)
+
   timed("reconsidering", () => list.reconsider("pupil 5000", "locker 7", day(36)))
   check(list.open_offers() == [offer(5_000, 7, 43)], "the reconsidered locker wasn't offered")
   check(list.skip_reason("pupil 5000", "locker 8", day(36)) == :missed_deadline, "a miss was lost")
+}
+
+// No declines and misses take more room than when each pupil has both, up to the last lockers. It
+// would take ten million calls to get there, so this edits the saved list.
+fn decline_every_other_locker(list: WaitingList) {
+  odd_lockers = codec.base64(List.filled(lockers / 8, u8(0x55)))
+  saved = json.encode(list).replace(`"missed":`, `"declined":"` + odd_lockers + `","missed":`)
+  var declined = json.decode_strict<WaitingList>(saved)
+  Console.print("with every other locker declined:")
+  save_and_load(edit declined)
+  reasons = ["locker 1999", "locker 2000"].map(
+    locker => declined.skip_reason("pupil 10000", locker, day(36))
+  )
+  check(reasons == [:declined, :missed_deadline], "a decline or a miss was lost")
 }
 
 // Afterward no two lockers have been missed by the same pupils.

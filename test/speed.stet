@@ -109,8 +109,8 @@ fn main() -> u8 {
   var is_fast = true
   for reason in SkipReason.all {
     for layout in Layout.all {
-      // Every decline and missed deadline is kept, so those lists are as large with fewer people.
-      size = if reason is :declined | :missed_deadline { 50 } else { 300 }
+      // It takes a call for each candidate and place to decline them all, so that list is smaller.
+      size = if reason is :declined { 50 } else { 300 }
       (list, now) = stalled(reason, layout, size)
       for call in calls {
         if not keeps_pace("{call}, {layout}, {reason}", list, call, now) { is_fast = false }
