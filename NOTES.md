@@ -38,6 +38,7 @@ kept, on just the inputs where they clash.
 16. Giving up a place frees only the place that's named.
 17. An offer that ends because of its candidate's new choices costs them just what declining it would.
 18. A suspension's end, if it has one, is after its start.
+19. Saving and loading a list changes no answer, and loses no decline or missed deadline.
 
 ## Other rules
 - Candidates rank kinds of place, such as "sunny plot" or "Monday class". A place that's given no kind

@@ -54,15 +54,6 @@ people concerned, and set a timer to call `advance` at `next_due(now)`. Any chan
 first ends overdue offers, and then suspensions that are over, so its events may be about other
 people. A change that isn't allowed fails with a `Refusal`.
 
-A list is saved as JSON. To save its events too, put both in a record of your own that `is Json`.
-Load either with `json.decode_strict`, which refuses an unknown field at any depth. The error's
-`public_message()` names the field, which its plain text, meant for a log, may not.
-
-`json.decode` and `json.try_decode` can't refuse an unknown field, so **they drop a misspelled one
-without warning.** So does a `json.AsText<WaitingList>`, which holds a list in a type that's saved as
-`Bytes`. If anything but this package may write the JSON, keep it there as a `Text`, and load that
-with `json.decode_strict`.
-
 | Change | What it does |
 |-|-|
 | `add_place(place, kind)` | Adds a closed place. With no kind, its name is its kind. |
@@ -98,25 +89,59 @@ limits. A `Limit` is 1 or more and a `SuspensionLength` is positive, so check wh
 `Limit.of` and `SuspensionLength.of`. A suspended candidate keeps their position and any place that
 they hold. NOTES.md has the finer points.
 
+## Saving
+A list is saved as JSON. To save its events too, put both in a record of your own that `is Json`.
+Load either with `json.decode_strict`, which refuses an unknown field at any depth. The error's
+`public_message()` names the field, which its plain text, meant for a log, may not.
+
+`json.decode` and `json.try_decode` can't refuse an unknown field, so **they drop a misspelled one
+without warning.** So does a `json.AsText<WaitingList>`, which holds a list in a type that's saved as
+`Bytes`. If anything but this package may write the JSON, keep it there as a `Text`, and load that
+with `json.decode_strict`.
+
+Someone with many declines or missed deadlines has them saved as bits, one for each place in order.
+So when you edit a saved list, add places only at the end, and don't remove or reorder them. Lists
+that earlier versions saved still load, but an earlier version would drop those bits.
+
+If your program's saved/ folder records a list from before there were bits, `stet check` asks you to
+accept `WaitingList:same` and `Place=SavedPlace`. Both are true.
+
+## Time, size and memory
 With 10,000 candidates who each have a few choices, and 2,000 places, a change takes a millisecond
-or two, however many places are vacant, and the list saves as 1 MB. Two things cost more.
+or two, and the list saves as 1 MB. Declines and missed deadlines add at most 700 bytes for each
+candidate, however they fall, so with names of about ten letters it stays under 10 MB. Saving and
+loading it takes about 10 ms.
 
-Every `offered` or `unfilled` event lists everyone who was skipped. So opening all of those places
-in one call takes about 100 MB if the front of the line can take them, and over a second and 1.3 GB
-if nobody can, as during a holiday.
+This is what happens when nobody on that list answers, and 2,000 offers expire together
+(test/silence.stet and test/rounds.stet):
 
-A missed deadline is kept with each place that it counts for, until that place is taken or closed.
-When 2,000 offers expire together on that list (test/silence.stet):
+| The places | Time for the call | Saved size afterward, without the events | Peak memory |
+|-|-|-|-|
+| 200 kinds, and each candidate chose two | 0.3 s | 2.2 MB | 340 MB |
+| All of one kind, with a miss limit of 1 | 0.3 s | 1.2 MB | 340 MB |
+| All of one kind, with no limit, round 1 | 0.3 s | 1.6 MB | 340 MB |
+| Round 2 | 0.6 s | 2.3 MB | 650 MB |
+| Round 3 | 0.8 s | 3.0 MB | 720 MB |
+| Round 4 | 0.9 s | 3.8 MB | 1.2 GB |
+| Round 5, when the line runs out | 1.1 s | 4.3 MB | 1.3 GB |
 
-| The places | Time for the call | Saved size afterward, without the events |
-|-|-|-|
-| 200 kinds, and each candidate chose two | 0.5 s | 2.2 MB |
-| All of one kind | 2.5 s, in about 1 GB of memory | 123 MB |
-| All of one kind, with a miss limit of 1 | 0.8 s | 1.2 MB |
+The places then stand vacant, and every change and `next_due` takes about 25 ms, in about 25 MB. If
+everyone had declined half of them too, the list would save as 7.8 MB.
 
-With one kind and no limit, each further 2,000 who don't answer add 122 MB more. If the line runs
-out and the places stand vacant, every change and `next_due` also takes about 0.8 s for each 2,000
-who missed them. Closing the places forgets the misses, and none is kept for someone who's suspended.
+These can still outgrow a server's limits:
+- **The events of a call that frees many places.** Every `offered` or `unfilled` event lists everyone
+  who was skipped, which is nearly all of the time and memory above. As JSON, the events take 320 MB
+  in round 1 and 1.1 GB in round 5, and Stet's store takes 64 MiB in a change. So on a large list,
+  save the events without their `skipped`, and ask `skip_reason` when you need a reason.
+- **That call's CPU time and memory.** Stet's server gives a request 250 ms and 256 MiB by default,
+  which every row above exceeds. Raise both for each route or job that changes the list, since any
+  change ends the overdue offers first, and until one gets through, none does. Opening all of the
+  places in one call also takes about 100 MB if the front of the line can take them, and over a second
+  and 1.3 GB if nobody can, as during a holiday.
+- **A much larger list.** Misses that count for every place take a sixth of a byte for each candidate
+  and place, and declines as much again. So 50,000 candidates who miss 8,000 places exceed 64 MiB.
+- **A large list that an earlier version saved,** until it's saved again. One of 247 MB loads in
+  0.4 s and 830 MB.
 
 ## What's proved
 A place is a *gain* for a candidate if they chose its kind, and rank it above any place that they
@@ -194,7 +219,7 @@ Of reading and saving:
   suspension that's over, is still a reason until a change ends it.
 - `open_offers` and `suspensions` list every one, and no others.
 - Loading's checks pass every list that the package saves, and give back the same limits, places and
-  candidates in the same order. The JSON text in between is only tested.
+  candidates in the same order, with every decline and missed deadline. The JSON text in between is only tested.
 
 The claims are on `WaitingList` and its methods, in the terms of rules.stet, and in proved.stet and
 saving.stet. Those about events are written on each change, so a new change needs its own.
@@ -214,6 +239,7 @@ These are tested by examples, and against a plain model in tests/model.tests:
 - that a list reads back from its JSON text, which is also tried on generated names and times
 
 Turning dates into absences is tested by examples and on generated dates. Which `Refusal` a change
-gives, its wording, that older saved lists load and that an unknown field is refused, are tested by examples. Two internal lookups are
+gives, its wording, that older saved lists load and that an unknown field is refused, are tested by examples. Three internal lookups are
 checked at run time, and would panic if the package had a bug. So would adding to a count that had
-been edited to 2^56 in a saved list. Speed is tested by the scripts in test/.
+been edited to 2^56 in a saved list. The saved size is tested on generated declines and
+missed deadlines, and speed and the largest sizes by the scripts in test/. Memory was measured by hand.

@@ -1,5 +1,5 @@
-// The terms that the package's claims are written in. None of this is compiled, and it calls
-// nothing of the code that chooses an offer.
+// The terms that the package's claims are written in. None of this is compiled, and it reads the
+// list without calling the code that chooses an offer.
 
 part of waitlist
 
@@ -368,7 +368,6 @@ pub spec fn offers_in_turn(
     }
 }
 
-// A pass is a decline or a missed deadline that still counts against someone.
 spec fn WaitingList.pass(self, name: Text, place: Text) -> Pass? {
   (try @candidates.get(name)).pass(try @places.position(place))
 }
