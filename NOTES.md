@@ -1,17 +1,5 @@
 # Notes
 
-## Open questions
-The ticket on changing a place's kind clashes with two rules below, which it doesn't name. They're
-kept, on just the inputs where they clash.
-- **May an offer stand when a change of kind makes it no gain?** The ticket says that open offers
-  stand, and rule 8 that each is a gain. Say Ann wants only sunny, and the plot that she's offered is
-  made shady. For now that offer is withdrawn, as it would be after new choices. Otherwise she could
-  accept a plot that she never asked for, or give up a better one for it.
-- **May the last place of a kind change while someone has chosen that kind?** The ticket says that
-  nobody's choices are edited, and rule 9 that every choice is some place's kind. For now the change
-  is refused as `last_of_kind`. The organiser can first change those people's choices, or add another
-  place of that kind. Otherwise they'd wait for a kind that doesn't exist, with no sign of it.
-
 ## Rules that must always hold
 1. A place has at most one holder or open offer, and never both.
 2. A candidate has at most one open offer, and holds at most one place.
@@ -22,7 +10,8 @@ kept, on just the inputs where they clash.
    until it's answered, withdrawn or overdue. An offer that reaches its deadline unanswered is
    reported as expired, whichever change that takes the time comes next.
 7. No open place stands empty while someone is eligible for it, so an upgrade passes the old one on.
-8. An open offer is of an open place that's a gain for its candidate.
+8. An open offer is of an open place that's a gain for its candidate. So one that a new kind makes no
+   gain is withdrawn.
 9. Every choice is some place's kind, and a decline or a missed deadline only counts against the
    person who gave it. A decline counts for that one vacancy. A missed deadline counts for just the
    places that, when the offer expires, are open, have no holder and would be a gain for them, of any
@@ -39,6 +28,7 @@ kept, on just the inputs where they clash.
 17. An offer that ends because of its candidate's new choices costs them just what declining it would.
 18. A suspension's end, if it has one, is after its start.
 19. Saving and loading a list changes no answer, and loses no decline or missed deadline.
+20. The last place of a kind can't change while someone has chosen that kind.
 
 ## Other rules
 - Candidates rank kinds of place, such as "sunny plot" or "Monday class". A place that's given no kind
@@ -86,8 +76,9 @@ kept, on just the inputs where they clash.
 - Offers that are overdue at a change of kind end under the old kinds. It then reports `reclassified`,
   unless the place already has that kind, and then `withdrawn` if the offer of that place, or the offer
   to its holder, is no longer a gain. That adds to neither count. Every other offer stands.
-- A kind's last place can't change while that kind is among anyone's choices, even those of a holder
-  or of someone who's suspended. A closed place counts as a place of its kind.
+- For rule 20, the choices of a holder or of someone who's suspended count too, and a closed place
+  counts as a place of its kind. The refusal is `last_of_kind`. The organiser can first change those
+  people's choices, or add another place of that kind.
 - Someone who leaves and joins again starts at the back, with no declines, missed deadlines,
   counts or suspension.
 - A change that takes the time ends overdue offers first, then reinstates those whose suspensions are
