@@ -3,32 +3,28 @@
 ## Rules that must always hold
 1. A place has at most one holder or open offer, and never both.
 2. A candidate has at most one open offer, and holds at most one place.
-3. Nobody loses a held place by declining an upgrade, or by not answering.
-4. A candidate who's skipped keeps their position.
-5. A place is offered to the first eligible candidate, and everyone ahead of them gets a reason.
-6. An offer can be accepted until its deadline, and never afterward. It stands, with that deadline,
+3. Only leaving costs someone their position. Only leaving, accepting another place or giving it up
+   by name costs them the place that they hold. So being skipped, declining, not answering, being
+   suspended and a change of kind cost them neither.
+4. A place is offered to the first eligible candidate, and everyone ahead of them gets a reason. No
+   open place stands empty while someone is eligible for it, so an upgrade passes the old one on.
+5. An offer can be accepted until its deadline, and never afterward. It stands, with that deadline,
    until it's answered, withdrawn or overdue. An offer that reaches its deadline unanswered is
    reported as expired, whichever change that takes the time comes next.
-7. No open place stands empty while someone is eligible for it, so an upgrade passes the old one on.
-8. An open offer is of an open place that's a gain for its candidate. So one that a new kind makes no
-   gain is withdrawn.
-9. Every choice is some place's kind, and a decline or a missed deadline only counts against the
-   person who gave it. A decline counts for that one vacancy. A missed deadline counts for just the
-   places that, when the offer expires, are open, have no holder and would be a gain for them, of any
-   kind and even if they're on offer to someone else. Nobody is offered a place that either counts for.
-   No missed deadline is kept for a suspended candidate, since coming back would forget it.
-10. A deadline that passes while someone is away costs them that offer and nothing else.
-11. A suspended candidate never has an open offer, even in a loaded list.
-12. Only the organiser or a limit suspends someone. A deadline during an absence, or a declined
-    upgrade, never does.
-13. Suspension costs nobody their position or the place that they hold.
-14. Changing a place's kind costs nobody their position or the place that they hold.
-15. Changing a place's kind changes no other place's kind.
-16. Giving up a place frees only the place that's named.
-17. An offer that ends because of its candidate's new choices costs them just what declining it would.
-18. A suspension's end, if it has one, is after its start.
-19. Saving and loading a list changes no answer, and loses no decline or missed deadline.
-20. The last place of a kind can't change while someone has chosen that kind.
+6. An open offer is of an open place that's a gain for its candidate, who isn't suspended. So one
+   that a new kind makes no gain is withdrawn. One that its candidate's new choices make no gain costs
+   them just what declining it would.
+7. Every choice is some place's kind. So the last place of a kind can't change while anyone has chosen
+   that kind, even a holder or someone who's suspended. A closed place counts as a place of its kind.
+8. A decline or a missed deadline only counts against the person who gave it. A decline counts for
+   that one vacancy. A missed deadline counts for just the places that, when the offer expires, are
+   open, have no holder and would be a gain for them, of any kind and even if they're on offer to
+   someone else. Nobody is offered a place that either counts for. No missed deadline is kept for a
+   suspended candidate, since coming back would forget it.
+9. A deadline that passes while someone is away costs them that offer and nothing else.
+10. Only the organiser or a limit suspends someone, and a declined upgrade never does.
+11. A suspension's end, if it has one, is after its start.
+12. Saving and loading a list changes no answer, and loses no decline or missed deadline.
 
 ## Other rules
 - Candidates rank kinds of place, such as "sunny plot" or "Monday class". A place that's given no kind
@@ -76,9 +72,8 @@
 - Offers that are overdue at a change of kind end under the old kinds. It then reports `reclassified`,
   unless the place already has that kind, and then `withdrawn` if the offer of that place, or the offer
   to its holder, is no longer a gain. That adds to neither count. Every other offer stands.
-- For rule 20, the choices of a holder or of someone who's suspended count too, and a closed place
-  counts as a place of its kind. The refusal is `last_of_kind`. The organiser can first change those
-  people's choices, or add another place of that kind.
+- A change of kind that would break rule 7 is refused as `last_of_kind`. The organiser can first
+  change those people's choices, or add another place of that kind.
 - Someone who leaves and joins again starts at the back, with no declines, missed deadlines,
   counts or suspension.
 - A change that takes the time ends overdue offers first, then reinstates those whose suspensions are
@@ -101,7 +96,7 @@
 - An absence covers its start but not its end. Absences may overlap, and be in any order.
 - `Absence.days` uses one UTC offset for both ends, so it's an hour out if the clocks change between.
 - Names and kinds are compared exactly, so "Ann" and "ann" are two people.
-- A saved list that breaks rule 1, 2, 8, 9, 11 or 18 is refused whole, and isn't repaired. Loading can't
+- A saved list that breaks rule 1, 2, 6, 7, 8 or 11 is refused whole, and isn't repaired. Loading can't
   tell which places a miss should have counted for, so a list has just the misses that it recorded,
   even one from a version in which a miss counted for one place.
 - New lists, and those saved before there were limits, have no limits, no suspensions and zero counts,

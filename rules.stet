@@ -248,8 +248,8 @@ spec fn offer_ended_by(ending: Event?) -> Offer? {
   }
 }
 
-// Rule 6, of one change and the events that it returned. If the change itself answers or withdraws
-// an offer, `ending` is the event that says so.
+// Whether one change, and the events that it returned, kept to every deadline (NOTES.md's rule 5).
+// If the change itself answers or withdraws an offer, `ending` is the event that says so.
 pub spec fn keeps_deadlines(
   before: WaitingList,
   after: WaitingList,
@@ -344,7 +344,7 @@ spec fn nobody_is_overtaken(before: WaitingList, after: WaitingList, now: Moment
   }
 }
 
-// Rule 5, of one change and the events that it returned.
+// Whether one change made its offers in turn, and gave true reasons (NOTES.md's rule 4).
 pub spec fn offers_in_turn(
   before: WaitingList,
   after: WaitingList,
@@ -414,8 +414,8 @@ spec fn WaitingList.pass_by(self, name: Text, place: Text, now: Moment) -> Pass?
 // What the organiser decides about one candidate, by the change of that name.
 pub type Ruling = reconsider(Text, Text) | suspend(Suspension) | reinstate(Text)
 
-// Rule 9, of one change: it recorded the deadlines that were missed and any decline that it
-// reported, and no others, and forgot only those that it should.
+// Whether one change recorded the deadlines that were missed and any decline that it reported, and
+// no others, and forgot only those that it should (NOTES.md's rules 8 and 9).
 pub spec fn records_passes(
   before: WaitingList,
   after: WaitingList,
@@ -561,8 +561,9 @@ pub spec fn keeps_standings(
     }
 }
 
-// Rule 12. Anyone who's newly suspended had an offer, and has reached a limit that the list already
-// had. They weren't away at a deadline that did it, and held no place if a decline did.
+// Whether this candidate, if they're newly suspended, had an offer and has reached a limit that the
+// list already had. They weren't away at a deadline that did it, and held no place if a decline did
+// (NOTES.md's rules 9 and 10).
 pub spec fn only_a_limit_suspends(before: WaitingList, after: WaitingList, name: Text) -> Bool {
   suspension = after.suspension_of(name) else return true
   if before.suspension_of(name) == suspension { return true }
