@@ -1,5 +1,7 @@
+// When an offer can be answered, and what happens at its deadline.
+
 import waitlist { WaitingList }
-import ./garden { away, day, garden, move_in, offer, offers_in, skip }
+import ./garden { day, garden, move_in, offer, offers_in, skip }
 
 // Ann holds H1 and has until day 7 to take S1. Bo and Cy are behind her.
 fn ann_is_deciding() -> WaitingList {
@@ -41,16 +43,6 @@ test "a clock that goes back doesn't revive an offer" {
   var list = ann_is_deciding()
   _ = list.advance(day(7))
   expect list.accept("Ann", "S1", day(6)) fails :no_such_offer("Ann", "S1")
-}
-
-test "a vacant place is offered when a candidate comes back" {
-  var list = garden()
-  _ = list.join("Ann", ["sunny"], [away(4, 6), away(0, 4)], day(0))
-  _ = list.join("Bo", ["shady"], [away(0, 2)], day(0))
-  expect list.next_due(day(0)) is none
-  expect offers_in(list.open(["S1"], day(1))) == []
-  expect list.next_due(day(1)) == day(6)
-  expect list.advance(day(6)) == [:offered(offer("Ann", "S1", 13), [])]
 }
 
 test "a candidate who reconsiders is next, after the offer that's open" {

@@ -1,6 +1,15 @@
-// Giving up a place frees only the place that's named.
+// Giving up a place, while staying in the line.
 
-import ./garden { day, list_of, offer, skip }
+import ./garden { day, garden, list_of, move_in, offer, offers_in, skip }
+
+test "someone who gives up a place waits only for a better one" {
+  var list = garden()
+  move_in(edit list, "Ann", ["corner", "sunny", "shady"], "S1")
+  _ = list.join("Bo", ["sunny"], [], day(0))
+  expect offers_in(list.give_up_place("Ann", "S1", day(1))) == [offer("Bo", "S1", 8)]
+  expect list.choices_of("Ann") == ["corner"] and list.position("Ann") == 1
+  expect list.give_up_place("Ann", "S1", day(1)) fails :does_not_hold("Ann", "S1")
+}
 
 test "a repeated request doesn't give up the place that was accepted since" {
   var list = list_of([("S1", "sunny"), ("S2", "sunny"), ("H1", "shady")])

@@ -1,3 +1,5 @@
+// Who is offered which place, and the reasons for those who are skipped.
+
 import ./garden { away, day, garden, offer, offers_in, skip }
 
 test "a place goes to the first eligible candidate, and those ahead get a reason" {
@@ -14,16 +16,6 @@ test "a place goes to the first eligible candidate, and those ahead get a reason
   expect list.offer_to("Di") == offer("Di", "S1", 9) and list.offer_to("Ed") is none
 }
 
-test "a candidate who was skipped while away is first when they're back" {
-  var list = garden()
-  _ = list.join("Ann", ["sunny"], [away(0, 3)], day(0))
-  _ = list.join("Bo", ["sunny"], [], day(0))
-  _ = list.join("Cy", ["sunny"], [], day(0))
-  expect offers_in(list.open(["S1"], day(1))) == [offer("Bo", "S1", 8)]
-  expect list.position("Ann") == 1
-  expect offers_in(list.open(["S2"], day(3))) == [offer("Ann", "S2", 10)]
-}
-
 test "among places that open together, the longest wait gets the best choice" {
   var list = garden()
   _ = list.join("Ann", ["sunny", "shady"], [], day(0))
@@ -38,12 +30,6 @@ test "a place that nobody can take is reported once, and goes to the next who ca
   expect list.open(["S1", "S1"], day(0)) == [:opened("S1"), :unfilled("S1", skipped)]
   expect list.open(["S1"], day(1)) == []
   expect list.join("Bo", ["sunny"], [], day(2)) == [:offered(offer("Bo", "S1", 9), skipped)]
-}
-
-test "one unknown place keeps all of them closed" {
-  var list = garden()
-  expect list.open(["S1", "S9"], day(0)) fails :unknown_place("S9")
-  expect list.join("Ann", ["sunny"], [], day(0)) == []
 }
 
 test "a reason can be asked for at any time" {

@@ -1,3 +1,5 @@
+// Accepting and declining an offer.
+
 import ./garden { day, garden, move_in, offer, offers_in, skip }
 
 test "accepting an upgrade starts a chain of offers" {

@@ -1,5 +1,37 @@
+// Candidates who can't be reached when a place comes free, or at their deadline.
+
 import waitlist { WaitingList }
-import ./garden { away, day, list_of, offer, skip }
+import ./garden { away, day, garden, list_of, offer, offers_in, skip }
+
+test "a candidate who was skipped while away is first when they're back" {
+  var list = garden()
+  _ = list.join("Ann", ["sunny"], [away(0, 3)], day(0))
+  _ = list.join("Bo", ["sunny"], [], day(0))
+  _ = list.join("Cy", ["sunny"], [], day(0))
+  expect offers_in(list.open(["S1"], day(1))) == [offer("Bo", "S1", 8)]
+  expect list.position("Ann") == 1
+  expect offers_in(list.open(["S2"], day(3))) == [offer("Ann", "S2", 10)]
+}
+
+test "a vacant place is offered when a candidate comes back" {
+  var list = garden()
+  _ = list.join("Ann", ["sunny"], [away(4, 6), away(0, 4)], day(0))
+  _ = list.join("Bo", ["shady"], [away(0, 2)], day(0))
+  expect list.next_due(day(0)) is none
+  expect offers_in(list.open(["S1"], day(1))) == []
+  expect list.next_due(day(1)) == day(6)
+  expect list.advance(day(6)) == [:offered(offer("Ann", "S1", 13), [])]
+}
+
+test "coming back early brings an offer, and going away again doesn't end it" {
+  var list = garden()
+  _ = list.join("Ann", ["sunny"], [away(0, 30)], day(0))
+  _ = list.open(["S1"], day(0))
+  expect offers_in(list.set_absences("Ann", [], day(1))) == [offer("Ann", "S1", 8)]
+  expect list.set_absences("Ann", [away(2, 30)], day(2)) == []
+  _ = list.accept("Ann", "S1", day(3))
+  expect list.held_by("Ann") == "S1"
+}
 
 // Ann is offered P on day 0 until day 7, and is away from day 1 until she's back.
 fn ann_goes_away(back: Int) -> WaitingList {

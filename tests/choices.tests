@@ -1,7 +1,7 @@
-// New choices that make a candidate's own offer no gain decline it.
+// A candidate changes their choices. Those that make their own offer no gain decline it.
 
 import waitlist { DeclineLimit, Limit, WaitingList }
-import ./garden { counts, day, list_of, offer, skip, suspension }
+import ./garden { counts, day, garden, list_of, move_in, offer, offers_in, skip, suspension }
 
 fn plots(declines: Limit?) -> WaitingList {
   var list = list_of([("S1", "sunny"), ("S2", "sunny"), ("H1", "shady")])
@@ -18,6 +18,20 @@ fn one_decline_suspends() -> WaitingList {
   for name in ["Ann", "Bo"] { _ = list.join(name, ["sunny"], [], day(0)) }
   _ = list.open(["S1"], day(0))
   list
+}
+
+test "new choices keep the position, and decline an offer only if it's no longer a gain" {
+  var list = garden()
+  move_in(edit list, "Ann", ["sunny", "shady"], "H1")
+  _ = list.join("Bo", ["sunny"], [], day(0))
+  _ = list.open(["S1"], day(0))
+  expect list.set_choices("Ann", ["corner", "sunny"], day(1)) == []
+  expect list.set_choices("Ann", ["suny"], day(1)) fails :unknown_kind("suny")
+
+  events = list.set_choices("Ann", ["shady", "sunny"], day(2))
+  expect events[0] == :declined(offer("Ann", "S1", 7))
+  expect offers_in(events) == [offer("Bo", "S1", 9)]
+  expect list.held_by("Ann") == "H1" and list.position("Ann") == 1
 }
 
 test "clearing choices and putting them back doesn't dodge the decline limit" {
