@@ -1,7 +1,10 @@
+// A list reads back from its saved text, and so do those that earlier versions saved.
+
 import bytes { Bytes }
 import json { Json }
 import waitlist { Absence, DeclineLimit, Event, Limit, ReplyTime, WaitingList }
 import ./garden { away, counts, day, garden, load, move_in, offer, offers_in, suspension }
+import ./saved_lists { saved_garden, saved_with_bits }
 
 fn busy_garden() -> WaitingList {
   var list = garden()
@@ -12,22 +15,9 @@ fn busy_garden() -> WaitingList {
   list
 }
 
-// Callers keep lists for years, so later versions have to go on reading this.
-const saved = [
-  `{"reply_seconds":604800,"places":[`,
-  `["S1",{"kind":"sunny","is_open":true,"use":{"offered":"Ann"},"passes":{"Zoe":"declined"}}],`,
-  `["S2",{"kind":"sunny","is_open":false,"use":"empty","passes":{}}],`,
-  `["H1",{"kind":"shady","is_open":true,"use":{"held":"Zoe"},"passes":{}}],`,
-  `["corner",{"kind":"corner","is_open":false,"use":"empty","passes":{}}]],"line":[`,
-  `["Zoe",{"choices":["sunny","shady"],"absences":[],"held":"H1"}],`,
-  `["Ann",{"choices":["sunny"],`,
-  `"absences":[{"from":"1970-01-04T00:00:00.000Z","until":"1970-01-06T00:00:00.000Z"}],`,
-  `"offer":{"candidate":"Ann","place":"S1","deadline":"1970-01-09T00:00:00.000Z"}}]]}`,
-].join("")
-
 test "a saved list carries on where it left off" {
-  expect json.encode(busy_garden()) == saved
-  var list = load(saved)
+  expect json.encode(busy_garden()) == saved_garden
+  var list = load(saved_garden)
   expect list.line() == ["Zoe", "Ann"] and list.next_due(day(2)) == day(8)
   expect offers_in(list.open(["S2"], day(2))) == [offer("Zoe", "S2", 9)]
 }
@@ -72,43 +62,12 @@ test "limits, counts and suspensions are saved" {
   expect list.advance(day(9)) == [:reinstated("Bo")]
 }
 
-// Ann has declined L0 and missed every other locker but L9. Later versions have to go on reading
-// this too.
-const ann_in_bits = `["Ann",{"choices":["locker"],"absences":[],"misses":1,"declines":1,"declined":"AQ==","missed":"/w0="}]`
-
-fn saved_with_bits() -> Text {
-  places = List.filled_by(
-    12,
-    number => `["LN",{"kind":"locker","is_open":true,"use":"empty","passes":{}}]`.replace(
-      "N",
-      "{number}",
-    ),
-  )
-  `{"reply_seconds":604800,"places":[` + places.join(",") + `],"line":[` + ann_in_bits + "]}"
-}
-
 test "someone's many declines and missed deadlines are saved as bits" {
   var list = load(saved_with_bits())
   expect json.encode(list) == saved_with_bits()
   expect list.skip_reason("Ann", "L0", day(8)) == :declined
   expect list.skip_reason("Ann", "L11", day(8)) == :missed_deadline
   expect offers_in(list.advance(day(8))) == [offer("Ann", "L9", 15)]
-}
-
-test "bits that couldn't have been set are refused" {
-  (right, wrong) = each(
-    // There's no thirteenth place.
-    (`"/w0="`, `"/x0="`),
-    (`"AQ=="`, `"ARA="`),
-    (`"L0",{"kind":"locker","is_open":true`, `"L0",{"kind":"locker","is_open":false`),
-    (`"L11",{"kind":"locker","is_open":true`, `"L11",{"kind":"locker","is_open":false`),
-    (
-      `"misses":1`,
-      `"suspension":{"candidate":"Ann","cause":"misses","from":"1970-01-03T00:00:00Z"}`,
-    ),
-  )
-
-  expect load(saved_with_bits().replace(right, wrong)) fails json.Error { .. }
 }
 
 data Outbox is Json { list: WaitingList, unsent: List<Event> }
@@ -121,93 +80,6 @@ test "a list and its events can be saved in the caller's own types" {
   loaded = (bytes.try_decode<Row>(row) else panic("the row wasn't read")).outbox.value
   expect json.encode(loaded.list) == json.encode(list)
   expect loaded.unsent == unsent and unsent.size == 2
-}
-
-test "a saved list that breaks a rule is refused" {
-  (right, wrong) = each(
-    (`604800`, `0`),
-    (`604800`, `604800,"decline_limit":{"declines":0,"length":60}`),
-    (`604800`, `604800,"decline_limit":{"declines":1,"length":0}`),
-    (`604800`, `604800,"miss_limit":0`),
-    (`["S2",`, `["corner",`),
-    (`"line":[`, `"line":[["Zoe",{"choices":[],"absences":[]}],`),
-    (`"use":"empty"`, `"use":{"held":"Zoe"}`),
-    (`"use":"empty"`, `"use":{"offered":"Ann"}`),
-    (`"absences":[],"held":"H1"`, `"absences":[]`),
-    (`"choices":["sunny"],`, `"choices":["sunny"],"held":"H1",`),
-    (`"place":"S1"`, `"place":"S9"`),
-    (`1970-01-06`, `1970-01-02`),
-  )
-
-  expect load(saved.replace(right, wrong)) fails json.Error { .. }
-}
-
-test "a saved offer has to be of an open place that's a gain for its candidate" {
-  (right, wrong) = each(
-    (`"is_open":true,"use":{"offered"`, `"is_open":false,"use":{"offered"`),
-    (`"choices":["sunny"]`, `"choices":["shady"]`),
-    (`"choices":["sunny"]`, `"choices":[]`),
-  )
-
-  expect load(saved.replace(right, wrong)) fails json.Error { .. }
-}
-
-test "a saved offer to a holder has to be an upgrade" {
-  var list = garden()
-  move_in(edit list, "Zoe", ["sunny", "shady"], "H1")
-  _ = list.open(["S1"], day(0))
-  upgrade = json.encode(list)
-  expect load(upgrade).offer_to("Zoe") == offer("Zoe", "S1", 7)
-
-  worse = upgrade.replace(`["sunny","shady"]`, `["shady","sunny"]`)
-  expect load(worse) fails json.Error { .. }
-  same_kind = upgrade.replace(`"kind":"shady"`, `"kind":"sunny"`).replace(`,"shady"]`, `]`)
-  expect load(same_kind) fails json.Error { .. }
-
-  // A held place that isn't among the choices ranks last.
-  unranked = upgrade.replace(`["sunny","shady"]`, `["sunny"]`)
-  expect load(unranked).offer_to("Zoe") == offer("Zoe", "S1", 7)
-}
-
-test "a saved choice has to be the kind of some place, even a closed one" {
-  choosing = saved.replace(`"choices":["sunny"]`, `"choices":["sunny","corner"]`)
-  expect load(choosing).choices_of("Ann") == ["sunny", "corner"]
-
-  // S2 is a place's name, and not its kind.
-  wrong = each(`"choices":["sunny","suny"]`, `"choices":["sunny","S2"]`)
-  misspelled = saved.replace(`"choices":["sunny"]`, wrong)
-  expect load(misspelled) fails json.Error { .. }
-}
-
-test "a decline or a missed deadline that couldn't have happened is refused" {
-  pass = each(`"declined"`, `"missed_deadline"`)
-  (right, wrong) = each(
-    // Bo isn't in the line, so this would count against whoever joined under that name.
-    (`"passes":{"Zoe":"declined"}`, `"passes":{"Bo":PASS}`),
-    // Ann's offer of the place is still open.
-    (`"passes":{"Zoe":"declined"}`, `"passes":{"Ann":PASS}`),
-    // These are forgotten when a place is closed, and when someone moves in.
-    (`"use":"empty","passes":{}`, `"use":"empty","passes":{"Ann":PASS}`),
-    (`{"held":"Zoe"},"passes":{}`, `{"held":"Zoe"},"passes":{"Ann":PASS}`),
-  )
-
-  damaged = saved.replace(right, wrong.replace("PASS", pass))
-  expect load(damaged) fails json.Error { .. }
-}
-
-test "a saved suspension has to be its candidate's, who can have no offer or missed deadline" {
-  held = `"held":"H1"`
-  suspension = `"suspension":{"candidate":"Zoe","cause":"organiser","from":"1970-01-03T00:00:00Z"}`
-  suspended = saved.replace(held, "{held},{suspension}")
-  expect load(suspended).skip_reason("Zoe", "S1", day(2)) == :suspended
-
-  (right, wrong) = each(
-    (`"offer":{`, suspension.replace("Zoe", "Ann") + `,"offer":{`),
-    (`"candidate":"Zoe"`, `"candidate":"Ann"`),
-    (`"Zoe":"declined"`, `"Zoe":"missed_deadline"`),
-  )
-
-  expect load(suspended.replace(right, wrong)) fails json.Error { .. }
 }
 
 test "times are saved to the microsecond" {
