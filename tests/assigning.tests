@@ -1,6 +1,7 @@
 // The organiser makes someone a holder, with no offer.
 
-import ./garden { day, garden, move_in, offer, offers_in }
+import ./garden { garden, join_and_accept }
+import ./shorthand { day, offer, offers_in }
 
 test "an existing holder can be recorded, and their place is offered when they leave" {
   var list = garden()
@@ -12,7 +13,7 @@ test "an existing holder can be recorded, and their place is offered when they l
 
 test "assigning takes nothing from anyone" {
   var list = garden()
-  move_in(edit list, "Ann", ["shady"], "H1")
+  join_and_accept(edit list, "Ann", ["shady"], "H1")
   for name in ["Bo", "Cy"] { _ = list.join(name, ["sunny"], [], day(0)) }
   _ = list.open(["S1"], day(0))
   expect list.assign("Cy", "H1", day(0)) fails :place_in_use("H1")

@@ -1,7 +1,8 @@
 // Candidates who can't be reached when a place comes free, or at their deadline.
 
 import waitlist { WaitingList }
-import ./garden { away, day, garden, list_of, offer, offers_in, skip }
+import ./garden { garden, plots }
+import ./shorthand { away, day, offer, offers_in, skip }
 
 test "a candidate who was skipped while away is first when they're back" {
   var list = garden()
@@ -35,7 +36,7 @@ test "coming back early brings an offer, and going away again doesn't end it" {
 
 // Ann is offered P on day 0 until day 7, and is away from day 1 until she's back.
 fn ann_goes_away(back: Int) -> WaitingList {
-  var list = list_of([("P", "plot")])
+  var list = plots(["P"])
   _ = list.join("Ann", ["plot"], [away(1, back)], day(0))
   _ = list.open(["P"], day(0))
   list

@@ -1,30 +1,20 @@
 // A candidate changes their choices. Those that make their own offer no gain decline it.
 
-import waitlist { DeclineLimit, Limit, WaitingList }
-import ./garden { counts, day, garden, list_of, move_in, offer, offers_in, skip, suspension }
-
-fn plots(declines: Limit?) -> WaitingList {
-  var list = list_of([("S1", "sunny"), ("S2", "sunny"), ("H1", "shady")])
-  _ = list.set_decline_limit(
-    declines.map(n => DeclineLimit { declines: n, length: 24h * 30 }),
-    day(0),
-  )
-  list
-}
+import waitlist { WaitingList }
+import ./garden { ann_is_deciding, limit_declines, three_plots }
+import ./shorthand { counts, day, offer, offers_in, skip, suspension }
 
 // Ann has until day 7 to take S1, and Bo is next.
 fn one_decline_suspends() -> WaitingList {
-  var list = plots(declines: 1)
+  var list = three_plots()
+  limit_declines(edit list, 1)
   for name in ["Ann", "Bo"] { _ = list.join(name, ["sunny"], [], day(0)) }
   _ = list.open(["S1"], day(0))
   list
 }
 
 test "new choices keep the position, and decline an offer only if it's no longer a gain" {
-  var list = garden()
-  move_in(edit list, "Ann", ["sunny", "shady"], "H1")
-  _ = list.join("Bo", ["sunny"], [], day(0))
-  _ = list.open(["S1"], day(0))
+  var list = ann_is_deciding(behind: ["Bo"])
   expect list.set_choices("Ann", ["corner", "sunny"], day(1)) == []
   expect list.set_choices("Ann", ["suny"], day(1)) fails :unknown_kind("suny")
 
@@ -57,7 +47,7 @@ test "an overdue offer expires first, and isn't declined" {
 }
 
 test "the place stays declined, and new offers are made once, under the new choices" {
-  var list = plots(declines: none)
+  var list = three_plots()
   _ = list.join("Ann", ["sunny"], [], day(0))
   _ = list.open(["S1", "S2", "H1"], day(0))
   expect list.set_choices("Ann", ["shady"], day(2)) == [
@@ -71,7 +61,8 @@ test "the place stays declined, and new offers are made once, under the new choi
 }
 
 test "an upgrade that new choices decline isn't counted" {
-  var list = plots(declines: 1)
+  var list = three_plots()
+  limit_declines(edit list, 1)
   _ = list.join("Ann", ["sunny", "shady"], [], day(0))
   _ = list.assign("Ann", "H1", day(0))
   _ = list.open(["S1"], day(0))

@@ -2,7 +2,8 @@
 
 import json
 import waitlist { WaitingList }
-import ./garden { away, counts, day, garden, load, move_in, offer }
+import ./garden { garden, join_and_accept }
+import ./shorthand { away, counts, day, load, offer }
 
 // Ann has declined S1 and missed S2, and has until day 15 to take H1.
 fn one_of_each() -> WaitingList {
@@ -42,7 +43,7 @@ test "a decline resets the misses, and accepting resets both counts" {
 
 test "a declined upgrade isn't counted, but still resets the misses" {
   var list = garden()
-  move_in(edit list, "Ann", ["sunny", "shady"], "H1")
+  join_and_accept(edit list, "Ann", ["sunny", "shady"], "H1")
   _ = list.open(["S1"], day(0))
   _ = list.open(["S2"], day(7))
   expect counts(list, "Ann") == (1, 0)

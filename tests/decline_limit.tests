@@ -1,11 +1,12 @@
 // A decline limit suspends, for a while, those who keep turning places down.
 
 import waitlist { DeclineLimit, WaitingList }
-import ./garden { counts, day, list_of, offer, offers_in, skip, suspension }
+import ./garden { limit_declines, plots, three_plots }
+import ./shorthand { counts, day, offer, offers_in, skip, suspension }
 
 // Ann has declined P1 and P2, and is suspended until day 32.
 fn declined_twice() -> WaitingList {
-  var list = list_of([("P1", "plot"), ("P2", "plot"), ("P3", "plot")])
+  var list = plots(["P1", "P2", "P3"])
   limit = DeclineLimit { declines: 2, length: 24h * 30 }
   expect list.set_decline_limit(limit, day(0)) == [] and list.decline_limit == limit
   _ = list.join("Ann", ["plot"], [], day(0))
@@ -45,29 +46,29 @@ test "changing or removing the limit frees nobody" {
 }
 
 test "a declined upgrade doesn't suspend, and a missed one costs no held place" {
-  var list = list_of([("S1", "sunny"), ("S2", "sunny"), ("H", "shady")])
+  var list = three_plots()
   _ = list.set_miss_limit(1, day(0))
-  _ = list.set_decline_limit(DeclineLimit { declines: 1, length: 24h * 30 }, day(0))
+  limit_declines(edit list, 1)
   _ = list.join("Ann", ["sunny", "shady"], [], day(0))
-  _ = list.assign("Ann", "H", day(0))
+  _ = list.assign("Ann", "H1", day(0))
   _ = list.open(["S1"], day(0))
   _ = list.decline("Ann", "S1", day(1))
   expect counts(list, "Ann") == (0, 0) and list.suspensions() == []
 
   _ = list.open(["S2"], day(2))
   expect list.advance(day(9)).has(:suspended(suspension("Ann", :misses, 9)))
-  expect list.held_by("Ann") == "H"
+  expect list.held_by("Ann") == "H1"
 }
 
 test "someone who's already over a new limit is suspended only by a decline that's counted" {
-  var list = list_of([("S1", "sunny"), ("S2", "sunny"), ("H", "shady")])
+  var list = three_plots()
   _ = list.join("Ann", ["sunny", "shady"], [], day(0))
   _ = list.open(["S1"], day(0))
   _ = list.decline("Ann", "S1", day(1))
   expect list.set_decline_limit(DeclineLimit { declines: 1, length: 24h }, day(2)) == []
 
   is_holder = each(true, false)
-  if is_holder { _ = list.assign("Ann", "H", day(2)) }
+  if is_holder { _ = list.assign("Ann", "H1", day(2)) }
   expect offers_in(list.open(["S2"], day(3))) == [offer("Ann", "S2", 10)]
   _ = list.decline("Ann", "S2", day(4))
   expect list.suspension_of("Ann")

@@ -1,60 +1,45 @@
-// What the example tests share.
+// The lists that the tests in this folder start from.
 
-import json
-import waitlist {
-  Absence, Event, Offer, Skip, SkipReason, Suspension, SuspensionCause, WaitingList,
-}
+import waitlist { DeclineLimit, Limit, WaitingList }
+import ./shorthand { day }
 
-pub fn day(number: Int) -> Moment { Moment.epoch() + 24h * number }
-pub fn away(from: Int, until: Int) -> Absence { Absence { from: day(from), until: day(until) } }
-
-// Has four closed plots and no candidates. An offer stays open for seven days.
-pub fn garden() -> WaitingList {
-  var list = WaitingList.new(24h * 7)
-  list.add_place("S1", "sunny")
-  list.add_place("S2", "sunny")
-  list.add_place("H1", "shady")
-  list.add_place("corner")
-  list
-}
-
-// Like `garden`, but with these places, each given by its name and its kind.
+// Has these closed places, each given by its name and its kind, and no candidates. An offer stays
+// open for seven days.
 pub fn list_of(places: [(Str, Str)]) -> WaitingList {
   var list = WaitingList.new(24h * 7)
   for (place, kind) in places { list.add_place(place, kind) }
   list
 }
 
-pub fn offer(candidate: Str, place: Str, deadline: Int) -> Offer {
-  Offer { candidate, place, deadline: day(deadline) }
-}
+// These places are all of the kind "plot".
+pub fn plots(places: [Str]) -> WaitingList { list_of(places.map(place => (place, "plot"))) }
 
-pub fn skip(candidate: Str, reason: SkipReason) -> Skip { Skip { candidate, reason } }
+pub fn three_plots() -> WaitingList { list_of([("S1", "sunny"), ("S2", "sunny"), ("H1", "shady")]) }
 
-pub fn suspension(
-  candidate: Str,
-  cause: SuspensionCause,
-  from: Int,
-  until: Int? = none,
-) -> Suspension {
-  Suspension { candidate, cause, from: day(from), until: until.map(number => day(number)) }
-}
-
-pub fn offers_in(events: [Event]) -> List<Offer> {
-  events.filter_map(event => if event is :offered(made, _) { made } else { none })
+// Adds a fourth, which is a kind of its own.
+pub fn garden() -> WaitingList {
+  var list = three_plots()
+  list.add_place("corner")
+  list
 }
 
 // Has a candidate join, and accept a place that nobody ahead of them is eligible for.
-pub fn move_in(edit list: WaitingList, candidate: Str, choices: List<Text>, place: Str) {
+pub fn join_and_accept(edit list: WaitingList, candidate: Str, choices: List<Text>, place: Str) {
   _ = list.join(candidate, choices, [], day(0))
   _ = list.open([place], day(0))
   _ = list.accept(candidate, place, day(0))
 }
 
-// Returns a candidate's misses, and then their declines.
-pub fn counts(list: WaitingList, candidate: Str) -> (Int, Int)? {
-  (try list.misses_of(candidate), try list.declines_of(candidate))
+// Ann holds H1 in the garden, and has until day 7 to take S1. Those behind her want a sunny plot.
+pub fn ann_is_deciding(behind: [Str]) -> WaitingList {
+  var list = garden()
+  join_and_accept(edit list, "Ann", ["sunny", "shady"], "H1")
+  for name in behind { _ = list.join(name, ["sunny"], [], day(0)) }
+  _ = list.open(["S1"], day(0))
+  list
 }
 
-// Loads a list as README.md shows.
-pub fn load(saved: Str) -> WaitingList { json.decode_strict<WaitingList>(saved) }
+// Has this many declines suspend someone for 30 days.
+pub fn limit_declines(edit list: WaitingList, declines: Limit) {
+  _ = list.set_decline_limit(DeclineLimit { declines, length: 24h * 30 }, day(0))
+}

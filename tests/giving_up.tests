@@ -1,10 +1,11 @@
 // Giving up a place, while staying in the line.
 
-import ./garden { day, garden, list_of, move_in, offer, offers_in, skip }
+import ./garden { garden, join_and_accept, three_plots }
+import ./shorthand { day, offer, offers_in, skip }
 
 test "someone who gives up a place waits only for a better one" {
   var list = garden()
-  move_in(edit list, "Ann", ["corner", "sunny", "shady"], "S1")
+  join_and_accept(edit list, "Ann", ["corner", "sunny", "shady"], "S1")
   _ = list.join("Bo", ["sunny"], [], day(0))
   expect offers_in(list.give_up_place("Ann", "S1", day(1))) == [offer("Bo", "S1", 8)]
   expect list.choices_of("Ann") == ["corner"] and list.position("Ann") == 1
@@ -12,7 +13,7 @@ test "someone who gives up a place waits only for a better one" {
 }
 
 test "a repeated request doesn't give up the place that was accepted since" {
-  var list = list_of([("S1", "sunny"), ("S2", "sunny"), ("H1", "shady")])
+  var list = three_plots()
   _ = list.join("Ann", ["sunny", "shady"], [], day(0))
   _ = list.assign("Ann", "H1", day(0))
   _ = list.join("Bo", ["sunny"], [], day(0))

@@ -2,14 +2,18 @@
 
 import json
 import waitlist { WaitingList }
-import ./garden { counts, day, garden, list_of, load, move_in, offer, offers_in, skip }
+import ./garden { garden, join_and_accept, three_plots }
+import ./shorthand { counts, day, load, offer, offers_in, skip }
 
-fn four_plots() -> WaitingList {
-  list_of([("S1", "sunny"), ("S2", "sunny"), ("H1", "shady"), ("H2", "shady")])
+// Neither kind is down to its last place, so any one place can change.
+fn two_of_each_kind() -> WaitingList {
+  var list = three_plots()
+  list.add_place("H2", "shady")
+  list
 }
 
 test "a vacant place is offered to those who want its new kind" {
-  var list = four_plots()
+  var list = two_of_each_kind()
   _ = list.join("Ann", ["shady"], [], day(0))
   expect list.open(["S1"], day(0)) == [:opened("S1"), :unfilled("S1", [skip("Ann", :not_chosen)])]
   expect list.reclassify("S1", "shady", day(1))
@@ -17,7 +21,7 @@ test "a vacant place is offered to those who want its new kind" {
 }
 
 test "a holder keeps their place, and ranks it as its new kind" {
-  var list = four_plots()
+  var list = two_of_each_kind()
   _ = list.join("Ann", ["sunny", "shady"], [], day(0))
   _ = list.assign("Ann", "S1", day(0))
   _ = list.join("Bo", ["shady"], [], day(0))
@@ -35,7 +39,7 @@ test "a holder keeps their place, and ranks it as its new kind" {
 }
 
 test "an offer that's still a gain stands, with its deadline" {
-  var list = four_plots()
+  var list = two_of_each_kind()
   _ = list.join("Ann", ["sunny", "shady"], [], day(0))
   _ = list.join("Bo", ["shady"], [], day(0))
   _ = list.open(["S1"], day(0))
@@ -45,7 +49,7 @@ test "an offer that's still a gain stands, with its deadline" {
 }
 
 test "a declined place stays declined, and isn't reported as unfilled again" {
-  var list = four_plots()
+  var list = two_of_each_kind()
   _ = list.join("Ann", ["sunny", "shady"], [], day(0))
   _ = list.open(["S1"], day(0))
   _ = list.decline("Ann", "S1", day(1))
@@ -54,7 +58,7 @@ test "a declined place stays declined, and isn't reported as unfilled again" {
 }
 
 test "an overdue offer expires first" {
-  var list = four_plots()
+  var list = two_of_each_kind()
   _ = list.join("Ann", ["sunny"], [], day(0))
   _ = list.join("Bo", ["shady"], [], day(0))
   _ = list.open(["S1"], day(0))
@@ -68,7 +72,7 @@ test "an overdue offer expires first" {
 }
 
 test "a new kind can be chosen, and is saved" {
-  var list = four_plots()
+  var list = two_of_each_kind()
   expect list.reclassify("H2", "raised bed", day(1)) == [:reclassified("H2", "shady", "raised bed")]
   expect list.is_open("H2") == false
   expect list.reclassify("H2", "raised bed", day(1)) == []
@@ -80,7 +84,7 @@ test "a new kind can be chosen, and is saved" {
 }
 
 test "a place keeps its order among the places" {
-  var list = four_plots()
+  var list = two_of_each_kind()
   _ = list.join("Ann", ["shady"], [], day(0))
   _ = list.reclassify("S2", "shady", day(0))
   expect list.place_names() == ["S1", "S2", "H1", "H2"]
@@ -93,7 +97,7 @@ test "a place keeps its order among the places" {
 }
 
 test "a deadline that the call finds missed counts for the places under their old kinds" {
-  var list = four_plots()
+  var list = two_of_each_kind()
   _ = list.join("Ann", ["sunny"], [], day(0))
   _ = list.open(["S1", "H1"], day(0))
   expect offers_in(list.reclassify("H1", "sunny", day(7))) == [offer("Ann", "H1", 14)]
@@ -112,7 +116,7 @@ test "the kind that a place already has still ends overdue offers" {
 }
 
 test "an offer is withdrawn if its candidate didn't choose the new kind, and costs them nothing" {
-  var list = four_plots()
+  var list = two_of_each_kind()
   _ = list.join("Ann", ["sunny"], [], day(0))
   _ = list.join("Bo", ["shady"], [], day(0))
   _ = list.open(["S1", "S2"], day(0))
@@ -128,8 +132,8 @@ test "an offer is withdrawn if its candidate didn't choose the new kind, and cos
 
 test "an upgrade is withdrawn if either place's new kind makes it no better" {
   (place, old_kind, new_kind) = each(("S1", "sunny", "shady"), ("H1", "shady", "sunny"))
-  var list = four_plots()
-  move_in(edit list, "Ann", ["sunny", "shady"], "H1")
+  var list = two_of_each_kind()
+  join_and_accept(edit list, "Ann", ["sunny", "shady"], "H1")
   _ = list.open(["S1"], day(0))
   expect list.reclassify(place, new_kind, day(2)) == [
     :reclassified(place, old_kind, new_kind),
@@ -141,8 +145,8 @@ test "an upgrade is withdrawn if either place's new kind makes it no better" {
 }
 
 test "an upgrade stands if the held place becomes a kind that its holder didn't choose" {
-  var list = four_plots()
-  move_in(edit list, "Ann", ["sunny", "shady"], "H1")
+  var list = two_of_each_kind()
+  join_and_accept(edit list, "Ann", ["sunny", "shady"], "H1")
   _ = list.open(["S1"], day(0))
   expect list.reclassify("H1", "bog", day(2)) == [:reclassified("H1", "shady", "bog")]
   expect list.offer_to("Ann") == offer("Ann", "S1", 7) and list.held_by("Ann") == "H1"
@@ -163,7 +167,7 @@ test "the last place of a kind that someone chose is refused, and nothing change
 
 test "the last place of a kind can change once nobody chooses it, and then the kind is gone" {
   var list = garden()
-  move_in(edit list, "Ann", ["corner"], "corner")
+  join_and_accept(edit list, "Ann", ["corner"], "corner")
   expect list.reclassify("corner", "sunny", day(1)) fails :last_of_kind("corner", "corner")
 
   _ = list.set_choices("Ann", ["sunny"], day(1))

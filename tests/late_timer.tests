@@ -2,7 +2,8 @@
 
 import json
 import waitlist { WaitingList }
-import ./garden { day, list_of, offer, skip }
+import ./garden { list_of }
+import ./shorthand { day, offer, skip }
 
 // These people want a plot, and the first has until day 7 to take P. P2 and Q are closed.
 fn plot_on_offer(names: [Str]) -> WaitingList {

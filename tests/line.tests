@@ -1,6 +1,7 @@
 // Joining and leaving the line.
 
-import ./garden { away, day, garden, move_in, offer, offers_in, skip }
+import ./garden { garden, join_and_accept }
+import ./shorthand { away, day, offer, offers_in, skip }
 
 test "candidates line up in the order that they joined" {
   var list = garden()
@@ -22,7 +23,7 @@ test "a name can't be used twice, and a choice has to exist" {
 
 test "leaving frees both the held place and the offered one, and keeps the line in order" {
   var list = garden()
-  move_in(edit list, "Ann", ["sunny", "shady"], "H1")
+  join_and_accept(edit list, "Ann", ["sunny", "shady"], "H1")
   for name in ["Bo", "Cy", "Di"] { _ = list.join(name, ["sunny", "shady"], [], day(0)) }
   _ = list.open(["S1"], day(0))
   expect list.leave("Ann", day(1)) == [

@@ -2,11 +2,12 @@
 
 import json
 import waitlist { Limit, WaitingList }
-import ./garden { away, counts, day, list_of, load, offer, offers_in, skip, suspension }
+import ./garden { plots }
+import ./shorthand { away, counts, day, load, offer, offers_in, skip, suspension }
 
 // These people want any of these places, which are all closed.
 fn limited(limit: Limit?, names: [Str], places: [Str]) -> WaitingList {
-  var list = list_of(places.map(place => (place, "plot")))
+  var list = plots(places)
   expect list.set_miss_limit(limit, day(0)) == [] and list.miss_limit == limit
   for name in names { _ = list.join(name, ["plot"], [], day(0)) }
   list

@@ -1,7 +1,8 @@
 // Which places a missed deadline counts for.
 
 import waitlist { SkipReason, WaitingList }
-import ./garden { day, garden, list_of, move_in, offer, offers_in, skip }
+import ./garden { garden, join_and_accept, list_of }
+import ./shorthand { day, offer, offers_in, skip }
 
 test "people who don't answer aren't offered each other's places" {
   var list = list_of([("L1", "locker"), ("L2", "locker")])
@@ -76,7 +77,7 @@ test "a miss counts for a place that's on offer to someone else" {
 
 test "a miss doesn't count for a place that's vacated afterward, even by the call that finds it" {
   var list = garden()
-  move_in(edit list, "Bo", ["sunny"], "S2")
+  join_and_accept(edit list, "Bo", ["sunny"], "S2")
   _ = list.join("Ann", ["sunny"], [], day(0))
   _ = list.open(["S1"], day(0))
   expect offers_in(list.leave("Bo", day(8))) == [offer("Ann", "S2", 15)]
@@ -84,7 +85,7 @@ test "a miss doesn't count for a place that's vacated afterward, even by the cal
 
 test "a holder's miss doesn't count for a place that was no gain" {
   var list = garden()
-  move_in(edit list, "Ann", ["corner", "sunny", "shady"], "S1")
+  join_and_accept(edit list, "Ann", ["corner", "sunny", "shady"], "S1")
   _ = list.open(["corner", "H1"], day(0))
   _ = list.advance(day(7))
   expect offers_in(list.set_choices("Ann", ["corner", "shady"], day(8))) == [offer("Ann", "H1", 15)]

@@ -4,7 +4,8 @@
 import json
 import random
 import waitlist { Absence, DeclineLimit, Event, Offer, Skip, SkipReason, Suspension, WaitingList }
-import ./garden { away, day, garden, load }
+import ./garden { garden, limit_declines }
+import ./shorthand { away, day, load }
 
 type Person = ann | bo | cy | di | ed
 type Kind = sunny | shady | corner | raised

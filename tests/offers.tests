@@ -1,6 +1,7 @@
 // Who is offered which place, and the reasons for those who are skipped.
 
-import ./garden { away, day, garden, offer, offers_in, skip }
+import ./garden { garden }
+import ./shorthand { away, day, offer, offers_in, skip }
 
 test "a place goes to the first eligible candidate, and those ahead get a reason" {
   var list = garden()

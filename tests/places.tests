@@ -1,6 +1,7 @@
 // Adding, opening and closing places.
 
-import ./garden { day, garden, move_in, offer, offers_in }
+import ./garden { garden, join_and_accept }
+import ./shorthand { day, offer, offers_in }
 
 test "a place with no kind is a kind of its own" {
   list = garden()
@@ -25,7 +26,7 @@ test "closing a place withdraws its offer, which frees the candidate for another
 
 test "a closed place stays with its holder, and isn't offered after them" {
   var list = garden()
-  move_in(edit list, "Ann", ["sunny"], "S1")
+  join_and_accept(edit list, "Ann", ["sunny"], "S1")
   _ = list.join("Bo", ["sunny"], [], day(0))
   _ = list.close("S1", day(1))
   expect list.holder_of("S1") == "Ann"

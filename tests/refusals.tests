@@ -1,7 +1,8 @@
 // When a change is refused is proved. These check which refusal it gives, and how that reads.
 
 import waitlist { Refusal }
-import ./garden { day, garden, offer }
+import ./garden { garden }
+import ./shorthand { day, offer }
 
 test "each change says which name it doesn't know" {
   var list = garden()

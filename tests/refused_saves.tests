@@ -2,8 +2,9 @@
 
 import json
 import waitlist { DeclineLimit }
-import ./garden { away, day, garden, load, move_in, offer, suspension }
+import ./garden { garden, join_and_accept }
 import ./saved_lists { saved_garden, saved_with_bits }
+import ./shorthand { away, day, load, offer, suspension }
 
 // Ann is suspended from day 1 until day 20.
 fn saved_suspension() -> Text {
@@ -31,7 +32,7 @@ test "a misspelled field is refused by its name" {
 test "an unknown field is refused by its name, in every kind of record" {
   var list = garden()
   _ = list.set_decline_limit(DeclineLimit { declines: 1, length: 24h }, day(0))
-  move_in(edit list, "Ann", ["sunny", "shady"], "H1")
+  join_and_accept(edit list, "Ann", ["sunny", "shady"], "H1")
   _ = list.join("Bo", ["sunny"], [away(3, 5)], day(0))
   _ = list.suspend("Bo", day(20), day(0))
   _ = list.open(["S1"], day(0))
@@ -80,7 +81,7 @@ test "a saved offer has to be of an open place that's a gain for its candidate" 
 
 test "a saved offer to a holder has to be an upgrade" {
   var list = garden()
-  move_in(edit list, "Zoe", ["sunny", "shady"], "H1")
+  join_and_accept(edit list, "Zoe", ["sunny", "shady"], "H1")
   _ = list.open(["S1"], day(0))
   upgrade = json.encode(list)
   expect load(upgrade).offer_to("Zoe") == offer("Zoe", "S1", 7)

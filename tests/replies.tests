@@ -1,11 +1,12 @@
 // Accepting and declining an offer.
 
-import ./garden { day, garden, move_in, offer, offers_in, skip }
+import ./garden { garden, join_and_accept }
+import ./shorthand { day, offer, offers_in, skip }
 
 test "accepting an upgrade starts a chain of offers" {
   var list = garden()
-  move_in(edit list, "Ann", ["corner", "sunny"], "S1")
-  move_in(edit list, "Bo", ["sunny", "shady"], "H1")
+  join_and_accept(edit list, "Ann", ["corner", "sunny"], "S1")
+  join_and_accept(edit list, "Bo", ["sunny", "shady"], "H1")
   _ = list.join("Cy", ["shady"], [], day(0))
   _ = list.open(["corner"], day(1))
   expect list.held_by("Ann") == "S1" and list.offer_of("corner") == offer("Ann", "corner", 8)
@@ -23,7 +24,7 @@ test "accepting an upgrade starts a chain of offers" {
 
 test "declining an upgrade keeps the held place and the position" {
   var list = garden()
-  move_in(edit list, "Ann", ["sunny", "shady"], "H1")
+  join_and_accept(edit list, "Ann", ["sunny", "shady"], "H1")
   _ = list.join("Bo", ["sunny"], [], day(0))
   _ = list.open(["S1"], day(1))
   expect list.decline("Ann", "S1", day(2))
@@ -35,7 +36,7 @@ test "declining an upgrade keeps the held place and the position" {
 
 test "a holder isn't offered a place of the same kind, or a worse one" {
   var list = garden()
-  move_in(edit list, "Ann", ["sunny", "shady", "sunny"], "S1")
+  join_and_accept(edit list, "Ann", ["sunny", "shady", "sunny"], "S1")
   expect offers_in(list.open(["S2", "H1"], day(1))) == []
   expect list.waiting_for("sunny") == [] and list.waiting_for("shady") == []
 }

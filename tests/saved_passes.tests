@@ -3,7 +3,7 @@
 import json
 import random
 import waitlist { SkipReason, WaitingList }
-import ./garden { day, load }
+import ./shorthand { day, load }
 
 type Lockers = Int where 1 <= it <= 300
 type Pattern = List<List<SkipReason?>>

@@ -3,12 +3,13 @@
 import bytes { Bytes }
 import json { Json }
 import waitlist { Absence, DeclineLimit, Event, Limit, ReplyTime, WaitingList }
-import ./garden { away, counts, day, garden, load, move_in, offer, offers_in, suspension }
+import ./garden { garden, join_and_accept }
 import ./saved_lists { saved_garden, saved_with_bits }
+import ./shorthand { away, counts, day, load, offer, offers_in, suspension }
 
 fn busy_garden() -> WaitingList {
   var list = garden()
-  move_in(edit list, "Zoe", ["sunny", "shady"], "H1")
+  join_and_accept(edit list, "Zoe", ["sunny", "shady"], "H1")
   _ = list.join("Ann", ["sunny"], [away(3, 5)], day(0))
   _ = list.open(["S1"], day(0))
   _ = list.decline("Zoe", "S1", day(1))

@@ -2,9 +2,8 @@
 
 import json
 import waitlist { SkipReason, WaitingList }
-import ./garden {
-  away, counts, day, garden, list_of, load, move_in, offer, offers_in, skip, suspension,
-}
+import ./garden { ann_is_deciding, garden, plots }
+import ./shorthand { away, counts, day, load, offer, offers_in, skip, suspension }
 
 expect SkipReason.suspended.explanation == "is suspended from offers"
 
@@ -19,10 +18,7 @@ fn out_of_touch() -> WaitingList {
 }
 
 test "suspending withdraws an open offer, and costs no position or place" {
-  var list = garden()
-  move_in(edit list, "Ann", ["sunny", "shady"], "H1")
-  _ = list.join("Bo", ["sunny"], [], day(0))
-  _ = list.open(["S1"], day(0))
+  var list = ann_is_deciding(behind: ["Bo"])
   expect list.suspend("Ann", none, day(2)) == [
     :suspended(suspension("Ann", :organiser, 2)),
     :withdrawn(offer("Ann", "S1", 7)),
@@ -79,7 +75,7 @@ test "suspensions are listed in the line's order, and saved" {
 }
 
 test "a suspension with an end withdraws an offer, and is over at that moment" {
-  var list = list_of([("P", "plot")])
+  var list = plots(["P"])
   for name in ["Ann", "Bo"] { _ = list.join(name, ["plot"], [], day(0)) }
   _ = list.open(["P"], day(0))
   expect list.suspend("Ann", day(2), day(2)) fails :ends_too_soon(day(2))
