@@ -1,8 +1,8 @@
 // Candidates who can't be reached when a place comes free, or at their deadline.
 
 import waitlist { WaitingList }
-import ./garden { garden, plots }
-import ./shorthand { away, day, offer, offers_in, skip }
+import ./garden { garden, plots, three_plots }
+import ./shorthand { away, day, offer, offers_in, skip, suspension }
 
 test "a candidate who was skipped while away is first when they're back" {
   var list = garden()
@@ -82,4 +82,22 @@ test "an offer that's made to someone else during the holiday stands" {
   expect list.advance(day(10)) == []
   expect list.decline("Bo", "P", day(11))
     == [:declined(offer("Bo", "P", 14)), :offered(offer("Ann", "P", 18), [])]
+}
+
+test "people who are away at every deadline reach no limit, and have to be suspended by hand" {
+  var list = three_plots()
+  _ = list.set_miss_limit(1, day(0))
+  _ = list.join("Ann", ["sunny"], [away(1, 8)], day(0))
+  _ = list.join("Bo", ["sunny"], [away(8, 15)], day(0))
+  _ = list.join("Cy", ["sunny"], [], day(0))
+  _ = list.open(["S1"], day(0))
+  expect offers_in(list.advance(day(7))) == [offer("Bo", "S1", 14)]
+  expect offers_in(list.advance(day(14))) == [offer("Ann", "S1", 21)]
+  expect list.line().all(name => list.misses_of(name) == 0)
+
+  expect list.suspend("Ann", none, day(14)) == [
+    :suspended(suspension("Ann", :organiser, 14)),
+    :withdrawn(offer("Ann", "S1", 21)),
+    :offered(offer("Cy", "S1", 21), [skip("Ann", :suspended), skip("Bo", :unreachable)]),
+  ]
 }

@@ -72,3 +72,21 @@ test "an upgrade that new choices decline isn't counted" {
   expect counts(list, "Ann") == (0, 0) and list.suspensions() == []
   expect list.held_by("Ann") == "H1"
 }
+
+test "a decline by new choices resets the misses, and frees no place that was missed" {
+  var list = three_plots()
+  _ = list.set_miss_limit(2, day(0))
+  _ = list.join("Ann", ["sunny"], [], day(0))
+  _ = list.open(["S1"], day(0))
+  _ = list.advance(day(7))
+  expect list.misses_of("Ann") == 1
+  expect offers_in(list.open(["S2"], day(8))) == [offer("Ann", "S2", 15)]
+
+  expect list.set_choices("Ann", [], day(9))
+    == [:declined(offer("Ann", "S2", 15)), :unfilled("S2", [skip("Ann", :not_chosen)])]
+
+  expect counts(list, "Ann") == (0, 1)
+  expect list.set_choices("Ann", ["sunny"], day(9)) == []
+  expect list.skip_reason("Ann", "S1", day(9)) == :missed_deadline
+  expect list.skip_reason("Ann", "S2", day(9)) == :declined
+}

@@ -74,3 +74,19 @@ test "someone who's already over a new limit is suspended only by a decline that
   expect list.suspension_of("Ann")
     == if is_holder { none } else { suspension("Ann", :declines, 4, until: 5) }
 }
+
+test "declining a place again after it's reopened counts again" {
+  var list = three_plots()
+  limit_declines(edit list, 2)
+  _ = list.join("Ann", ["sunny"], [], day(0))
+  _ = list.open(["S1"], day(0))
+  _ = list.decline("Ann", "S1", day(1))
+  _ = list.close("S1", day(2))
+  expect offers_in(list.open(["S1"], day(3))) == [offer("Ann", "S1", 10)]
+  _ = list.decline("Ann", "S1", day(4))
+  expect list.suspension_of("Ann") == suspension("Ann", :declines, 4, until: 34)
+
+  expect list.advance(day(34)) == [:reinstated("Ann")]
+  expect list.declines_of("Ann") == 0 and list.skip_reason("Ann", "S1", day(34)) == :declined
+  expect list.next_due(day(34)) is none
+}

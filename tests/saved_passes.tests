@@ -3,7 +3,8 @@
 import json
 import random
 import waitlist { SkipReason, WaitingList }
-import ./shorthand { day, load }
+import ./garden { list_of }
+import ./shorthand { day, load, offer, offers_in, skip }
 
 type Lockers = Int where 1 <= it <= 300
 type Pattern = List<List<SkipReason?>>
@@ -66,4 +67,28 @@ test "a few of them take no more room than they did, however many places there a
   pattern: Pattern = List.filled_by(pupils, _ => List.filled(2_999, none) + [:declined])
   saved = saved_by_name(3_000, pattern)
   expect json.encode(load(saved)) == saved
+}
+
+test "misses that are saved as bits stay with their places, as others are added and reopened" {
+  var list = list_of([])
+  for number in 1..=12 { list.add_place("L{number}", "locker") }
+  _ = list.join("Ann", ["locker"], [], day(0))
+  lockers = list.place_names()
+  _ = list.open(lockers.map(name => name[..]), day(0))
+  _ = list.advance(day(7))
+  list = load(json.encode(list))
+
+  list.add_place("L13", "locker")
+  expect offers_in(list.open(["L13"], day(8))) == [offer("Ann", "L13", 15)]
+  _ = list.close("L9", day(9))
+  _ = list.open(["L9"], day(9))
+  list = load(json.encode(list))
+  expect list.skip_reason("Ann", "L9", day(9)) == :has_open_offer
+  expect list.skip_reason("Ann", each("L8", "L10"), day(9)) == :missed_deadline
+
+  expect list.decline("Ann", "L13", day(10)) == [
+    :declined(offer("Ann", "L13", 15)),
+    :offered(offer("Ann", "L9", 17), []),
+    :unfilled("L13", [skip("Ann", :declined)]),
+  ]
 }
