@@ -2,27 +2,24 @@
 // list of this size takes a millisecond or two, and the limit here leaves room for a slow, busy
 // machine.
 
-import waitlist { Absence, WaitingList }
+import ../tests/shorthand { away, day }
+import ./school { check, lockers, open_all, pupils, with_lockers }
 
-const lockers = 2_000
-const pupils = 10_000
 const limit = 50ms
 
 fn main() {
-  var list = WaitingList.new(24h), now = Moment.epoch()
-  for locker in 0..lockers { list.add_place("locker {locker}", "locker") }
-  names = list.place_names()
-  _ = list.open(names.map(name => name[..]), now)
+  var list = with_lockers(rows: 1)
+  _ = open_all(edit list)
 
-  holiday = Absence { from: now, until: now + 24h * 40 }
+  holiday = away(0, 40)
   var since = Clock.monotonic()
   for joined in 1..=pupils {
-    _ = list.join("pupil {joined}", ["locker"], [holiday], now)
+    _ = list.join("pupil {joined}", ["locker"], [holiday], day(0))
     if joined % 100 != 0 { continue }
     average = (Clock.monotonic() - since) / 100
-    if average > limit { panic("with {joined} pupils, joining takes {average}") }
+    check(average <= limit, "with {joined} pupils, joining takes {average}")
     since = Clock.monotonic()
   }
 
-  if list.advance(holiday.until).size != lockers { panic("a locker wasn't offered") }
+  check(list.advance(holiday.until).size == lockers, "a locker wasn't offered")
 }

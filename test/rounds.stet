@@ -4,46 +4,19 @@
 
 import codec
 import json
-import waitlist { Event, Offer, WaitingList }
-
-const lockers = 2_000
-const pupils = 10_000
-const size_limit = 10_000_000
-
-fn day(number: Int) -> Moment { Moment.epoch() + 24h * number }
-
-fn offer(pupil: Int, locker: Int, deadline: Int) -> Offer {
-  Offer { candidate: "pupil {pupil}", place: "locker {locker}", deadline: day(deadline) }
-}
-
-fn check(holds: Bool, problem: Str) {
-  if not holds { panic("{problem}") }
-}
-
-fn timed<E>(title: Str, change: fn() -> List<Event> fails E) {
-  began = Clock.monotonic()
-  events = change()
-  Console.print("{title}: {events.size} events in {(Clock.monotonic() - began).ms()} ms")
-}
-
-fn save_and_load(edit list: WaitingList) {
-  began = Clock.monotonic()
-  saved = json.encode(list)
-  check(saved.size < size_limit, "the list saves as {saved.size} bytes")
-  list = json.decode_strict<WaitingList>(saved)
-  Console.print("  saved as {saved.size} bytes and loaded in {(Clock.monotonic() - began).ms()} ms")
-}
+import waitlist { WaitingList }
+import ../tests/shorthand { day, load, offer }
+import ./school { all_on_offer, check, expire_first_round, lockers, save_and_load, timed }
 
 fn after_one_round() -> WaitingList {
-  var list = WaitingList.new(24h * 7)
-  for number in 1..=lockers { list.add_place("locker {number}", "locker") }
-  for number in 1..=pupils { _ = list.join("pupil {number}", ["locker"], [], day(0)) }
-  names = list.place_names()
-  _ = list.open(names.map(name => name[..]), day(0))
-
-  timed("day 7", () => list.advance(day(7)))
+  var list = all_on_offer(rows: 1)
+  expire_first_round(edit list, "day 7")
   save_and_load(edit list)
-  check(list.offer_of("locker 1") == offer(2_001, 1, 14), "the second round didn't begin")
+  check(
+    list.offer_of("locker 1") == offer("pupil 2001", "locker 1", 14),
+    "the second round didn't begin",
+  )
+
   list
 }
 
@@ -52,7 +25,10 @@ fn run_out_the_line(take list: WaitingList) {
     timed("day {today}", () => list.advance(day(today)))
     save_and_load(edit list)
     if today == 28 {
-      check(list.offer_of("locker 1") == offer(8_001, 1, 35), "the last round didn't begin")
+      check(
+        list.offer_of("locker 1") == offer("pupil 8001", "locker 1", 35),
+        "the last round didn't begin",
+      )
     }
   }
 
@@ -61,7 +37,10 @@ fn run_out_the_line(take list: WaitingList) {
   decline_every_other_locker(list)
 
   timed("reconsidering", () => list.reconsider("pupil 5000", "locker 7", day(36)))
-  check(list.open_offers() == [offer(5_000, 7, 43)], "the reconsidered locker wasn't offered")
+  check(
+    list.open_offers() == [offer("pupil 5000", "locker 7", 43)],
+    "the reconsidered locker wasn't offered",
+  )
   check(list.skip_reason("pupil 5000", "locker 8", day(36)) == :missed_deadline, "a miss was lost")
 }
 
@@ -70,7 +49,7 @@ fn run_out_the_line(take list: WaitingList) {
 fn decline_every_other_locker(list: WaitingList) {
   odd_lockers = codec.base64(List.filled(lockers / 8, u8(0x55)))
   saved = json.encode(list).replace(`"missed":`, `"declined":"` + odd_lockers + `","missed":`)
-  var declined = json.decode_strict<WaitingList>(saved)
+  var declined = load(saved)
   Console.print("with every other locker declined:")
   save_and_load(edit declined)
   reasons = ["locker 1999", "locker 2000"].map(
@@ -93,7 +72,8 @@ fn reconsider_one_each(take list: WaitingList) {
   timed("day 14", () => list.advance(day(14)))
   save_and_load(edit list)
   check(
-    list.open_offers() == List.filled_by(lockers, at => offer(at + 1, at + 1, 21)),
+    list.open_offers()
+      == List.filled_by(lockers, at => offer("pupil {at + 1}", "locker {at + 1}", 21)),
     "a pupil wasn't offered the locker with their number",
   )
 }

@@ -1,48 +1,17 @@
 // Nobody answers, so 2,000 offers expire together on a list of 10,000. This prints the times and
-// the saved sizes that README.md gives.
+// the saved sizes that README.md gives. rounds.stet has lockers of one kind with no miss limit.
 
-import json
-import waitlist { Limit, WaitingList }
-
-const lockers = 2_000
-const pupils = 10_000
-
-// Each row is a kind of locker, and each pupil would take one in their own row or the next. Returns
-// the saved size afterward.
-fn expire_all(rows: Int, miss_limit: Limit?) -> Int {
-  require 1 <= rows <= lockers
-
-  var list = WaitingList.new(24h), now = Moment.epoch()
-  _ = list.set_miss_limit(miss_limit, now)
-  for locker in 0..lockers { list.add_place("locker {locker}", "row {locker % rows}") }
-  for number in 0..pupils {
-    _ = list.join("pupil {number}", ["row {number % rows}", "row {(number + 1) % rows}"], [], now)
-  }
-
-  names = list.place_names()
-  _ = list.open(names.map(name => name[..]), now)
-  size_before = json.encode(list).size
-
-  began = Clock.monotonic()
-  expired = list.advance(now + 24h).count(event => event is :expired(_))
-  took = Clock.monotonic() - began
-  if expired != lockers { panic("{expired} offers expired") }
-  if list.open_offers().map(offer => copy offer.candidate) != list.line()[lockers..2 * lockers] {
-    panic("the lockers didn't go to the next in line")
-  }
-
-  saved = json.encode(list)
-  if json.decode_strict<WaitingList>(saved).open_offers() != list.open_offers() {
-    panic("the list didn't load")
-  }
-
-  title = "{rows} rows, {list.suspensions().size} suspended"
-  Console.print("{title}: {took.ms()} ms, and {size_before} bytes saved grow to {saved.size}")
-  saved.size
-}
+import ../tests/shorthand { day }
+import ./school { all_on_offer, expire_first_round, save_and_load }
 
 fn main() {
-  _ = expire_all(rows: 200, miss_limit: none)
-  _ = expire_all(rows: 1, miss_limit: none)
-  if expire_all(rows: 1, miss_limit: 1) >= 3_000_000 { panic("the list doesn't save in 3 MB") }
+  var in_rows = all_on_offer(rows: 200)
+  save_and_load(edit in_rows)
+  expire_first_round(edit in_rows, "200 rows")
+  save_and_load(edit in_rows)
+
+  var limited = all_on_offer(rows: 1)
+  _ = limited.set_miss_limit(1, day(0))
+  expire_first_round(edit limited, "one row, with a miss limit of 1")
+  save_and_load(edit limited, size_limit: 3_000_000)
 }

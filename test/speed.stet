@@ -4,6 +4,7 @@
 
 import json { Json }
 import waitlist { Absence, Event, SkipReason, WaitingList }
+import ./school { add_pupils, open, with_lockers }
 
 // How many times longer than saving a call may take.
 const allowance = 10
@@ -28,10 +29,6 @@ fn add_places(edit list: WaitingList, names: [Text], layout: Layout) -> List<Tex
   }
 
   if layout is :one_kind { ["locker"] } else { copy names }
-}
-
-fn open(edit list: WaitingList, names: [Text], now: Moment) -> List<Event> {
-  list.open(names.map(name => name[..]), now)
 }
 
 // Returns a list in which `size` places stand vacant, and as many candidates are skipped for each
@@ -119,10 +116,9 @@ fn main() -> u8 {
   }
 
   // Here the places run out during the call, with most of the line still to go.
-  var list = WaitingList.new(24h)
-  names = place_names("vacant", 400)
-  choices = add_places(edit list, names, :one_kind)
-  for number in 0..20_000 { _ = list.join("pupil {number}", choices, [], start) }
+  var list = with_lockers(rows: 1, count: 400)
+  add_pupils(edit list, rows: 1, count: 20_000)
+  names = list.place_names()
   if not keeps_pace("open, for a long line", list, :open(names), start) { is_fast = false }
 
   // Here every offer expires in the call, and each miss counts for every place.
