@@ -7,10 +7,6 @@ pub data Offer { candidate: Text, place: Text, deadline: Moment }
 
 fn Offer.is_overdue(self, now: Moment) -> Bool { now >= @deadline }
 
-fn is_answerable(offer: Offer?, now: Moment) -> Bool {
-  offer is some(open) and not open.is_overdue(now)
-}
-
 pub type SuspensionCause = misses | declines | organiser
 
 // It keeps a candidate from being offered anything. With no end, it lasts until they're reinstated.

@@ -1,0 +1,177 @@
+// Joining and leaving the line, and changing what a candidate wants or when they're away.
+
+part of waitlist
+
+// Puts a candidate at the back of the line. Their choices are kinds of place, best first.
+pub fn WaitingList.join(
+  edit self,
+  candidate: Str,
+  take choices: List<Text>,
+  take absences: List<Absence>,
+  now: Moment,
+) -> List<Event> fails Refusal {
+  claim succeeds == (not (old self).has_joined(candidate) and (old self).has_kinds(old choices))
+  claim if fails { identical(self, old self) }
+  claim if succeeds {
+    @choices_of(candidate) == old choices and @absences_of(candidate) == old absences
+  }
+
+  claim others_keep_their_wishes(old self, self, candidate)
+  claim if succeeds { @line() == (old self).line() + [candidate] }
+  claim if succeeds { @wastes_no_place(now) }
+  claim if succeeds { offers_in_turn(old self, self, result, now) }
+  claim if succeeds { records_passes(old self, self, result, now, ruling: none) }
+  claim if succeeds { keeps_deadlines(old self, self, result, now, ending: none) }
+  claim if succeeds {
+    keeps_standings(old self, self, result, now, ending: none, ruling: none)
+  }
+
+  if @candidates.has(candidate) { fail :already_joined(candidate) }
+  @check_choices(choices)
+  events = @catch_up(now)
+  spec (caught_up, due) = (self, events)
+  @candidates[candidate] = Candidate { choices, absences }
+  prove does_own_work(caught_up, self, due, events, ending: none, ruling: none)
+  prove works_on_standings(caught_up, self, due, events, now, ending: none, ruling: none)
+  @settle(events, now)
+}
+
+// Replaces a candidate's choices. They keep their position and any place that they hold. If their
+// open offer would no longer be a gain, this declines it, so that it's no way round the decline
+// limit.
+pub fn WaitingList.set_choices(
+  edit self,
+  candidate: Str,
+  take choices: List<Text>,
+  now: Moment,
+) -> List<Event> fails Refusal {
+  claim succeeds == ((old self).has_joined(candidate) and (old self).has_kinds(old choices))
+  claim if fails { identical(self, old self) }
+  claim if succeeds { @choices_of(candidate) == old choices }
+  claim others_keep_their_wishes(old self, self, candidate)
+  claim if succeeds { @wastes_no_place(now) }
+  claim if succeeds { offers_in_turn(old self, self, result, now) }
+  claim if succeeds { records_passes(old self, self, result, now, ruling: none) }
+
+  spec ending = decline_of((old self).unwanted_offer(candidate, old choices), now)
+  claim if succeeds { keeps_deadlines(old self, self, result, now, ending) }
+  claim if succeeds {
+    keeps_standings(old self, self, result, now, ending, ruling: none)
+  }
+
+  @check_candidate(candidate)
+  @check_choices(choices)
+  var events = @catch_up(now)
+  spec (caught_up, due) = (self, events)
+  if @offer_to(candidate) is some(offer)
+      and not gains(choices, @held_by(candidate), @places).has(@places[offer.place].kind) {
+    @turn_down(offer, edit events, now)
+  }
+
+  @choose(candidate, choices)
+  prove does_own_work(caught_up, self, due, events, ending, ruling: none)
+  prove works_on_standings(caught_up, self, due, events, now, ending, ruling: none)
+  @settle(events, now)
+}
+
+// Replaces a candidate's choices with ones under which any offer that they have is still a gain.
+fn WaitingList.choose(edit self, candidate: Str, take choices: List<Text>) {
+  require @candidates.has(candidate)
+  proved require @has_kinds(choices) and @unwanted_offer(candidate, choices) is none
+  claim @choices_of(candidate) == old choices
+    and others_keep_their_wishes(old self, self, candidate)
+  claim @line() == (old self).line() and same_standings(old self, self)
+  claim same_passes(old self, self)
+  claim every name: Text {
+    @offer_to(name) == (old self).offer_to(name)
+      and @held_by(name) == (old self).held_by(name)
+      and @absences_of(name) == (old self).absences_of(name)
+      and @candidates.has(name) == (old self).candidates.has(name)
+  }
+
+  @candidates[candidate].choices = choices
+}
+
+// Replaces the times when a candidate can't be reached. An open offer stands, with its deadline.
+pub fn WaitingList.set_absences(
+  edit self,
+  candidate: Str,
+  take absences: List<Absence>,
+  now: Moment,
+) -> List<Event> fails Refusal {
+  claim succeeds == (old self).has_joined(candidate)
+  claim if fails { identical(self, old self) }
+  claim if succeeds { @absences_of(candidate) == old absences }
+  claim others_keep_their_wishes(old self, self, candidate)
+  claim if succeeds { @wastes_no_place(now) }
+  claim if succeeds { offers_in_turn(old self, self, result, now) }
+  claim if succeeds { records_passes(old self, self, result, now, ruling: none) }
+  claim if succeeds { keeps_deadlines(old self, self, result, now, ending: none) }
+  claim if succeeds {
+    keeps_standings(old self, self, result, now, ending: none, ruling: none)
+  }
+
+  @check_candidate(candidate)
+  events = @catch_up(now)
+  spec (caught_up, due) = (self, events)
+  @candidates[candidate].absences = absences
+  prove does_own_work(caught_up, self, due, events, ending: none, ruling: none)
+  prove works_on_standings(caught_up, self, due, events, now, ending: none, ruling: none)
+  @settle(events, now)
+}
+
+// Takes a candidate off the list, and frees any place that they hold or have been offered.
+pub fn WaitingList.leave(edit self, candidate: Str, now: Moment) -> List<Event> fails Refusal {
+  claim succeeds == (old self).has_joined(candidate)
+  claim if fails { identical(self, old self) }
+  claim others_keep_their_wishes(old self, self, candidate)
+  claim if succeeds {
+    @line() == (old self).line().filter(name => name != candidate)
+  }
+
+  claim if succeeds { @wastes_no_place(now) }
+  claim if succeeds { offers_in_turn(old self, self, result, now) }
+  claim if succeeds { records_passes(old self, self, result, now, ruling: none) }
+
+  spec ending = withdrawal_of((old self).offer_to(candidate), now)
+  claim if succeeds { keeps_deadlines(old self, self, result, now, ending) }
+  claim if succeeds {
+    keeps_standings(old self, self, result, now, ending, ruling: none)
+  }
+
+  claim others_keep_their_places(old self, self, candidate)
+
+  @check_candidate(candidate)
+  var events = @catch_up(now)
+  @remove(candidate, edit events, now)
+  @settle(events, now)
+}
+
+// Does the work of `leave`.
+fn WaitingList.remove(edit self, candidate: Str, edit events: List<Event>, now: Moment) {
+  require @candidates.has(candidate)
+  proved require if @offer_to(candidate) is some(offer) { now < offer.deadline }
+  claim @line() == (old self).line().filter(name => name != candidate)
+  claim others_keep_their_places(old self, self, candidate)
+  claim others_keep_their_wishes(old self, self, candidate)
+  claim every place: Text {
+    @kind_of(place) == (old self).kind_of(place) and @is_open(place) == (old self).is_open(place)
+  }
+
+  claim every name: Text {
+    @offer_to(name) is none or @offer_to(name) == (old self).offer_to(name)
+  }
+
+  spec ending = withdrawal_of((old self).offer_to(candidate), now)
+  claim does_own_work(old self, self, old events, events, ending, ruling: none)
+  claim works_on_standings(old self, self, old events, events, now, ending, ruling: none)
+
+  if @end_offer(candidate) is some(offer) { events.push(:withdrawn(offer)) }
+  if @vacate(candidate) is some(place) { events.push(:vacated(candidate, place)) }
+  @forget(candidate)
+  prove every place: Text {
+    if @stands_empty(place) {
+      (old self).stands_empty(place) or any event in events { frees(event, place) }
+    }
+  }
+}

@@ -1,0 +1,116 @@
+// Getting a place with no offer, and giving one up.
+
+part of waitlist
+
+// Makes a candidate a place's holder with no offer, ahead of the line. It's for recording who held
+// what before this list was kept. The place is opened too, so that it's offered when they move on.
+pub fn WaitingList.assign(edit self, candidate: Str, place: Str, now: Moment) -> List<Event>
+    fails Refusal {
+  claim succeeds == (old self).can_assign(candidate, place, now)
+  claim if fails { identical(self, old self) }
+  claim if succeeds { @is_open(place) == true }
+  claim other_places_stay(old self, self, place)
+  claim if succeeds {
+    (old self).held_by(candidate) is none and @held_by(candidate) == place
+  }
+
+  claim if succeeds { @wastes_no_place(now) }
+  claim if succeeds { offers_in_turn(old self, self, result, now) }
+  claim if succeeds { records_passes(old self, self, result, now, ruling: none) }
+  claim if succeeds { keeps_deadlines(old self, self, result, now, ending: none) }
+  claim if succeeds {
+    keeps_standings(old self, self, result, now, ending: none, ruling: none)
+  }
+
+  claim others_keep_their_places(old self, self, candidate)
+
+  @check_candidate(candidate)
+  @check_place(place)
+  if @holder_of(place) is not none or is_answerable(@offer_of(place), now) {
+    fail :place_in_use(place)
+  }
+
+  if @held_by(candidate) is not none or is_answerable(@offer_to(candidate), now) {
+    fail :has_place_or_offer(candidate)
+  }
+
+  var events = @catch_up(now)
+  spec (caught_up, due) = (self, events)
+  prove @held_by(candidate) is none and @offer_to(candidate) is none
+  prove @holder_of(place) is none and @offer_of(place) is none
+  @move_in(candidate, place)
+  @places[place].is_open = true
+  events.push(:assigned(candidate, place))
+
+  // This makes the next step much quicker to prove.
+  prove every name: Text {
+    @offer_to(name) == caught_up.offer_to(name)
+      and @suspension_of(name) == caught_up.suspension_of(name)
+  }
+
+  prove does_own_work(caught_up, self, due, events, ending: none, ruling: none)
+  prove works_on_standings(caught_up, self, due, events, now, ending: none, ruling: none)
+  @settle(events, now)
+}
+
+// Frees a candidate's place. They keep their position, and wait only for the choices that they
+// ranked above it, since they'd otherwise be offered the same place straight back. The call names
+// the place, so that a late or repeated one can't cost them a place that they've moved to since.
+pub fn WaitingList.give_up_place(edit self, candidate: Str, place: Str, now: Moment) -> List<Event>
+    fails Refusal {
+  claim succeeds == ((old self).held_by(candidate) == place)
+  claim if fails { identical(self, old self) }
+  claim if succeeds {
+    @choices_of(candidate) == (old self).choices_above_own(candidate)
+  }
+
+  claim others_keep_their_wishes(old self, self, candidate)
+  claim if succeeds { @held_by(candidate) is none }
+  claim every other: Text {
+    other == place or @holder_of(other) == (old self).holder_of(other)
+  } by {
+    only_their_place_changes_hands(old self, self, candidate)
+  }
+
+  claim others_keep_their_places(old self, self, candidate)
+  claim if succeeds { @wastes_no_place(now) }
+  claim if succeeds { offers_in_turn(old self, self, result, now) }
+  claim if succeeds { records_passes(old self, self, result, now, ruling: none) }
+  claim if succeeds { keeps_deadlines(old self, self, result, now, ending: none) }
+  claim if succeeds {
+    keeps_standings(old self, self, result, now, ending: none, ruling: none)
+  }
+
+  @check_candidate(candidate)
+  @check_place(place)
+  if @held_by(candidate) != place { fail :does_not_hold(candidate, place) }
+  var events = @catch_up(now)
+  @move_out(candidate, place, edit events, now)
+  @settle(events, now)
+}
+
+// Does the work of `give_up_place`.
+fn WaitingList.move_out(
+  edit self,
+  candidate: Str,
+  place: Str,
+  edit events: List<Event>,
+  now: Moment,
+) {
+  proved require @held_by(candidate) == place
+  claim @choices_of(candidate) == (old self).choices_above_own(candidate)
+  claim @held_by(candidate) is none and others_keep_their_places(old self, self, candidate)
+  claim @line() == (old self).line() and others_keep_their_wishes(old self, self, candidate)
+  claim @absences_of(candidate) == (old self).absences_of(candidate)
+  claim every name: Text { @offer_to(name) == (old self).offer_to(name) }
+  claim every other: Text {
+    @kind_of(other) == (old self).kind_of(other) and @is_open(other) == (old self).is_open(other)
+  }
+
+  claim does_own_work(old self, self, old events, events, ending: none, ruling: none)
+  claim works_on_standings(old self, self, old events, events, now, ending: none, ruling: none)
+
+  @choose(candidate, copy @wanted_by(candidate))
+  _ = @vacate(candidate)
+  events.push(:vacated(candidate, place))
+}

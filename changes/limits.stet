@@ -1,0 +1,104 @@
+// Suspending and reinstating by hand, and setting the limits that suspend.
+
+part of waitlist
+
+// Suspends a candidate until that moment, or with none until they're reinstated, and withdraws
+// their open offer. It replaces any suspension that they have. They keep their position and their
+// place.
+pub fn WaitingList.suspend(edit self, candidate: Str, until: Moment?, now: Moment) -> List<Event>
+    fails Refusal {
+  claim succeeds == ((old self).has_joined(candidate) and if until is some(end) { end > now })
+  claim if fails { identical(self, old self) }
+  claim if succeeds { @wastes_no_place(now) }
+  claim if succeeds { offers_in_turn(old self, self, result, now) }
+
+  spec ending = withdrawal_of((old self).offer_to(candidate), now)
+  spec ruling = Ruling.suspend(Suspension { candidate, cause: :organiser, from: now, until })
+  claim if succeeds { records_passes(old self, self, result, now, ruling) }
+  claim if succeeds { keeps_deadlines(old self, self, result, now, ending) }
+  claim if succeeds { keeps_standings(old self, self, result, now, ending, ruling) }
+  claim every other: Text {
+    other == candidate or only_a_limit_suspends(old self, self, other)
+  }
+
+  @check_candidate(candidate)
+  if until is some(end) and end <= now { fail :ends_too_soon(end) }
+  var events = @catch_up(now)
+  spec (caught_up, due) = (self, events)
+  suspension = Suspension { candidate, cause: :organiser, from: now, until }
+  events.push(:suspended(suspension))
+  if @end_offer(candidate) is some(offer) { events.push(:withdrawn(offer)) }
+  @begin_suspension(suspension)
+
+  // This makes the next step much quicker to prove.
+  prove ending == withdrawal_of(caught_up.offer_to(candidate), now)
+  prove every name: Text {
+    name == candidate or @suspension_of(name) == caught_up.suspension_of(name)
+  }
+
+  prove does_own_work(caught_up, self, due, events, ending, ruling)
+  prove works_on_standings(caught_up, self, due, events, now, ending, ruling)
+  @settle(events, now)
+}
+
+// Ends any suspension, resets both counts and forgets the candidate's missed deadlines, so it also
+// suits someone who's only been out of touch. Places that they declined stay declined.
+pub fn WaitingList.reinstate(edit self, candidate: Str, now: Moment) -> List<Event> fails Refusal {
+  claim succeeds == (old self).has_joined(candidate)
+  claim if fails { identical(self, old self) }
+  claim if succeeds { @wastes_no_place(now) }
+  claim if succeeds { offers_in_turn(old self, self, result, now) }
+  claim if succeeds { keeps_deadlines(old self, self, result, now, ending: none) }
+
+  spec ruling = Ruling.reinstate(candidate)
+  claim if succeeds { records_passes(old self, self, result, now, ruling) }
+  claim if succeeds {
+    keeps_standings(old self, self, result, now, ending: none, ruling)
+  }
+
+  @check_candidate(candidate)
+  var events = @catch_up(now)
+  spec (caught_up, due) = (self, events)
+  if @suspension_of(candidate) is not none { events.push(:reinstated(candidate)) }
+  @start_afresh(candidate)
+  prove does_own_work(caught_up, self, due, events, ending: none, ruling)
+  prove works_on_standings(caught_up, self, due, events, now, ending: none, ruling)
+  @settle(events, now)
+}
+
+// Sets how many misses suspend a candidate until they're reinstated, or with none, removes the
+// limit. It applies from each candidate's next miss, and offers that are overdue end under the old
+// limit.
+pub fn WaitingList.set_miss_limit(edit self, limit: Limit?, now: Moment) -> List<Event> {
+  claim @miss_limit == limit
+  claim @wastes_no_place(now)
+  claim offers_in_turn(old self, self, result, now)
+  claim records_passes(old self, self, result, now, ruling: none)
+  claim keeps_deadlines(old self, self, result, now, ending: none)
+  claim keeps_standings(old self, self, result, now, ending: none, ruling: none)
+
+  events = @catch_up(now)
+  spec (caught_up, due) = (self, events)
+  @miss_limit = limit
+  prove does_own_work(caught_up, self, due, events, ending: none, ruling: none)
+  prove works_on_standings(caught_up, self, due, events, now, ending: none, ruling: none)
+  @settle(events, now)
+}
+
+// Sets or removes the decline limit. It applies from each candidate's next decline, and moves the
+// end of no suspension that has begun.
+pub fn WaitingList.set_decline_limit(edit self, limit: DeclineLimit?, now: Moment) -> List<Event> {
+  claim @decline_limit == limit
+  claim @wastes_no_place(now)
+  claim offers_in_turn(old self, self, result, now)
+  claim records_passes(old self, self, result, now, ruling: none)
+  claim keeps_deadlines(old self, self, result, now, ending: none)
+  claim keeps_standings(old self, self, result, now, ending: none, ruling: none)
+
+  events = @catch_up(now)
+  spec (caught_up, due) = (self, events)
+  @decline_limit = limit
+  prove does_own_work(caught_up, self, due, events, ending: none, ruling: none)
+  prove works_on_standings(caught_up, self, due, events, now, ending: none, ruling: none)
+  @settle(events, now)
+}

@@ -1,0 +1,224 @@
+// Adding, opening and closing places, and changing their kinds.
+
+part of waitlist
+
+// Adds a place, which isn't offered until it's opened. With no kind, its name is its kind.
+pub fn WaitingList.add_place(edit self, place: Str, kind: Str? = none) fails Refusal {
+  claim succeeds == ((old self).kind_of(place) is none)
+  claim if fails { identical(self, old self) }
+  claim if succeeds {
+    @kind_of(place) == (kind else place) and @is_open(place) == false
+  }
+
+  claim other_places_stay(old self, self, place)
+  claim every name: Text { @offer_to(name) == (old self).offer_to(name) }
+  claim same_passes(old self, self) and same_standings(old self, self)
+
+  if @places.has(place) { fail :place_exists(place) }
+  @places[place] = Place { kind: kind else place }
+}
+
+// Starts offering these places. Open together those that come free together, so that each candidate
+// is offered their best choice among them. A place that's already open stays as it is.
+pub fn WaitingList.open(edit self, places: [Str], now: Moment) -> List<Event> fails Refusal {
+  claim succeeds == every place in places { (old self).kind_of(place) is not none }
+  claim if fails { identical(self, old self) }
+  claim if succeeds {
+    every name: Text {
+      @is_open(name) == if places.has(name) { true } else { (old self).is_open(name) }
+    }
+  }
+
+  claim if succeeds { @wastes_no_place(now) }
+  claim if succeeds { offers_in_turn(old self, self, result, now) }
+  claim if succeeds { records_passes(old self, self, result, now, ruling: none) }
+  claim if succeeds { keeps_deadlines(old self, self, result, now, ending: none) }
+  claim if succeeds {
+    keeps_standings(old self, self, result, now, ending: none, ruling: none)
+  }
+
+  for place in places { @check_place(place) }
+  var events = @catch_up(now)
+  spec (caught_up, due) = (self, events)
+  for at, place in places {
+    invariant every name: Text {
+      @is_open(name) == if places[..at].has(name) { true } else { (old self).is_open(name) }
+    }
+
+    invariant every event in events { due.has(event) or event is :opened(_) }
+    invariant every event in due { events.has(event) }
+    invariant every name: Text {
+      if @stands_empty(name) { caught_up.stands_empty(name) or events.has(:opened(name)) }
+    }
+
+    if @places[place].is_open { continue }
+    @places[place].is_open = true
+    events.push(:opened(place))
+  }
+
+  prove does_own_work(caught_up, self, due, events, ending: none, ruling: none)
+  prove works_on_standings(caught_up, self, due, events, now, ending: none, ruling: none)
+  @settle(events, now)
+}
+
+// Stops offering a place, and withdraws its open offer. A holder keeps it for as long as they like.
+// If it's opened again, no earlier decline or missed deadline counts for it.
+pub fn WaitingList.close(edit self, place: Str, now: Moment) -> List<Event> fails Refusal {
+  claim succeeds == ((old self).kind_of(place) is not none)
+  claim if fails { identical(self, old self) }
+  claim if succeeds { @is_open(place) == false }
+  claim other_places_stay(old self, self, place)
+  claim if succeeds { @wastes_no_place(now) }
+  claim if succeeds { offers_in_turn(old self, self, result, now) }
+  claim if succeeds { records_passes(old self, self, result, now, ruling: none) }
+
+  spec ending = withdrawal_of((old self).offer_of(place), now)
+  claim if succeeds { keeps_deadlines(old self, self, result, now, ending) }
+  claim if succeeds {
+    keeps_standings(old self, self, result, now, ending, ruling: none)
+  }
+
+  @check_place(place)
+  var events = @catch_up(now)
+  spec (caught_up, due) = (self, events)
+  prove ending == withdrawal_of(@offer_of(place), now)
+  @withdraw_and_shut(place, edit events, now)
+  prove does_own_work(caught_up, self, due, events, ending, ruling: none)
+  prove works_on_standings(caught_up, self, due, events, now, ending, ruling: none)
+  @settle(events, now)
+}
+
+// Does the work of `close`.
+fn WaitingList.withdraw_and_shut(edit self, place: Str, edit events: List<Event>, now: Moment) {
+  require @places.has(place)
+  proved require if @offer_of(place) is some(offer) { now < offer.deadline }
+  claim @is_open(place) == false and other_places_stay(old self, self, place)
+  claim keeps_line_and_wishes(old self, self)
+  claim every name: Text { @held_by(name) == (old self).held_by(name) }
+  claim every name: Text {
+    @offer_to(name) is none or @offer_to(name) == (old self).offer_to(name)
+  }
+
+  spec ending = withdrawal_of((old self).offer_of(place), now)
+  claim does_own_work(old self, self, old events, events, ending, ruling: none)
+  claim works_on_standings(old self, self, old events, events, now, ending, ruling: none)
+
+  if @places[place].is_open { events.push(:closed(place)) }
+  if @offer_of(place) is some(offer) {
+    @end_offer(offer.candidate)
+    events.push(:withdrawn(offer))
+  }
+
+  @shut(place)
+}
+
+// Closes a place that isn't on offer, and forgets its declines and missed deadlines.
+fn WaitingList.shut(edit self, place: Str) {
+  require @places.has(place) and @places[place].use is not :offered(_)
+  claim @is_open(place) == false and other_places_stay(old self, self, place)
+  claim same_standings(old self, self)
+  claim every other: Text {
+    @kind_of(other) == (old self).kind_of(other)
+      and @holder_of(other) == (old self).holder_of(other)
+      and @stands_empty(other) == (other != place and (old self).stands_empty(other))
+  }
+
+  claim every name: Text {
+    every other: Text {
+      @pass(name, other) == if other == place { none } else { (old self).pass(name, other) }
+    }
+  }
+
+  @forget_passes(place)
+  @places[place].is_open = false
+}
+
+// Changes a place's kind, and nothing else about it. The offer of it, or the offer to its holder,
+// is withdrawn if that's no longer a gain. The last place of a kind can't change while anyone has
+// that kind among their choices.
+pub fn WaitingList.reclassify(edit self, place: Str, kind: Str, now: Moment) -> List<Event>
+    fails Refusal {
+  claim succeeds == (old self).can_reclassify(place, kind)
+  claim if fails { identical(self, old self) }
+  claim if succeeds {
+    @kind_of(place) == kind and reports_new_kind(old self, result, place, kind)
+  }
+
+  claim other_places_stay(old self, self, place)
+  claim if succeeds { @wastes_no_place(now) }
+  claim if succeeds { offers_in_turn(old self, self, result, now) }
+  claim if succeeds { records_passes(old self, self, result, now, ruling: none) }
+  claim if succeeds { keeps_useful_offers(old self, self, now) } by {
+    a_new_kind_ends_no_useful_offer(old self, self, result, place, kind, now)
+  }
+
+  spec ending = withdrawal_of((old self).offer_lost_by(place, kind), now)
+  claim if succeeds { keeps_deadlines(old self, self, result, now, ending) }
+  claim if succeeds {
+    keeps_standings(old self, self, result, now, ending, ruling: none)
+  }
+
+  @check_place(place)
+  @check_new_kind(place, kind)
+  var events = @catch_up(now)
+  proof a_new_kind_can_be_judged_first(old self, self, place, kind, now)
+  @change_kind(place, kind, edit events, now)
+  @settle(events, now)
+}
+
+// Does the work of `reclassify`.
+fn WaitingList.change_kind(
+  edit self,
+  place: Str,
+  kind: Str,
+  edit events: List<Event>,
+  now: Moment,
+) {
+  require @places.has(place)
+  proved require @can_reclassify(place, kind)
+  proved require every name: Text {
+    if @offer_to(name) is some(offer) { now < offer.deadline }
+  }
+
+  proved require every event in events { event is not :reclassified(_, _, _) }
+  claim @kind_of(place) == kind and other_places_stay(old self, self, place)
+  claim @is_open(place) == (old self).is_open(place) and @line() == (old self).line()
+  claim every name: Text {
+    @held_by(name) == (old self).held_by(name)
+      and @choices_of(name) == (old self).choices_of(name)
+      and @absences_of(name) == (old self).absences_of(name)
+      and (@offer_to(name) is none or @offer_to(name) == (old self).offer_to(name))
+  }
+
+  claim reports_new_kind(old self, events, place, kind)
+
+  spec ending = withdrawal_of((old self).offer_lost_by(place, kind), now)
+  claim does_own_work(old self, self, old events, events, ending, ruling: none)
+  claim works_on_standings(old self, self, old events, events, now, ending, ruling: none)
+
+  if @places[place].kind == kind { return }
+  events.push(:reclassified(place, @places[place].kind, kind))
+  if @offer_spoiled_by(place, kind) is some(offer) {
+    @end_offer(offer.candidate)
+    events.push(:withdrawn(offer))
+  }
+
+  @places[place].kind = kind
+}
+
+// Returns the open offer that would be no gain if this place had this kind. That can only be the
+// offer of the place, or the offer to its holder.
+fn WaitingList.offer_spoiled_by(self, place: Str, kind: Str) -> Offer? {
+  require @places.has(place)
+  claim result == @offer_lost_by(place, kind)
+
+  match @places[place].use {
+    :empty => none
+    :offered(name) => if @wanted_by(name).has(kind) { none } else { @offer_to(name) }
+    :held(name) => {
+      offer = try @offer_to(name)
+      better = ranked_above(@candidates[name].choices, kind)
+      if better.has(@places[offer.place].kind) { none } else { offer }
+    }
+  }
+}
