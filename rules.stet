@@ -3,6 +3,24 @@
 
 part of waitlist
 
+// What every change that takes the time claims, unless it's refused. A change that itself answers
+// or withdraws an offer gives that event as `ending`, and one that decides about a candidate gives
+// its `ruling`.
+pub spec fn keeps_the_rules(
+  before: WaitingList,
+  after: WaitingList,
+  events: [Event],
+  now: Moment,
+  ending: Event?,
+  ruling: Ruling?,
+) -> Bool {
+  after.wastes_no_place(now)
+    and offers_in_turn(before, after, events, now)
+    and keeps_deadlines(before, after, events, now, ending)
+    and records_passes(before, after, events, now, ruling)
+    and keeps_standings(before, after, events, now, ending, ruling)
+}
+
 // A kind that isn't among the choices ranks after all of them.
 spec fn rank(choices: [Text], kind: Text) -> Int { choices.find(kind) else choices.size }
 

@@ -73,6 +73,11 @@ pub type WaitingList {
   // A suspended candidate has no open offer, and a suspension that has an end begins before it.
   claim every name, candidate in @candidates { fits_suspension(name, candidate) }
 
+  // A change that's refused changes nothing.
+  claim every pub method {
+    if fails { identical(self, old self) }
+  }
+
   // Every offer gets the reply time that the list was made with, and a limit stays until it's set.
   claim every pub method { @reply_time == (old self).reply_time }
   claim every pub method except [set_miss_limit] { @miss_limit == (old self).miss_limit }

@@ -11,19 +11,14 @@ pub fn WaitingList.join(
   now: Moment,
 ) -> List<Event> fails Refusal {
   claim succeeds == (not (old self).has_joined(candidate) and (old self).has_kinds(old choices))
-  claim if fails { identical(self, old self) }
   claim if succeeds {
     @choices_of(candidate) == old choices and @absences_of(candidate) == old absences
   }
 
   claim others_keep_their_wishes(old self, self, candidate)
   claim if succeeds { @line() == (old self).line() + [candidate] }
-  claim if succeeds { @wastes_no_place(now) }
-  claim if succeeds { offers_in_turn(old self, self, result, now) }
-  claim if succeeds { records_passes(old self, self, result, now, ruling: none) }
-  claim if succeeds { keeps_deadlines(old self, self, result, now, ending: none) }
   claim if succeeds {
-    keeps_standings(old self, self, result, now, ending: none, ruling: none)
+    keeps_the_rules(old self, self, result, now, ending: none, ruling: none)
   }
 
   if @candidates.has(candidate) { fail :already_joined(candidate) }
@@ -46,17 +41,12 @@ pub fn WaitingList.set_choices(
   now: Moment,
 ) -> List<Event> fails Refusal {
   claim succeeds == ((old self).has_joined(candidate) and (old self).has_kinds(old choices))
-  claim if fails { identical(self, old self) }
   claim if succeeds { @choices_of(candidate) == old choices }
   claim others_keep_their_wishes(old self, self, candidate)
-  claim if succeeds { @wastes_no_place(now) }
-  claim if succeeds { offers_in_turn(old self, self, result, now) }
-  claim if succeeds { records_passes(old self, self, result, now, ruling: none) }
 
   spec ending = decline_of((old self).unwanted_offer(candidate, old choices), now)
-  claim if succeeds { keeps_deadlines(old self, self, result, now, ending) }
   claim if succeeds {
-    keeps_standings(old self, self, result, now, ending, ruling: none)
+    keeps_the_rules(old self, self, result, now, ending, ruling: none)
   }
 
   @check_candidate(candidate)
@@ -100,15 +90,10 @@ pub fn WaitingList.set_absences(
   now: Moment,
 ) -> List<Event> fails Refusal {
   claim succeeds == (old self).has_joined(candidate)
-  claim if fails { identical(self, old self) }
   claim if succeeds { @absences_of(candidate) == old absences }
   claim others_keep_their_wishes(old self, self, candidate)
-  claim if succeeds { @wastes_no_place(now) }
-  claim if succeeds { offers_in_turn(old self, self, result, now) }
-  claim if succeeds { records_passes(old self, self, result, now, ruling: none) }
-  claim if succeeds { keeps_deadlines(old self, self, result, now, ending: none) }
   claim if succeeds {
-    keeps_standings(old self, self, result, now, ending: none, ruling: none)
+    keeps_the_rules(old self, self, result, now, ending: none, ruling: none)
   }
 
   @check_candidate(candidate)
@@ -123,20 +108,14 @@ pub fn WaitingList.set_absences(
 // Takes a candidate off the list, and frees any place that they hold or have been offered.
 pub fn WaitingList.leave(edit self, candidate: Str, now: Moment) -> List<Event> fails Refusal {
   claim succeeds == (old self).has_joined(candidate)
-  claim if fails { identical(self, old self) }
   claim others_keep_their_wishes(old self, self, candidate)
   claim if succeeds {
     @line() == (old self).line().filter(name => name != candidate)
   }
 
-  claim if succeeds { @wastes_no_place(now) }
-  claim if succeeds { offers_in_turn(old self, self, result, now) }
-  claim if succeeds { records_passes(old self, self, result, now, ruling: none) }
-
   spec ending = withdrawal_of((old self).offer_to(candidate), now)
-  claim if succeeds { keeps_deadlines(old self, self, result, now, ending) }
   claim if succeeds {
-    keeps_standings(old self, self, result, now, ending, ruling: none)
+    keeps_the_rules(old self, self, result, now, ending, ruling: none)
   }
 
   claim others_keep_their_places(old self, self, candidate)

@@ -7,19 +7,14 @@ part of waitlist
 pub fn WaitingList.assign(edit self, candidate: Str, place: Str, now: Moment) -> List<Event>
     fails Refusal {
   claim succeeds == (old self).can_assign(candidate, place, now)
-  claim if fails { identical(self, old self) }
   claim if succeeds { @is_open(place) == true }
   claim other_places_stay(old self, self, place)
   claim if succeeds {
     (old self).held_by(candidate) is none and @held_by(candidate) == place
   }
 
-  claim if succeeds { @wastes_no_place(now) }
-  claim if succeeds { offers_in_turn(old self, self, result, now) }
-  claim if succeeds { records_passes(old self, self, result, now, ruling: none) }
-  claim if succeeds { keeps_deadlines(old self, self, result, now, ending: none) }
   claim if succeeds {
-    keeps_standings(old self, self, result, now, ending: none, ruling: none)
+    keeps_the_rules(old self, self, result, now, ending: none, ruling: none)
   }
 
   claim others_keep_their_places(old self, self, candidate)
@@ -59,7 +54,6 @@ pub fn WaitingList.assign(edit self, candidate: Str, place: Str, now: Moment) ->
 pub fn WaitingList.give_up_place(edit self, candidate: Str, place: Str, now: Moment) -> List<Event>
     fails Refusal {
   claim succeeds == ((old self).held_by(candidate) == place)
-  claim if fails { identical(self, old self) }
   claim if succeeds {
     @choices_of(candidate) == (old self).choices_above_own(candidate)
   }
@@ -73,12 +67,8 @@ pub fn WaitingList.give_up_place(edit self, candidate: Str, place: Str, now: Mom
   }
 
   claim others_keep_their_places(old self, self, candidate)
-  claim if succeeds { @wastes_no_place(now) }
-  claim if succeeds { offers_in_turn(old self, self, result, now) }
-  claim if succeeds { records_passes(old self, self, result, now, ruling: none) }
-  claim if succeeds { keeps_deadlines(old self, self, result, now, ending: none) }
   claim if succeeds {
-    keeps_standings(old self, self, result, now, ending: none, ruling: none)
+    keeps_the_rules(old self, self, result, now, ending: none, ruling: none)
   }
 
   @check_candidate(candidate)

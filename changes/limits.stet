@@ -8,15 +8,10 @@ part of waitlist
 pub fn WaitingList.suspend(edit self, candidate: Str, until: Moment?, now: Moment) -> List<Event>
     fails Refusal {
   claim succeeds == ((old self).has_joined(candidate) and if until is some(end) { end > now })
-  claim if fails { identical(self, old self) }
-  claim if succeeds { @wastes_no_place(now) }
-  claim if succeeds { offers_in_turn(old self, self, result, now) }
 
   spec ending = withdrawal_of((old self).offer_to(candidate), now)
   spec ruling = Ruling.suspend(Suspension { candidate, cause: :organiser, from: now, until })
-  claim if succeeds { records_passes(old self, self, result, now, ruling) }
-  claim if succeeds { keeps_deadlines(old self, self, result, now, ending) }
-  claim if succeeds { keeps_standings(old self, self, result, now, ending, ruling) }
+  claim if succeeds { keeps_the_rules(old self, self, result, now, ending, ruling) }
   claim every other: Text {
     other == candidate or only_a_limit_suspends(old self, self, other)
   }
@@ -45,15 +40,10 @@ pub fn WaitingList.suspend(edit self, candidate: Str, until: Moment?, now: Momen
 // suits someone who's only been out of touch. Places that they declined stay declined.
 pub fn WaitingList.reinstate(edit self, candidate: Str, now: Moment) -> List<Event> fails Refusal {
   claim succeeds == (old self).has_joined(candidate)
-  claim if fails { identical(self, old self) }
-  claim if succeeds { @wastes_no_place(now) }
-  claim if succeeds { offers_in_turn(old self, self, result, now) }
-  claim if succeeds { keeps_deadlines(old self, self, result, now, ending: none) }
 
   spec ruling = Ruling.reinstate(candidate)
-  claim if succeeds { records_passes(old self, self, result, now, ruling) }
   claim if succeeds {
-    keeps_standings(old self, self, result, now, ending: none, ruling)
+    keeps_the_rules(old self, self, result, now, ending: none, ruling)
   }
 
   @check_candidate(candidate)
@@ -71,11 +61,7 @@ pub fn WaitingList.reinstate(edit self, candidate: Str, now: Moment) -> List<Eve
 // limit.
 pub fn WaitingList.set_miss_limit(edit self, limit: Limit?, now: Moment) -> List<Event> {
   claim @miss_limit == limit
-  claim @wastes_no_place(now)
-  claim offers_in_turn(old self, self, result, now)
-  claim records_passes(old self, self, result, now, ruling: none)
-  claim keeps_deadlines(old self, self, result, now, ending: none)
-  claim keeps_standings(old self, self, result, now, ending: none, ruling: none)
+  claim keeps_the_rules(old self, self, result, now, ending: none, ruling: none)
 
   events = @catch_up(now)
   spec (caught_up, due) = (self, events)
@@ -89,11 +75,7 @@ pub fn WaitingList.set_miss_limit(edit self, limit: Limit?, now: Moment) -> List
 // end of no suspension that has begun.
 pub fn WaitingList.set_decline_limit(edit self, limit: DeclineLimit?, now: Moment) -> List<Event> {
   claim @decline_limit == limit
-  claim @wastes_no_place(now)
-  claim offers_in_turn(old self, self, result, now)
-  claim records_passes(old self, self, result, now, ruling: none)
-  claim keeps_deadlines(old self, self, result, now, ending: none)
-  claim keeps_standings(old self, self, result, now, ending: none, ruling: none)
+  claim keeps_the_rules(old self, self, result, now, ending: none, ruling: none)
 
   events = @catch_up(now)
   spec (caught_up, due) = (self, events)

@@ -5,7 +5,6 @@ part of waitlist
 // Adds a place, which isn't offered until it's opened. With no kind, its name is its kind.
 pub fn WaitingList.add_place(edit self, place: Str, kind: Str? = none) fails Refusal {
   claim succeeds == ((old self).kind_of(place) is none)
-  claim if fails { identical(self, old self) }
   claim if succeeds {
     @kind_of(place) == (kind else place) and @is_open(place) == false
   }
@@ -22,19 +21,14 @@ pub fn WaitingList.add_place(edit self, place: Str, kind: Str? = none) fails Ref
 // is offered their best choice among them. A place that's already open stays as it is.
 pub fn WaitingList.open(edit self, places: [Str], now: Moment) -> List<Event> fails Refusal {
   claim succeeds == every place in places { (old self).kind_of(place) is not none }
-  claim if fails { identical(self, old self) }
   claim if succeeds {
     every name: Text {
       @is_open(name) == if places.has(name) { true } else { (old self).is_open(name) }
     }
   }
 
-  claim if succeeds { @wastes_no_place(now) }
-  claim if succeeds { offers_in_turn(old self, self, result, now) }
-  claim if succeeds { records_passes(old self, self, result, now, ruling: none) }
-  claim if succeeds { keeps_deadlines(old self, self, result, now, ending: none) }
   claim if succeeds {
-    keeps_standings(old self, self, result, now, ending: none, ruling: none)
+    keeps_the_rules(old self, self, result, now, ending: none, ruling: none)
   }
 
   for place in places { @check_place(place) }
@@ -65,17 +59,12 @@ pub fn WaitingList.open(edit self, places: [Str], now: Moment) -> List<Event> fa
 // If it's opened again, no earlier decline or missed deadline counts for it.
 pub fn WaitingList.close(edit self, place: Str, now: Moment) -> List<Event> fails Refusal {
   claim succeeds == ((old self).kind_of(place) is not none)
-  claim if fails { identical(self, old self) }
   claim if succeeds { @is_open(place) == false }
   claim other_places_stay(old self, self, place)
-  claim if succeeds { @wastes_no_place(now) }
-  claim if succeeds { offers_in_turn(old self, self, result, now) }
-  claim if succeeds { records_passes(old self, self, result, now, ruling: none) }
 
   spec ending = withdrawal_of((old self).offer_of(place), now)
-  claim if succeeds { keeps_deadlines(old self, self, result, now, ending) }
   claim if succeeds {
-    keeps_standings(old self, self, result, now, ending, ruling: none)
+    keeps_the_rules(old self, self, result, now, ending, ruling: none)
   }
 
   @check_place(place)
@@ -139,23 +128,18 @@ fn WaitingList.shut(edit self, place: Str) {
 pub fn WaitingList.reclassify(edit self, place: Str, kind: Str, now: Moment) -> List<Event>
     fails Refusal {
   claim succeeds == (old self).can_reclassify(place, kind)
-  claim if fails { identical(self, old self) }
   claim if succeeds {
     @kind_of(place) == kind and reports_new_kind(old self, result, place, kind)
   }
 
   claim other_places_stay(old self, self, place)
-  claim if succeeds { @wastes_no_place(now) }
-  claim if succeeds { offers_in_turn(old self, self, result, now) }
-  claim if succeeds { records_passes(old self, self, result, now, ruling: none) }
   claim if succeeds { keeps_useful_offers(old self, self, now) } by {
     a_new_kind_ends_no_useful_offer(old self, self, result, place, kind, now)
   }
 
   spec ending = withdrawal_of((old self).offer_lost_by(place, kind), now)
-  claim if succeeds { keeps_deadlines(old self, self, result, now, ending) }
   claim if succeeds {
-    keeps_standings(old self, self, result, now, ending, ruling: none)
+    keeps_the_rules(old self, self, result, now, ending, ruling: none)
   }
 
   @check_place(place)

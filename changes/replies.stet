@@ -6,16 +6,11 @@ part of waitlist
 pub fn WaitingList.accept(edit self, candidate: Str, place: Str, now: Moment) -> List<Event>
     fails Refusal {
   claim succeeds == (old self).can_answer(candidate, place, now)
-  claim if fails { identical(self, old self) }
   claim if succeeds { @held_by(candidate) == place }
   claim others_keep_their_places(old self, self, candidate)
-  claim if succeeds { @wastes_no_place(now) }
-  claim if succeeds { offers_in_turn(old self, self, result, now) }
-  claim if succeeds { records_passes(old self, self, result, now, ruling: none) }
   claim if succeeds {
     (old self).offer_to(candidate) is some(offer)
-      and keeps_deadlines(old self, self, result, now, ending: :accepted(offer))
-      and keeps_standings(old self, self, result, now, ending: :accepted(offer), ruling: none)
+      and keeps_the_rules(old self, self, result, now, ending: :accepted(offer), ruling: none)
   }
 
   offer = @answerable_offer(candidate, place, now)
@@ -61,14 +56,9 @@ fn WaitingList.take_up(edit self, offer: Offer, edit events: List<Event>, now: M
 pub fn WaitingList.decline(edit self, candidate: Str, place: Str, now: Moment) -> List<Event>
     fails Refusal {
   claim succeeds == (old self).can_answer(candidate, place, now)
-  claim if fails { identical(self, old self) }
-  claim if succeeds { @wastes_no_place(now) }
-  claim if succeeds { offers_in_turn(old self, self, result, now) }
-  claim if succeeds { records_passes(old self, self, result, now, ruling: none) }
   claim if succeeds {
     (old self).offer_to(candidate) is some(offer)
-      and keeps_deadlines(old self, self, result, now, ending: :declined(offer))
-      and keeps_standings(old self, self, result, now, ending: :declined(offer), ruling: none)
+      and keeps_the_rules(old self, self, result, now, ending: :declined(offer), ruling: none)
   }
 
   offer = @answerable_offer(candidate, place, now)
@@ -102,15 +92,10 @@ fn WaitingList.turn_down(edit self, offer: Offer, edit events: List<Event>, now:
 pub fn WaitingList.reconsider(edit self, candidate: Str, place: Str, now: Moment) -> List<Event>
     fails Refusal {
   claim succeeds == ((old self).has_joined(candidate) and (old self).kind_of(place) is not none)
-  claim if fails { identical(self, old self) }
-  claim if succeeds { @wastes_no_place(now) }
-  claim if succeeds { offers_in_turn(old self, self, result, now) }
-  claim if succeeds { keeps_deadlines(old self, self, result, now, ending: none) }
 
   spec ruling = Ruling.reconsider(candidate, place)
-  claim if succeeds { records_passes(old self, self, result, now, ruling) }
   claim if succeeds {
-    keeps_standings(old self, self, result, now, ending: none, ruling)
+    keeps_the_rules(old self, self, result, now, ending: none, ruling)
   }
 
   @check_candidate(candidate)

@@ -5,11 +5,7 @@ part of waitlist
 // Ends the offers and suspensions whose time is up, and makes the offers that are due. A new offer
 // gets the whole reply time from `now`, however late this is called.
 pub fn WaitingList.advance(edit self, now: Moment) -> List<Event> {
-  claim @wastes_no_place(now)
-  claim offers_in_turn(old self, self, result, now)
-  claim records_passes(old self, self, result, now, ruling: none)
-  claim keeps_deadlines(old self, self, result, now, ending: none)
-  claim keeps_standings(old self, self, result, now, ending: none, ruling: none)
+  claim keeps_the_rules(old self, self, result, now, ending: none, ruling: none)
   claim silence_brings_no_offer(old self, self, now) and absence_costs_no_place(old self, self) by {
     expiring_does_no_harm(old self, self, result, now)
   }
