@@ -1,5 +1,4 @@
-// Who is offered which place. A change that takes the time checks that it's allowed, calls
-// `catch_up`, does its own work, and ends by calling `settle`.
+// Who is offered which place, and what happens to an offer at its deadline.
 
 part of waitlist
 
@@ -55,7 +54,7 @@ fn WaitingList.reason_to_skip(self, name: Str, place: Str, now: Moment) -> SkipR
 }
 
 // Makes the new offers. Their events follow those of the change so far.
-fn WaitingList.settle(edit self, take events: List<Event>, now: Moment) -> List<Event> {
+fn WaitingList.make_offers(edit self, take events: List<Event>, now: Moment) -> List<Event> {
   proved require every name: Text {
     if @offer_to(name) is some(offer) { now < offer.deadline }
   }
@@ -83,31 +82,6 @@ fn WaitingList.settle(edit self, take events: List<Event>, now: Moment) -> List<
     if @known_place(place).is_vacant() { events.push(@offer_to_first_eligible(place, now)) }
   }
 
-  events
-}
-
-// Does what has come due since the last change, apart from making offers.
-fn WaitingList.catch_up(edit self, now: Moment) -> List<Event> {
-  claim only_offers_and_standings_changed(old self, self)
-  claim ends_overdue_offers(old self, self, result, now)
-  claim updates_standings(old self, self, result, now)
-  claim every name: Text {
-    @offer_to(name)
-      == if has_time_left((old self).offer_to(name), now) {
-        (old self).offer_to(name)
-      } else {
-        none
-      }
-  }
-
-  claim every name: Text { @candidates.has(name) == (old self).candidates.has(name) }
-  claim every place: Text { @places.has(place) == (old self).places.has(place) }
-  claim every kind: Text {
-    if is_a_kind(kind, (old self).places) { is_a_kind(kind, @places) }
-  }
-
-  var events = @expire_offers(now)
-  events.append(@end_finished_suspensions(now))
   events
 }
 

@@ -168,7 +168,7 @@ spec fn makes_offers(
     }
 }
 
-// A change gets this lemma by proving `does_own_work` just before it calls `settle`.
+// This lemma and the next prove `settle`'s claims. The prover finds them by their `about` lines.
 proof fn the_stages_keep_the_rules(
   start: WaitingList,
   caught_up: WaitingList,
@@ -200,7 +200,6 @@ proof fn the_stages_keep_the_rules(
   }
 }
 
-// A change gets this one by proving `works_on_standings` there too.
 proof fn the_stages_keep_the_standings(
   start: WaitingList,
   caught_up: WaitingList,

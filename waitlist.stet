@@ -9,7 +9,7 @@ part changes/places, changes/candidates, changes/holders, changes/replies, chang
 part changes/timer, readers, events, refusals, saving
 
 // The steps that the changes are made of.
-part offers, links, passes, suspensions
+part change, offers, links, passes, suspensions
 
 // The terms of the claims, and then what's only there to prove them.
 part rules, stages, lemmas

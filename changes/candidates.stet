@@ -23,12 +23,9 @@ pub fn WaitingList.join(
 
   if @candidates.has(candidate) { fail :already_joined(candidate) }
   @check_choices(choices)
-  events = @catch_up(now)
-  spec (caught_up, due) = (self, events)
+  change = @catch_up(now)
   @candidates[candidate] = Candidate { choices, absences }
-  prove does_own_work(caught_up, self, due, events, ending: none, ruling: none)
-  prove works_on_standings(caught_up, self, due, events, now, ending: none, ruling: none)
-  @settle(events, now)
+  @settle(change, now)
 }
 
 // Replaces a candidate's choices. They keep their position and any place that they hold. If their
@@ -51,17 +48,15 @@ pub fn WaitingList.set_choices(
 
   @check_candidate(candidate)
   @check_choices(choices)
-  var events = @catch_up(now)
-  spec (caught_up, due) = (self, events)
+  var change = @catch_up(now)
   if @offer_to(candidate) is some(offer)
       and not gains(choices, @held_by(candidate), @places).has(@places[offer.place].kind) {
-    @turn_down(offer, edit events, now)
+    @turn_down(offer, edit change.events, now)
   }
 
   @choose(candidate, choices)
-  prove does_own_work(caught_up, self, due, events, ending, ruling: none)
-  prove works_on_standings(caught_up, self, due, events, now, ending, ruling: none)
-  @settle(events, now)
+  change.ending = proof_only(ending)
+  @settle(change, now)
 }
 
 // Replaces a candidate's choices with ones under which any offer that they have is still a gain.
@@ -97,12 +92,9 @@ pub fn WaitingList.set_absences(
   }
 
   @check_candidate(candidate)
-  events = @catch_up(now)
-  spec (caught_up, due) = (self, events)
+  change = @catch_up(now)
   @candidates[candidate].absences = absences
-  prove does_own_work(caught_up, self, due, events, ending: none, ruling: none)
-  prove works_on_standings(caught_up, self, due, events, now, ending: none, ruling: none)
-  @settle(events, now)
+  @settle(change, now)
 }
 
 // Takes a candidate off the list, and frees any place that they hold or have been offered.
@@ -121,9 +113,10 @@ pub fn WaitingList.leave(edit self, candidate: Str, now: Moment) -> List<Event> 
   claim others_keep_their_places(old self, self, candidate)
 
   @check_candidate(candidate)
-  var events = @catch_up(now)
-  @remove(candidate, edit events, now)
-  @settle(events, now)
+  var change = @catch_up(now)
+  @remove(candidate, edit change.events, now)
+  change.ending = proof_only(ending)
+  @settle(change, now)
 }
 
 // Does the work of `leave`.

@@ -29,23 +29,20 @@ pub fn WaitingList.assign(edit self, candidate: Str, place: Str, now: Moment) ->
     fail :has_place_or_offer(candidate)
   }
 
-  var events = @catch_up(now)
-  spec (caught_up, due) = (self, events)
+  var change = @catch_up(now)
   prove @held_by(candidate) is none and @offer_to(candidate) is none
   prove @holder_of(place) is none and @offer_of(place) is none
   @move_in(candidate, place)
   @places[place].is_open = true
-  events.push(:assigned(candidate, place))
+  change.events.push(:assigned(candidate, place))
 
   // This makes the next step much quicker to prove.
   prove every name: Text {
-    @offer_to(name) == caught_up.offer_to(name)
-      and @suspension_of(name) == caught_up.suspension_of(name)
+    @offer_to(name) == change.caught_up.offer_to(name)
+      and @suspension_of(name) == change.caught_up.suspension_of(name)
   }
 
-  prove does_own_work(caught_up, self, due, events, ending: none, ruling: none)
-  prove works_on_standings(caught_up, self, due, events, now, ending: none, ruling: none)
-  @settle(events, now)
+  @settle(change, now)
 }
 
 // Frees a candidate's place. They keep their position, and wait only for the choices that they
@@ -74,9 +71,9 @@ pub fn WaitingList.give_up_place(edit self, candidate: Str, place: Str, now: Mom
   @check_candidate(candidate)
   @check_place(place)
   if @held_by(candidate) != place { fail :does_not_hold(candidate, place) }
-  var events = @catch_up(now)
-  @move_out(candidate, place, edit events, now)
-  @settle(events, now)
+  var change = @catch_up(now)
+  @move_out(candidate, place, edit change.events, now)
+  @settle(change, now)
 }
 
 // Does the work of `give_up_place`.

@@ -18,22 +18,21 @@ pub fn WaitingList.suspend(edit self, candidate: Str, until: Moment?, now: Momen
 
   @check_candidate(candidate)
   if until is some(end) and end <= now { fail :ends_too_soon(end) }
-  var events = @catch_up(now)
-  spec (caught_up, due) = (self, events)
+  var change = @catch_up(now)
   suspension = Suspension { candidate, cause: :organiser, from: now, until }
-  events.push(:suspended(suspension))
-  if @end_offer(candidate) is some(offer) { events.push(:withdrawn(offer)) }
+  change.events.push(:suspended(suspension))
+  if @end_offer(candidate) is some(offer) { change.events.push(:withdrawn(offer)) }
   @begin_suspension(suspension)
 
   // This makes the next step much quicker to prove.
-  prove ending == withdrawal_of(caught_up.offer_to(candidate), now)
+  prove ending == withdrawal_of(change.caught_up.offer_to(candidate), now)
   prove every name: Text {
-    name == candidate or @suspension_of(name) == caught_up.suspension_of(name)
+    name == candidate or @suspension_of(name) == change.caught_up.suspension_of(name)
   }
 
-  prove does_own_work(caught_up, self, due, events, ending, ruling)
-  prove works_on_standings(caught_up, self, due, events, now, ending, ruling)
-  @settle(events, now)
+  change.ending = proof_only(ending)
+  change.ruling = proof_only(ruling)
+  @settle(change, now)
 }
 
 // Ends any suspension, resets both counts and forgets the candidate's missed deadlines, so it also
@@ -47,13 +46,11 @@ pub fn WaitingList.reinstate(edit self, candidate: Str, now: Moment) -> List<Eve
   }
 
   @check_candidate(candidate)
-  var events = @catch_up(now)
-  spec (caught_up, due) = (self, events)
-  if @suspension_of(candidate) is not none { events.push(:reinstated(candidate)) }
+  var change = @catch_up(now)
+  if @suspension_of(candidate) is not none { change.events.push(:reinstated(candidate)) }
   @start_afresh(candidate)
-  prove does_own_work(caught_up, self, due, events, ending: none, ruling)
-  prove works_on_standings(caught_up, self, due, events, now, ending: none, ruling)
-  @settle(events, now)
+  change.ruling = proof_only(ruling)
+  @settle(change, now)
 }
 
 // Sets how many misses suspend a candidate until they're reinstated, or with none, removes the
@@ -63,12 +60,9 @@ pub fn WaitingList.set_miss_limit(edit self, limit: Limit?, now: Moment) -> List
   claim @miss_limit == limit
   claim keeps_the_rules(old self, self, result, now, ending: none, ruling: none)
 
-  events = @catch_up(now)
-  spec (caught_up, due) = (self, events)
+  change = @catch_up(now)
   @miss_limit = limit
-  prove does_own_work(caught_up, self, due, events, ending: none, ruling: none)
-  prove works_on_standings(caught_up, self, due, events, now, ending: none, ruling: none)
-  @settle(events, now)
+  @settle(change, now)
 }
 
 // Sets or removes the decline limit. It applies from each candidate's next decline, and moves the
@@ -77,10 +71,7 @@ pub fn WaitingList.set_decline_limit(edit self, limit: DeclineLimit?, now: Momen
   claim @decline_limit == limit
   claim keeps_the_rules(old self, self, result, now, ending: none, ruling: none)
 
-  events = @catch_up(now)
-  spec (caught_up, due) = (self, events)
+  change = @catch_up(now)
   @decline_limit = limit
-  prove does_own_work(caught_up, self, due, events, ending: none, ruling: none)
-  prove works_on_standings(caught_up, self, due, events, now, ending: none, ruling: none)
-  @settle(events, now)
+  @settle(change, now)
 }

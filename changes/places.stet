@@ -32,27 +32,26 @@ pub fn WaitingList.open(edit self, places: [Str], now: Moment) -> List<Event> fa
   }
 
   for place in places { @check_place(place) }
-  var events = @catch_up(now)
-  spec (caught_up, due) = (self, events)
+  var change = @catch_up(now)
   for at, place in places {
     invariant every name: Text {
       @is_open(name) == if places[..at].has(name) { true } else { (old self).is_open(name) }
     }
 
-    invariant every event in events { due.has(event) or event is :opened(_) }
-    invariant every event in due { events.has(event) }
+    invariant every event in change.events { change.due.has(event) or event is :opened(_) }
+    invariant every event in change.due { change.events.has(event) }
     invariant every name: Text {
-      if @stands_empty(name) { caught_up.stands_empty(name) or events.has(:opened(name)) }
+      if @stands_empty(name) {
+        change.caught_up.stands_empty(name) or change.events.has(:opened(name))
+      }
     }
 
     if @places[place].is_open { continue }
     @places[place].is_open = true
-    events.push(:opened(place))
+    change.events.push(:opened(place))
   }
 
-  prove does_own_work(caught_up, self, due, events, ending: none, ruling: none)
-  prove works_on_standings(caught_up, self, due, events, now, ending: none, ruling: none)
-  @settle(events, now)
+  @settle(change, now)
 }
 
 // Stops offering a place, and withdraws its open offer. A holder keeps it for as long as they like.
@@ -68,13 +67,11 @@ pub fn WaitingList.close(edit self, place: Str, now: Moment) -> List<Event> fail
   }
 
   @check_place(place)
-  var events = @catch_up(now)
-  spec (caught_up, due) = (self, events)
+  var change = @catch_up(now)
   prove ending == withdrawal_of(@offer_of(place), now)
-  @withdraw_and_shut(place, edit events, now)
-  prove does_own_work(caught_up, self, due, events, ending, ruling: none)
-  prove works_on_standings(caught_up, self, due, events, now, ending, ruling: none)
-  @settle(events, now)
+  @withdraw_and_shut(place, edit change.events, now)
+  change.ending = proof_only(ending)
+  @settle(change, now)
 }
 
 // Does the work of `close`.
@@ -144,10 +141,11 @@ pub fn WaitingList.reclassify(edit self, place: Str, kind: Str, now: Moment) -> 
 
   @check_place(place)
   @check_new_kind(place, kind)
-  var events = @catch_up(now)
+  var change = @catch_up(now)
   proof a_new_kind_can_be_judged_first(old self, self, place, kind, now)
-  @change_kind(place, kind, edit events, now)
-  @settle(events, now)
+  @change_kind(place, kind, edit change.events, now)
+  change.ending = proof_only(ending)
+  @settle(change, now)
 }
 
 // Does the work of `reclassify`.

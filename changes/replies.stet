@@ -14,9 +14,10 @@ pub fn WaitingList.accept(edit self, candidate: Str, place: Str, now: Moment) ->
   }
 
   offer = @answerable_offer(candidate, place, now)
-  var events = @catch_up(now)
-  @take_up(offer, edit events, now)
-  @settle(events, now)
+  var change = @catch_up(now)
+  @take_up(offer, edit change.events, now)
+  change.ending = proof_only(:accepted(offer))
+  @settle(change, now)
 }
 
 // Does the work of `accept`.
@@ -62,9 +63,10 @@ pub fn WaitingList.decline(edit self, candidate: Str, place: Str, now: Moment) -
   }
 
   offer = @answerable_offer(candidate, place, now)
-  var events = @catch_up(now)
-  @turn_down(offer, edit events, now)
-  @settle(events, now)
+  var change = @catch_up(now)
+  @turn_down(offer, edit change.events, now)
+  change.ending = proof_only(:declined(offer))
+  @settle(change, now)
 }
 
 // Declines an offer, for `decline` or `set_choices`.
@@ -100,10 +102,8 @@ pub fn WaitingList.reconsider(edit self, candidate: Str, place: Str, now: Moment
 
   @check_candidate(candidate)
   @check_place(place)
-  events = @catch_up(now)
-  spec (caught_up, due) = (self, events)
+  var change = @catch_up(now)
   @candidates[candidate].remove_pass(@place_position(place))
-  prove does_own_work(caught_up, self, due, events, ending: none, ruling)
-  prove works_on_standings(caught_up, self, due, events, now, ending: none, ruling)
-  @settle(events, now)
+  change.ruling = proof_only(ruling)
+  @settle(change, now)
 }

@@ -10,11 +10,8 @@ pub fn WaitingList.advance(edit self, now: Moment) -> List<Event> {
     expiring_does_no_harm(old self, self, result, now)
   }
 
-  events = @catch_up(now)
-  spec (caught_up, due) = (self, events)
-  prove does_own_work(caught_up, self, due, events, ending: none, ruling: none)
-  prove works_on_standings(caught_up, self, due, events, now, ending: none, ruling: none)
-  @settle(events, now)
+  change = @catch_up(now)
+  @settle(change, now)
 }
 
 // Returns the first moment, from `now` on, at which `advance` would do something. That's a
