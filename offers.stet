@@ -379,3 +379,27 @@ fn WaitingList.skip_to_first_eligible(self, place: Str, now: Moment) -> List<Ski
 
   skipped
 }
+
+// Withdraws this offer, if there is one, which costs its candidate nothing.
+fn WaitingList.withdraw(edit self, offer: Offer?, edit events: List<Event>) {
+  proved require if offer is some(open) { @has_offer(open) }
+  claim only_offers_changed(old self, self) and same_passes(old self, self)
+  claim every name: Text {
+    @offer_to(name) == if offer?.candidate == name { none } else { (old self).offer_to(name) }
+  }
+
+  claim every place: Text {
+    @holder_of(place) == (old self).holder_of(place)
+      and @stands_empty(place) == ((old self).stands_empty(place) or offer?.place == place)
+  }
+
+  claim every event in old events { events.has(event) }
+  claim if offer is some(open) { events.has(:withdrawn(open)) }
+  claim every event in events {
+    (old events).has(event) or (offer is some(open) and event == :withdrawn(open))
+  }
+
+  open = offer else return
+  @end_offer(open.candidate)
+  events.push(:withdrawn(open))
+}

@@ -49,13 +49,13 @@ pub fn WaitingList.set_choices(
   @check_candidate(candidate)
   @check_choices(choices)
   var change = @catch_up(now)
+  change.ending = proof_only(ending)
   if @offer_to(candidate) is some(offer)
       and not gains(choices, @held_by(candidate), @places).has(@places[offer.place].kind) {
     @turn_down(offer, edit change.events, now)
   }
 
   @choose(candidate, choices)
-  change.ending = proof_only(ending)
   @settle(change, now)
 }
 
@@ -114,36 +114,23 @@ pub fn WaitingList.leave(edit self, candidate: Str, now: Moment) -> List<Event> 
 
   @check_candidate(candidate)
   var change = @catch_up(now)
-  @remove(candidate, edit change.events, now)
   change.ending = proof_only(ending)
-  @settle(change, now)
-}
-
-// Does the work of `leave`.
-fn WaitingList.remove(edit self, candidate: Str, edit events: List<Event>, now: Moment) {
-  require @candidates.has(candidate)
-  proved require if @offer_to(candidate) is some(offer) { now < offer.deadline }
-  claim @line() == (old self).line().filter(name => name != candidate)
-  claim others_keep_their_places(old self, self, candidate)
-  claim others_keep_their_wishes(old self, self, candidate)
-  claim every place: Text {
-    @kind_of(place) == (old self).kind_of(place) and @is_open(place) == (old self).is_open(place)
-  }
-
-  claim every name: Text {
-    @offer_to(name) is none or @offer_to(name) == (old self).offer_to(name)
-  }
-
-  spec ending = withdrawal_of((old self).offer_to(candidate), now)
-  claim does_own_work(old self, self, old events, events, ending, ruling: none)
-  claim works_on_standings(old self, self, old events, events, now, ending, ruling: none)
-
-  if @end_offer(candidate) is some(offer) { events.push(:withdrawn(offer)) }
-  if @vacate(candidate) is some(place) { events.push(:vacated(candidate, place)) }
+  @withdraw(@offer_to(candidate), edit change.events)
+  if @vacate(candidate) is some(place) { change.events.push(:vacated(candidate, place)) }
+  prove same_passes(change.caught_up, self) and same_standings(change.caught_up, self)
   @forget(candidate)
-  prove every place: Text {
-    if @stands_empty(place) {
-      (old self).stands_empty(place) or any event in events { frees(event, place) }
+  prove every name: Text {
+    every place: Text {
+      @pass(name, place)
+        == if @keeps_passes(name, place) { change.caught_up.pass(name, place) } else { none }
     }
   }
+
+  prove every place: Text {
+    if @stands_empty(place) {
+      change.caught_up.stands_empty(place) or any event in change.events { frees(event, place) }
+    }
+  }
+
+  @settle(change, now)
 }

@@ -72,32 +72,8 @@ pub fn WaitingList.give_up_place(edit self, candidate: Str, place: Str, now: Mom
   @check_place(place)
   if @held_by(candidate) != place { fail :does_not_hold(candidate, place) }
   var change = @catch_up(now)
-  @move_out(candidate, place, edit change.events, now)
-  @settle(change, now)
-}
-
-// Does the work of `give_up_place`.
-fn WaitingList.move_out(
-  edit self,
-  candidate: Str,
-  place: Str,
-  edit events: List<Event>,
-  now: Moment,
-) {
-  proved require @held_by(candidate) == place
-  claim @choices_of(candidate) == (old self).choices_above_own(candidate)
-  claim @held_by(candidate) is none and others_keep_their_places(old self, self, candidate)
-  claim @line() == (old self).line() and others_keep_their_wishes(old self, self, candidate)
-  claim @absences_of(candidate) == (old self).absences_of(candidate)
-  claim every name: Text { @offer_to(name) == (old self).offer_to(name) }
-  claim every other: Text {
-    @kind_of(other) == (old self).kind_of(other) and @is_open(other) == (old self).is_open(other)
-  }
-
-  claim does_own_work(old self, self, old events, events, ending: none, ruling: none)
-  claim works_on_standings(old self, self, old events, events, now, ending: none, ruling: none)
-
   @choose(candidate, copy @wanted_by(candidate))
   _ = @vacate(candidate)
-  events.push(:vacated(candidate, place))
+  change.events.push(:vacated(candidate, place))
+  @settle(change, now)
 }

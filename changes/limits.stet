@@ -19,9 +19,11 @@ pub fn WaitingList.suspend(edit self, candidate: Str, until: Moment?, now: Momen
   @check_candidate(candidate)
   if until is some(end) and end <= now { fail :ends_too_soon(end) }
   var change = @catch_up(now)
+  change.ending = proof_only(ending)
+  change.ruling = proof_only(ruling)
   suspension = Suspension { candidate, cause: :organiser, from: now, until }
   change.events.push(:suspended(suspension))
-  if @end_offer(candidate) is some(offer) { change.events.push(:withdrawn(offer)) }
+  @withdraw(@offer_to(candidate), edit change.events)
   @begin_suspension(suspension)
 
   // This makes the next step much quicker to prove.
@@ -30,8 +32,6 @@ pub fn WaitingList.suspend(edit self, candidate: Str, until: Moment?, now: Momen
     name == candidate or @suspension_of(name) == change.caught_up.suspension_of(name)
   }
 
-  change.ending = proof_only(ending)
-  change.ruling = proof_only(ruling)
   @settle(change, now)
 }
 
@@ -47,9 +47,9 @@ pub fn WaitingList.reinstate(edit self, candidate: Str, now: Moment) -> List<Eve
 
   @check_candidate(candidate)
   var change = @catch_up(now)
+  change.ruling = proof_only(ruling)
   if @suspension_of(candidate) is not none { change.events.push(:reinstated(candidate)) }
   @start_afresh(candidate)
-  change.ruling = proof_only(ruling)
   @settle(change, now)
 }
 

@@ -68,41 +68,30 @@ pub fn WaitingList.close(edit self, place: Str, now: Moment) -> List<Event> fail
 
   @check_place(place)
   var change = @catch_up(now)
-  prove ending == withdrawal_of(@offer_of(place), now)
-  @withdraw_and_shut(place, edit change.events, now)
   change.ending = proof_only(ending)
-  @settle(change, now)
-}
-
-// Does the work of `close`.
-fn WaitingList.withdraw_and_shut(edit self, place: Str, edit events: List<Event>, now: Moment) {
-  require @places.has(place)
-  proved require if @offer_of(place) is some(offer) { now < offer.deadline }
-  claim @is_open(place) == false and other_places_stay(old self, self, place)
-  claim keeps_line_and_wishes(old self, self)
-  claim every name: Text { @held_by(name) == (old self).held_by(name) }
-  claim every name: Text {
-    @offer_to(name) is none or @offer_to(name) == (old self).offer_to(name)
+  prove ending == withdrawal_of(@offer_of(place), now)
+  prove if @offer_of(place) is some(offer) {
+    @has_offer(offer) and ending == :withdrawn(offer)
+  } else {
+    ending is none
   }
 
-  spec ending = withdrawal_of((old self).offer_of(place), now)
-  claim does_own_work(old self, self, old events, events, ending, ruling: none)
-  claim works_on_standings(old self, self, old events, events, now, ending, ruling: none)
-
-  if @places[place].is_open { events.push(:closed(place)) }
-  if @offer_of(place) is some(offer) {
-    @end_offer(offer.candidate)
-    events.push(:withdrawn(offer))
-  }
-
+  if @places[place].is_open { change.events.push(:closed(place)) }
+  @withdraw(@offer_of(place), edit change.events)
+  prove @offer_of(place) is none
   @shut(place)
+  @settle(change, now)
 }
 
 // Closes a place that isn't on offer, and forgets its declines and missed deadlines.
 fn WaitingList.shut(edit self, place: Str) {
   require @places.has(place) and @places[place].use is not :offered(_)
   claim @is_open(place) == false and other_places_stay(old self, self, place)
-  claim same_standings(old self, self)
+  claim same_standings(old self, self) and keeps_line_and_wishes(old self, self)
+  claim every name: Text {
+    @held_by(name) == (old self).held_by(name) and @offer_to(name) == (old self).offer_to(name)
+  }
+
   claim every other: Text {
     @kind_of(other) == (old self).kind_of(other)
       and @holder_of(other) == (old self).holder_of(other)
@@ -142,50 +131,26 @@ pub fn WaitingList.reclassify(edit self, place: Str, kind: Str, now: Moment) -> 
   @check_place(place)
   @check_new_kind(place, kind)
   var change = @catch_up(now)
-  proof a_new_kind_can_be_judged_first(old self, self, place, kind, now)
-  @change_kind(place, kind, edit change.events, now)
   change.ending = proof_only(ending)
+  proof a_new_kind_can_be_judged_first(old self, self, place, kind, now)
+  prove if @offer_lost_by(place, kind) is some(offer) {
+    @has_offer(offer) and ending == :withdrawn(offer) and @kind_of(place) != kind
+  } else {
+    ending is none
+  }
+
+  prove every event in change.events { event is not :reclassified(_, _, _) }
+  if @places[place].kind != kind {
+    change.events.push(:reclassified(place, @places[place].kind, kind))
+    @withdraw(@offer_spoiled_by(place, kind), edit change.events)
+    prove @offer_lost_by(place, kind) is none
+    @set_kind(place, kind)
+  }
+
+  prove reports_new_kind(old self, change.events, place, kind)
+  prove other_places_stay(old self, self, place)
+
   @settle(change, now)
-}
-
-// Does the work of `reclassify`.
-fn WaitingList.change_kind(
-  edit self,
-  place: Str,
-  kind: Str,
-  edit events: List<Event>,
-  now: Moment,
-) {
-  require @places.has(place)
-  proved require @can_reclassify(place, kind)
-  proved require every name: Text {
-    if @offer_to(name) is some(offer) { now < offer.deadline }
-  }
-
-  proved require every event in events { event is not :reclassified(_, _, _) }
-  claim @kind_of(place) == kind and other_places_stay(old self, self, place)
-  claim @is_open(place) == (old self).is_open(place) and @line() == (old self).line()
-  claim every name: Text {
-    @held_by(name) == (old self).held_by(name)
-      and @choices_of(name) == (old self).choices_of(name)
-      and @absences_of(name) == (old self).absences_of(name)
-      and (@offer_to(name) is none or @offer_to(name) == (old self).offer_to(name))
-  }
-
-  claim reports_new_kind(old self, events, place, kind)
-
-  spec ending = withdrawal_of((old self).offer_lost_by(place, kind), now)
-  claim does_own_work(old self, self, old events, events, ending, ruling: none)
-  claim works_on_standings(old self, self, old events, events, now, ending, ruling: none)
-
-  if @places[place].kind == kind { return }
-  events.push(:reclassified(place, @places[place].kind, kind))
-  if @offer_spoiled_by(place, kind) is some(offer) {
-    @end_offer(offer.candidate)
-    events.push(:withdrawn(offer))
-  }
-
-  @places[place].kind = kind
 }
 
 // Returns the open offer that would be no gain if this place had this kind. That can only be the
@@ -201,6 +166,31 @@ fn WaitingList.offer_spoiled_by(self, place: Str, kind: Str) -> Offer? {
       offer = try @offer_to(name)
       better = ranked_above(@candidates[name].choices, kind)
       if better.has(@places[offer.place].kind) { none } else { offer }
+    }
+  }
+}
+
+// Gives a place a kind under which every open offer is still a gain.
+fn WaitingList.set_kind(edit self, place: Str, kind: Str) {
+  require @places.has(place)
+  proved require @can_reclassify(place, kind) and @offer_lost_by(place, kind) is none
+  claim @kind_of(place) == kind and other_places_stay(old self, self, place)
+  claim same_offers(old self, self)
+    and same_passes(old self, self)
+    and same_standings(old self, self)
+  claim @is_open(place) == (old self).is_open(place) and @line() == (old self).line()
+  claim every name: Text {
+    @held_by(name) == (old self).held_by(name)
+      and @choices_of(name) == (old self).choices_of(name)
+      and @absences_of(name) == (old self).absences_of(name)
+  }
+
+  @places[place].kind = kind
+  prove every name: Text {
+    if @choices_of(name) is some(choices) {
+      every choice in choices {
+        any other: Text { @kind_of(other) == choice }
+      }
     }
   }
 }

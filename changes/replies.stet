@@ -15,42 +15,25 @@ pub fn WaitingList.accept(edit self, candidate: Str, place: Str, now: Moment) ->
 
   offer = @answerable_offer(candidate, place, now)
   var change = @catch_up(now)
-  @take_up(offer, edit change.events, now)
   change.ending = proof_only(:accepted(offer))
-  @settle(change, now)
-}
-
-// Does the work of `accept`.
-fn WaitingList.take_up(edit self, offer: Offer, edit events: List<Event>, now: Moment) {
-  proved require @has_offer(offer)
-  claim @held_by(offer.candidate) == offer.place
-  claim others_keep_their_places(old self, self, offer.candidate)
-  claim keeps_line_and_wishes(old self, self)
-  claim every place: Text { @is_open(place) == (old self).is_open(place) }
-  claim every name: Text {
-    @offer_to(name) is none or @offer_to(name) == (old self).offer_to(name)
-  }
-
-  spec ending = Event.accepted(offer)
-  claim does_own_work(old self, self, old events, events, ending, ruling: none)
-  claim works_on_standings(old self, self, old events, events, now, ending, ruling: none)
-
-  events.push(:accepted(offer))
-  @reset_counts(offer.candidate)
-  @end_offer(offer.candidate)
-  if @vacate(offer.candidate) is some(place) { events.push(:vacated(offer.candidate, place)) }
-  prove same_passes(old self, self)
-  prove sets_standing(old self, self, offer.candidate, Standing {})
-  @move_in(offer.candidate, offer.place)
+  change.events.push(:accepted(offer))
+  @reset_counts(candidate)
+  @end_offer(candidate)
+  if @vacate(candidate) is some(held) { change.events.push(:vacated(candidate, held)) }
+  prove same_passes(change.caught_up, self)
+  prove sets_standing(change.caught_up, self, candidate, Standing {})
+  @move_in(candidate, place)
 
   // This makes the claims much quicker to prove.
-  prove every name: Text { @suspension_of(name) == (old self).suspension_of(name) }
+  prove every name: Text { @suspension_of(name) == change.caught_up.suspension_of(name) }
   prove every name: Text {
-    every place: Text {
-      @pass(name, place)
-        == if @keeps_passes(name, place) { (old self).pass(name, place) } else { none }
+    every other: Text {
+      @pass(name, other)
+        == if @keeps_passes(name, other) { change.caught_up.pass(name, other) } else { none }
     }
   }
+
+  @settle(change, now)
 }
 
 // Passes the place on. The candidate keeps their position, and any place that they hold.
@@ -64,8 +47,8 @@ pub fn WaitingList.decline(edit self, candidate: Str, place: Str, now: Moment) -
 
   offer = @answerable_offer(candidate, place, now)
   var change = @catch_up(now)
-  @turn_down(offer, edit change.events, now)
   change.ending = proof_only(:declined(offer))
+  @turn_down(offer, edit change.events, now)
   @settle(change, now)
 }
 
@@ -103,7 +86,7 @@ pub fn WaitingList.reconsider(edit self, candidate: Str, place: Str, now: Moment
   @check_candidate(candidate)
   @check_place(place)
   var change = @catch_up(now)
-  @candidates[candidate].remove_pass(@place_position(place))
   change.ruling = proof_only(ruling)
+  @candidates[candidate].remove_pass(@place_position(place))
   @settle(change, now)
 }
