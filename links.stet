@@ -52,7 +52,7 @@ fn WaitingList.end_offer(edit self, candidate: Str) -> ignorable Offer? {
   offer
 }
 
-fn WaitingList.move_in(edit self, candidate: Str, place: Str) {
+fn WaitingList.begin_holding(edit self, candidate: Str, place: Str) {
   require @candidates.has(candidate) and @candidates[candidate].held is none
   require @candidates[candidate].offer is none
   require @places.has(place) and @places[place].use is :empty
@@ -82,7 +82,7 @@ fn WaitingList.move_in(edit self, candidate: Str, place: Str) {
 }
 
 // Returns the place that the candidate held, if any.
-fn WaitingList.vacate(edit self, candidate: Str) -> Text? {
+fn WaitingList.end_holding(edit self, candidate: Str) -> Text? {
   require @candidates.has(candidate)
   claim result == (old self).held_by(candidate) and @held_by(candidate) is none
   claim others_keep_their_places(old self, self, candidate)
@@ -100,7 +100,7 @@ fn WaitingList.vacate(edit self, candidate: Str) -> Text? {
 }
 
 // Leaves no trace of the name, so whoever joins under it next starts afresh.
-fn WaitingList.forget(edit self, candidate: Str) {
+fn WaitingList.drop_from_line(edit self, candidate: Str) {
   require @candidates.has(candidate)
   require @candidates[candidate].held is none and @candidates[candidate].offer is none
   claim @line() == (old self).line().filter(name => name != candidate)

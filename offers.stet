@@ -381,7 +381,7 @@ fn WaitingList.skip_to_first_eligible(self, place: Str, now: Moment) -> List<Ski
 }
 
 // Withdraws this offer, if there is one, which costs its candidate nothing.
-fn WaitingList.withdraw(edit self, offer: Offer?, edit events: List<Event>) {
+fn WaitingList.withdraw_offer(edit self, offer: Offer?, edit events: List<Event>) {
   proved require if offer is some(open) { @has_offer(open) }
   claim only_offers_changed(old self, self) and same_passes(old self, self)
   claim every name: Text {
@@ -402,4 +402,24 @@ fn WaitingList.withdraw(edit self, offer: Offer?, edit events: List<Event>) {
   open = offer else return
   @end_offer(open.candidate)
   events.push(:withdrawn(open))
+}
+
+// Declines an offer, and counts that against its candidate's limit.
+fn WaitingList.decline_offer(edit self, offer: Offer, edit events: List<Event>, now: Moment) {
+  proved require @has_offer(offer) and now < offer.deadline
+  claim only_offers_and_standings_changed(old self, self)
+  claim every name: Text {
+    @offer_to(name) == if name == offer.candidate { none } else { (old self).offer_to(name) }
+  }
+
+  spec ending = Event.declined(offer)
+  claim does_own_work(old self, self, old events, events, ending, ruling: none)
+  claim works_on_standings(old self, self, old events, events, now, ending, ruling: none)
+
+  @end_offer(offer.candidate)
+  @candidates[offer.candidate].add_pass(@place_position(offer.place), :declined)
+  events.push(:declined(offer))
+  if @count_decline(offer.candidate, now) is some(suspension) {
+    events.push(:suspended(suspension))
+  }
 }

@@ -52,15 +52,15 @@ pub fn WaitingList.set_choices(
   change.ending = proof_only(ending)
   if @offer_to(candidate) is some(offer)
       and not gains(choices, @held_by(candidate), @places).has(@places[offer.place].kind) {
-    @turn_down(offer, edit change.events, now)
+    @decline_offer(offer, edit change.events, now)
   }
 
-  @choose(candidate, choices)
+  @replace_choices(candidate, choices)
   @settle(change, now)
 }
 
 // Replaces a candidate's choices with ones under which any offer that they have is still a gain.
-fn WaitingList.choose(edit self, candidate: Str, take choices: List<Text>) {
+fn WaitingList.replace_choices(edit self, candidate: Str, take choices: List<Text>) {
   require @candidates.has(candidate)
   proved require @has_kinds(choices) and @unwanted_offer(candidate, choices) is none
   claim @choices_of(candidate) == old choices
@@ -115,10 +115,10 @@ pub fn WaitingList.leave(edit self, candidate: Str, now: Moment) -> List<Event> 
   @check_candidate(candidate)
   var change = @catch_up(now)
   change.ending = proof_only(ending)
-  @withdraw(@offer_to(candidate), edit change.events)
-  if @vacate(candidate) is some(place) { change.events.push(:vacated(candidate, place)) }
+  @withdraw_offer(@offer_to(candidate), edit change.events)
+  if @end_holding(candidate) is some(place) { change.events.push(:vacated(candidate, place)) }
   prove same_passes(change.caught_up, self) and same_standings(change.caught_up, self)
-  @forget(candidate)
+  @drop_from_line(candidate)
   prove every name: Text {
     every place: Text {
       @pass(name, place)

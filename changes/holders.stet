@@ -32,7 +32,7 @@ pub fn WaitingList.assign(edit self, candidate: Str, place: Str, now: Moment) ->
   var change = @catch_up(now)
   prove @held_by(candidate) is none and @offer_to(candidate) is none
   prove @holder_of(place) is none and @offer_of(place) is none
-  @move_in(candidate, place)
+  @begin_holding(candidate, place)
   @places[place].is_open = true
   change.events.push(:assigned(candidate, place))
 
@@ -72,8 +72,8 @@ pub fn WaitingList.give_up_place(edit self, candidate: Str, place: Str, now: Mom
   @check_place(place)
   if @held_by(candidate) != place { fail :does_not_hold(candidate, place) }
   var change = @catch_up(now)
-  @choose(candidate, copy @wanted_by(candidate))
-  _ = @vacate(candidate)
+  @replace_choices(candidate, copy @wanted_by(candidate))
+  _ = @end_holding(candidate)
   change.events.push(:vacated(candidate, place))
   @settle(change, now)
 }

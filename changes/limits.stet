@@ -23,7 +23,7 @@ pub fn WaitingList.suspend(edit self, candidate: Str, until: Moment?, now: Momen
   change.ruling = proof_only(ruling)
   suspension = Suspension { candidate, cause: :organiser, from: now, until }
   change.events.push(:suspended(suspension))
-  @withdraw(@offer_to(candidate), edit change.events)
+  @withdraw_offer(@offer_to(candidate), edit change.events)
   @begin_suspension(suspension)
 
   // This makes the next step much quicker to prove.

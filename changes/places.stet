@@ -77,14 +77,14 @@ pub fn WaitingList.close(edit self, place: Str, now: Moment) -> List<Event> fail
   }
 
   if @places[place].is_open { change.events.push(:closed(place)) }
-  @withdraw(@offer_of(place), edit change.events)
+  @withdraw_offer(@offer_of(place), edit change.events)
   prove @offer_of(place) is none
-  @shut(place)
+  @mark_closed(place)
   @settle(change, now)
 }
 
 // Closes a place that isn't on offer, and forgets its declines and missed deadlines.
-fn WaitingList.shut(edit self, place: Str) {
+fn WaitingList.mark_closed(edit self, place: Str) {
   require @places.has(place) and @places[place].use is not :offered(_)
   claim @is_open(place) == false and other_places_stay(old self, self, place)
   claim same_standings(old self, self) and keeps_line_and_wishes(old self, self)
@@ -142,9 +142,9 @@ pub fn WaitingList.reclassify(edit self, place: Str, kind: Str, now: Moment) -> 
   prove every event in change.events { event is not :reclassified(_, _, _) }
   if @places[place].kind != kind {
     change.events.push(:reclassified(place, @places[place].kind, kind))
-    @withdraw(@offer_spoiled_by(place, kind), edit change.events)
+    @withdraw_offer(@offer_spoiled_by(place, kind), edit change.events)
     prove @offer_lost_by(place, kind) is none
-    @set_kind(place, kind)
+    @replace_kind(place, kind)
   }
 
   prove reports_new_kind(old self, change.events, place, kind)
@@ -171,7 +171,7 @@ fn WaitingList.offer_spoiled_by(self, place: Str, kind: Str) -> Offer? {
 }
 
 // Gives a place a kind under which every open offer is still a gain.
-fn WaitingList.set_kind(edit self, place: Str, kind: Str) {
+fn WaitingList.replace_kind(edit self, place: Str, kind: Str) {
   require @places.has(place)
   proved require @can_reclassify(place, kind) and @offer_lost_by(place, kind) is none
   claim @kind_of(place) == kind and other_places_stay(old self, self, place)

@@ -19,10 +19,10 @@ pub fn WaitingList.accept(edit self, candidate: Str, place: Str, now: Moment) ->
   change.events.push(:accepted(offer))
   @reset_counts(candidate)
   @end_offer(candidate)
-  if @vacate(candidate) is some(held) { change.events.push(:vacated(candidate, held)) }
+  if @end_holding(candidate) is some(held) { change.events.push(:vacated(candidate, held)) }
   prove same_passes(change.caught_up, self)
   prove sets_standing(change.caught_up, self, candidate, Standing {})
-  @move_in(candidate, place)
+  @begin_holding(candidate, place)
 
   // This makes the claims much quicker to prove.
   prove every name: Text { @suspension_of(name) == change.caught_up.suspension_of(name) }
@@ -48,28 +48,8 @@ pub fn WaitingList.decline(edit self, candidate: Str, place: Str, now: Moment) -
   offer = @answerable_offer(candidate, place, now)
   var change = @catch_up(now)
   change.ending = proof_only(:declined(offer))
-  @turn_down(offer, edit change.events, now)
+  @decline_offer(offer, edit change.events, now)
   @settle(change, now)
-}
-
-// Declines an offer, for `decline` or `set_choices`.
-fn WaitingList.turn_down(edit self, offer: Offer, edit events: List<Event>, now: Moment) {
-  proved require @has_offer(offer) and now < offer.deadline
-  claim only_offers_and_standings_changed(old self, self)
-  claim every name: Text {
-    @offer_to(name) == if name == offer.candidate { none } else { (old self).offer_to(name) }
-  }
-
-  spec ending = Event.declined(offer)
-  claim does_own_work(old self, self, old events, events, ending, ruling: none)
-  claim works_on_standings(old self, self, old events, events, now, ending, ruling: none)
-
-  @end_offer(offer.candidate)
-  @candidates[offer.candidate].add_pass(@place_position(offer.place), :declined)
-  events.push(:declined(offer))
-  if @count_decline(offer.candidate, now) is some(suspension) {
-    events.push(:suspended(suspension))
-  }
 }
 
 // Makes a candidate eligible again for one place that they declined, or that their missed deadline
