@@ -21,7 +21,7 @@ type Change {
 fn WaitingList.catch_up(edit self, now: Moment) -> Change {
   claim identical(result.start, old self) and identical(result.caught_up, self)
   claim identical(result.due, result.events) and result.ending is none and result.ruling is none
-  claim only_offers_and_standings_changed(old self, self)
+  claim changes_only(old self, self, [:offers, :passes, :standings])
   claim ends_overdue_offers(old self, self, result.events, now)
   claim updates_standings(old self, self, result.events, now)
   claim every name: Text {
@@ -68,7 +68,7 @@ fn WaitingList.settle(edit self, take change: Change, now: Moment) -> List<Event
       or only_a_limit_suspends(start, self, name)
   }
 
-  claim only_offers_changed(old self, self)
+  claim changes_only(old self, self, [:offers])
   claim makes_offers(old self, self, so_far, result, now)
 
   @make_offers(change.events, now)

@@ -3,37 +3,53 @@
 
 part of waitlist
 
-spec fn only_offers_changed(before: WaitingList, after: WaitingList) -> Bool {
-  only_offers_and_standings_changed(before, after) and same_standings(before, after)
-}
+// The parts of a list that a step can change. `open_places` is which places are open.
+spec type Part =
+  | line
+  | choices
+  | absences
+  | holders
+  | offers
+  | passes
+  | standings
+  | kinds
+  | open_places
 
-spec fn only_offers_and_standings_changed(before: WaitingList, after: WaitingList) -> Bool {
-  keeps_line_and_wishes(before, after)
-    and (every name: Text { after.held_by(name) == before.held_by(name) })
-    and every place: Text { after.is_open(place) == before.is_open(place) }
-}
-
-// The list's settings and each place's kind and position are kept too.
-spec fn keeps_line_and_wishes(before: WaitingList, after: WaitingList) -> Bool {
+// Whether a step left alone all but these parts. That always includes leaving alone the reply time,
+// the limits and the places' order.
+spec fn changes_only(before: WaitingList, after: WaitingList, parts: [Part]) -> Bool {
   after.reply_time == before.reply_time
     and after.miss_limit == before.miss_limit
     and after.decline_limit == before.decline_limit
-    and after.line() == before.line()
-    and (every name: Text {
-      after.choices_of(name) == before.choices_of(name)
-        and after.absences_of(name) == before.absences_of(name)
+    and (every place: Text {
+      after.places.position(place) == before.places.position(place)
     })
-    and every place: Text {
-      after.kind_of(place) == before.kind_of(place)
-        and after.places.position(place) == before.places.position(place)
-    }
+    and (parts.has(:line) or after.line() == before.line())
+    and (parts.has(:choices)
+      or every name: Text { after.choices_of(name) == before.choices_of(name) })
+    and (parts.has(:absences)
+      or every name: Text { after.absences_of(name) == before.absences_of(name) })
+    and (parts.has(:holders) or same_holders(before, after))
+    and (parts.has(:offers) or every name: Text { after.offer_to(name) == before.offer_to(name) })
+    and (parts.has(:passes) or same_passes(before, after))
+    and (parts.has(:standings) or same_standings(before, after))
+    and (parts.has(:kinds) or every place: Text { after.kind_of(place) == before.kind_of(place) })
+    and (parts.has(:open_places)
+      or every place: Text { after.is_open(place) == before.is_open(place) })
+    // This follows from the rest, but it's slow to prove each time.
+    and (parts.has(:holders)
+      or parts.has(:offers)
+      or parts.has(:open_places)
+      or same_vacancies(before, after))
 }
 
-spec fn same_offers(before: WaitingList, after: WaitingList) -> Bool {
-  (every name: Text { after.offer_to(name) == before.offer_to(name) }) and every place: Text {
-    after.stands_empty(place) == before.stands_empty(place)
-      and after.holder_of(place) == before.holder_of(place)
-  }
+spec fn same_holders(before: WaitingList, after: WaitingList) -> Bool {
+  (every name: Text { after.held_by(name) == before.held_by(name) })
+    and every place: Text { after.holder_of(place) == before.holder_of(place) }
+}
+
+spec fn same_vacancies(before: WaitingList, after: WaitingList) -> Bool {
+  every place: Text { after.stands_empty(place) == before.stands_empty(place) }
 }
 
 // Whether this candidate now has this standing, and nothing else changed but that their missed
@@ -44,8 +60,7 @@ spec fn gives_standing(
   name: Text,
   standing: Standing,
 ) -> Bool {
-  only_offers_and_standings_changed(before, after)
-    and same_offers(before, after)
+  changes_only(before, after, [:passes, :standings])
     and sets_standing(before, after, name, standing)
     and if standing.suspension is none {
       same_passes(before, after)
@@ -75,6 +90,20 @@ spec fn drops_misses(before: WaitingList, after: WaitingList, name: Text) -> Boo
           before.pass(other, place)
         }
     }
+  }
+}
+
+spec fn drops_passes_of(before: WaitingList, after: WaitingList, place: Str) -> Bool {
+  every name: Text {
+    every other: Text {
+      after.pass(name, other) == if other == place { none } else { before.pass(name, other) }
+    }
+  }
+}
+
+spec fn ends_vacancy(before: WaitingList, after: WaitingList, place: Str) -> Bool {
+  every other: Text {
+    after.stands_empty(other) == (other != place and before.stands_empty(other))
   }
 }
 
@@ -166,7 +195,7 @@ proof fn an_offer_in_turn_overtakes_nobody(
 
   require before.candidates.position(name) == at
   require before.stands_empty(place) and before.has_nothing_better_for(name, place, now)
-  require only_offers_changed(before, after) and same_passes(before, after)
+  require changes_only(before, after, [:offers])
   require adds_one_offer(before, after, name, place)
   claim nobody_is_overtaken(start, after, now)
 
@@ -207,7 +236,7 @@ proof fn an_offer_fills_one_vacancy(
   left: Map<Text, List<Size>>,
 ) {
   require before.lists_every_vacancy(listed) and before.lists_only_vacancies(listed)
-  require only_offers_changed(before, after) and adds_one_offer(before, after, name, place)
+  require changes_only(before, after, [:offers]) and adds_one_offer(before, after, name, place)
   require every kind: Text {
     left.get(kind)
       == if before.kind_of(place) == kind {
@@ -227,7 +256,7 @@ proof fn an_offer_fills_one_vacancy(
 
 // This is why it doesn't matter in which order overdue offers are ended.
 proof fn offers_change_no_stakes(before: WaitingList, after: WaitingList) {
-  require only_offers_and_standings_changed(before, after)
+  require changes_only(before, after, [:offers, :passes, :standings])
   claim every name: Text {
     every place: Text {
       after.is_at_stake(name, place) == before.is_at_stake(name, place)
@@ -245,7 +274,8 @@ proof fn a_new_kind_can_be_judged_first(
   kind: Text,
   now: Moment,
 ) {
-  require only_offers_and_standings_changed(before, after) and before.can_reclassify(place, kind)
+  require changes_only(before, after, [:offers, :passes, :standings])
+    and before.can_reclassify(place, kind)
   require every name: Text {
     after.offer_to(name)
       == if has_time_left(before.offer_to(name), now) { before.offer_to(name) } else { none }

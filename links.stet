@@ -37,12 +37,11 @@ fn WaitingList.begin_offer(edit self, offer: Offer) {
 fn WaitingList.end_offer(edit self, candidate: Str) -> ignorable Offer? {
   require @candidates.has(candidate)
   claim result == (old self).offer_to(candidate)
-  claim only_offers_changed(old self, self) and same_passes(old self, self)
+  claim changes_only(old self, self, [:offers])
   claim every name: Text {
     @offer_to(name) == if name == candidate { none } else { (old self).offer_to(name) }
   }
 
-  claim every place: Text { @holder_of(place) == (old self).holder_of(place) }
   claim every place: Text {
     @stands_empty(place) == ((old self).stands_empty(place) or result?.place == place)
   }
@@ -56,25 +55,13 @@ fn WaitingList.begin_holding(edit self, candidate: Str, place: Str) {
   require @candidates.has(candidate) and @candidates[candidate].held is none
   require @candidates[candidate].offer is none
   require @places.has(place) and @places[place].use is :empty
-  claim same_standings(old self, self) and keeps_line_and_wishes(old self, self)
+  claim changes_only(old self, self, [:holders, :passes])
   claim @held_by(candidate) == place and others_keep_their_places(old self, self, candidate)
-  claim every name: Text {
-    @offer_to(name) == (old self).offer_to(name)
-      and @candidates.has(name) == (old self).candidates.has(name)
-  }
-
   claim every other: Text {
-    @is_open(other) == (old self).is_open(other)
-      and @holder_of(other)
-        == (if other == place { candidate } else { (old self).holder_of(other) })
-      and @stands_empty(other) == (other != place and (old self).stands_empty(other))
+    @holder_of(other) == (if other == place { candidate } else { (old self).holder_of(other) })
   }
 
-  claim every name: Text {
-    every other: Text {
-      @pass(name, other) == if other == place { none } else { (old self).pass(name, other) }
-    }
-  }
+  claim ends_vacancy(old self, self, place) and drops_passes_of(old self, self, place)
 
   @forget_passes(place)
   @candidates[candidate].held = place
@@ -86,8 +73,7 @@ fn WaitingList.end_holding(edit self, candidate: Str) -> Text? {
   require @candidates.has(candidate)
   claim result == (old self).held_by(candidate) and @held_by(candidate) is none
   claim others_keep_their_places(old self, self, candidate)
-  claim same_standings(old self, self) and same_passes(old self, self)
-  claim keeps_line_and_wishes(old self, self)
+  claim changes_only(old self, self, [:holders])
   claim every place: Text {
     @holder_of(place) == (if result == place { none } else { (old self).holder_of(place) })
       and @stands_empty(place)
@@ -104,22 +90,12 @@ fn WaitingList.drop_from_line(edit self, candidate: Str) {
   require @candidates.has(candidate)
   require @candidates[candidate].held is none and @candidates[candidate].offer is none
   claim @line() == (old self).line().filter(name => name != candidate)
-  claim others_keep_their_places(old self, self, candidate)
+  claim changes_only(old self, self, [:line, :choices, :absences, :passes, :standings])
   claim others_keep_their_wishes(old self, self, candidate)
-  claim every place: Text { @stands_empty(place) == (old self).stands_empty(place) }
   claim every name: Text {
-    every place: Text {
-      name == candidate or @pass(name, place) == (old self).pass(name, place)
-    }
-  }
-
-  claim every place: Text {
-    @kind_of(place) == (old self).kind_of(place) and @is_open(place) == (old self).is_open(place)
-  }
-
-  claim every name: Text { @offer_to(name) == (old self).offer_to(name) }
-  claim every name: Text {
-    name == candidate or @standing(name) == (old self).standing(name)
+    name == candidate
+      or (@standing(name) == (old self).standing(name)
+        and every place: Text { @pass(name, place) == (old self).pass(name, place) })
   }
 
   // swap_remove would move the last candidate up the line.

@@ -59,7 +59,7 @@ fn WaitingList.make_offers(edit self, take events: List<Event>, now: Moment) -> 
     if @offer_to(name) is some(offer) { now < offer.deadline }
   }
 
-  claim only_offers_changed(old self, self)
+  claim changes_only(old self, self, [:offers])
   claim @wastes_no_place(now)
   claim makes_offers(old self, self, old events, result, now)
 
@@ -87,7 +87,7 @@ fn WaitingList.make_offers(edit self, take events: List<Event>, now: Moment) -> 
 
 // This comes before a change's own work, so the list is still as it was at each deadline.
 fn WaitingList.expire_offers(edit self, now: Moment) -> List<Event> {
-  claim only_offers_and_standings_changed(old self, self)
+  claim changes_only(old self, self, [:offers, :passes, :standings])
   claim ends_overdue_offers(old self, self, result, now)
   claim every name: Text {
     @standing(name) == (old self).standing_after_deadline(name, now)
@@ -103,7 +103,7 @@ fn WaitingList.expire_offers(edit self, now: Moment) -> List<Event> {
   var events = List<Event>()
   overdue = @overdue_offers(now)
   for at, due in overdue {
-    invariant only_offers_and_standings_changed(old self, self)
+    invariant changes_only(old self, self, [:offers, :passes, :standings])
     invariant every name: Text {
       @offer_to(name) is none or @offer_to(name) == (old self).offer_to(name)
     }
@@ -175,9 +175,7 @@ fn WaitingList.expire_offers(edit self, now: Moment) -> List<Event> {
 fn WaitingList.record_miss(edit self, name: Str) {
   require @candidates.has(name) and @candidates[name].offer is none
   proved require @suspension_of(name) is none
-  claim only_offers_changed(old self, self)
-  claim every other: Text { @offer_to(other) == (old self).offer_to(other) }
-  claim every place: Text { @stands_empty(place) == (old self).stands_empty(place) }
+  claim changes_only(old self, self, [:passes])
   claim every other: Text {
     every place: Text {
       @pass(other, place)
@@ -228,10 +226,9 @@ fn WaitingList.overdue_offers(self, now: Moment) -> List<Offer> {
 // Goes by candidate and not by place, so that when several places are vacant, the longest wait gets
 // the best choice.
 fn WaitingList.offer_vacant_places(edit self, now: Moment) -> List<Event> {
-  claim only_offers_changed(old self, self)
+  claim changes_only(old self, self, [:offers])
   claim @wastes_no_place(now)
   claim only_adds_offers(old self, self, now)
-  claim same_passes(old self, self)
   claim opens_nothing_up(old self, self, now)
   claim nobody_is_overtaken(old self, self, now)
   claim every event in result { event is :offered(_, _) and @bears_out(event, now) }
@@ -244,7 +241,7 @@ fn WaitingList.offer_vacant_places(edit self, now: Moment) -> List<Event> {
   if vacant.is_empty() { return events }
   line = @line()
   for at, name in line {
-    invariant only_offers_changed(old self, self)
+    invariant changes_only(old self, self, [:offers])
 
     // Each place is struck from `vacant` as it's offered, so nobody further down looks at it again.
     invariant @lists_every_vacancy(vacant) and @lists_only_vacancies(vacant)
@@ -325,7 +322,7 @@ fn WaitingList.best_place_for(
 // This is the only function that makes an offer.
 fn WaitingList.offer_to_first_eligible(edit self, place: Str, now: Moment) -> Event {
   require @places.has(place) and @places[place].is_vacant()
-  claim only_offers_changed(old self, self)
+  claim changes_only(old self, self, [:offers])
   claim match result {
     :offered(offer, skipped) => (old self).explains(skipped, place, now)
       and skipped.size < @candidates.size
@@ -344,7 +341,6 @@ fn WaitingList.offer_to_first_eligible(edit self, place: Str, now: Moment) -> Ev
 
   claim opens_nothing_up(old self, self, now)
   claim only_adds_offers(old self, self, now)
-  claim same_passes(old self, self)
   claim @bears_out(result, now)
   claim every name: Text {
     if @offer_to(name) is some(offer) {
@@ -383,14 +379,13 @@ fn WaitingList.skip_to_first_eligible(self, place: Str, now: Moment) -> List<Ski
 // Withdraws this offer, if there is one, which costs its candidate nothing.
 fn WaitingList.withdraw_offer(edit self, offer: Offer?, edit events: List<Event>) {
   proved require if offer is some(open) { @has_offer(open) }
-  claim only_offers_changed(old self, self) and same_passes(old self, self)
+  claim changes_only(old self, self, [:offers])
   claim every name: Text {
     @offer_to(name) == if offer?.candidate == name { none } else { (old self).offer_to(name) }
   }
 
   claim every place: Text {
-    @holder_of(place) == (old self).holder_of(place)
-      and @stands_empty(place) == ((old self).stands_empty(place) or offer?.place == place)
+    @stands_empty(place) == ((old self).stands_empty(place) or offer?.place == place)
   }
 
   claim every event in old events { events.has(event) }
@@ -407,7 +402,7 @@ fn WaitingList.withdraw_offer(edit self, offer: Offer?, edit events: List<Event>
 // Declines an offer, and counts that against its candidate's limit.
 fn WaitingList.decline_offer(edit self, offer: Offer, edit events: List<Event>, now: Moment) {
   proved require @has_offer(offer) and now < offer.deadline
-  claim only_offers_and_standings_changed(old self, self)
+  claim changes_only(old self, self, [:offers, :passes, :standings])
   claim every name: Text {
     @offer_to(name) == if name == offer.candidate { none } else { (old self).offer_to(name) }
   }

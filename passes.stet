@@ -48,13 +48,9 @@ fn WaitingList.place_position(self, place: Str) -> Size {
 // Forgets everyone's passes of this place.
 fn WaitingList.forget_passes(edit self, place: Str) {
   require @places.has(place)
-  claim only_offers_changed(old self, self) and same_offers(old self, self)
+  claim changes_only(old self, self, [:passes])
   claim identical(@places, old @places)
-  claim every name: Text {
-    every other: Text {
-      @pass(name, other) == if other == place { none } else { (old self).pass(name, other) }
-    }
-  }
+  claim drops_passes_of(old self, self, place)
 
   position = @place_position(place)
   for _, edit candidate in @candidates { candidate.remove_pass(position) }
@@ -62,7 +58,7 @@ fn WaitingList.forget_passes(edit self, place: Str) {
 
 fn WaitingList.forget_misses(edit self, name: Str) {
   require @candidates.has(name)
-  claim only_offers_changed(old self, self) and same_offers(old self, self)
+  claim changes_only(old self, self, [:passes])
   claim drops_misses(old self, self, name)
 
   @candidates[name].missed = PlaceSet.new()

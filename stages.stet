@@ -146,8 +146,7 @@ spec fn makes_offers(
 ) -> Bool {
   opaque
 
-  only_offers_changed(before, after)
-    and same_passes(before, after)
+  changes_only(before, after, [:offers])
     and nobody_is_overtaken(before, after, now)
     // Offers stand, and a new one is reported.
     and only_adds_offers(before, after, now)
@@ -236,7 +235,7 @@ proof fn expiring_does_no_harm(
   events: [Event],
   now: Moment,
 ) {
-  require only_offers_and_standings_changed(start, after)
+  require changes_only(start, after, [:offers, :passes, :standings])
   require keeps_standings(start, after, events, now, ending: none, ruling: none)
   require keeps_deadlines(start, after, events, now, ending: none)
   require records_passes(start, after, events, now, ruling: none)

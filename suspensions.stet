@@ -78,7 +78,7 @@ fn WaitingList.begin_suspension(edit self, suspension: Suspension) {
 
 // These candidates have no missed deadlines to forget.
 fn WaitingList.end_finished_suspensions(edit self, now: Moment) -> List<Event> {
-  claim only_offers_and_standings_changed(old self, self) and same_offers(old self, self)
+  claim changes_only(old self, self, [:standings])
   claim identical(@places, old @places)
   claim every name: Text {
     @standing(name)
@@ -109,7 +109,7 @@ fn WaitingList.end_finished_suspensions(edit self, now: Moment) -> List<Event> {
 
 fn WaitingList.start_afresh(edit self, name: Str) {
   require @candidates.has(name)
-  claim only_offers_and_standings_changed(old self, self) and same_offers(old self, self)
+  claim changes_only(old self, self, [:passes, :standings])
   claim sets_standing(old self, self, name, Standing {}) and drops_misses(old self, self, name)
 
   @forget_misses(name)

@@ -65,14 +65,7 @@ fn WaitingList.replace_choices(edit self, candidate: Str, take choices: List<Tex
   proved require @has_kinds(choices) and @unwanted_offer(candidate, choices) is none
   claim @choices_of(candidate) == old choices
     and others_keep_their_wishes(old self, self, candidate)
-  claim @line() == (old self).line() and same_standings(old self, self)
-  claim same_passes(old self, self)
-  claim every name: Text {
-    @offer_to(name) == (old self).offer_to(name)
-      and @held_by(name) == (old self).held_by(name)
-      and @absences_of(name) == (old self).absences_of(name)
-      and @candidates.has(name) == (old self).candidates.has(name)
-  }
+  claim changes_only(old self, self, [:choices])
 
   @candidates[candidate].choices = choices
 }

@@ -86,23 +86,9 @@ pub fn WaitingList.close(edit self, place: Str, now: Moment) -> List<Event> fail
 // Closes a place that isn't on offer, and forgets its declines and missed deadlines.
 fn WaitingList.mark_closed(edit self, place: Str) {
   require @places.has(place) and @places[place].use is not :offered(_)
+  claim changes_only(old self, self, [:open_places, :passes])
   claim @is_open(place) == false and other_places_stay(old self, self, place)
-  claim same_standings(old self, self) and keeps_line_and_wishes(old self, self)
-  claim every name: Text {
-    @held_by(name) == (old self).held_by(name) and @offer_to(name) == (old self).offer_to(name)
-  }
-
-  claim every other: Text {
-    @kind_of(other) == (old self).kind_of(other)
-      and @holder_of(other) == (old self).holder_of(other)
-      and @stands_empty(other) == (other != place and (old self).stands_empty(other))
-  }
-
-  claim every name: Text {
-    every other: Text {
-      @pass(name, other) == if other == place { none } else { (old self).pass(name, other) }
-    }
-  }
+  claim ends_vacancy(old self, self, place) and drops_passes_of(old self, self, place)
 
   @forget_passes(place)
   @places[place].is_open = false
@@ -175,15 +161,7 @@ fn WaitingList.replace_kind(edit self, place: Str, kind: Str) {
   require @places.has(place)
   proved require @can_reclassify(place, kind) and @offer_lost_by(place, kind) is none
   claim @kind_of(place) == kind and other_places_stay(old self, self, place)
-  claim same_offers(old self, self)
-    and same_passes(old self, self)
-    and same_standings(old self, self)
-  claim @is_open(place) == (old self).is_open(place) and @line() == (old self).line()
-  claim every name: Text {
-    @held_by(name) == (old self).held_by(name)
-      and @choices_of(name) == (old self).choices_of(name)
-      and @absences_of(name) == (old self).absences_of(name)
-  }
+  claim changes_only(old self, self, [:kinds])
 
   @places[place].kind = kind
   prove every name: Text {
