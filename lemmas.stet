@@ -53,7 +53,7 @@ spec fn same_vacancies(before: WaitingList, after: WaitingList) -> Bool {
 }
 
 // Whether this candidate now has this standing, and nothing else changed but that their missed
-// deadlines were dropped if it's a suspension.
+// places were dropped if it's a suspension.
 spec fn gives_standing(
   before: WaitingList,
   after: WaitingList,
@@ -65,7 +65,7 @@ spec fn gives_standing(
     and if standing.suspension is none {
       same_passes(before, after)
     } else {
-      drops_misses(before, after, name)
+      drops_missed_places(before, after, name)
     }
 }
 
@@ -80,7 +80,7 @@ spec fn sets_standing(
   }
 }
 
-spec fn drops_misses(before: WaitingList, after: WaitingList, name: Text) -> Bool {
+spec fn drops_missed_places(before: WaitingList, after: WaitingList, name: Text) -> Bool {
   every other: Text {
     every place: Text {
       after.pass(other, place)
@@ -147,25 +147,25 @@ spec fn frees(event: Event, place: Text) -> Bool {
 
 spec fn WaitingList.lists_every_vacancy(self, vacant: Map<Text, List<Size>>) -> Bool {
   every name, place in @places {
-    if @stands_empty(name) and @places.position(name) is some(position) {
-      vacant.has(place.kind) and vacant[place.kind].has(position)
+    if @stands_empty(name) and @places.position(name) is some(index) {
+      vacant.has(place.kind) and vacant[place.kind].has(index)
     }
   }
 }
 
 spec fn WaitingList.lists_only_vacancies(self, vacant: Map<Text, List<Size>>) -> Bool {
-  every kind, positions in vacant {
-    every position in positions {
-      position < @places.size
-        and @stands_empty(@places.key_at(position))
-        and @kind_of(@places.key_at(position)) == kind
+  every kind, indexes in vacant {
+    every index in indexes {
+      index < @places.size
+        and @stands_empty(@places.key_at(index))
+        and @kind_of(@places.key_at(index)) == kind
     }
   }
 }
 
-spec fn WaitingList.has_none_among(self, positions: [Size], name: Str, now: Moment) -> Bool {
-  every position in positions {
-    position < @places.size and not @is_eligible(name, @places.key_at(position), now)
+spec fn WaitingList.has_none_among(self, indexes: [Size], name: Str, now: Moment) -> Bool {
+  every index in indexes {
+    index < @places.size and not @is_eligible(name, @places.key_at(index), now)
   }
 }
 
@@ -178,7 +178,8 @@ spec fn WaitingList.has_nothing_better_for(self, name: Str, place: Str, now: Mom
 }
 
 // `start` is the list before any of this change's offers, which so far have gone to those ahead of
-// position `at`. The candidate there is now offered the best place that's left for them.
+// `name`, who has `at` people ahead of them. They're now offered the best place that's left for
+// them.
 proof fn an_offer_in_turn_overtakes_nobody(
   start: WaitingList,
   before: WaitingList,
@@ -241,7 +242,7 @@ proof fn an_offer_fills_one_vacancy(
     left.get(kind)
       == if before.kind_of(place) == kind {
         listed.get(kind)
-          .map(positions => positions.filter(other => other != before.places.position(place)))
+          .map(indexes => indexes.filter(other => other != before.places.position(place)))
       } else {
         listed.get(kind)
       }

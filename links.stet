@@ -63,7 +63,7 @@ fn WaitingList.begin_holding(edit self, candidate: Str, place: Str) {
 
   claim ends_vacancy(old self, self, place) and drops_passes_of(old self, self, place)
 
-  @forget_passes(place)
+  @forget_passes_of(place)
   @candidates[candidate].held = place
   @places[place].use = :held(candidate)
 }

@@ -37,12 +37,12 @@ fn WaitingList.reason_to_skip(self, name: Str, place: Str, now: Moment) -> SkipR
   claim if result is some(reason) { @applies(reason, name, place, now) }
 
   candidate = @candidates[name]
-  position = @place_position(place)
-  kind = @places.value_at(position).kind
+  index = @place_index(place)
+  kind = @places.value_at(index).kind
   if not candidate.choices.has(kind) { return :not_chosen }
   if not @wanted_by(name).has(kind) { return :holds_as_good }
   if candidate.suspension is not none { return :suspended }
-  match candidate.pass(position) {
+  match candidate.pass(index) {
     some(:declined) => return :declined
     some(:missed_deadline) => return :missed_deadline
     none => {}
@@ -158,7 +158,7 @@ fn WaitingList.expire_offers(edit self, now: Moment) -> List<Event> {
     if @count_miss(offer.candidate, now) is some(suspension) {
       events.push(:suspended(suspension))
     } else {
-      @record_miss(offer.candidate)
+      @mark_places_missed(offer.candidate)
     }
 
     // Stating this for the one candidate makes the invariant about passes much quicker to prove.
@@ -168,50 +168,6 @@ fn WaitingList.expire_offers(edit self, now: Moment) -> List<Event> {
   }
 
   events
-}
-
-// A miss counts for every place that the candidate could be offered next. If it counted for just
-// one, people who never answer would swap their offers at each deadline, and hold up the line.
-fn WaitingList.record_miss(edit self, name: Str) {
-  require @candidates.has(name) and @candidates[name].offer is none
-  proved require @suspension_of(name) is none
-  claim changes_only(old self, self, [:passes])
-  claim every other: Text {
-    every place: Text {
-      @pass(other, place)
-        == if other == name and (old self).is_at_stake(name, place) {
-          (old self).pass(name, place) else :missed_deadline
-        } else {
-          (old self).pass(other, place)
-        }
-    }
-  }
-
-  wanted = Set.of(copy @wanted_by(name))
-  prove every kind: Text {
-    wanted.has(kind) == is_gain(@candidates[name].choices, @held_by(name), kind, @places)
-  }
-
-  prove every key, place in @places {
-    @is_at_stake(name, key)
-      == (place.is_open and place.use is not :held(_) and wanted.has(place.kind))
-  }
-
-  var missed = @candidates[name].missed
-  for position in 0..@places.size {
-    invariant every other: Int {
-      missed.has(other)
-        == (@candidates[name].missed.has(other)
-          or (0 <= other < position and @is_at_stake(name, @places.key_at(other))))
-    }
-
-    place = @places.value_at(position)
-    if place.is_open and place.use is not :held(_) and wanted.has(place.kind) {
-      missed.add(position)
-    }
-  }
-
-  @candidates[name].missed = missed
 }
 
 fn WaitingList.overdue_offers(self, now: Moment) -> List<Offer> {
@@ -263,8 +219,8 @@ fn WaitingList.offer_vacant_places(edit self, now: Moment) -> List<Event> {
       proof an_offer_in_turn_overtakes_nobody(old self, earlier, self, name, place, at, now)
       events.push(event)
       spec listed = vacant
-      position = @place_position(place)
-      vacant[@places[place].kind].retain(other => other != position)
+      index = @place_index(place)
+      vacant[@places[place].kind].retain(other => other != index)
       proof an_offer_fills_one_vacancy(earlier, self, name, place, listed, vacant)
     }
   }
@@ -272,14 +228,14 @@ fn WaitingList.offer_vacant_places(edit self, now: Moment) -> List<Event> {
   events
 }
 
-// Returns the positions of the vacant places.
+// Returns the indexes of the vacant places.
 fn WaitingList.vacant_by_kind(self) -> Map<Text, List<Size>> {
   claim @lists_every_vacancy(result) and @lists_only_vacancies(result)
 
   var vacant = Map<Text, List<Size>>()
-  for position in 0..@places.size {
-    place = @places.value_at(position)
-    if place.is_vacant() { vacant.get_or_insert(place.kind, []).push(position) }
+  for index in 0..@places.size {
+    place = @places.value_at(index)
+    if place.is_vacant() { vacant.get_or_insert(place.kind, []).push(index) }
   }
 
   vacant
@@ -308,11 +264,11 @@ fn WaitingList.best_place_for(
       if vacant.get(wanted[i]) is some(tried) { @has_none_among(tried, name, now) }
     }
 
-    positions = vacant.get(kind) else continue
-    for tried, position in positions {
-      invariant @has_none_among(positions[..tried], name, now)
+    indexes = vacant.get(kind) else continue
+    for tried, index in indexes {
+      invariant @has_none_among(indexes[..tried], name, now)
 
-      if candidate.pass(position) is none { return @places.key_at(position) }
+      if candidate.pass(index) is none { return @places.key_at(index) }
     }
   }
 
@@ -412,7 +368,7 @@ fn WaitingList.decline_offer(edit self, offer: Offer, edit events: List<Event>, 
   claim works_on_standings(old self, self, old events, events, now, ending, ruling: none)
 
   @end_offer(offer.candidate)
-  @candidates[offer.candidate].add_pass(@place_position(offer.place), :declined)
+  @mark_place_declined(offer.candidate, offer.place)
   events.push(:declined(offer))
   if @count_decline(offer.candidate, now) is some(suspension) {
     events.push(:suspended(suspension))

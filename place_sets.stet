@@ -1,40 +1,40 @@
-// A set of places, which takes one bit for each. A place is known by its position in its list.
+// A set of places, which takes one bit for each. A place is known by its index in its list, from 0.
 
-// Position p is bit p % 8 of byte p / 8. Unlike lib's BitSet, it's saved as just these bytes.
+// Index i is bit i % 8 of byte i / 8. Unlike lib's BitSet, it's saved as just these bytes.
 pub type PlaceSet = distinct List<u8>
 
 pub fn PlaceSet.new() -> PlaceSet {
-  claim every position: Int { not result.has(position) }
+  claim every index: Int { not result.has(index) }
 
   PlaceSet([])
 }
 
-pub fn PlaceSet.has(self, position: Int) -> Bool {
-  position >= 0 and @value.get(position / 8) is some(byte) and (byte & bit_for(position)) != 0
+pub fn PlaceSet.has(self, index: Int) -> Bool {
+  index >= 0 and @value.get(index / 8) is some(byte) and (byte & bit_for(index)) != 0
 }
 
-fn bit_for(position: Int) -> u8 {
-  require position >= 0
+fn bit_for(index: Int) -> u8 {
+  require index >= 0
 
-  u8(1) << (position % 8)
+  u8(1) << (index % 8)
 }
 
-pub fn PlaceSet.add(edit self, position: Size) {
-  claim every other: Int { @has(other) == (other == position or (old self).has(other)) }
+pub fn PlaceSet.add(edit self, index: Size) {
+  claim every other: Int { @has(other) == (other == index or (old self).has(other)) }
 
-  if @value.size <= position / 8 { @value.grow_to(position / 8 + 1, 0) }
-  @value[position / 8] |= bit_for(position)
+  if @value.size <= index / 8 { @value.grow_to(index / 8 + 1, 0) }
+  @value[index / 8] |= bit_for(index)
 }
 
-pub fn PlaceSet.remove(edit self, position: Size) {
-  claim every other: Int { @has(other) == (other != position and (old self).has(other)) }
+pub fn PlaceSet.remove(edit self, index: Size) {
+  claim every other: Int { @has(other) == (other != index and (old self).has(other)) }
 
-  if position / 8 < @value.size { @value[position / 8] &= ~bit_for(position) }
+  if index / 8 < @value.size { @value[index / 8] &= ~bit_for(index) }
 }
 
 pub fn PlaceSet.has_all(self, other: PlaceSet) -> Bool {
-  claim result == every position: Int {
-    if other.has(position) { @has(position) }
+  claim result == every index: Int {
+    if other.has(index) { @has(index) }
   }
 
   for at, byte in other.value {
@@ -46,19 +46,19 @@ pub fn PlaceSet.has_all(self, other: PlaceSet) -> Bool {
 
 pub fn PlaceSet.count(self) -> Int { @value.sum(byte => byte.count_ones()) }
 
-pub fn PlaceSet.positions(self) -> List<Size> {
-  claim every position in result { @has(position) }
-  claim every position: Size {
-    if @has(position) { result.has(position) }
+pub fn PlaceSet.indexes(self) -> List<Size> {
+  claim every index in result { @has(index) }
+  claim every index: Size {
+    if @has(index) { result.has(index) }
   }
 
-  var positions = List<Size>()
+  var indexes = List<Size>()
   for at, byte in @value {
     if byte == 0 { continue }
-    for position in at * 8..at * 8 + 8 {
-      if @has(position) { positions.push(position) }
+    for index in at * 8..at * 8 + 8 {
+      if @has(index) { indexes.push(index) }
     }
   }
 
-  positions
+  indexes
 }

@@ -1,19 +1,19 @@
 import json { Json }
 
-type Position = Int where 0 <= it <= 40
-type Edit = add(Position) | remove(Position)
+type Index = Int where 0 <= it <= 40
+type Edit = add(Index) | remove(Index)
 
 fn edited(edits: [Edit]) -> (PlaceSet, Set<Int>) {
   var set = PlaceSet.new(), plain = Set<Int>()
   for change in edits {
     match change {
-      :add(position) => {
-        set.add(position)
-        plain.add(position)
+      :add(index) => {
+        set.add(index)
+        plain.add(index)
       }
-      :remove(position) => {
-        set.remove(position)
-        plain.swap_remove(position)
+      :remove(index) => {
+        set.remove(index)
+        plain.swap_remove(index)
       }
     }
   }
@@ -23,8 +23,8 @@ fn edited(edits: [Edit]) -> (PlaceSet, Set<Int>) {
 
 test "it agrees with a plain Set" (edits: List<Edit>, other_edits: List<Edit>) {
   (set, plain) = edited(edits)
-  for position in -9..50 { expect set.has(position) == plain.has(position) }
-  expect set.positions().map(position => Int(position)) == plain.keys().sorted()
+  for index in -9..50 { expect set.has(index) == plain.has(index) }
+  expect set.indexes().map(index => Int(index)) == plain.keys().sorted()
     and set.count() == plain.size
 
   (other, other_plain) = edited(other_edits)

@@ -42,13 +42,13 @@ spec fn is_a_kind(kind: Text, places: Map<Text, Place>) -> Bool {
 }
 
 spec fn has_no_stale_pass(candidate: Candidate, places: Map<Text, Place>) -> Bool {
-  every position: Int {
-    if candidate.pass(position) is some(pass) {
-      0 <= position < places.size
+  every index: Int {
+    if candidate.pass(index) is some(pass) {
+      0 <= index < places.size
         and (pass is :declined or candidate.suspension is none)
-        and places.value_at(position).is_open
-        and places.value_at(position).use is not :held(_)
-        and if candidate.offer is some(offer) { places.position(offer.place) != position }
+        and places.value_at(index).is_open
+        and places.value_at(index).use is not :held(_)
+        and if candidate.offer is some(offer) { places.position(offer.place) != index }
     }
   }
 }

@@ -40,8 +40,8 @@ pub WaitingList is StandIn {
       }
 
       invariant every name: Text {
-        every position: Int {
-          if named_pass(places, name, position) is not none { @is_among_first(name, at) }
+        every index: Int {
+          if named_pass(places, name, index) is not none { @is_among_first(name, at) }
         }
       }
 
@@ -115,28 +115,28 @@ fn has_few_passes(name: Str, candidate: Candidate, place_count: Size) -> Bool {
 
 // Names a candidate under each place that they have a pass of.
 fn name_passes(name: Str, candidate: Candidate, edit places: List<(Text, SavedPlace)>) {
-  proved require every position: Int {
-    if candidate.pass(position) is not none { position < places.size }
+  proved require every index: Int {
+    if candidate.pass(index) is not none { index < places.size }
   }
 
   claim differ_only_in_names(old places, places)
   claim every other: Text {
-    every position: Int {
-      named_pass(places, other, position)
-        == if other == name and candidate.pass(position) is not none {
-          candidate.pass(position)
+    every index: Int {
+      named_pass(places, other, index)
+        == if other == name and candidate.pass(index) is not none {
+          candidate.pass(index)
         } else {
-          named_pass(old places, other, position)
+          named_pass(old places, other, index)
         }
     }
   }
 
-  positions = candidate.declined.positions() + candidate.missed.positions()
-  for at, position in positions {
+  indexes = candidate.declined.indexes() + candidate.missed.indexes()
+  for at, index in indexes {
     invariant every other: Text {
       every each: Int {
         named_pass(places, other, each)
-          == if other == name and any i in 0..at { positions[i] == each } {
+          == if other == name and any i in 0..at { indexes[i] == each } {
             candidate.pass(each)
           } else {
             named_pass(old places, other, each)
@@ -144,7 +144,7 @@ fn name_passes(name: Str, candidate: Candidate, edit places: List<(Text, SavedPl
       }
     }
 
-    if candidate.pass(position) is some(pass) { places[position].1.passes[name] = pass }
+    if candidate.pass(index) is some(pass) { places[index].1.passes[name] = pass }
   }
 }
 
@@ -160,11 +160,11 @@ fn with_named_passes(
     }
   }
 
-  for position, (_, place) in places {
+  for index, (_, place) in places {
     invariant candidates.keys() == (old candidates).keys()
-    invariant names_only(places[..position], old candidates)
+    invariant names_only(places[..index], old candidates)
     invariant every name, saved in old candidates {
-      candidates.has(name) and stands_for(name, saved, places[..position], candidates[name])
+      candidates.has(name) and stands_for(name, saved, places[..index], candidates[name])
     }
 
     spec before = candidates
@@ -176,7 +176,7 @@ fn with_named_passes(
           and differ_only_in_passes(was, candidates[other])
           and every each: Int {
             candidates[other].pass(each)
-              == if each == position and not _rest.has(other) {
+              == if each == index and not _rest.has(other) {
                 stronger(was.pass(each), place.passes.get(other))
               } else {
                 was.pass(each)
@@ -185,7 +185,7 @@ fn with_named_passes(
       }
 
       edit candidate = candidates.get(name) else return none
-      candidate.add_pass(position, pass)
+      candidate.add_pass(index, pass)
     }
   }
 
@@ -223,15 +223,15 @@ spec fn stands_for(
   places: [(Text, SavedPlace)],
   candidate: Candidate,
 ) -> Bool {
-  differ_only_in_passes(saved, candidate) and every position: Int {
-    candidate.pass(position) == stronger(saved.pass(position), named_pass(places, name, position))
+  differ_only_in_passes(saved, candidate) and every index: Int {
+    candidate.pass(index) == stronger(saved.pass(index), named_pass(places, name, index))
   }
 }
 
 spec fn names_only(places: [(Text, SavedPlace)], candidates: Map<Text, Candidate>) -> Bool {
   every name: Text {
-    every position: Int {
-      if named_pass(places, name, position) is not none { candidates.has(name) }
+    every index: Int {
+      if named_pass(places, name, index) is not none { candidates.has(name) }
     }
   }
 }
@@ -248,13 +248,13 @@ spec fn are_alike(one: Map<Text, Candidate>, other: Map<Text, Candidate>) -> Boo
     one.has(name) == other.has(name)
       and if one.has(name) {
         differ_only_in_passes(one[name], other[name])
-          and every position: Int { one[name].pass(position) == other[name].pass(position) }
+          and every index: Int { one[name].pass(index) == other[name].pass(index) }
       }
   }
 }
 
-spec fn named_pass(places: [(Text, SavedPlace)], name: Text, position: Int) -> Pass? {
-  (try places.get(position)).1.passes.get(name)
+spec fn named_pass(places: [(Text, SavedPlace)], name: Text, index: Int) -> Pass? {
+  (try places.get(index)).1.passes.get(name)
 }
 
 spec fn lists<V: Owned + Copy>(pairs: [(Text, V)], map: Map<Text, V>) -> Bool {
@@ -302,29 +302,28 @@ fn passes_are_possible(candidates: Map<Text, Candidate>, places: Map<Text, Place
   claim result == every _, each in candidates { has_no_stale_pass(each, places) }
 
   var unheld = PlaceSet.new()
-  for position in 0..places.size {
-    place = places.value_at(position)
-    if place.is_open and place.use is not :held(_) { unheld.add(position) }
+  for index in 0..places.size {
+    if places.value_at(index).is_open_and_unheld() { unheld.add(index) }
   }
 
   candidates.all((_, each) => each.has_possible_passes(unheld, places))
 }
 
-spec fn is_unheld(places: Map<Text, Place>, position: Int) -> Bool {
-  0 <= position < places.size
-    and places.value_at(position).is_open
-    and places.value_at(position).use is not :held(_)
+spec fn is_unheld(places: Map<Text, Place>, index: Int) -> Bool {
+  0 <= index < places.size
+    and places.value_at(index).is_open
+    and places.value_at(index).use is not :held(_)
 }
 
 fn Candidate.has_possible_passes(self, unheld: PlaceSet, places: Map<Text, Place>) -> Bool {
-  proved require every position: Int { unheld.has(position) == is_unheld(places, position) }
+  proved require every index: Int { unheld.has(index) == is_unheld(places, index) }
   claim result == has_no_stale_pass(self, places)
 
   if not unheld.has_all(@declined) or not unheld.has_all(@missed) { return false }
   if @suspension is not none and not @declined.has_all(@missed) { return false }
   offer = @offer else return true
-  position = places.position(offer.place) else return true
-  @pass(position) is none
+  index = places.position(offer.place) else return true
+  @pass(index) is none
 }
 
 fn suspension_is_possible(name: Str, candidate: Candidate) -> Bool {

@@ -64,7 +64,7 @@ fn WaitingList.reset_counts(edit self, name: Str) {
 }
 
 // Every way back from a suspension forgets the candidate's missed deadlines, and until then their
-// reason is `suspended`. So the misses are dropped now, and not saved in the meantime.
+// reason is `suspended`. So the missed places are dropped now, and not saved in the meantime.
 fn WaitingList.begin_suspension(edit self, suspension: Suspension) {
   require @candidates.has(suspension.candidate) and @offer_to(suspension.candidate) is none
   proved require if suspension.until is some(end) { suspension.from < end }
@@ -72,7 +72,7 @@ fn WaitingList.begin_suspension(edit self, suspension: Suspension) {
   spec was = (old self).standing(suspension.candidate)
   claim gives_standing(old self, self, suspension.candidate, Standing { ..was, suspension })
 
-  @forget_misses(suspension.candidate)
+  @forget_missed_places(suspension.candidate)
   @candidates[suspension.candidate].suspension = suspension
 }
 
@@ -110,9 +110,10 @@ fn WaitingList.end_finished_suspensions(edit self, now: Moment) -> List<Event> {
 fn WaitingList.start_afresh(edit self, name: Str) {
   require @candidates.has(name)
   claim changes_only(old self, self, [:passes, :standings])
-  claim sets_standing(old self, self, name, Standing {}) and drops_misses(old self, self, name)
+  claim sets_standing(old self, self, name, Standing {})
+    and drops_missed_places(old self, self, name)
 
-  @forget_misses(name)
+  @forget_missed_places(name)
   @candidates[name].reinstate()
 }
 

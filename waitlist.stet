@@ -31,7 +31,8 @@ type Use = empty | offered(candidate: Text) | held(candidate: Text)
 
 data Place { kind: Text, is_open: Bool = false, use: Use = :empty }
 
-// The choices are kinds of place, best first. `declined` and `missed` are their passes.
+// The choices are kinds of place, best first. `misses` and `declines` are counts
+// (suspensions.stet), and `declined` and `missed` are places (passes.stet).
 data Candidate {
   choices: List<Text>,
   absences: List<Absence>,

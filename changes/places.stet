@@ -90,7 +90,7 @@ fn WaitingList.mark_closed(edit self, place: Str) {
   claim @is_open(place) == false and other_places_stay(old self, self, place)
   claim ends_vacancy(old self, self, place) and drops_passes_of(old self, self, place)
 
-  @forget_passes(place)
+  @forget_passes_of(place)
   @places[place].is_open = false
 }
 

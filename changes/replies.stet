@@ -67,6 +67,6 @@ pub fn WaitingList.reconsider(edit self, candidate: Str, place: Str, now: Moment
   @check_place(place)
   var change = @catch_up(now)
   change.ruling = proof_only(ruling)
-  @candidates[candidate].remove_pass(@place_position(place))
+  @forget_pass(candidate, place)
   @settle(change, now)
 }
