@@ -6,7 +6,8 @@ must only panic explicitly
 
 // What a caller uses.
 part changes/places, changes/candidates, changes/holders, changes/replies, changes/limits
-part changes/timer, readers, events, refusals, saving
+part changes/timer, readers, events, refusals
+part saving/format, saving/checks, saving/named_passes, saving/terms
 
 // The steps that the changes are made of.
 part change, offers, links, passes, suspensions
