@@ -255,7 +255,8 @@ proof fn an_offer_fills_one_vacancy(
   }
 }
 
-// This is why it doesn't matter in which order overdue offers are ended.
+// Ending one offer doesn't change which places another's miss would count for. So overdue offers
+// can be ended in any order.
 proof fn offers_change_no_stakes(before: WaitingList, after: WaitingList) {
   require changes_only(before, after, [:offers, :passes, :standings])
   claim every name: Text {
@@ -291,7 +292,7 @@ proof fn a_new_kind_can_be_judged_first(
     == if has_time_left(before.offer_of(place), now) { before.offer_of(place) } else { none }
 }
 
-// This says of places what a change knows of candidates.
+// If only this candidate's holding changed, then only their old and new places changed hands.
 proof fn only_their_place_changes_hands(before: WaitingList, after: WaitingList, candidate: Text) {
   require others_keep_their_places(before, after, candidate)
   claim every place: Text {

@@ -53,7 +53,8 @@ fn WaitingList.reason_to_skip(self, name: Str, place: Str, now: Moment) -> SkipR
   none
 }
 
-// Makes the new offers. Their events follow those of the change so far.
+// Makes the new offers, and then reports each place that the change freed and nobody can take.
+// Those events follow the change's so far.
 fn WaitingList.make_offers(edit self, take events: List<Event>, now: Moment) -> List<Event> {
   proved require every name: Text {
     if @offer_to(name) is some(offer) { now < offer.deadline }
@@ -66,11 +67,9 @@ fn WaitingList.make_offers(edit self, take events: List<Event>, now: Moment) -> 
   freed = events.filter_map(event => event.freed_place().map(place => copy place))
   events.append(@offer_vacant_places(now))
 
-  // Nobody is eligible for what's still vacant, so this only gathers the reasons.
-  spec settled = self
+  // Nobody is eligible for what's still vacant, so the whole line is skipped.
   spec so_far = events
   for at, place in freed {
-    invariant identical(self, settled)
     invariant every event in events {
       so_far.has(event) or (event is :unfilled(_, _) and @bears_out(event, now))
     }
@@ -79,7 +78,9 @@ fn WaitingList.make_offers(edit self, take events: List<Event>, now: Moment) -> 
       if @stands_empty(freed[i]) { reports_unfilled(events, freed[i]) }
     }
 
-    if @known_place(place).is_vacant() { events.push(@offer_to_first_eligible(place, now)) }
+    if @known_place(place).is_vacant() {
+      events.push(:unfilled(place, @skip_to_first_eligible(place, now)))
+    }
   }
 
   events
@@ -278,22 +279,17 @@ fn WaitingList.best_place_for(
 // This is the only function that makes an offer.
 fn WaitingList.offer_to_first_eligible(edit self, place: Str, now: Moment) -> Event {
   require @places.has(place) and @places[place].is_vacant()
+  proved require any name: Text { @is_eligible(name, place, now) }
   claim changes_only(old self, self, [:offers])
-  claim match result {
-    :offered(offer, skipped) => (old self).explains(skipped, place, now)
-      and skipped.size < @candidates.size
-      and offer.candidate == @candidates.key_at(skipped.size)
-      and (old self).is_eligible(offer.candidate, place, now)
-      and offer.place == place
-      and offer.deadline == now + @reply_time
-      and @offer_to(offer.candidate) == offer
-      and adds_one_offer(old self, self, offer.candidate, place)
-    :unfilled(unfilled, skipped) => unfilled == place
-      and skipped.size == @candidates.size
-      and @explains(skipped, place, now)
-      and identical(self, old self)
-    else => false
-  }
+  claim result is :offered(offer, skipped)
+    and (old self).explains(skipped, place, now)
+    and skipped.size < @candidates.size
+    and offer.candidate == @candidates.key_at(skipped.size)
+    and (old self).is_eligible(offer.candidate, place, now)
+    and offer.place == place
+    and offer.deadline == now + @reply_time
+    and @offer_to(offer.candidate) == offer
+    and adds_one_offer(old self, self, offer.candidate, place)
 
   claim opens_nothing_up(old self, self, now)
   claim only_adds_offers(old self, self, now)
@@ -310,14 +306,13 @@ fn WaitingList.offer_to_first_eligible(edit self, place: Str, now: Moment) -> Ev
   }
 
   skipped = @skip_to_first_eligible(place, now)
-  if skipped.size == @candidates.size { return :unfilled(place, skipped) }
   name = copy @candidates.key_at(skipped.size)
   offer = Offer { candidate: name, place, deadline: now + @reply_time }
   @begin_offer(offer)
   :offered(offer, skipped)
 }
 
-// Returns a reason for each candidate ahead of the first who's eligible.
+// Returns a reason for each candidate ahead of the first who's eligible, or for all if nobody is.
 fn WaitingList.skip_to_first_eligible(self, place: Str, now: Moment) -> List<Skip> {
   require @places.has(place)
   claim @explains(result, place, now)

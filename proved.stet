@@ -1,5 +1,6 @@
-// The rules that hold of every list, however it was made, in terms of what a caller can ask.
-// This file is only here for its proofs, and the package's users can't import it.
+// Rules in terms of what a caller can ask. All but the last hold of every list, however it was
+// made, and the last compares two changes. This file is only here for its proofs, and the package's
+// users can't import it.
 
 import ./waitlist { WaitingList }
 
@@ -50,7 +51,8 @@ pub proof fn nobody_suspended_has_an_offer(list: WaitingList, candidate: Text, p
 }
 
 // If new choices end an offer that could still be declined, the counts and the suspension are just
-// those that declining it would leave.
+// those that declining it would leave. A lemma can't call a method that edits a list, so this is an
+// ordinary function, which is proved to return true.
 pub fn new_choices_dodge_no_limit(
   list: WaitingList,
   name: Str,

@@ -55,7 +55,7 @@ fn WaitingList.check_choices(self, choices: [Text]) fails Refusal {
   }
 }
 
-// So would a kind whose last place became something else.
+// The last place of a kind can't change while someone has chosen that kind, or they'd wait forever.
 fn WaitingList.check_new_kind(self, place: Str, kind: Str) fails Refusal {
   require @places.has(place)
   claim succeeds == @can_reclassify(place, kind)

@@ -76,7 +76,8 @@ fn WaitingList.begin_suspension(edit self, suspension: Suspension) {
   @candidates[suspension.candidate].suspension = suspension
 }
 
-// These candidates have no missed deadlines to forget.
+// Unlike `start_afresh`, this has no missed places to forget, since `begin_suspension` dropped
+// them.
 fn WaitingList.end_finished_suspensions(edit self, now: Moment) -> List<Event> {
   claim changes_only(old self, self, [:standings])
   claim identical(@places, old @places)

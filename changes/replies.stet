@@ -1,4 +1,4 @@
-// Answering an offer, and thinking again about one that was passed up.
+// Answering an offer, and thinking again about a place that was declined or missed.
 
 part of waitlist
 
