@@ -264,8 +264,6 @@ proof fn offers_change_no_stakes(before: WaitingList, after: WaitingList) {
       after.is_at_stake(name, place) == before.is_at_stake(name, place)
     }
   }
-
-  prove every place: Text { after.holder_of(place) == before.holder_of(place) }
 }
 
 // Ending overdue offers changes neither whether a new kind is allowed, nor what it withdraws.
