@@ -136,6 +136,12 @@ spec fn opens_nothing_up(before: WaitingList, after: WaitingList, now: Moment) -
     }
 }
 
+// Whether `ending` is the withdrawal of this open offer, or there's neither.
+spec fn is_withdrawal(list: WaitingList, ending: Event?, offer: Offer?) -> Bool {
+  open = offer else return ending is none
+  list.has_offer(open) and ending == :withdrawn(open)
+}
+
 // Whether this event says that the place may need a new offer.
 spec fn frees(event: Event, place: Text) -> Bool {
   match event {
@@ -282,6 +288,7 @@ proof fn a_new_kind_can_be_judged_first(
   }
 
   claim after.can_reclassify(place, kind)
+  claim if after.kind_of(place) == kind { after.offer_lost_by(place, kind) is none }
   claim withdrawal_of(after.offer_lost_by(place, kind), now)
     == withdrawal_of(before.offer_lost_by(place, kind), now)
 

@@ -94,6 +94,7 @@ pub fn WaitingList.set_absences(
 pub fn WaitingList.leave(edit self, candidate: Str, now: Moment) -> List<Event> fails Refusal {
   claim succeeds == (old self).has_joined(candidate)
   claim others_keep_their_wishes(old self, self, candidate)
+  claim others_keep_their_places(old self, self, candidate)
   claim if succeeds {
     @line() == (old self).line().filter(name => name != candidate)
   }
@@ -103,11 +104,10 @@ pub fn WaitingList.leave(edit self, candidate: Str, now: Moment) -> List<Event> 
     keeps_the_rules(old self, self, result, now, ending, ruling: none)
   }
 
-  claim others_keep_their_places(old self, self, candidate)
-
   @check_candidate(candidate)
   var change = @catch_up(now)
   change.ending = proof_only(ending)
+  prove is_withdrawal(self, ending, @offer_to(candidate))
   @withdraw_offer(@offer_to(candidate), edit change.events)
   if @end_holding(candidate) is some(place) { change.events.push(:vacated(candidate, place)) }
   prove same_passes(change.caught_up, self) and same_standings(change.caught_up, self)

@@ -13,11 +13,10 @@ pub fn WaitingList.assign(edit self, candidate: Str, place: Str, now: Moment) ->
     (old self).held_by(candidate) is none and @held_by(candidate) == place
   }
 
+  claim others_keep_their_places(old self, self, candidate)
   claim if succeeds {
     keeps_the_rules(old self, self, result, now, ending: none, ruling: none)
   }
-
-  claim others_keep_their_places(old self, self, candidate)
 
   @check_candidate(candidate)
   @check_place(place)
@@ -36,7 +35,7 @@ pub fn WaitingList.assign(edit self, candidate: Str, place: Str, now: Moment) ->
   @places[place].is_open = true
   change.events.push(:assigned(candidate, place))
 
-  // This makes the next step much quicker to prove.
+  // This makes the call of `settle` much quicker to prove.
   prove every name: Text {
     @offer_to(name) == change.caught_up.offer_to(name)
       and @suspension_of(name) == change.caught_up.suspension_of(name)

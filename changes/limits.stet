@@ -8,13 +8,13 @@ part of waitlist
 pub fn WaitingList.suspend(edit self, candidate: Str, until: Moment?, now: Moment) -> List<Event>
     fails Refusal {
   claim succeeds == ((old self).has_joined(candidate) and if until is some(end) { end > now })
+  claim every other: Text {
+    other == candidate or only_a_limit_suspends(old self, self, other)
+  }
 
   spec ending = withdrawal_of((old self).offer_to(candidate), now)
   spec ruling = Ruling.suspend(Suspension { candidate, cause: :organiser, from: now, until })
   claim if succeeds { keeps_the_rules(old self, self, result, now, ending, ruling) }
-  claim every other: Text {
-    other == candidate or only_a_limit_suspends(old self, self, other)
-  }
 
   @check_candidate(candidate)
   if until is some(end) and end <= now { fail :ends_too_soon(end) }
@@ -26,8 +26,9 @@ pub fn WaitingList.suspend(edit self, candidate: Str, until: Moment?, now: Momen
   @withdraw_offer(@offer_to(candidate), edit change.events)
   @begin_suspension(suspension)
 
-  // This makes the next step much quicker to prove.
-  prove ending == withdrawal_of(change.caught_up.offer_to(candidate), now)
+  // This makes the call of `settle` much quicker to prove.
+  prove is_withdrawal(change.caught_up, ending, change.caught_up.offer_to(candidate))
+  prove drops_missed_places(change.caught_up, self, candidate)
   prove every name: Text {
     name == candidate or @suspension_of(name) == change.caught_up.suspension_of(name)
   }

@@ -70,15 +70,9 @@ pub fn WaitingList.close(edit self, place: Str, now: Moment) -> List<Event> fail
   var change = @catch_up(now)
   change.ending = proof_only(ending)
   prove ending == withdrawal_of(@offer_of(place), now)
-  prove if @offer_of(place) is some(offer) {
-    @has_offer(offer) and ending == :withdrawn(offer)
-  } else {
-    ending is none
-  }
-
+  prove is_withdrawal(self, ending, @offer_of(place))
   if @places[place].is_open { change.events.push(:closed(place)) }
   @withdraw_offer(@offer_of(place), edit change.events)
-  prove @offer_of(place) is none
   @mark_closed(place)
   @settle(change, now)
 }
@@ -119,13 +113,7 @@ pub fn WaitingList.reclassify(edit self, place: Str, kind: Str, now: Moment) -> 
   var change = @catch_up(now)
   change.ending = proof_only(ending)
   proof a_new_kind_can_be_judged_first(old self, self, place, kind, now)
-  prove if @offer_lost_by(place, kind) is some(offer) {
-    @has_offer(offer) and ending == :withdrawn(offer) and @kind_of(place) != kind
-  } else {
-    ending is none
-  }
-
-  prove every event in change.events { event is not :reclassified(_, _, _) }
+  prove is_withdrawal(self, ending, @offer_lost_by(place, kind))
   if @places[place].kind != kind {
     change.events.push(:reclassified(place, @places[place].kind, kind))
     @withdraw_offer(@offer_spoiled_by(place, kind), edit change.events)
@@ -134,8 +122,6 @@ pub fn WaitingList.reclassify(edit self, place: Str, kind: Str, now: Moment) -> 
   }
 
   prove reports_new_kind(old self, change.events, place, kind)
-  prove other_places_stay(old self, self, place)
-
   @settle(change, now)
 }
 

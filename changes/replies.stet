@@ -24,7 +24,7 @@ pub fn WaitingList.accept(edit self, candidate: Str, place: Str, now: Moment) ->
   prove sets_standing(change.caught_up, self, candidate, Standing {})
   @begin_holding(candidate, place)
 
-  // This makes the claims much quicker to prove.
+  // This makes the call of `settle` much quicker to prove.
   prove every name: Text { @suspension_of(name) == change.caught_up.suspension_of(name) }
   prove every name: Text {
     every other: Text {
