@@ -5,33 +5,23 @@
 // - `from_stand_in` refuses a reply time that isn't positive, a name that's there twice, and a pass
 //   that's saved by the name of someone who isn't in the line.
 // - `is_possible`, below, refuses whatever else would break a claim of WaitingList's.
+//
+// A caller's saved/ folder keeps a copy of this code, and their `stet check` fails unless it can
+// prove that a new version loads the same lists. So try any reshaping on such a caller first.
 
 part of waitlist
 
-// Each check is of one place or candidate. Two take a set that's made here, so that they don't go
-// through the places again for each candidate.
+// A check takes one place or candidate, unless it first gathers a set from the places. Then it
+// takes the whole line, so that it only goes through the places once.
 fn is_possible(places: Map<Text, Place>, candidates: Map<Text, Candidate>) -> Bool {
   claim result == has_possible_parts(places, candidates)
 
-  kinds = Set.of(places.map((_, place) => place.kind[..]))
-  unheld = unheld_places(places)
   places.all((name, place) => place_is_linked(name, place, candidates))
     and candidates.all((name, each) => candidate_is_linked(name, each, places))
     and candidates.all((_, each) => offer_is_possible(each, places))
-    and candidates.all((_, each) => choices_are_possible(each, kinds))
-    and candidates.all((_, each) => passes_are_possible(each, unheld, places))
+    and all_passes_are_possible(candidates, places)
     and candidates.all((name, each) => suspension_is_possible(name, each))
-}
-
-fn unheld_places(places: Map<Text, Place>) -> PlaceSet {
-  claim every index: Int { result.has(index) == is_unheld_at(places, index) }
-
-  var unheld = PlaceSet.new()
-  for index in 0..places.size {
-    if places.value_at(index).is_open_and_unheld() { unheld.add(index) }
-  }
-
-  unheld
+    and all_choices_are_possible(candidates, places)
 }
 
 // An offer has to be of an open place that's a gain.
@@ -44,9 +34,15 @@ fn offer_is_possible(candidate: Candidate, places: Map<Text, Place>) -> Bool {
   place.is_open and gains(candidate.choices, candidate.held, places).has(place.kind)
 }
 
-// Each choice has to be some place's kind.
-fn choices_are_possible(candidate: Candidate, kinds: Set<Str>) -> Bool {
-  candidate.choices.all(kind => kinds.has(kind))
+fn all_passes_are_possible(candidates: Map<Text, Candidate>, places: Map<Text, Place>) -> Bool {
+  claim result == every _, each in candidates { has_no_stale_pass(each, places) }
+
+  var unheld = PlaceSet.new()
+  for index in 0..places.size {
+    if places.value_at(index).is_open_and_unheld() { unheld.add(index) }
+  }
+
+  candidates.all((_, each) => passes_are_possible(each, unheld, places))
 }
 
 // A pass has to be of an open place that nobody holds, and that isn't on offer to this candidate.
@@ -73,6 +69,16 @@ fn suspension_is_possible(name: Str, candidate: Candidate) -> Bool {
   suspension.candidate == name
     and candidate.offer is none
     and not suspension.is_over(suspension.from)
+}
+
+// Each choice has to be some place's kind.
+fn all_choices_are_possible(candidates: Map<Text, Candidate>, places: Map<Text, Place>) -> Bool {
+  claim result == every _, each in candidates {
+    every kind in each.choices { is_a_kind(kind, places) }
+  }
+
+  kinds = Set.of(places.map((_, place) => place.kind[..]))
+  candidates.all((_, each) => each.choices.all(kind => kinds.has(kind)))
 }
 
 // Returns none if a name is there twice.
