@@ -113,6 +113,16 @@ for the first of these reasons that applies:
 
 NOTES.md has the finer rules.
 
+### When the organiser has to step in
+- **To swap two holders, close both places first.** Then call `give_up_place` for each holder, and
+  `assign` each their new place. A place that was still open would be offered to the line as soon as
+  it was given up.
+- **To honour a late reply, `assign` the place and `reinstate` the candidate,** since the miss may
+  have suspended them. `assign` is refused if the place has passed to someone else, or if the
+  candidate holds another. You can `close` the place to withdraw its new offer.
+- **Someone whose deadlines always fall in their absences reaches no limit,** and can keep a place
+  from the line. So `suspend` them by hand.
+
 ## Saving and loading
 A list is saved as JSON. To save its events too, put both in a record of your own that `is Json`.
 
