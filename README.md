@@ -119,7 +119,7 @@ NOTES.md has the finer rules.
   it was given up.
 - **To honour a late reply, `assign` the place and `reinstate` the candidate,** since the miss may
   have suspended them. `assign` is refused if the place has passed to someone else, or if the
-  candidate holds another. You can `close` the place to withdraw its new offer.
+  candidate has another place or offer. To withdraw someone else's offer, `close` the place first.
 - **Someone whose deadlines always fall in their absences reaches no limit,** and can keep a place
   from the line. So `suspend` them by hand.
 
@@ -186,8 +186,9 @@ it, at the time that you pass in, so calling `advance` on time is up to you.
   or a change of kind makes it no gain. New choices that make it no gain count as declining it.
 
 **Declines, misses and suspensions**
-- Declines and missed deadlines count for just the places that NOTES.md says, and for just as long.
-- Counts and suspensions follow the rules here and in NOTES.md. A suspension is reported when it
+- A decline counts only for its own place, and a missed deadline for just the places described above.
+  Each is forgotten just when the rules here and in NOTES.md say.
+- Each candidate's counts and suspension follow those rules too. A suspension is reported when it
   begins, and when it runs out or `reinstate` ends it.
 - Only `suspend` or reaching a limit suspends someone. A deadline during an absence never does, and
   nor does a declined upgrade.
